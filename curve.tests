@@ -1,0 +1,40 @@
+type Small = Int where -6 <= it <= 6
+type Length = Int where 1 <= it <= 6
+data Stretch { length: Length, base: i8, slope: Small }
+
+fn curve_of(stretches: [Stretch]) -> Curve {
+  var curve = Curve.empty(3)
+  for stretch in stretches {
+    line = Line { base: stretch.base, slope: stretch.slope }
+    curve.extend_to(curve.end + stretch.length - 1, line)
+  }
+
+  curve
+}
+
+test "lines that cross between two levels each keep their own side" {
+  rising = curve_of([Stretch { length: 4, base: 0, slope: 2 }])
+  level = curve_of([Stretch { length: 5, base: 9, slope: 0 }])
+  expect lower_of(rising, level).segments == [
+    Segment { first: 3, last: 4, line: Line { base: 0, slope: 2 } },
+    Segment { first: 5, last: 7, line: Line { base: 9, slope: 0 } },
+  ]
+}
+
+test "lower_of has the lower cost at every level" (first: List<Stretch>, second: List<Stretch>) {
+  a = curve_of(first)
+  b = curve_of(second)
+  lower = lower_of(a, b)
+  for level in 0..=max(a.end, b.end) {
+    costs = [a.cost_at(level), b.cost_at(level)].filter_map(cost => cost)
+    expect lower.cost_at(level) == costs.min()
+  }
+}
+
+test "from drops only the earlier levels" (stretches: List<Stretch>, dropped: u8) {
+  curve = curve_of(stretches)
+  rest = curve.from(curve.start + dropped)
+  for level in 0..=curve.end {
+    expect rest.cost_at(level) == if level < rest.start { none } else { curve.cost_at(level) }
+  }
+}
