@@ -5,6 +5,7 @@ pub module
 
 import ./plan as plans
 import ./problem as problems
+import ./search { Search }
 
 pub type Problem = problems.Problem
 pub type Quantity = problems.Quantity
@@ -17,3 +18,8 @@ pub type Period = plans.Period
 pub type Draw = plans.Draw
 pub type Source = plans.Source
 pub type Costs = plans.Costs
+
+// Returns the cheapest schedule of orders that meets every period's demand.
+pub fn cheapest_plan(problem: Problem) -> Plan {
+  plans.plan_for(problem, Search(problem).cheapest_arrivals())
+}

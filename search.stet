@@ -1,0 +1,60 @@
+// The search over periods and levels. It goes forward to find the least cost of every level in
+// every period, and then back to find the orders that gave the least cost overall.
+
+import ./curve { Curve, Line }
+import ./problem { Problem, Quantity }
+import ./stage { Goal, Offer, Stage }
+
+// A problem, restated in levels.
+pub data Search { starting_level: Int, stages: List<Stage> }
+
+pub fn Search.new(problem: Problem) -> Search {
+  total_demand = problem.demand.sum()
+  var stages = List<Stage>(), floor = 0
+  for period, demand in problem.demand {
+    floor += demand
+    stages.push(Stage { floor, ceiling: total_demand, offers: offers_in(problem, period) })
+  }
+
+  Search { starting_level: min(problem.starting_stock, total_demand), stages }
+}
+
+// The orders that could arrive in a period.
+//
+// Each unit is charged for storage from its arrival to the end of the plan. That overcharges by the
+// storage that demand saves, which is the same for every schedule. In return, an order's cost
+// doesn't depend on when its units are used, so a higher level is never worse than a lower one.
+fn offers_in(problem: Problem, period: Int) -> List<Offer> {
+  if period < problem.delay { return [] }
+
+  storage = problem.holding_cost * (problem.demand.size - period)
+  rate = problem.unit_price + storage
+  [Offer { least: 1, most: Int.max_value(), fixed: problem.order_cost, rate }]
+}
+
+// Returns how much should arrive in each period. The demand has to be one that can be met.
+pub fn Search.cheapest_arrivals(self) -> List<Quantity> {
+  curves = @cost_curves()
+  final = curves[@stages.size]
+  budget = final.cost_at(final.start) else panic("it should be possible to meet the demand")
+
+  var goal = Goal { level: final.start, budget }
+  var arrivals: List<Quantity> = List.filled(@stages.size, 0)
+  for period in reverse 0..@stages.size {
+    step = @stages[period].retrace(curves[period], goal)
+    arrivals[period] = step.quantity
+    goal = step.remaining
+  }
+
+  arrivals
+}
+
+// The curve at the start of each period, and one more for the end of the last.
+fn Search.cost_curves(self) -> List<Curve> {
+  var free = Curve.empty(0)
+  free.extend_to(@starting_level, Line { base: 0, slope: 0 })
+
+  var curves: List<Curve> = [free]
+  for period, stage in @stages { curves.push(stage.advance(curves[period])) }
+  curves
+}
