@@ -5,7 +5,7 @@ pub module
 
 import ./plan as plans
 import ./problem as problems
-import ./search { Search }
+import ./search as searches { Search }
 
 pub type Problem = problems.Problem
 pub type Quantity = problems.Quantity
@@ -19,7 +19,11 @@ pub type Draw = plans.Draw
 pub type Source = plans.Source
 pub type Costs = plans.Costs
 
+pub type Shortfall = searches.Shortfall
+
 // Returns the cheapest schedule of orders that meets every period's demand.
-pub fn cheapest_plan(problem: Problem) -> Plan {
-  plans.plan_for(problem, Search(problem).cheapest_arrivals())
+pub fn cheapest_plan(problem: Problem) -> Plan fails searches.Shortfall {
+  search = Search(problem)
+  if search.first_shortfall() is some(shortfall) { fail shortfall }
+  plans.plan_for(problem, search.cheapest_arrivals())
 }

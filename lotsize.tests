@@ -36,3 +36,17 @@ test "large quantities are no harder than small ones" {
   plan = cheapest_plan(Problem { demand, order_cost: 2 * trillion, holding_cost: 1 })
   expect batches(plan) == [(0, 2 * trillion + 3), (2, 3 * trillion)]
 }
+
+test "stock that runs out before the first delivery is a shortfall" {
+  problem = Problem {
+    demand: [4, 0, 7, 5],
+    order_cost: 10,
+    holding_cost: 1,
+    delay: each(3, 4, Int.max_value()),
+    starting_stock: 9,
+  }
+
+  expect cheapest_plan(problem) fails Shortfall { period: 2, missing: 2 }
+}
+
+expect "{Shortfall { period: 2, missing: 1 }}" == "period 2 must fall short by 1 unit"

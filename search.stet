@@ -32,7 +32,28 @@ fn offers_in(problem: Problem, period: Int) -> List<Offer> {
   [Offer { least: 1, most: Int.max_value(), fixed: problem.order_cost, rate }]
 }
 
-// Returns how much should arrive in each period. The demand has to be one that can be met.
+// The demand can't be met. Some schedule serves every period before this one, and any that does
+// leaves this one at least `missing` units short.
+pub data Shortfall { period: Int, missing: Quantity }
+
+Shortfall is Shown {
+  fn text(self) -> Text {
+    "period {@period} must fall short by {@missing.with_noun("unit", "units")}"
+  }
+}
+
+// Orders as much as possible in every period, and finds the first in which that isn't enough.
+pub fn Search.first_shortfall(self) -> Shortfall? {
+  var level = @starting_level
+  for period, stage in @stages {
+    level += min(stage.largest_order(), stage.ceiling - level)
+    if level < stage.floor { return Shortfall { period, missing: stage.floor - level } }
+  }
+
+  none
+}
+
+// Returns how much should arrive in each period. There has to be no shortfall.
 pub fn Search.cheapest_arrivals(self) -> List<Quantity> {
   curves = @cost_curves()
   final = curves[@stages.size]

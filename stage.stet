@@ -25,6 +25,8 @@ pub data Goal { level: Int, budget: Int }
 // An order's quantity, or 0 for no order, and the goal that it leaves for the earlier periods.
 pub data Step { quantity: Int, remaining: Goal }
 
+pub fn Stage.largest_order(self) -> Int { @offers.map(offer => offer.most).max() else 0 }
+
 // Returns the curve for the end of this period, given the one for its start.
 pub fn Stage.advance(self, before: Curve) -> Curve {
   var after = before.from(@floor)
