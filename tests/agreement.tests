@@ -1,0 +1,40 @@
+// Compares the package with the model on small problems.
+
+import lotsize { Problem, Shortfall, cheapest_plan }
+import random
+
+import ./audit { audit }
+import ./model { best_by_trial }
+
+fn expect_agreement(problem: Problem) {
+  match best_by_trial(problem) {
+    :best(schedule) => {
+      plan = cheapest_plan(problem)
+      audit(problem, plan)
+      expect plan.costs.total == schedule.cost
+      expect plan.periods.map(period => Int(period.arrivals)) == schedule.arrivals
+    }
+    :short(period, missing) => expect cheapest_plan(problem) fails Shortfall { period, missing }
+  }
+}
+
+// The numbers are small and often 0, so that ties are common.
+fn small_problem(seed: u64) -> Problem {
+  var rng = random.new(seed)
+  Problem {
+    demand: List.filled_by(rng.below(8), _ => rng.below(5)),
+    order_cost: rng.below(4) * rng.below(8),
+    holding_cost: rng.below(4),
+    unit_price: rng.below(8),
+    delay: rng.below(2) * rng.below(4),
+    starting_stock: rng.below(2) * rng.below(10),
+  }
+}
+
+test "it agrees with the model on a fixed set of problems" {
+  expect_agreement(small_problem(u64(each(0..1000))))
+}
+
+test "it agrees with the model on generated problems" (seed: u64) {
+  expect_agreement(small_problem(seed))
+}

@@ -1,0 +1,60 @@
+// Checks a plan against the problem, as a user with a calculator would.
+
+import lotsize { Plan, Problem, Source }
+
+pub fn audit(problem: Problem, plan: Plan) {
+  audit_orders(problem, plan)
+  audit_stock(problem, plan)
+  audit_draws(problem, plan)
+  audit_costs(problem, plan)
+}
+
+fn audit_orders(problem: Problem, plan: Plan) {
+  for index, order in plan.orders {
+    expect order.placed >= 0 and order.arrives == order.placed + problem.delay
+    expect order.arrives < problem.demand.size
+    expect index == 0 or plan.orders[index - 1].arrives < order.arrives
+    expect order.quantity > 0
+    expect order.unit_price == problem.unit_price
+  }
+}
+
+fn audit_stock(problem: Problem, plan: Plan) {
+  expect plan.periods.map(period => period.demand) == problem.demand
+
+  var stock = Int(problem.starting_stock)
+  for at, period in plan.periods {
+    expect period.opening == stock
+    arriving = plan.orders.filter(order => order.arrives == at)
+    expect period.arrivals == arriving.sum(order => order.quantity)
+    stock += period.arrivals - period.demand
+    expect period.closing == stock and stock >= 0
+  }
+}
+
+data Lot { source: Source, arrived: Int, left: Int }
+
+fn audit_draws(problem: Problem, plan: Plan) {
+  var lots: List<Lot> = [Lot { source: :starting_stock, arrived: 0, left: problem.starting_stock }]
+  for index, order in plan.orders {
+    lots.push(Lot { source: :order(index), arrived: order.arrives, left: order.quantity })
+  }
+
+  for at, period in plan.periods {
+    expect period.served_by.sum(draw => draw.quantity) == period.demand
+    for draw in period.served_by {
+      edit oldest = lots.first_where(lot => lot.left > 0) else panic("no stock is left")
+      expect oldest.source == draw.source and oldest.arrived <= at
+      expect 0 < draw.quantity <= oldest.left
+      oldest.left -= draw.quantity
+    }
+  }
+}
+
+fn audit_costs(problem: Problem, plan: Plan) {
+  costs = plan.costs
+  expect costs.ordering == plan.orders.size * problem.order_cost
+  expect costs.purchase == plan.orders.sum(order => order.quantity * order.unit_price)
+  expect costs.holding == plan.periods.sum(period => period.closing) * problem.holding_cost
+  expect costs.total == costs.ordering + costs.purchase + costs.holding
+}

@@ -1,0 +1,48 @@
+// A slow planner, written from SPEC.md and NOTES.md. It tries every quantity in every period, and
+// shares no code with the package.
+
+import lotsize { Problem }
+
+pub type Outcome = best(Schedule) | short(Int, Int)
+
+pub data Schedule { cost: Int, arrivals: List<Int> }
+
+pub fn best_by_trial(problem: Problem) -> Outcome {
+  // Of the schedules that leave the same stock, only the best is worth continuing.
+  var schedules = Map<Int, Schedule>()
+  schedules[problem.starting_stock] = Schedule { cost: 0, arrivals: [] }
+
+  for period, demand in problem.demand {
+    var continued = Map<Int, Schedule>(), most_available = 0
+    for stock, schedule in schedules {
+      for quantity in quantities_to_try(problem, period) {
+        most_available = max(most_available, stock + quantity)
+        if stock + quantity < demand { continue }
+
+        left = stock + quantity - demand
+        cost = schedule.cost + order_charge(problem, quantity) + problem.holding_cost * left
+        longer = Schedule { cost, arrivals: schedule.arrivals + [quantity] }
+        if continued.get(left) is some(known) and rank(known) <= rank(longer) { continue }
+        continued[left] = longer
+      }
+    }
+
+    if continued.is_empty() { return :short(period, demand - most_available) }
+    schedules = continued
+  }
+
+  :best(schedules.values().min_by(rank) else panic("a schedule was kept in every period"))
+}
+
+// Ties go to the schedule with less arriving in the last period where they differ.
+fn rank(schedule: Schedule) -> (Int, List<Int>) { (schedule.cost, schedule.arrivals.reversed()) }
+
+// These go a little past the largest order that could be of use.
+fn quantities_to_try(problem: Problem, period: Int) -> List<Int> {
+  if period < problem.delay { return [0] }
+  List.filled_by(problem.demand[period..].sum() + 2, quantity => quantity)
+}
+
+fn order_charge(problem: Problem, quantity: Int) -> Int {
+  if quantity == 0 { 0 } else { problem.order_cost + quantity * problem.unit_price }
+}
