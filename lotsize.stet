@@ -20,9 +20,12 @@ pub type Source = plans.Source
 pub type Costs = plans.Costs
 
 pub type Shortfall = searches.Shortfall
+pub type InvalidProblem = problems.InvalidProblem
 
 // Returns the cheapest schedule of orders that meets every period's demand.
-pub fn cheapest_plan(problem: Problem) -> Plan fails searches.Shortfall {
+pub fn cheapest_plan(problem: Problem) -> Plan fails Shortfall | InvalidProblem {
+  if problem.fault() is some(fault) { fail fault }
+
   search = Search(problem)
   if search.first_shortfall() is some(shortfall) { fail shortfall }
   plans.plan_for(problem, search.cheapest_arrivals())

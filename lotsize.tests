@@ -50,3 +50,24 @@ test "stock that runs out before the first delivery is a shortfall" {
 }
 
 expect "{Shortfall { period: 2, missing: 1 }}" == "period 2 must fall short by 1 unit"
+
+test "a maximum batch makes stock build up ahead of a peak" {
+  problem = Problem { demand: [0, 1, 1, 23], order_cost: 5, holding_cost: 1, max_batch: 10 }
+  expect batches(cheapest_plan(problem)) == [(1, 5), (2, 10), (3, 10)]
+}
+
+test "a minimum batch may leave stock over" {
+  plan = cheapest_plan(Problem { demand: [4, 4, 4], order_cost: 1, holding_cost: 1, min_batch: 7 })
+  expect batches(plan) == [(0, 8), (2, 7)]
+  expect plan.periods[2].closing == 3
+}
+
+test "the shortfall is where full batches first fall behind" {
+  problem = Problem { demand: [2, 15, 14, 99], order_cost: 5, holding_cost: 1, max_batch: 10 }
+  expect cheapest_plan(problem) fails Shortfall { period: 2, missing: 1 }
+}
+
+test "batch limits that cross are refused" {
+  problem = Problem { demand: [1], order_cost: 5, holding_cost: 1, min_batch: 4, max_batch: 3 }
+  expect cheapest_plan(problem) fails :min_batch_above_max
+}

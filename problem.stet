@@ -27,4 +27,24 @@ pub data Problem {
 
   // What's already in stock when period 0 opens.
   starting_stock: Quantity = 0,
+
+  // The limits on the size of an order. A period has at most one order.
+  min_batch: Quantity = 0,
+  max_batch: Quantity? = none,
+}
+
+// Why a problem was refused without a search.
+pub type InvalidProblem = min_batch_above_max
+
+InvalidProblem is Shown {
+  fn text(self) -> Text {
+    match self {
+      :min_batch_above_max => "the minimum batch is larger than the maximum"
+    }
+  }
+}
+
+pub fn Problem.fault(self) -> InvalidProblem? {
+  if @max_batch is some(most) and @min_batch > most { return :min_batch_above_max }
+  none
 }

@@ -28,8 +28,10 @@ fn offers_in(problem: Problem, period: Int) -> List<Offer> {
   if period < problem.delay { return [] }
 
   storage = problem.holding_cost * (problem.demand.size - period)
-  rate = problem.unit_price + storage
-  [Offer { least: 1, most: Int.max_value(), fixed: problem.order_cost, rate }]
+  least = max(problem.min_batch, 1)
+  most = problem.max_batch else Int.max_value()
+  if least > most { return [] }
+  [Offer { least, most, fixed: problem.order_cost, rate: problem.unit_price + storage }]
 }
 
 // The demand can't be met. Some schedule serves every period before this one, and any that does

@@ -21,6 +21,7 @@ fn expect_agreement(problem: Problem) {
 // The numbers are small and often 0, so that ties are common.
 fn small_problem(seed: u64) -> Problem {
   var rng = random.new(seed)
+  min_batch = rng.below(2) * rng.below(7)
   Problem {
     demand: List.filled_by(rng.below(8), _ => rng.below(5)),
     order_cost: rng.below(4) * rng.below(8),
@@ -28,6 +29,8 @@ fn small_problem(seed: u64) -> Problem {
     unit_price: rng.below(8),
     delay: rng.below(2) * rng.below(4),
     starting_stock: rng.below(2) * rng.below(10),
+    min_batch,
+    max_batch: if rng.below(2) == 0 { none } else { min_batch + rng.below(6) },
   }
 }
 

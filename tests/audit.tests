@@ -14,7 +14,8 @@ fn audit_orders(problem: Problem, plan: Plan) {
     expect order.placed >= 0 and order.arrives == order.placed + problem.delay
     expect order.arrives < problem.demand.size
     expect index == 0 or plan.orders[index - 1].arrives < order.arrives
-    expect order.quantity > 0
+    expect order.quantity > 0 and order.quantity >= problem.min_batch
+    if problem.max_batch is some(most) { expect order.quantity <= most }
     expect order.unit_price == problem.unit_price
   }
 }

@@ -40,7 +40,11 @@ fn rank(schedule: Schedule) -> (Int, List<Int>) { (schedule.cost, schedule.arriv
 // These go a little past the largest order that could be of use.
 fn quantities_to_try(problem: Problem, period: Int) -> List<Int> {
   if period < problem.delay { return [0] }
-  List.filled_by(problem.demand[period..].sum() + 2, quantity => quantity)
+
+  useful = max(problem.demand[period..].sum(), problem.min_batch)
+  List.filled_by(useful + 2, quantity => quantity).filter(quantity => {
+    quantity == 0 or problem.min_batch <= quantity <= (problem.max_batch else quantity)
+  })
 }
 
 fn order_charge(problem: Problem, quantity: Int) -> Int {
