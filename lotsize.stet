@@ -8,6 +8,7 @@ import ./problem as problems
 import ./search as searches { Search }
 
 pub type Problem = problems.Problem
+pub type Discount = problems.Discount
 pub type Quantity = problems.Quantity
 pub type Money = problems.Money
 pub type Periods = problems.Periods

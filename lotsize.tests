@@ -71,3 +71,29 @@ test "batch limits that cross are refused" {
   problem = Problem { demand: [1], order_cost: 5, holding_cost: 1, min_batch: 4, max_batch: 3 }
   expect cheapest_plan(problem) fails :min_batch_above_max
 }
+
+fn with_discounts(take demand: List<Quantity>, take discounts: List<Discount>) -> Problem {
+  Problem { demand, order_cost: 5, holding_cost: 1, unit_price: 10, discounts }
+}
+
+test "a discount can make it cheaper to buy more than is needed" {
+  plan = cheapest_plan(with_discounts([90], [Discount { from: 100, unit_price: 8 }]))
+  expect plan.orders == [Order { placed: 0, arrives: 0, quantity: 100, unit_price: 8 }]
+  expect plan.costs == Costs { ordering: 5, purchase: 800, holding: 10, total: 815 }
+}
+
+test "a discount that saves less than the storage is passed over" {
+  plan = cheapest_plan(with_discounts([50, 0, 0, 50], [Discount { from: 100, unit_price: 9 }]))
+  expect batches(plan) == [(0, 50), (3, 50)]
+}
+
+test "a discount that raises the price is refused" {
+  first = Discount { from: 10, unit_price: 8 }
+  second = each(
+    Discount { from: 5, unit_price: 11 },
+    Discount { from: 10, unit_price: 9 },
+    Discount { from: 20, unit_price: 9 },
+  )
+
+  expect cheapest_plan(with_discounts([1], [first, second])) fails :discount_raises_price(1)
+}

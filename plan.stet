@@ -48,7 +48,7 @@ fn orders_for(problem: Problem, arrivals: [Quantity]) -> List<Order> {
   for arrives, quantity in arrivals {
     if quantity == 0 { continue }
     placed = arrives - problem.delay
-    orders.push(Order { placed, arrives, quantity, unit_price: problem.unit_price })
+    orders.push(Order { placed, arrives, quantity, unit_price: problem.price_for(quantity) })
   }
 
   orders

@@ -9,6 +9,9 @@ pub type Money = Int where it >= 0
 // A number of periods.
 pub type Periods = Int where it >= 0
 
+// An order of at least `from` units pays this price for all of its units.
+pub data Discount { from: Quantity, unit_price: Money }
+
 pub data Problem {
   // How many units each period needs. Periods are numbered from 0.
   demand: List<Quantity>,
@@ -19,8 +22,11 @@ pub data Problem {
   // The charge for each unit that's in stock at the end of a period.
   holding_cost: Money,
 
-  // The price of each unit.
+  // The price of each unit, before any discount.
   unit_price: Money = 0,
+
+  // In any order. A batch gets the best one that it's large enough for.
+  discounts: List<Discount> = [],
 
   // An order that's placed in period 0 arrives at the start of this period.
   delay: Periods = 0,
@@ -33,18 +39,38 @@ pub data Problem {
   max_batch: Quantity? = none,
 }
 
+// What each unit costs in an order of this size.
+pub fn Problem.price_for(self, quantity: Int) -> Money {
+  var price = @unit_price
+  for discount in @discounts {
+    if quantity >= discount.from { price = min(price, discount.unit_price) }
+  }
+
+  price
+}
+
 // Why a problem was refused without a search.
-pub type InvalidProblem = min_batch_above_max
+pub type InvalidProblem =
+  | min_batch_above_max
+
+  // This holds the discount's position. Such a price would never be charged, so a plan would seem
+  // cheaper than whoever gave it expects.
+  | discount_raises_price(Int)
 
 InvalidProblem is Shown {
   fn text(self) -> Text {
     match self {
       :min_batch_above_max => "the minimum batch is larger than the maximum"
+      :discount_raises_price(index) => "discount {index} raises the price"
     }
   }
 }
 
 pub fn Problem.fault(self) -> InvalidProblem? {
   if @max_batch is some(most) and @min_batch > most { return :min_batch_above_max }
+  for index, discount in @discounts {
+    if discount.unit_price > @price_for(discount.from) { return :discount_raises_price(index) }
+  }
+
   none
 }

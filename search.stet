@@ -2,7 +2,7 @@
 // every period, and then back to find the orders that gave the least cost overall.
 
 import ./curve { Curve, Line }
-import ./problem { Problem, Quantity }
+import ./problem { Discount, Problem, Quantity }
 import ./stage { Goal, Offer, Stage }
 
 // A problem, restated in levels.
@@ -28,10 +28,18 @@ fn offers_in(problem: Problem, period: Int) -> List<Offer> {
   if period < problem.delay { return [] }
 
   storage = problem.holding_cost * (problem.demand.size - period)
-  least = max(problem.min_batch, 1)
   most = problem.max_batch else Int.max_value()
-  if least > most { return [] }
-  [Offer { least, most, fixed: problem.order_cost, rate: problem.unit_price + storage }]
+
+  // A price needn't stop where the next begins, since the search takes the cheaper of two offers.
+  prices = [Discount { from: 0, unit_price: problem.unit_price }] + problem.discounts
+  var offers = List<Offer>()
+  for price in prices {
+    least = max(price.from, max(problem.min_batch, 1))
+    if least > most { continue }
+    offers.push(Offer { least, most, fixed: problem.order_cost, rate: price.unit_price + storage })
+  }
+
+  offers
 }
 
 // The demand can't be met. Some schedule serves every period before this one, and any that does

@@ -2,6 +2,8 @@
 
 import lotsize { Plan, Problem, Source }
 
+import ./model { price }
+
 pub fn audit(problem: Problem, plan: Plan) {
   audit_orders(problem, plan)
   audit_stock(problem, plan)
@@ -16,7 +18,7 @@ fn audit_orders(problem: Problem, plan: Plan) {
     expect index == 0 or plan.orders[index - 1].arrives < order.arrives
     expect order.quantity > 0 and order.quantity >= problem.min_batch
     if problem.max_batch is some(most) { expect order.quantity <= most }
-    expect order.unit_price == problem.unit_price
+    expect order.unit_price == price(problem, order.quantity)
   }
 }
 

@@ -41,12 +41,19 @@ fn rank(schedule: Schedule) -> (Int, List<Int>) { (schedule.cost, schedule.arriv
 fn quantities_to_try(problem: Problem, period: Int) -> List<Int> {
   if period < problem.delay { return [0] }
 
-  useful = max(problem.demand[period..].sum(), problem.min_batch)
+  var useful = max(problem.demand[period..].sum(), problem.min_batch)
+  for discount in problem.discounts { useful = max(useful, discount.from) }
   List.filled_by(useful + 2, quantity => quantity).filter(quantity => {
     quantity == 0 or problem.min_batch <= quantity <= (problem.max_batch else quantity)
   })
 }
 
 fn order_charge(problem: Problem, quantity: Int) -> Int {
-  if quantity == 0 { 0 } else { problem.order_cost + quantity * problem.unit_price }
+  if quantity == 0 { 0 } else { problem.order_cost + quantity * price(problem, quantity) }
+}
+
+// The price of the highest threshold that the quantity reaches.
+pub fn price(problem: Problem, quantity: Int) -> Int {
+  reached = problem.discounts.filter(discount => discount.from <= quantity)
+  reached.max_by(discount => discount.from)?.unit_price else problem.unit_price
 }
