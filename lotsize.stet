@@ -12,6 +12,7 @@ pub type Discount = problems.Discount
 pub type Quantity = problems.Quantity
 pub type Money = problems.Money
 pub type Periods = problems.Periods
+pub type ShelfLife = problems.ShelfLife
 
 pub type Plan = plans.Plan
 pub type Order = plans.Order

@@ -19,6 +19,10 @@ pub data Period {
   demand: Quantity,
   closing: Quantity,
 
+  // How much of the closing stock was past its shelf life in this period. It's never thrown away,
+  // so this includes what expired earlier.
+  expired: Quantity,
+
   // Where this period's demand comes from, oldest stock first.
   served_by: List<Draw>,
 }
@@ -31,15 +35,12 @@ pub type Source = starting_stock | order(Int)
 
 pub data Costs { ordering: Money, purchase: Money, holding: Money, total: Money }
 
-// What's left of the starting stock or of an order.
-data Lot { source: Source, left: Quantity }
-
 // The arrivals have to meet the demand.
 pub fn plan_for(problem: Problem, arrivals: [Quantity]) -> Plan {
   require arrivals.size == problem.demand.size
 
   orders = orders_for(problem, arrivals)
-  periods = periods_for(problem, arrivals, serve(problem, orders))
+  periods = periods_for(problem, arrivals, orders)
   Plan { orders, periods, costs: costs_of(problem, orders, periods) }
 }
 
@@ -54,42 +55,19 @@ fn orders_for(problem: Problem, arrivals: [Quantity]) -> List<Order> {
   orders
 }
 
-// Returns each period's draws. The oldest stock is always used first.
-fn serve(problem: Problem, orders: [Order]) -> List<List<Draw>> {
-  var lot = Lot { source: :starting_stock, left: problem.starting_stock }
-  var next_order = 0, served = List<List<Draw>>()
+fn periods_for(problem: Problem, arrivals: [Quantity], orders: [Order]) -> List<Period> {
+  var shelf = Shelf(problem, orders), periods = List<Period>(), opening = problem.starting_stock
   for period, demand in problem.demand {
-    var draws = List<Draw>(), needed = demand
-    while needed > 0 {
-      if lot.left > 0 {
-        quantity = min(needed, lot.left)
-        draws.push(Draw { source: lot.source, quantity })
-        lot.left -= quantity
-        needed -= quantity
-      } else if orders.get(next_order) is some(order) and order.arrives <= period {
-        lot = Lot { source: :order(next_order), left: order.quantity }
-        next_order += 1
-      } else {
-        panic("the arrivals should meet the demand")
-      }
-    }
-
-    served.push(draws)
-  }
-
-  served
-}
-
-fn periods_for(problem: Problem, arrivals: [Quantity], served: [List<Draw>]) -> List<Period> {
-  var periods = List<Period>(), opening = problem.starting_stock
-  for period, demand in problem.demand {
+    shelf.set_aside_expired(period)
+    served_by = shelf.draw(period, demand)
     closing = opening + arrivals[period] - demand
     periods.push(Period {
       opening,
       arrivals: arrivals[period],
       demand,
       closing,
-      served_by: served[period],
+      expired: shelf.expired,
+      served_by,
     })
 
     opening = closing
@@ -103,4 +81,51 @@ fn costs_of(problem: Problem, orders: [Order], periods: [Period]) -> Costs {
   purchase = orders.sum(order => order.quantity * order.unit_price)
   holding = periods.sum(period => period.closing * problem.holding_cost)
   Costs { ordering, purchase, holding, total: ordering + purchase + holding }
+}
+
+// What's left of the starting stock or of an order. It can be used in arrives..expires.
+data Lot { source: Source, arrives: Int, expires: Int, left: Quantity }
+
+// Holds every lot, oldest first. Those before `oldest` are used up or expired.
+type Shelf { lots: List<Lot>, oldest: Size = 0, expired: Quantity = 0 }
+
+fn Shelf.new(problem: Problem, orders: [Order]) -> Shelf {
+  var lots = List<Lot>()
+  lots.push(Lot {
+    source: :starting_stock,
+    arrives: 0,
+    expires: problem.starting_expiry(),
+    left: problem.starting_stock,
+  })
+
+  for index, order in orders {
+    expires = problem.expiry(order.arrives)
+    lots.push(Lot { source: :order(index), arrives: order.arrives, expires, left: order.quantity })
+  }
+
+  Shelf { lots }
+}
+
+fn Shelf.set_aside_expired(edit self, period: Int) {
+  while @oldest < @lots.size and @lots[@oldest].expires <= period {
+    @expired += @lots[@oldest].left
+    @oldest += 1
+  }
+}
+
+// Takes a period's demand from the oldest lots.
+fn Shelf.draw(edit self, period: Int, demand: Quantity) -> List<Draw> {
+  var draws = List<Draw>(), needed = demand
+  while needed > 0 {
+    edit lot = @lots.get(@oldest) else panic("the arrivals should meet the demand")
+    if not (lot.arrives <= period < lot.expires) { panic("the oldest lot should be usable") }
+
+    quantity = min(needed, lot.left)
+    if quantity > 0 { draws.push(Draw { source: lot.source, quantity }) }
+    lot.left -= quantity
+    needed -= quantity
+    if lot.left == 0 { @oldest += 1 }
+  }
+
+  draws
 }

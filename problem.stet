@@ -9,6 +9,9 @@ pub type Money = Int where it >= 0
 // A number of periods.
 pub type Periods = Int where it >= 0
 
+// A number of periods, counting the one in which the stock arrives.
+pub type ShelfLife = Int where it >= 1
+
 // An order of at least `from` units pays this price for all of its units.
 pub data Discount { from: Quantity, unit_price: Money }
 
@@ -37,6 +40,27 @@ pub data Problem {
   // The limits on the size of an order. A period has at most one order.
   min_batch: Quantity = 0,
   max_batch: Quantity? = none,
+
+  // With a shelf life of 1, stock can only be used in the period in which it arrives.
+  shelf_life: ShelfLife? = none,
+
+  // How many periods before period 0 the starting stock arrived.
+  starting_stock_age: Periods = 0,
+}
+
+// The first period in which an order that arrives in this one can't be used, or the number of
+// periods if it lasts through them all.
+pub fn Problem.expiry(self, arrives: Int) -> Int {
+  require 0 <= arrives < @demand.size
+
+  life = @shelf_life else return @demand.size
+  arrives + min(life, @demand.size - arrives)
+}
+
+// The same for the starting stock.
+pub fn Problem.starting_expiry(self) -> Int {
+  life = @shelf_life else return @demand.size
+  (life - @starting_stock_age).clamp(0, @demand.size)
 }
 
 // What each unit costs in an order of this size.

@@ -9,14 +9,22 @@ import ./stage { Goal, Offer, Stage }
 pub data Search { starting_level: Int, stages: List<Stage> }
 
 pub fn Search.new(problem: Problem) -> Search {
-  total_demand = problem.demand.sum()
-  var stages = List<Stage>(), floor = 0
-  for period, demand in problem.demand {
-    floor += demand
-    stages.push(Stage { floor, ceiling: total_demand, offers: offers_in(problem, period) })
+  var demand_before: List<Int> = [0]
+  for period, demand in problem.demand { demand_before.push(demand_before[period] + demand) }
+
+  // The oldest stock is used first, so a lot that expires before it's used up has provided for all
+  // the demand until then. A ceiling is therefore all that the search has to know of ages.
+  var stages = List<Stage>()
+  for period in 0..problem.demand.size {
+    stages.push(Stage {
+      floor: demand_before[period + 1],
+      ceiling: demand_before[problem.expiry(period)],
+      offers: offers_in(problem, period),
+    })
   }
 
-  Search { starting_level: min(problem.starting_stock, total_demand), stages }
+  starting_level = min(problem.starting_stock, demand_before[problem.starting_expiry()])
+  Search { starting_level, stages }
 }
 
 // The orders that could arrive in a period.

@@ -33,6 +33,8 @@ fn small_problem(seed: u64) -> Problem {
     starting_stock: rng.below(2) * rng.below(10),
     min_batch,
     max_batch: if rng.below(2) == 0 { none } else { min_batch + rng.below(6) },
+    shelf_life: if rng.below(3) == 0 { none } else { 1 + rng.below(4) },
+    starting_stock_age: rng.below(2) * rng.below(4),
   }
 }
 

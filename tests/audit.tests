@@ -38,7 +38,9 @@ fn audit_stock(problem: Problem, plan: Plan) {
 data Lot { source: Source, arrived: Int, left: Int }
 
 fn audit_draws(problem: Problem, plan: Plan) {
-  var lots: List<Lot> = [Lot { source: :starting_stock, arrived: 0, left: problem.starting_stock }]
+  var lots = List<Lot>()
+  arrived = -problem.starting_stock_age
+  lots.push(Lot { source: :starting_stock, arrived, left: problem.starting_stock })
   for index, order in plan.orders {
     lots.push(Lot { source: :order(index), arrived: order.arrives, left: order.quantity })
   }
@@ -46,12 +48,19 @@ fn audit_draws(problem: Problem, plan: Plan) {
   for at, period in plan.periods {
     expect period.served_by.sum(draw => draw.quantity) == period.demand
     for draw in period.served_by {
-      edit oldest = lots.first_where(lot => lot.left > 0) else panic("no stock is left")
+      edit oldest = lots.first_where(lot => lot.left > 0 and not has_expired(problem, lot, at))
+        else panic("no fresh stock is left")
       expect oldest.source == draw.source and oldest.arrived <= at
       expect 0 < draw.quantity <= oldest.left
       oldest.left -= draw.quantity
     }
+
+    expect period.expired == lots.filter(lot => has_expired(problem, lot, at)).sum(lot => lot.left)
   }
+}
+
+fn has_expired(problem: Problem, lot: Lot, period: Int) -> Bool {
+  problem.shelf_life is some(life) and period - lot.arrived >= life
 }
 
 fn audit_costs(problem: Problem, plan: Plan) {

@@ -7,20 +7,30 @@ pub type Outcome = best(Schedule) | short(Int, Int)
 
 pub data Schedule { cost: Int, arrivals: List<Int> }
 
+// How many more periods each usable unit can be used in, counting the current one. Oldest first.
+type Shelf = List<Int>
+
 pub fn best_by_trial(problem: Problem) -> Outcome {
-  // Of the schedules that leave the same stock, only the best is worth continuing.
-  var schedules = Map<Int, Schedule>()
-  schedules[problem.starting_stock] = Schedule { cost: 0, arrivals: [] }
+  // Of the schedules that leave the same shelf, only the best is worth continuing.
+  var schedules = Map<Shelf, Schedule>()
+  schedules[units(problem, problem.starting_stock, -problem.starting_stock_age, 0)] = Schedule {
+    cost: 0,
+    arrivals: [],
+  }
 
   for period, demand in problem.demand {
-    var continued = Map<Int, Schedule>(), most_available = 0
-    for stock, schedule in schedules {
+    var continued = Map<Shelf, Schedule>(), most_available = 0
+    for shelf, schedule in schedules {
       for quantity in quantities_to_try(problem, period) {
-        most_available = max(most_available, stock + quantity)
-        if stock + quantity < demand { continue }
+        stock = shelf + units(problem, quantity, period, period)
+        usable = stock.filter(life => life > 0)
+        most_available = max(most_available, usable.size)
+        if usable.size < demand { continue }
 
-        left = stock + quantity - demand
-        cost = schedule.cost + order_charge(problem, quantity) + problem.holding_cost * left
+        // An expired unit is never used, so it's in every closing stock from here on.
+        left: Shelf = usable[demand..].map(life => life - 1)
+        stored = left.size + (stock.size - usable.size) * (problem.demand.size - period)
+        cost = schedule.cost + order_charge(problem, quantity) + problem.holding_cost * stored
         longer = Schedule { cost, arrivals: schedule.arrivals + [quantity] }
         if continued.get(left) is some(known) and rank(known) <= rank(longer) { continue }
         continued[left] = longer
@@ -32,6 +42,11 @@ pub fn best_by_trial(problem: Problem) -> Outcome {
   }
 
   :best(schedules.values().min_by(rank) else panic("a schedule was kept in every period"))
+}
+
+fn units(problem: Problem, quantity: Int, arrived: Int, now: Int) -> Shelf {
+  life = problem.shelf_life else return List.filled(quantity, problem.demand.size - now)
+  List.filled(quantity, min(arrived + life, problem.demand.size) - now)
 }
 
 // Ties go to the schedule with less arriving in the last period where they differ.
