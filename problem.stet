@@ -81,11 +81,15 @@ pub type InvalidProblem =
   // cheaper than whoever gave it expects.
   | discount_raises_price(Int)
 
+  // Some schedule's cost or stock might not fit in an Int.
+  | too_large
+
 InvalidProblem is Shown {
   fn text(self) -> Text {
     match self {
       :min_batch_above_max => "the minimum batch is larger than the maximum"
       :discount_raises_price(index) => "discount {index} raises the price"
+      :too_large => "the costs or quantities could add up to more than 10^18"
     }
   }
 }
@@ -96,5 +100,19 @@ pub fn Problem.fault(self) -> InvalidProblem? {
     if discount.unit_price > @price_for(discount.from) { return :discount_raises_price(index) }
   }
 
-  none
+  if @cost_bound() is some(bound) and bound <= max_total { none } else { :too_large }
+}
+
+// An Int holds nine times this, which leaves room for the search to add and subtract a few costs.
+const max_total = 1_000_000_000_000_000_000
+
+// At least as much as any cost or stock that the search considers, or none if it overflows. It
+// supposes that every period has an order which overshoots as far as a minimum batch or a discount
+// could call for, and that every unit is bought at full price and stored from first to last.
+fn Problem.cost_bound(self) -> i128? {
+  periods = i128(@demand.size)
+  overshoot = max(@min_batch, @discounts.map(discount => discount.from).max() else 0)
+  units = @starting_stock + @demand.sum(demand => i128(demand)) + periods * max(overshoot, 1)
+  rate = max(@unit_price + periods * @holding_cost, 1)
+  (try units.checked_mul(rate)).checked_add(periods * @order_cost)
 }

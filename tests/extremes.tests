@@ -1,0 +1,69 @@
+// Numbers near the limits of an Int have to give a sound plan or a refusal, and never a panic.
+
+import lotsize { Discount, InvalidProblem, Problem, Shortfall, cheapest_plan }
+import random
+
+import ./audit { audit }
+
+const quintillion = 1_000_000_000_000_000_000
+
+test "totals of up to 10^18 are accepted, and larger ones are refused" {
+  problem = Problem { demand: [quintillion / 2 - 1], order_cost: 0, holding_cost: 0, unit_price: 2 }
+  expect cheapest_plan(problem).costs.total == quintillion - 2
+  expect cheapest_plan(Problem { ..problem, order_cost: 1 }) fails :too_large
+}
+
+test "demand that overflows is refused even if it's free" {
+  most = Int.max_value()
+  problem = Problem { demand: [most, most], order_cost: 0, holding_cost: 0 }
+  expect cheapest_plan(problem) fails :too_large
+}
+
+test "limits and ages may be as large as an Int" {
+  most = Int.max_value()
+  plan = cheapest_plan(Problem {
+    demand: [1, 1, 1],
+    order_cost: 9,
+    holding_cost: 1,
+    starting_stock: 5,
+    max_batch: most,
+    shelf_life: most,
+    starting_stock_age: most - 1,
+  })
+
+  expect plan.periods.map(period => (period.arrivals, period.expired)) == [(0, 0), (2, 4), (0, 4)]
+}
+
+test "any problem at all is planned or refused" (problem: Problem) {
+  plan = cheapest_plan(problem) catch _ { return }
+  audit(problem, plan)
+}
+
+// Doubles the costs until they're refused, so the last plan is within a factor of 2 of the limit.
+test "costs just under the limit don't overflow" (seed: u64) {
+  var rng = random.new(seed)
+  size = 1 << rng.below(50)
+  var problem = Problem {
+    demand: List.filled_by(1 + rng.below(6), _ => rng.below(size)),
+    order_cost: 1 + rng.below(size),
+    holding_cost: rng.below(3),
+    unit_price: 1 + rng.below(9),
+    discounts: [Discount { from: rng.below(2 * size), unit_price: rng.below(2) }],
+    min_batch: rng.below(size),
+    max_batch: if rng.below(2) == 0 { none } else { size + rng.below(size) },
+    shelf_life: 1 + rng.below(6),
+  }
+
+  loop {
+    plan = cheapest_plan(problem) catch e {
+      expect e is InvalidProblem(:too_large)
+      return
+    }
+
+    audit(problem, plan)
+    problem.order_cost *= 2
+    problem.holding_cost *= 2
+    problem.unit_price *= 2
+    problem.discounts[0].unit_price *= 2
+  }
+}
