@@ -44,6 +44,23 @@ pub fn Curve.from(self, start: Int) -> Curve {
   rest
 }
 
+// Keeps the curve up to and including edge, and replaces the rest with the highest line of this
+// slope that's nowhere above it.
+pub fn Curve.straightened_after(self, edge: Int, slope: Int) -> Curve {
+  var straightened = Curve.empty(@start), base = Int.max_value()
+  for segment in @segments {
+    straightened.extend_to(min(segment.last, edge), segment.line)
+    if segment.last <= edge { continue }
+
+    for level in [max(segment.first, edge + 1), segment.last] {
+      base = min(base, segment.line.at(level) - slope * level)
+    }
+  }
+
+  straightened.extend_to(@end - 1, Line { base, slope })
+  straightened
+}
+
 // Has the lower cost wherever both curves have one, and goes as far as the longer of them.
 pub fn lower_of(a: Curve, b: Curve) -> Curve {
   require a.start == b.start

@@ -38,3 +38,22 @@ test "from drops only the earlier levels" (stretches: List<Stretch>, dropped: u8
     expect rest.cost_at(level) == if level < rest.start { none } else { curve.cost_at(level) }
   }
 }
+
+test "straightening keeps the costs up to the edge, and raises none after it" (
+  stretches: List<Stretch>,
+  edge: Length,
+  slope: Small,
+) {
+  curve = curve_of(stretches)
+  straightened = curve.straightened_after(edge, slope)
+  expect straightened.start == curve.start and straightened.end == curve.end
+
+  var gaps = List<Int>()
+  for level in curve.start..curve.end {
+    cost = curve.cost_at(level) else panic("the level is in range")
+    lowered = straightened.cost_at(level) else panic("the level is in range")
+    if level <= edge { expect lowered == cost } else { gaps.push(cost - lowered) }
+  }
+
+  expect gaps.is_empty() or gaps.min() == 0
+}

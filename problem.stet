@@ -108,11 +108,13 @@ const max_total = 1_000_000_000_000_000_000
 
 // At least as much as any cost or stock that the search considers, or none if it overflows. It
 // supposes that every period has an order which overshoots as far as a minimum batch or a discount
-// could call for, and that every unit is bought at full price and stored from first to last.
+// could call for, and that every unit is bought at full price, stored from first to last, and
+// charged its share of a full batch's fixed cost besides.
 fn Problem.cost_bound(self) -> i128? {
   periods = i128(@demand.size)
   overshoot = max(@min_batch, @discounts.map(discount => discount.from).max() else 0)
   units = @starting_stock + @demand.sum(demand => i128(demand)) + periods * max(overshoot, 1)
-  rate = max(@unit_price + periods * @holding_cost, 1)
+  fixed_share = @order_cost / max(@max_batch else Int.max_value(), 1)
+  rate = max(@unit_price + periods * @holding_cost + fixed_share, 1)
   (try units.checked_mul(rate)).checked_add(periods * @order_cost)
 }

@@ -72,28 +72,50 @@ pub fn Search.first_shortfall(self) -> Shortfall? {
 }
 
 // Returns how much should arrive in each period. There has to be no shortfall.
-pub fn Search.cheapest_arrivals(self) -> List<Quantity> {
-  curves = @cost_curves()
-  final = curves[@stages.size]
-  budget = final.cost_at(final.start) else panic("it should be possible to meet the demand")
+//
+// With a maximum batch, most of a curve's segments are for stock that would last far longer than
+// any good plan holds it. So curves are only kept exact for a window of periods ahead, and past
+// that their costs are understated. A real schedule that costs no more than the understated minimum
+// must be the cheapest. If there's none, the window was too short.
+pub fn Search.cheapest_arrivals(self, first_window: Int = 8) -> List<Quantity> {
+  require first_window >= 1
 
-  var goal = Goal { level: final.start, budget }
+  var window = first_window
+  loop {
+    if @retrace(@cost_curves(window)) is some(arrivals) { return arrivals }
+    if window >= @stages.size { panic("exact curves should always lead back to a schedule") }
+    window *= 2
+  }
+}
+
+// The curve at the start of each period, and one more for the end of the last.
+fn Search.cost_curves(self, window: Int) -> List<Curve> {
+  var free = Curve.empty(0)
+  free.extend_to(@starting_level, Line { base: 0, slope: 0 })
+
+  var curves: List<Curve> = [free]
+  for period, stage in @stages {
+    var curve = stage.advance(curves[period])
+    if @stages.get(period + window) is some(later) and stage.best_rate() is some(rate) {
+      curve = curve.straightened_after(later.floor, rate)
+    }
+
+    curves.push(curve)
+  }
+
+  curves
+}
+
+// Goes back through the periods to find a schedule that costs no more than the last curve says.
+fn Search.retrace(self, curves: [Curve]) -> List<Quantity>? {
+  final = curves[@stages.size]
+  var goal = Goal { level: final.start, budget: try final.cost_at(final.start) }
   var arrivals: List<Quantity> = List.filled(@stages.size, 0)
   for period in reverse 0..@stages.size {
-    step = @stages[period].retrace(curves[period], goal)
+    step = try @stages[period].retrace(curves[period], goal)
     arrivals[period] = step.quantity
     goal = step.remaining
   }
 
   arrivals
-}
-
-// The curve at the start of each period, and one more for the end of the last.
-fn Search.cost_curves(self) -> List<Curve> {
-  var free = Curve.empty(0)
-  free.extend_to(@starting_level, Line { base: 0, slope: 0 })
-
-  var curves: List<Curve> = [free]
-  for period, stage in @stages { curves.push(stage.advance(curves[period])) }
-  curves
 }

@@ -27,6 +27,11 @@ pub data Step { quantity: Int, remaining: Goal }
 
 pub fn Stage.largest_order(self) -> Int { @offers.map(offer => offer.most).max() else 0 }
 
+// The least that a unit can cost, with its share of the fixed charge, rounded down.
+pub fn Stage.best_rate(self) -> Int? {
+  @offers.map(offer => offer.rate + offer.fixed / offer.most).min()
+}
+
 // Returns the curve for the end of this period, given the one for its start.
 pub fn Stage.advance(self, before: Curve) -> Curve {
   var after = before.from(@floor)
@@ -39,6 +44,8 @@ pub fn Stage.advance(self, before: Curve) -> Curve {
 
 // Halving keeps the two curves of each merge alike in size, so n segments take n log n steps.
 fn Stage.order_from_any(self, segments: [Segment], offer: Offer) -> Curve {
+  claim terminates
+
   if segments.is_empty() { return Curve.empty(@floor) }
   if segments.size == 1 { return @order_from(segments[0], offer) }
 
@@ -79,8 +86,8 @@ fn from_level(earlier: Line, offer: Offer, level: Int) -> Line {
   Line { base: earlier.at(level) + offer.cost(-level), slope: offer.rate }
 }
 
-// Finds the smallest order that meets a goal, which has to be a point on `@advance(before)`.
-pub fn Stage.retrace(self, before: Curve, goal: Goal) -> Step {
+// Finds the smallest order that meets a goal, if any does.
+pub fn Stage.retrace(self, before: Curve, goal: Goal) -> Step? {
   if before.cost_at(goal.level) is some(cost) and cost <= goal.budget {
     return Step { quantity: 0, remaining: goal }
   }
@@ -101,5 +108,5 @@ pub fn Stage.retrace(self, before: Curve, goal: Goal) -> Step {
     }
   }
 
-  steps.min_by(step => step.quantity) else panic("some order should give each point on a curve")
+  steps.min_by(step => step.quantity)
 }

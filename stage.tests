@@ -49,7 +49,7 @@ test "a stage agrees with trying every quantity" (
     best = best_by_trial(before, stage.offers, level)
     expect after.cost_at(level) == best.map(found => found.0)
     if best is some((budget, quantity)) {
-      expect stage.retrace(before, Goal { level, budget }).quantity == quantity
+      expect stage.retrace(before, Goal { level, budget })?.quantity == quantity
     }
   }
 }

@@ -1,6 +1,6 @@
 // Numbers near the limits of an Int have to give a sound plan or a refusal, and never a panic.
 
-import lotsize { Discount, InvalidProblem, Problem, Shortfall, cheapest_plan }
+import lotsize { Discount, InvalidProblem, Problem, Quantity, Shortfall, cheapest_plan }
 import random
 
 import ./audit { audit }
@@ -44,14 +44,14 @@ test "costs just under the limit don't overflow" (seed: u64) {
   var rng = random.new(seed)
   size = 1 << rng.below(50)
   var problem = Problem {
-    demand: List.filled_by(1 + rng.below(6), _ => rng.below(size)),
+    demand: List.filled_by(1 + rng.below(14), _ => rng.below(size)),
     order_cost: 1 + rng.below(size),
     holding_cost: rng.below(3),
     unit_price: 1 + rng.below(9),
     discounts: [Discount { from: rng.below(2 * size), unit_price: rng.below(2) }],
     min_batch: rng.below(size),
     max_batch: if rng.below(2) == 0 { none } else { size + rng.below(size) },
-    shelf_life: 1 + rng.below(6),
+    shelf_life: 1 + rng.below(14),
   }
 
   loop {
@@ -66,4 +66,17 @@ test "costs just under the limit don't overflow" (seed: u64) {
     problem.unit_price *= 2
     problem.discounts[0].unit_price *= 2
   }
+}
+
+test "the fixed charge per unit of a full batch counts toward the limit" {
+  demand: List<Quantity> = List.filled_by(20, period => if period == 0 { 1 << 40 } else { 1 })
+  problem = Problem {
+    demand,
+    order_cost: 1 << 40,
+    holding_cost: 0,
+    starting_stock: (1 << 40) + 15,
+    max_batch: 1,
+  }
+
+  expect cheapest_plan(problem) fails :too_large
 }

@@ -1,0 +1,29 @@
+import random
+
+// These are too long for the model, and long enough for a window to matter.
+test "the window doesn't change the answer" (seed: u64) {
+  var rng = random.new(seed)
+  size = 1 + rng.below(50)
+  problem = Problem {
+    demand: List.filled_by(rng.below(30), _ => rng.below(2 * size)),
+    order_cost: rng.below(40 * size),
+    holding_cost: rng.below(4),
+    unit_price: 20,
+    discounts: [Discount { from: rng.below(4 * size), unit_price: 10 + rng.below(10) }],
+    starting_stock: 2 * size,
+    min_batch: rng.below(size),
+    max_batch: if rng.below(4) == 0 { none } else { 2 * size + rng.below(3 * size) },
+    shelf_life: 1 + rng.below(40),
+  }
+
+  search = Search(problem)
+  expect search.first_shortfall() is none
+  expect search.cheapest_arrivals(first_window: 1) == search.cheapest_arrivals(first_window: 30)
+}
+
+test "a window that's too short for a distant peak is widened" {
+  demand: List<Quantity> = List.filled_by(40, period => if period == 39 { 351 } else { 0 })
+  search = Search(Problem { demand, order_cost: 1000, holding_cost: 1, max_batch: 10 })
+  expect search.retrace(search.cost_curves(8)) is none
+  expect search.cheapest_arrivals() == List.filled(4, 0) + [1] + List.filled(35, 10)
+}
