@@ -12,3 +12,8 @@
 4. The costs that I'm shown are what those orders and that stock really cost.
 5. No other schedule that meets my demand is cheaper.
 6. I'm told that demand can't be met only when that's so, and the period named is the earliest that must fall short.
+
+## Other rules
+- Of equally cheap schedules, the one that's returned has less arriving in the last period where they differ. So with free storage, orders come early.
+- Stock that's left at the end has no resale value, and the starting stock's purchase isn't part of the costs.
+- An invalid problem is refused even if its demand couldn't be met either.

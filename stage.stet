@@ -43,6 +43,7 @@ pub fn Stage.advance(self, before: Curve) -> Curve {
 }
 
 // Halving keeps the two curves of each merge alike in size, so n segments take n log n steps.
+// allow(deep-input): each call has half of the segments, so there are at most 49 levels.
 fn Stage.order_from_any(self, segments: [Segment], offer: Offer) -> Curve {
   claim terminates
 
