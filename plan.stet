@@ -1,6 +1,7 @@
 // Turns the quantity that arrives in each period into a full account of orders, stock and costs.
 
 import ./problem { Money, Problem, Quantity }
+import ./rules
 
 pub data Plan {
   // The orders, earliest first.
@@ -38,6 +39,9 @@ pub data Costs { ordering: Money, purchase: Money, holding: Money, total: Money 
 // The arrivals have to meet the demand.
 pub fn plan_for(problem: Problem, arrivals: [Quantity]) -> Plan {
   require arrivals.size == problem.demand.size
+  claim rules.stock_balances(problem, result) and rules.costs_add_up(problem, result)
+  claim rules.serves_fresh(problem, result.orders, result.periods)
+  claim rules.uses_nothing_twice(problem, result.orders, result.periods)
 
   orders = orders_for(problem, arrivals)
   periods = periods_for(problem, arrivals, orders)
@@ -45,8 +49,16 @@ pub fn plan_for(problem: Problem, arrivals: [Quantity]) -> Plan {
 }
 
 fn orders_for(problem: Problem, arrivals: [Quantity]) -> List<Order> {
+  claim every at, quantity in arrivals { rules.arriving(result, at) == quantity }
+  claim every order in result { is_order_for(problem, arrivals, order) }
+
   var orders = List<Order>()
   for arrives, quantity in arrivals {
+    invariant every order in orders { is_order_for(problem, arrivals, order) }
+    invariant every at, wanted in arrivals {
+      rules.arriving(orders, at) == if at < arrives { wanted } else { 0 }
+    }
+
     if quantity == 0 { continue }
     placed = arrives - problem.delay
     orders.push(Order { placed, arrives, quantity, unit_price: problem.price_for(quantity) })
@@ -55,9 +67,41 @@ fn orders_for(problem: Problem, arrivals: [Quantity]) -> List<Order> {
   orders
 }
 
+spec fn is_order_for(problem: Problem, arrivals: [Quantity], order: Order) -> Bool {
+  0 <= order.arrives < arrivals.size
+    and order.placed == order.arrives - problem.delay
+    and order.quantity == arrivals[order.arrives]
+    and order.quantity > 0
+    and order.unit_price == rules.best_price(problem.unit_price, problem.discounts, order.quantity)
+}
+
+spec fn follows(problem: Problem, arrivals: [Quantity], periods: [Period]) -> Bool {
+  periods.size <= problem.demand.size
+    and periods.size <= arrivals.size
+    and every at, period in periods {
+      period.opening == (if at == 0 { problem.starting_stock } else { periods[at - 1].closing })
+        and period.arrivals == arrivals[at]
+        and period.demand == problem.demand[at]
+        and period.closing == period.opening + period.arrivals - period.demand
+    }
+}
+
 fn periods_for(problem: Problem, arrivals: [Quantity], orders: [Order]) -> List<Period> {
+  claim result.size == problem.demand.size and follows(problem, arrivals, result)
+  claim rules.serves_fresh(problem, orders, result)
+  claim rules.uses_nothing_twice(problem, orders, result)
+
   var shelf = Shelf(problem, orders), periods = List<Period>(), opening = problem.starting_stock
   for period, demand in problem.demand {
+    invariant periods.size == period and follows(problem, arrivals, periods)
+    invariant opening
+      == if period == 0 { problem.starting_stock } else { periods[period - 1].closing }
+    invariant rules.serves_fresh(problem, orders, periods)
+    invariant shelf.describes(problem, orders)
+    invariant every at, lot in shelf.lots {
+      lot.left + rules.used(periods, lot.source) == lot_size(problem, orders, at)
+    }
+
     shelf.set_aside_expired(period)
     served_by = shelf.draw(period, demand)
     closing = opening + arrivals[period] - demand
@@ -89,7 +133,32 @@ data Lot { source: Source, arrives: Int, expires: Int, left: Quantity }
 // Holds every lot, oldest first. Those before `oldest` are used up or expired.
 type Shelf { lots: List<Lot>, oldest: Size = 0, expired: Quantity = 0 }
 
+// The starting stock is lot 0, and the orders follow it.
+spec fn is_source_of(source: Source, lot: Int) -> Bool {
+  match source {
+    :starting_stock => lot == 0
+    :order(index) => lot >= 1 and index == lot - 1
+  }
+}
+
+spec fn lot_size(problem: Problem, orders: [Order], lot: Int) -> Int {
+  if 1 <= lot <= orders.size { orders[lot - 1].quantity } else { problem.starting_stock }
+}
+
+spec fn is_lot(problem: Problem, orders: [Order], at: Int, lot: Lot) -> Bool {
+  is_source_of(lot.source, at) and every period in lot.arrives..lot.expires {
+    rules.can_serve(problem, orders, lot.source, period)
+  }
+}
+
+spec fn Shelf.describes(self, problem: Problem, orders: [Order]) -> Bool {
+  @lots.size == orders.size + 1 and every at, lot in @lots { is_lot(problem, orders, at, lot) }
+}
+
 fn Shelf.new(problem: Problem, orders: [Order]) -> Shelf {
+  claim result.describes(problem, orders)
+  claim every at, lot in result.lots { lot.left == lot_size(problem, orders, at) }
+
   var lots = List<Lot>()
   lots.push(Lot {
     source: :starting_stock,
@@ -99,6 +168,11 @@ fn Shelf.new(problem: Problem, orders: [Order]) -> Shelf {
   })
 
   for index, order in orders {
+    invariant lots.size == index + 1
+    invariant every at, lot in lots {
+      is_lot(problem, orders, at, lot) and lot.left == lot_size(problem, orders, at)
+    }
+
     expires = problem.expiry(order.arrives)
     lots.push(Lot { source: :order(index), arrives: order.arrives, expires, left: order.quantity })
   }
@@ -113,10 +187,35 @@ fn Shelf.set_aside_expired(edit self, period: Int) {
   }
 }
 
+// Whether the lots differ only by what the draws took from them.
+spec fn gave(before: [Lot], after: [Lot], draws: [Draw]) -> Bool {
+  after.size == before.size and every at, lot in before {
+    after[at].source == lot.source
+      and after[at].arrives == lot.arrives
+      and after[at].expires == lot.expires
+      and after[at].left == lot.left - rules.drawn(draws, lot.source)
+  }
+}
+
+spec fn are_in_date(lots: [Lot], draws: [Draw], period: Int) -> Bool {
+  every draw in draws {
+    any lot in lots {
+      lot.source == draw.source and lot.arrives <= period < lot.expires
+    }
+  }
+}
+
 // Takes a period's demand from the oldest lots.
 fn Shelf.draw(edit self, period: Int, demand: Quantity) -> List<Draw> {
+  proved require every at, lot in @lots { is_source_of(lot.source, at) }
+  claim result.sum(draw => draw.quantity) == demand
+  claim gave(old @lots, @lots, result) and are_in_date(old @lots, result, period)
+
   var draws = List<Draw>(), needed = demand
   while needed > 0 {
+    invariant draws.sum(draw => draw.quantity) == demand - needed
+    invariant gave(old @lots, @lots, draws) and are_in_date(old @lots, draws, period)
+
     edit lot = @lots.get(@oldest) else panic("the arrivals should meet the demand")
     if not (lot.arrives <= period < lot.expires) { panic("the oldest lot should be usable") }
 

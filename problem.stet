@@ -1,5 +1,7 @@
 // What the user asks for: the demand, the costs and the supplier's terms.
 
+import ./rules { best_price }
+
 // A number of whole units of the item.
 pub type Quantity = Int where it >= 0
 
@@ -65,8 +67,12 @@ pub fn Problem.starting_expiry(self) -> Int {
 
 // What each unit costs in an order of this size.
 pub fn Problem.price_for(self, quantity: Int) -> Money {
+  claim result == best_price(@unit_price, @discounts, quantity)
+
   var price = @unit_price
-  for discount in @discounts {
+  for at, discount in @discounts {
+    invariant price == best_price(@unit_price, @discounts[..at], quantity)
+
     if quantity >= discount.from { price = min(price, discount.unit_price) }
   }
 
