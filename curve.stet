@@ -1,9 +1,14 @@
 // A cost for each level in a range, kept as straight segments. Its size depends on how often the
 // cost changes course, and not on how many levels there are.
 
-pub data Line { base: Int, slope: Int }
+// More units never cost less.
+pub type Rate = Int where it >= 0
+
+pub data Line { base: Int, slope: Rate }
 
 pub fn Line.at(self, level: Int) -> Int { @base + @slope * level }
+
+pub spec fn Line.value(self, level: Int) -> Int { @base + @slope * level }
 
 // The levels from first to last, both included.
 pub data Segment { first: Int, last: Int, line: Line }
@@ -14,16 +19,71 @@ pub type Curve {
   pub readonly end: Int,
   pub readonly segments: List<Segment>,
 }
+  claim @end == end_of(@start, @segments, @segments.size) and @start <= @end
+  claim every at, segment in @segments {
+    segment.first == end_of(@start, @segments, at)
+      and @start <= segment.first <= segment.last < @end
+  }
+  claim every segment in @segments { follows(@segments, segment) }
 
-pub fn Curve.empty(start: Int) -> Curve { Curve { start, end: start, segments: [] } }
+// Where the first few segments end.
+pub spec fn end_of(start: Int, segments: [Segment], count: Int) -> Int {
+  if 1 <= count <= segments.size { segments[count - 1].last + 1 } else { start }
+}
+
+pub spec fn value_in(segments: [Segment], level: Int) -> Int {
+  last = segments.last() else return 0
+  if level >= last.first {
+    last.line.value(level)
+  } else {
+    value_in(segments[..segments.size - 1], level)
+  }
+}
+
+pub spec fn follows(segments: [Segment], segment: Segment) -> Bool {
+  every level in segment.first..segment.last + 1 {
+    value_in(segments, level) == segment.line.value(level)
+  }
+}
+
+pub spec fn Curve.value(self, level: Int) -> Int { value_in(@segments, level) }
+
+// Whether the curve gets to this level for this cost or less.
+pub spec fn Curve.reaches(self, level: Int, cost: Int) -> Bool {
+  @start <= level < @end and @value(level) <= cost
+}
+
+// Whether it gets to every level that the other does, and never for more.
+pub spec fn Curve.is_under(self, other: Curve) -> Bool {
+  @start == other.start
+    and @end >= other.end
+    and every level in other.start..other.end { @value(level) <= other.value(level) }
+}
+
+spec fn Curve.continues(self, shorter: Curve, last: Int) -> Bool {
+  @start == shorter.start
+    and @end == max(shorter.end, last + 1)
+    and every level in shorter.start..shorter.end { @value(level) == shorter.value(level) }
+}
+
+pub fn Curve.empty(start: Int) -> Curve {
+  claim result.start == start and result.end == start
+
+  Curve { start, end: start, segments: [] }
+}
 
 pub fn Curve.cost_at(self, level: Int) -> Int? {
+  claim if result is some(cost) { @start <= level < @end and cost == @value(level) }
+
   segment = try @segments.first_where(each => each.first <= level <= each.last)
   segment.line.at(level)
 }
 
 // Follows a line from the curve's end up to and including last, if it isn't there already.
 pub fn Curve.extend_to(edit self, last: Int, line: Line) {
+  claim @continues(old self, last)
+  claim every level in old @end..last + 1 { @value(level) == line.value(level) }
+
   if last < @end { return }
 
   if edit @segments.last() is some(segment) and segment.line == line {
@@ -35,26 +95,40 @@ pub fn Curve.extend_to(edit self, last: Int, line: Line) {
   @end = last + 1
 }
 
-// The part of the curve from a later start.
-pub fn Curve.from(self, start: Int) -> Curve {
-  require start >= @start
+// Follows another curve from this one's end to that one's.
+pub fn Curve.extend_along(edit self, other: Curve) {
+  require @end >= other.start
+  claim @continues(old self, other.end - 1)
+  claim every level in old @end..other.end { @value(level) == other.value(level) }
 
-  var rest = Curve.empty(start)
-  for segment in @segments { rest.extend_to(segment.last, segment.line) }
-  rest
+  for at, segment in other.segments {
+    invariant @continues(old self, end_of(other.start, other.segments, at) - 1)
+    invariant every level in old @end..@end { @value(level) == other.value(level) }
+
+    @extend_to(segment.last, segment.line)
+  }
 }
 
 // Keeps the curve up to and including edge, and replaces the rest with the highest line of this
 // slope that's nowhere above it.
-pub fn Curve.straightened_after(self, edge: Int, slope: Int) -> Curve {
+pub fn Curve.straightened_after(self, edge: Int, slope: Rate) -> Curve {
+  claim result.is_under(self)
+
   var straightened = Curve.empty(@start), base = Int.max_value()
-  for segment in @segments {
+  for at, segment in @segments {
+    invariant straightened.start == @start
+    invariant straightened.end == max(@start, min(end_of(@start, @segments, at), edge + 1))
+    invariant every level in @start..straightened.end { straightened.value(level) == @value(level) }
+    invariant every level in max(@start, edge + 1)..end_of(@start, @segments, at) {
+      base + slope * level <= @value(level)
+    }
+
     straightened.extend_to(min(segment.last, edge), segment.line)
     if segment.last <= edge { continue }
 
-    for level in [max(segment.first, edge + 1), segment.last] {
-      base = min(base, segment.line.at(level) - slope * level)
-    }
+    // The gap between two lines is least at one end or the other.
+    level = if segment.line.slope >= slope { max(segment.first, edge + 1) } else { segment.last }
+    base = min(base, segment.line.at(level) - slope * level)
   }
 
   straightened.extend_to(@end - 1, Line { base, slope })
@@ -64,9 +138,14 @@ pub fn Curve.straightened_after(self, edge: Int, slope: Int) -> Curve {
 // Has the lower cost wherever both curves have one, and goes as far as the longer of them.
 pub fn lower_of(a: Curve, b: Curve) -> Curve {
   require a.start == b.start
+  claim result.is_under(a) and result.is_under(b)
 
   var lower = Curve.empty(a.start), in_a = 0, in_b = 0
   while in_a < a.segments.size and in_b < b.segments.size {
+    invariant 0 <= in_a <= a.segments.size and 0 <= in_b <= b.segments.size
+    invariant lower.start == a.start and lower.is_under_so_far(a) and lower.is_under_so_far(b)
+    invariant a.is_in_segment(lower.end, in_a) and b.is_in_segment(lower.end, in_b)
+
     one = a.segments[in_a]
     other = b.segments[in_b]
     last = min(one.last, other.last)
@@ -75,14 +154,28 @@ pub fn lower_of(a: Curve, b: Curve) -> Curve {
     if other.last == last { in_b += 1 }
   }
 
-  for segment in a.segments[in_a..] { lower.extend_to(segment.last, segment.line) }
-  for segment in b.segments[in_b..] { lower.extend_to(segment.last, segment.line) }
+  if in_a < a.segments.size { lower.extend_along(a) } else { lower.extend_along(b) }
   lower
+}
+
+spec fn Curve.is_under_so_far(self, other: Curve) -> Bool {
+  every level in @start..@end { @value(level) <= other.value(level) }
+}
+
+// Whether a level is in this segment, or just past the curve if there's no such segment.
+spec fn Curve.is_in_segment(self, level: Int, at: Int) -> Bool {
+  if 0 <= at < @segments.size {
+    @segments[at].first <= level <= @segments[at].last
+  } else {
+    level == @end
+  }
 }
 
 // Like extend_to, but follows whichever line is lower at each level.
 fn Curve.extend_by_lower(edit self, last: Int, a: Line, b: Line) {
   require last >= @end
+  claim @continues(old self, last)
+  claim every level in old @end..last + 1 { @value(level) == min(a.value(level), b.value(level)) }
 
   // Where two lines cross, the steeper one is the lower before that, and the flatter one after.
   (steep, flat) = if a.slope >= b.slope { (a, b) } else { (b, a) }
@@ -92,7 +185,19 @@ fn Curve.extend_by_lower(edit self, last: Int, a: Line, b: Line) {
     @extend_to(last, steep)
   } else {
     crossing = (flat.base - steep.base).floor_div(steep.slope - flat.slope)
+    prove every level in @end..last + 1 {
+      (steep.value(level) <= flat.value(level)) == (level <= crossing)
+    } by {
+      lower_until_crossing(steep, flat, level)
+    }
+
     @extend_to(crossing, steep)
     @extend_to(last, flat)
   }
+}
+
+proof fn lower_until_crossing(steep: Line, flat: Line, level: Int) {
+  require steep.slope > flat.slope
+  claim (steep.value(level) <= flat.value(level))
+    == (level <= (flat.base - steep.base).floor_div(steep.slope - flat.slope))
 }

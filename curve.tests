@@ -1,4 +1,4 @@
-type Small = Int where -6 <= it <= 6
+type Small = Int where 0 <= it <= 6
 type Length = Int where 1 <= it <= 6
 data Stretch { length: Length, base: i8, slope: Small }
 
@@ -31,9 +31,13 @@ test "lower_of has the lower cost at every level" (first: List<Stretch>, second:
   }
 }
 
-test "from drops only the earlier levels" (stretches: List<Stretch>, dropped: u8) {
+test "an empty curve that's extended along another has its costs from that start" (
+  stretches: List<Stretch>,
+  dropped: u8,
+) {
   curve = curve_of(stretches)
-  rest = curve.from(curve.start + dropped)
+  var rest = Curve.empty(curve.start + dropped)
+  rest.extend_along(curve)
   for level in 0..=curve.end {
     expect rest.cost_at(level) == if level < rest.start { none } else { curve.cost_at(level) }
   }

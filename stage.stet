@@ -3,10 +3,10 @@
 // A *level* is how much of the demand has been provided for, counting every unit since period 0. A
 // curve gives the least that it costs to get to each level or above.
 
-import ./curve { Curve, Line, Segment, lower_of }
+import ./curve { Curve, Line, Rate, Segment, lower_of }
 
 // An order of any size from least to most, at one rate for each unit.
-pub data Offer { least: Int, most: Int, fixed: Int, rate: Int }
+pub data Offer { least: Int, most: Int, fixed: Int, rate: Rate }
 
 fn Offer.cost(self, quantity: Int) -> Int { @fixed + @rate * quantity }
 
@@ -28,13 +28,14 @@ pub data Step { quantity: Int, remaining: Goal }
 pub fn Stage.largest_order(self) -> Int { @offers.map(offer => offer.most).max() else 0 }
 
 // The least that a unit can cost, with its share of the fixed charge, rounded down.
-pub fn Stage.best_rate(self) -> Int? {
+pub fn Stage.best_rate(self) -> Rate? {
   @offers.map(offer => offer.rate + offer.fixed / offer.most).min()
 }
 
 // Returns the curve for the end of this period, given the one for its start.
 pub fn Stage.advance(self, before: Curve) -> Curve {
-  var after = before.from(@floor)
+  var after = Curve.empty(@floor)
+  after.extend_along(before)
   for offer in @offers {
     after = lower_of(after, @order_from_any(before.segments, offer))
   }
