@@ -201,3 +201,14 @@ proof fn lower_until_crossing(steep: Line, flat: Line, level: Int) {
   claim (steep.value(level) <= flat.value(level))
     == (level <= (flat.base - steep.base).floor_div(steep.slope - flat.slope))
 }
+
+pub proof fn Curve.has_segment_for(self, level: Int) {
+  require @start <= level < @end
+  claim any segment in @segments { segment.first <= level <= segment.last }
+
+  prove every count in 0..@segments.size + 1 {
+    if level < end_of(@start, @segments, count) {
+      any segment in @segments { segment.first <= level <= segment.last }
+    }
+  }
+}

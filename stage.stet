@@ -6,9 +6,11 @@
 import ./curve { Curve, Line, Rate, Segment, lower_of }
 
 // An order of any size from least to most, at one rate for each unit.
-pub data Offer { least: Int, most: Int, fixed: Int, rate: Rate }
+pub data Offer { least: Int, most: Int, fixed: Int, rate: Rate } where 1 <= least <= most
 
 fn Offer.cost(self, quantity: Int) -> Int { @fixed + @rate * quantity }
+
+pub spec fn Offer.charge(self, quantity: Int) -> Int { @fixed + @rate * quantity }
 
 pub data Stage {
   // The level that this period has to reach, or its demand isn't met.
@@ -25,19 +27,72 @@ pub data Goal { level: Int, budget: Int }
 // An order's quantity, or 0 for no order, and the goal that it leaves for the earlier periods.
 pub data Step { quantity: Int, remaining: Goal }
 
-pub fn Stage.largest_order(self) -> Int { @offers.map(offer => offer.most).max() else 0 }
+pub fn Stage.largest_order(self) -> Int {
+  claim every offer in @offers { offer.most <= result }
+  claim result == 0 or any offer in @offers { offer.most == result }
+
+  @offers.map(offer => offer.most).max() else 0
+}
 
 // The least that a unit can cost, with its share of the fixed charge, rounded down.
 pub fn Stage.best_rate(self) -> Rate? {
   @offers.map(offer => offer.rate + offer.fixed / offer.most).min()
 }
 
+// Whether a curve for the end of this period allows for having got to a level at some cost, if that
+// level meets the demand.
+pub spec fn Stage.counts(self, after: Curve, level: Int, cost: Int) -> Bool {
+  min(level, @ceiling) < @floor or after.reaches(min(level, @ceiling), cost)
+}
+
+// Whether it allows for every order of this offer, on top of a level that had some cost.
+pub spec fn Stage.counts_orders(self, after: Curve, offer: Offer, level: Int, cost: Int) -> Bool {
+  every quantity in offer.least..offer.most + 1 {
+    @counts(after, level + quantity, cost + offer.charge(quantity))
+  }
+}
+
+spec fn Stage.counts_segment(self, after: Curve, offer: Offer, segment: Segment) -> Bool {
+  every level in max(segment.first, 0)..segment.last + 1 {
+    @counts_orders(after, offer, level, segment.line.value(level))
+  }
+}
+
+// Whether it allows for everything that could be done in this period, from any level.
+pub spec fn Stage.leads(self, before: Curve, after: Curve) -> Bool {
+  after.start == @floor
+    and (every level in @floor..before.end { after.reaches(level, before.value(level)) })
+    and every offer in @offers {
+      every level in max(before.start, 0)..before.end {
+        @counts_orders(after, offer, level, before.value(level))
+      }
+    }
+}
+
 // Returns the curve for the end of this period, given the one for its start.
 pub fn Stage.advance(self, before: Curve) -> Curve {
+  require @floor >= before.start
+  claim @leads(before, result)
+
   var after = Curve.empty(@floor)
   after.extend_along(before)
-  for offer in @offers {
-    after = lower_of(after, @order_from_any(before.segments, offer))
+  for at, offer in @offers {
+    invariant after.start == @floor
+    invariant every level in @floor..before.end { after.reaches(level, before.value(level)) }
+    invariant every earlier in @offers[..at] {
+      every level in max(before.start, 0)..before.end {
+        @counts_orders(after, earlier, level, before.value(level))
+      }
+    }
+
+    ordered = @order_from_any(before.segments, offer)
+    prove every level in max(before.start, 0)..before.end {
+      @counts_orders(ordered, offer, level, before.value(level))
+    } by {
+      before.has_segment_for(level)
+    }
+
+    after = lower_of(after, ordered)
   }
 
   after
@@ -47,6 +102,8 @@ pub fn Stage.advance(self, before: Curve) -> Curve {
 // allow(deep-input): each call has half of the segments, so there are at most 49 levels.
 fn Stage.order_from_any(self, segments: [Segment], offer: Offer) -> Curve {
   claim terminates
+  claim result.start == @floor
+  claim every segment in segments { @counts_segment(result, offer, segment) }
 
   if segments.is_empty() { return Curve.empty(@floor) }
   if segments.size == 1 { return @order_from(segments[0], offer) }
@@ -57,6 +114,8 @@ fn Stage.order_from_any(self, segments: [Segment], offer: Offer) -> Curve {
 
 // The cost of reaching each level by one order, from the best place on one segment.
 fn Stage.order_from(self, segment: Segment, offer: Offer) -> Curve {
+  claim result.start == @floor and @counts_segment(result, offer, segment)
+
   Segment { first, last, line } = segment
   least = offer.least
   most = min(offer.most, max(least, @ceiling))
@@ -75,7 +134,57 @@ fn Stage.order_from(self, segment: Segment, offer: Offer) -> Curve {
     curve.extend_to(min(last + most, @ceiling), with_quantity(line, offer, most))
   }
 
+  proof if first <= last { @splits_count(curve, segment, offer, most) }
   curve
+}
+
+proof fn Stage.splits_count(self, curve: Curve, segment: Segment, offer: Offer, most: Int) {
+  require most == min(offer.most, max(offer.least, @ceiling))
+  require curve.start == @floor and curve.end > min(segment.last + most, @ceiling)
+  require every target in @floor..curve.end {
+    curve.value(target) == split_cost(segment, offer, most, target)
+  }
+
+  claim @counts_segment(curve, offer, segment)
+
+  prove every level in max(segment.first, 0)..segment.last + 1 {
+    every quantity in offer.least..offer.most + 1 {
+      @counts(curve, level + quantity, segment.line.value(level) + offer.charge(quantity))
+    }
+  } by {
+    split_is_best(segment, offer, most, min(level + quantity, @ceiling), level, quantity)
+  }
+}
+
+// What a level costs on the curve that order_from draws.
+spec fn split_cost(segment: Segment, offer: Offer, most: Int, target: Int) -> Int {
+  opaque
+  Segment { first, last, line } = segment
+  if target <= first + offer.least { return line.value(first) + offer.charge(offer.least) }
+
+  quantity = if line.slope <= offer.rate {
+    max(offer.least, target - last)
+  } else {
+    min(most, target - first)
+  }
+
+  line.value(target - quantity) + offer.charge(quantity)
+}
+
+// No other way to divide a level between the segment and the order costs less.
+proof fn split_is_best(
+  segment: Segment,
+  offer: Offer,
+  most: Int,
+  target: Int,
+  level: Int,
+  quantity: Int,
+) {
+  require segment.first <= level <= segment.last
+  require offer.least <= quantity and offer.least <= most
+  require target <= level + min(quantity, most)
+  claim split_cost(segment, offer, most, target)
+    <= segment.line.value(level) + offer.charge(quantity)
 }
 
 // The cost of each level, if the order has this quantity and the earlier periods supply the rest.
@@ -88,18 +197,38 @@ fn from_level(earlier: Line, offer: Offer, level: Int) -> Line {
   Line { base: earlier.at(level) + offer.cost(-level), slope: offer.rate }
 }
 
+spec fn Stage.is_step(self, before: Curve, goal: Goal, step: Step) -> Bool {
+  spent = goal.budget - step.remaining.budget
+  before.reaches(step.remaining.level, step.remaining.budget)
+    and if step.quantity == 0 {
+      spent == 0
+    } else {
+      any offer in @offers {
+        offer.least <= step.quantity <= offer.most and spent == offer.charge(step.quantity)
+      }
+    }
+}
+
 // Finds the smallest order that meets a goal, if any does.
 pub fn Stage.retrace(self, before: Curve, goal: Goal) -> Step? {
+  claim if result is some(step) { @is_step(before, goal, step) }
+
   if before.cost_at(goal.level) is some(cost) and cost <= goal.budget {
     return Step { quantity: 0, remaining: goal }
   }
 
   var steps = List<Step>()
   for offer in @offers {
+    invariant every step in steps { @is_step(before, goal, step) }
+
     for segment in before.segments {
+      invariant every step in steps { @is_step(before, goal, step) }
+
       // Cost is linear along a segment, so the best place to order from is as near an end as the
       // offer allows.
       for edge in [segment.first, segment.last] {
+        invariant every step in steps { @is_step(before, goal, step) }
+
         quantity = (goal.level - edge).clamp(offer.least, offer.most)
         level = max(goal.level - quantity, before.start)
         budget = goal.budget - offer.cost(quantity)
