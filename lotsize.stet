@@ -5,6 +5,7 @@ pub module
 
 import ./plan as plans
 import ./problem as problems
+import ./rules
 import ./search as searches { Search }
 
 pub type Problem = problems.Problem
@@ -26,6 +27,16 @@ pub type InvalidProblem = problems.InvalidProblem
 
 // Returns the cheapest schedule of orders that meets every period's demand.
 pub fn cheapest_plan(problem: Problem) -> Plan fails Shortfall | InvalidProblem {
+  claim if succeeds { rules.stock_balances(problem, result) }
+  claim if succeeds { rules.serves_fresh(problem, result.orders, result.periods) }
+  claim if succeeds {
+    rules.uses_nothing_twice(problem, result.orders, result.periods)
+  }
+
+  claim if succeeds { rules.orders_are_allowed(problem, result.orders) }
+  claim if succeeds { rules.costs_add_up(problem, result) }
+  claim if succeeds { rules.cannot_be_beaten(problem, result.costs.total) }
+
   if problem.fault() is some(fault) { fail fault }
 
   search = Search(problem)

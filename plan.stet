@@ -42,19 +42,32 @@ pub fn plan_for(problem: Problem, arrivals: [Quantity]) -> Plan {
   claim rules.stock_balances(problem, result) and rules.costs_add_up(problem, result)
   claim rules.serves_fresh(problem, result.orders, result.periods)
   claim rules.uses_nothing_twice(problem, result.orders, result.periods)
+  claim result.costs.total == rules.cost_of(problem, arrivals)
+  claim if rules.can_be_ordered(problem, arrivals) {
+    rules.orders_are_allowed(problem, result.orders)
+  }
 
   orders = orders_for(problem, arrivals)
   periods = periods_for(problem, arrivals, orders)
+  prove every at, period in periods { period.closing == rules.closing_stock(problem, arrivals, at) }
   Plan { orders, periods, costs: costs_of(problem, orders, periods) }
 }
 
 fn orders_for(problem: Problem, arrivals: [Quantity]) -> List<Order> {
   claim every at, quantity in arrivals { rules.arriving(result, at) == quantity }
   claim every order in result { is_order_for(problem, arrivals, order) }
+  claim every at in 1..result.size { result[at - 1].arrives < result[at].arrives }
+  claim charges(problem, result) == arrivals.sum(quantity => rules.order_charge(problem, quantity))
 
   var orders = List<Order>()
   for arrives, quantity in arrivals {
-    invariant every order in orders { is_order_for(problem, arrivals, order) }
+    invariant every order in orders {
+      is_order_for(problem, arrivals, order) and order.arrives < arrives
+    }
+
+    invariant every at in 1..orders.size { orders[at - 1].arrives < orders[at].arrives }
+    invariant charges(problem, orders)
+      == arrivals[..arrives].sum(each => rules.order_charge(problem, each))
     invariant every at, wanted in arrivals {
       rules.arriving(orders, at) == if at < arrives { wanted } else { 0 }
     }
@@ -73,6 +86,10 @@ spec fn is_order_for(problem: Problem, arrivals: [Quantity], order: Order) -> Bo
     and order.quantity == arrivals[order.arrives]
     and order.quantity > 0
     and order.unit_price == rules.best_price(problem.unit_price, problem.discounts, order.quantity)
+}
+
+spec fn charges(problem: Problem, orders: [Order]) -> Int {
+  problem.order_cost * orders.size + orders.sum(order => order.quantity * order.unit_price)
 }
 
 spec fn follows(problem: Problem, arrivals: [Quantity], periods: [Period]) -> Bool {

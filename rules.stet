@@ -2,7 +2,7 @@
 // nothing of the planner's, and are never compiled.
 
 import ./plan { Draw, Order, Period, Plan, Source }
-import ./problem { Discount, Problem }
+import ./problem { Discount, Problem, Quantity }
 
 // The lowest price that an order of this size qualifies for.
 pub spec fn best_price(full_price: Int, discounts: [Discount], quantity: Int) -> Int {
@@ -79,4 +79,81 @@ pub spec fn costs_add_up(problem: Problem, plan: Plan) -> Bool {
     and costs.purchase == plan.orders.sum(order => order.quantity * order.unit_price)
     and costs.holding == plan.periods.sum(period => period.closing * problem.holding_cost)
     and costs.total == costs.ordering + costs.purchase + costs.holding
+}
+
+// The rest are about a *schedule*, which is any list of how much arrives in each period.
+
+// Whether an order could bring this much in this period. 0 stands for no order.
+pub spec fn can_arrive(problem: Problem, period: Int, quantity: Int) -> Bool {
+  quantity == 0
+    or (period >= problem.delay
+      and quantity >= problem.min_batch
+      and if problem.max_batch is some(most) { quantity <= most })
+}
+
+pub spec fn can_be_ordered(problem: Problem, schedule: [Quantity]) -> Bool {
+  schedule.size == problem.demand.size
+    and every period, quantity in schedule { can_arrive(problem, period, quantity) }
+}
+
+pub spec fn total_before(quantities: [Quantity], period: Int) -> Int {
+  quantities[..max(0, min(period, quantities.size))].sum()
+}
+
+// All the stock that's usable in at least one of the periods from first to last.
+pub spec fn supply_for(problem: Problem, schedule: [Quantity], first: Int, last: Int) -> Int {
+  is_fresh = is_usable(problem, -problem.starting_stock_age, first)
+  earliest = if problem.shelf_life is some(life) { first - life + 1 } else { 0 }
+  (if is_fresh { problem.starting_stock } else { 0 })
+    + total_before(schedule, last + 1)
+    - total_before(schedule, earliest)
+}
+
+pub spec fn covers(problem: Problem, schedule: [Quantity], first: Int, last: Int) -> Bool {
+  total_before(problem.demand, last + 1) - total_before(problem.demand, first)
+    <= supply_for(problem, schedule, first, last)
+}
+
+// Whether a schedule can be ordered, and can serve the periods before `until`. It can't if some run
+// of periods needs more than all the stock that's usable in it, whichever stock is used first, and
+// by Hall's marriage theorem it otherwise can.
+pub spec fn works_until(problem: Problem, schedule: [Quantity], until: Int) -> Bool {
+  can_be_ordered(problem, schedule) and every last in 0..until {
+    every first in 0..last + 1 { covers(problem, schedule, first, last) }
+  }
+}
+
+pub spec fn order_charge(problem: Problem, quantity: Int) -> Int {
+  if quantity == 0 { return 0 }
+  problem.order_cost + quantity * best_price(problem.unit_price, problem.discounts, quantity)
+}
+
+pub spec fn closing_stock(problem: Problem, schedule: [Quantity], period: Int) -> Int {
+  problem.starting_stock
+    + total_before(schedule, period + 1)
+    - total_before(problem.demand, period + 1)
+}
+
+pub spec fn cost_of(problem: Problem, schedule: [Quantity]) -> Int {
+  schedule.sum(quantity => order_charge(problem, quantity)) + range_list(0, schedule.size)
+    .sum(period => closing_stock(problem, schedule, period) * problem.holding_cost)
+}
+
+// No schedule that meets all the demand costs less than this.
+pub spec fn cannot_be_beaten(problem: Problem, cost: Int) -> Bool {
+  every rival: List<Quantity> {
+    if works_until(problem, rival, problem.demand.size) { cost <= cost_of(problem, rival) }
+  }
+}
+
+// Every order is placed in period 0 or later, arrives after the delay, and is within the limits.
+// No two arrive in the same period.
+pub spec fn orders_are_allowed(problem: Problem, orders: [Order]) -> Bool {
+  every at, order in orders {
+    order.placed >= 0
+      and order.placed + problem.delay == order.arrives < problem.demand.size
+      and order.quantity > 0
+      and can_arrive(problem, order.arrives, order.quantity)
+      and (at == 0 or orders[at - 1].arrives < order.arrives)
+  }
 }

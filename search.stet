@@ -1,21 +1,38 @@
 // The search over periods and levels. It goes forward to find the least cost of every level in
 // every period, and then back to find the orders that gave the least cost overall.
 
+part proofs/search
+
 import ./curve { Curve, Line }
 import ./problem { Discount, Problem, Quantity }
-import ./stage { Goal, Offer, Stage }
+import ./stage { Goal, Offer, Stage, Step }
+import ./rules
 
 // A problem, restated in levels.
-pub data Search { starting_level: Int, stages: List<Stage> }
+pub type Search {
+  starting_level: Int,
+  stages: List<Stage>,
+  pub readonly problem: ProofOnly<Problem>,
+}
+  claim restates(@problem, @starting_level, @stages)
 
 pub fn Search.new(problem: Problem) -> Search {
+  claim result.problem == problem
+
   var demand_before: List<Int> = [0]
-  for period, demand in problem.demand { demand_before.push(demand_before[period] + demand) }
+  for period, demand in problem.demand {
+    invariant demand_before.size == period + 1
+    invariant every at, total in demand_before { total == rules.total_before(problem.demand, at) }
+
+    demand_before.push(demand_before[period] + demand)
+  }
 
   // The oldest stock is used first, so a lot that expires before it's used up has provided for all
   // the demand until then. A ceiling is therefore all that the search has to know of ages.
   var stages = List<Stage>()
   for period in 0..problem.demand.size {
+    invariant stages.size == period and every at, stage in stages { is_stage(problem, at, stage) }
+
     stages.push(Stage {
       floor: demand_before[period + 1],
       ceiling: demand_before[problem.expiry(period)],
@@ -24,7 +41,7 @@ pub fn Search.new(problem: Problem) -> Search {
   }
 
   starting_level = min(problem.starting_stock, demand_before[problem.starting_expiry()])
-  Search { starting_level, stages }
+  Search { starting_level, stages, problem: proof_only(problem) }
 }
 
 // The orders that could arrive in a period.
@@ -33,6 +50,8 @@ pub fn Search.new(problem: Problem) -> Search {
 // storage that demand saves, which is the same for every schedule. In return, an order's cost
 // doesn't depend on when its units are used, so a higher level is never worse than a lower one.
 fn offers_in(problem: Problem, period: Int) -> List<Offer> {
+  claim lists_offers(problem, period, result)
+
   if period < problem.delay { return [] }
 
   storage = problem.holding_cost * (problem.demand.size - period)
@@ -41,7 +60,9 @@ fn offers_in(problem: Problem, period: Int) -> List<Offer> {
   // A price needn't stop where the next begins, since the search takes the cheaper of two offers.
   prices = [Discount { from: 0, unit_price: problem.unit_price }] + problem.discounts
   var offers = List<Offer>()
-  for price in prices {
+  for at, price in prices {
+    invariant has_offers_for(problem, period, prices[..at], offers)
+
     least = max(price.from, max(problem.min_batch, 1))
     if least > most { continue }
     offers.push(Offer { least, most, fixed: problem.order_cost, rate: price.unit_price + storage })
@@ -79,10 +100,17 @@ pub fn Search.first_shortfall(self) -> Shortfall? {
 // must be the cheapest. If there's none, the window was too short.
 pub fn Search.cheapest_arrivals(self, first_window: Int = 8) -> List<Quantity> {
   require first_window >= 1
+  claim rules.can_be_ordered(@problem, result)
+  claim rules.cannot_be_beaten(@problem, rules.cost_of(@problem, result))
 
   var window = first_window
   loop {
-    if @retrace(@cost_curves(window)) is some(arrivals) { return arrivals }
+    curves = @cost_curves(window)
+    if @retrace(curves) is some(arrivals) {
+      proof @is_cheapest(curves, arrivals)
+      return arrivals
+    }
+
     if window >= @stages.size { panic("exact curves should always lead back to a schedule") }
     window *= 2
   }
@@ -90,11 +118,15 @@ pub fn Search.cheapest_arrivals(self, first_window: Int = 8) -> List<Quantity> {
 
 // The curve at the start of each period, and one more for the end of the last.
 fn Search.cost_curves(self, window: Int) -> List<Curve> {
+  claim result.size == @stages.size + 1 and @is_traced_by(result)
+
   var free = Curve.empty(0)
   free.extend_to(@starting_level, Line { base: 0, slope: 0 })
 
   var curves: List<Curve> = [free]
   for period, stage in @stages {
+    invariant curves.size == period + 1 and @is_traced_by(curves)
+
     var curve = stage.advance(curves[period])
     if @stages.get(period + window) is some(later) and stage.best_rate() is some(rate) {
       curve = curve.straightened_after(later.floor, rate)
@@ -108,12 +140,25 @@ fn Search.cost_curves(self, window: Int) -> List<Curve> {
 
 // Goes back through the periods to find a schedule that costs no more than the last curve says.
 fn Search.retrace(self, curves: [Curve]) -> List<Quantity>? {
+  proved require curves.size == @stages.size + 1 and @is_traced_by(curves)
+  claim if result is some(found) {
+    rules.can_be_ordered(@problem, found)
+      and outlay(@problem, found, 0, found.size) <= lowest(curves[@stages.size])
+  }
+
   final = curves[@stages.size]
   var goal = Goal { level: final.start, budget: try final.cost_at(final.start) }
   var arrivals: List<Quantity> = List.filled(@stages.size, 0)
   for period in reverse 0..@stages.size {
+    invariant arrivals.size == @stages.size and curves[period].reaches(goal.level, goal.budget)
+    invariant every at in period..arrivals.size { rules.can_arrive(@problem, at, arrivals[at]) }
+    invariant goal.budget + outlay(@problem, arrivals, period, arrivals.size) <= lowest(final)
+
     step = try @stages[period].retrace(curves[period], goal)
+    proof @step_is_real(period, curves[period], goal, step)
+    spec later = arrivals
     arrivals[period] = step.quantity
+    proof outlay_is_local(@problem, later, arrivals, period + 1, arrivals.size)
     goal = step.remaining
   }
 

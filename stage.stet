@@ -197,7 +197,7 @@ fn from_level(earlier: Line, offer: Offer, level: Int) -> Line {
   Line { base: earlier.at(level) + offer.cost(-level), slope: offer.rate }
 }
 
-spec fn Stage.is_step(self, before: Curve, goal: Goal, step: Step) -> Bool {
+pub spec fn Stage.is_step(self, before: Curve, goal: Goal, step: Step) -> Bool {
   spent = goal.budget - step.remaining.budget
   before.reaches(step.remaining.level, step.remaining.budget)
     and if step.quantity == 0 {

@@ -1,0 +1,317 @@
+// Why the search is right. A schedule that works stays at or above each stage's floor, and the
+// curves never cost more than it does, so a schedule that costs what the last curve says is the
+// cheapest.
+
+part of search
+
+// What it means for the stages to restate a problem.
+
+spec fn demand_until(problem: Problem, period: Int) -> Int {
+  rules.total_before(problem.demand, period)
+}
+
+// The most demand that can have been provided for once stock has arrived in this period.
+spec fn ceiling_for(problem: Problem, arrived: Int) -> Int {
+  demand_until(
+    problem,
+    if problem.shelf_life is some(life) { arrived + life } else { problem.demand.size },
+  )
+}
+
+spec fn first_level(problem: Problem) -> Int {
+  min(problem.starting_stock, ceiling_for(problem, -problem.starting_stock_age))
+}
+
+spec fn restates(problem: Problem, starting_level: Int, stages: [Stage]) -> Bool {
+  starting_level == first_level(problem)
+    and stages.size == problem.demand.size
+    and every period, stage in stages { is_stage(problem, period, stage) }
+}
+
+spec fn is_stage(problem: Problem, period: Int, stage: Stage) -> Bool {
+  stage.floor == demand_until(problem, period + 1)
+    and stage.ceiling == ceiling_for(problem, period)
+    and lists_offers(problem, period, stage.offers)
+}
+
+spec fn largest_batch(problem: Problem) -> Int { problem.max_batch else Int.max_value() }
+
+spec fn smallest_batch(problem: Problem, price: Discount) -> Int {
+  max(price.from, max(problem.min_batch, 1))
+}
+
+spec fn storage_from(problem: Problem, period: Int) -> Int {
+  problem.holding_cost * (problem.demand.size - period)
+}
+
+spec fn is_offer(problem: Problem, period: Int, price: Discount, offer: Offer) -> Bool {
+  offer.least == smallest_batch(problem, price)
+    and offer.most == largest_batch(problem)
+    and offer.fixed == problem.order_cost
+    and offer.rate == price.unit_price + storage_from(problem, period)
+}
+
+spec fn has_offers_for(problem: Problem, period: Int, prices: [Discount], offers: [Offer]) -> Bool {
+  (every offer in offers {
+    any price in prices { is_offer(problem, period, price, offer) }
+  })
+    and every price in prices {
+      smallest_batch(problem, price) > largest_batch(problem)
+        or any offer in offers { is_offer(problem, period, price, offer) }
+    }
+}
+
+spec fn all_prices(problem: Problem) -> [Discount] {
+  [Discount { from: 0, unit_price: problem.unit_price }] + problem.discounts
+}
+
+spec fn lists_offers(problem: Problem, period: Int, offers: [Offer]) -> Bool {
+  if period < problem.delay { return offers.is_empty() }
+  has_offers_for(problem, period, all_prices(problem), offers)
+}
+
+// What the search charges, which includes storage to the end of the plan.
+
+spec fn order_outlay(problem: Problem, period: Int, quantity: Int) -> Int {
+  rules.order_charge(problem, quantity) + storage_from(problem, period) * quantity
+}
+
+spec fn outlay(problem: Problem, schedule: [Quantity], from: Int, until: Int) -> Int {
+  decreases until - from
+
+  if from >= until { return 0 }
+  order_outlay(problem, from, schedule.get(from) else 0)
+    + outlay(problem, schedule, from + 1, until)
+}
+
+proof fn outlay_is_local(problem: Problem, a: [Quantity], b: [Quantity], from: Int, until: Int) {
+  require 0 <= from and until <= a.size == b.size and every at in from..until { a[at] == b[at] }
+  claim outlay(problem, a, from, until) == outlay(problem, b, from, until)
+  decreases until - from
+
+  if from < until { outlay_is_local(problem, a, b, from + 1, until) }
+}
+
+proof fn outlay_grows(problem: Problem, schedule: [Quantity], from: Int, period: Int) {
+  require 0 <= from <= period < schedule.size
+  claim outlay(problem, schedule, from, period + 1)
+    == outlay(problem, schedule, from, period) + order_outlay(problem, period, schedule[period])
+  decreases period - from
+
+  if from < period { outlay_grows(problem, schedule, from + 1, period) }
+}
+
+// The part of the storage bill that doesn't depend on the schedule.
+spec fn common_storage(problem: Problem, until: Int) -> Int {
+  if until <= 0 { return 0 }
+  common_storage(problem, until - 1)
+    + (problem.starting_stock - demand_until(problem, until)) * problem.holding_cost
+}
+
+proof fn outlay_gives_cost(problem: Problem, schedule: [Quantity], until: Int) {
+  require 0 <= until <= schedule.size
+  claim outlay(problem, schedule, 0, until) + common_storage(problem, until)
+    == schedule[..until].sum(quantity => rules.order_charge(problem, quantity))
+      + range_list(0, until)
+        .sum(period => rules.closing_stock(problem, schedule, period) * problem.holding_cost)
+      + storage_from(problem, until) * rules.total_before(schedule, until)
+
+  if until > 0 {
+    outlay_gives_cost(problem, schedule, until - 1)
+    outlay_grows(problem, schedule, 0, until - 1)
+    total_grows(schedule, until - 1)
+  }
+}
+
+proof fn offer_is_real(
+  problem: Problem,
+  period: Int,
+  price: Discount,
+  offer: Offer,
+  quantity: Int,
+) {
+  require period >= problem.delay and all_prices(problem).has(price)
+  require is_offer(problem, period, price, offer) and offer.least <= quantity <= offer.most
+  claim rules.can_arrive(problem, period, quantity)
+  claim order_outlay(problem, period, quantity) <= offer.charge(quantity)
+
+  prove rules.best_price(problem.unit_price, problem.discounts, quantity) <= price.unit_price
+}
+
+proof fn Search.step_is_real(self, period: Int, before: Curve, goal: Goal, step: Step) {
+  require 0 <= period < @stages.size and @stages[period].is_step(before, goal, step)
+  claim rules.can_arrive(@problem, period, step.quantity)
+  claim order_outlay(@problem, period, step.quantity) <= goal.budget - step.remaining.budget
+
+  prove every offer in @stages[period].offers {
+    every price in all_prices(@problem) {
+      if is_offer(@problem, period, price, offer) and offer.least <= step.quantity <= offer.most {
+        rules.can_arrive(@problem, period, step.quantity)
+          and order_outlay(@problem, period, step.quantity) <= offer.charge(step.quantity)
+      }
+    }
+  } by {
+    offer_is_real(@problem, period, price, offer, step.quantity)
+  }
+}
+
+proof fn order_is_offered(problem: Problem, period: Int, offers: [Offer], quantity: Quantity) {
+  require lists_offers(problem, period, offers)
+  require quantity > 0 and rules.can_arrive(problem, period, quantity)
+  claim any offer in offers {
+    offer.least <= quantity <= offer.most
+      and offer.charge(quantity) == order_outlay(problem, period, quantity)
+  }
+
+  best = rules.best_price(problem.unit_price, problem.discounts, quantity)
+  prove all_prices(problem)[0].from == 0
+  prove any price in all_prices(problem) { price.from <= quantity and price.unit_price == best }
+}
+
+// Levels.
+
+proof fn total_grows(quantities: [Quantity], period: Int) {
+  require 0 <= period < quantities.size
+  claim rules.total_before(quantities, period + 1)
+    == rules.total_before(quantities, period) + quantities[period]
+}
+
+proof fn total_never_falls(quantities: [Quantity], earlier: Int, later: Int) {
+  require earlier <= later
+  claim 0 <= rules.total_before(quantities, earlier) <= rules.total_before(quantities, later)
+}
+
+// The level that a schedule has reached at the start of a period.
+spec fn level_at(problem: Problem, schedule: [Quantity], period: Int) -> Int {
+  if period <= 0 { return first_level(problem) }
+  arriving = schedule.get(period - 1) else 0
+  min(level_at(problem, schedule, period - 1) + arriving, ceiling_for(problem, period - 1))
+}
+
+// In a schedule that works, each level and the arrivals that follow it cover the later demand.
+proof fn level_is_enough(problem: Problem, schedule: [Quantity], period: Int, last: Int) {
+  require rules.works_until(problem, schedule, last + 1)
+  require 0 <= period <= last + 1 and 0 <= last < schedule.size
+  claim level_at(problem, schedule, period)
+      + rules.total_before(schedule, last + 1)
+      - rules.total_before(schedule, period)
+    >= demand_until(problem, last + 1)
+
+  arrived = if period == 0 { -problem.starting_stock_age } else { period - 1 }
+  expiry = if problem.shelf_life is some(life) { max(arrived + life, 0) } else { schedule.size }
+  total_never_falls(schedule, period, last + 1)
+  if expiry <= last {
+    prove rules.covers(problem, schedule, expiry, last)
+  } else {
+    total_never_falls(problem.demand, last + 1, expiry)
+  }
+
+  if period == 0 {
+    prove rules.covers(problem, schedule, 0, last)
+  } else {
+    level_is_enough(problem, schedule, period - 1, last)
+    total_grows(schedule, period - 1)
+  }
+}
+
+proof fn level_is_under_ceiling(problem: Problem, schedule: [Quantity], period: Int) {
+  require period >= 0
+  claim 0 <= level_at(problem, schedule, period) <= ceiling_for(problem, period)
+
+  arrived = if period == 0 { -problem.starting_stock_age } else { period - 1 }
+  if problem.shelf_life is some(life) {
+    total_never_falls(problem.demand, arrived + life, period + life)
+  }
+
+  total_never_falls(problem.demand, 0, problem.demand.size)
+  if period > 0 { level_is_under_ceiling(problem, schedule, period - 1) }
+}
+
+// The curves.
+
+// Whether these are the curves for the start of the first few periods.
+spec fn Search.is_traced_by(self, curves: [Curve]) -> Bool {
+  1 <= curves.size <= @stages.size + 1
+    and curves[0].start == 0
+    and curves[0].end == @starting_level + 1
+    and (every level in 0..curves[0].end { curves[0].value(level) == 0 })
+    and every period in 1..curves.size {
+      @stages[period - 1].leads(curves[period - 1], curves[period])
+    }
+}
+
+spec fn lowest(curve: Curve) -> Int { curve.value(curve.start) }
+
+proof fn Search.curves_bound(self, curves: [Curve], rival: [Quantity], period: Int) {
+  require @is_traced_by(curves) and 0 <= period < curves.size
+  require rules.works_until(@problem, rival, @stages.size)
+  claim curves[period].reaches(
+    level_at(@problem, rival, period),
+    outlay(@problem, rival, 0, period),
+  )
+
+  level_is_under_ceiling(@problem, rival, max(period - 1, 0))
+  if period > 0 {
+    last = period - 1
+    @curves_bound(curves, rival, last)
+    level_is_enough(@problem, rival, period, last)
+    outlay_grows(@problem, rival, 0, last)
+    order_is_counted(
+      @problem,
+      last,
+      @stages[last],
+      curves[last],
+      curves[period],
+      level_at(@problem, rival, last),
+      rival[last],
+    )
+  }
+}
+
+proof fn order_is_counted(
+  problem: Problem,
+  period: Int,
+  stage: Stage,
+  before: Curve,
+  after: Curve,
+  level: Int,
+  quantity: Quantity,
+) {
+  require is_stage(problem, period, stage) and stage.leads(before, after)
+  require 0 <= level <= stage.ceiling and before.start <= level < before.end
+  require rules.can_arrive(problem, period, quantity)
+  claim stage.counts(
+    after,
+    level + quantity,
+    before.value(level) + order_outlay(problem, period, quantity),
+  )
+
+  if quantity > 0 { order_is_offered(problem, period, stage.offers, quantity) }
+}
+
+proof fn Search.beats(self, curves: [Curve], found: [Quantity], rival: [Quantity]) {
+  require curves.size == @stages.size + 1 and @is_traced_by(curves) and found.size == @stages.size
+  require outlay(@problem, found, 0, found.size) <= lowest(curves[@stages.size])
+  require rules.works_until(@problem, rival, @stages.size)
+  claim rules.cost_of(@problem, found) <= rules.cost_of(@problem, rival)
+
+  @curves_bound(curves, rival, @stages.size)
+  level_is_under_ceiling(@problem, rival, @stages.size)
+  prove level_at(@problem, rival, @stages.size) == curves[@stages.size].start
+  outlay_gives_cost(@problem, found, @stages.size)
+  outlay_gives_cost(@problem, rival, @stages.size)
+}
+
+proof fn Search.is_cheapest(self, curves: [Curve], found: [Quantity]) {
+  require curves.size == @stages.size + 1 and @is_traced_by(curves) and found.size == @stages.size
+  require outlay(@problem, found, 0, found.size) <= lowest(curves[@stages.size])
+  claim rules.cannot_be_beaten(@problem, rules.cost_of(@problem, found))
+
+  prove every rival: List<Quantity> {
+    if rules.works_until(@problem, rival, @stages.size) {
+      rules.cost_of(@problem, found) <= rules.cost_of(@problem, rival)
+    }
+  } by {
+    @beats(curves, found, rival)
+  }
+}
