@@ -36,6 +36,7 @@ pub fn cheapest_plan(problem: Problem) -> Plan fails Shortfall | InvalidProblem 
   claim if succeeds { rules.orders_are_allowed(problem, result.orders) }
   claim if succeeds { rules.costs_add_up(problem, result) }
   claim if succeeds { rules.cannot_be_beaten(problem, result.costs.total) }
+  claim if fails Shortfall { period, .. } { rules.is_first_shortfall(problem, period) }
 
   if problem.fault() is some(fault) { fail fault }
 

@@ -1,6 +1,6 @@
 // What the user asks for: the demand, the costs and the supplier's terms.
 
-import ./rules { best_price }
+import ./rules { best_price, limits_cross }
 
 // A number of whole units of the item.
 pub type Quantity = Int where it >= 0
@@ -101,6 +101,8 @@ InvalidProblem is Shown {
 }
 
 pub fn Problem.fault(self) -> InvalidProblem? {
+  claim (result is some(:min_batch_above_max)) == limits_cross(self)
+
   if @max_batch is some(most) and @min_batch > most { return :min_batch_above_max }
   for index, discount in @discounts {
     if discount.unit_price > @price_for(discount.from) { return :discount_raises_price(index) }

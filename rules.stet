@@ -146,6 +146,26 @@ pub spec fn cannot_be_beaten(problem: Problem, cost: Int) -> Bool {
   }
 }
 
+// Orders as much as is allowed in every period.
+pub spec fn fullest(problem: Problem) -> [Quantity] {
+  range_list(0, problem.demand.size).map(period => most_arriving(problem, period))
+}
+
+pub spec fn most_arriving(problem: Problem, period: Int) -> Quantity {
+  if period < problem.delay { 0 } else { problem.max_batch else Int.max_value() }
+}
+
+// One schedule serves every period before this one, and none serves this one as well.
+pub spec fn is_first_shortfall(problem: Problem, period: Int) -> Bool {
+  0 <= period < problem.demand.size
+    and works_until(problem, fullest(problem), period)
+    and every rival: List<Quantity> { not works_until(problem, rival, period + 1) }
+}
+
+pub spec fn limits_cross(problem: Problem) -> Bool {
+  problem.max_batch is some(most) and problem.min_batch > most
+}
+
 // Every order is placed in period 0 or later, arrives after the delay, and is within the limits.
 // No two arrive in the same period.
 pub spec fn orders_are_allowed(problem: Problem, orders: [Order]) -> Bool {

@@ -83,10 +83,28 @@ Shortfall is Shown {
 
 // Orders as much as possible in every period, and finds the first in which that isn't enough.
 pub fn Search.first_shortfall(self) -> Shortfall? {
+  proved require not rules.limits_cross(@problem)
+  claim if result is some(shortfall) {
+    rules.is_first_shortfall(@problem, shortfall.period)
+  } else {
+    rules.works_until(@problem, rules.fullest(@problem), @stages.size)
+  }
+
   var level = @starting_level
   for period, stage in @stages {
-    level += min(stage.largest_order(), stage.ceiling - level)
-    if level < stage.floor { return Shortfall { period, missing: stage.floor - level } }
+    invariant level == level_at(@problem, rules.fullest(@problem), period)
+    invariant rules.works_until(@problem, rules.fullest(@problem), period)
+
+    largest = stage.largest_order()
+    prove all_prices(@problem)[0].from == 0
+    prove largest == rules.fullest(@problem)[period]
+    level += min(largest, stage.ceiling - level)
+    if level < stage.floor {
+      proof none_does_better(@problem, period)
+      return Shortfall { period, missing: stage.floor - level }
+    }
+
+    proof floor_is_enough(@problem, rules.fullest(@problem), period)
   }
 
   none

@@ -315,3 +315,53 @@ proof fn Search.is_cheapest(self, curves: [Curve], found: [Quantity]) {
     @beats(curves, found, rival)
   }
 }
+
+// Shortfalls.
+
+// A level is never more than the demand before some period, plus the stock that's usable from then.
+proof fn level_is_supplied(problem: Problem, schedule: [Quantity], first: Int, period: Int) {
+  require 0 <= first < schedule.size == problem.demand.size and 0 <= period <= schedule.size
+  require if problem.shelf_life is some(life) { period >= first - life + 1 }
+  claim level_at(problem, schedule, period)
+    <= demand_until(problem, first) + rules.supply_for(problem, schedule, first, period - 1)
+
+  if period == 0 {
+    total_never_falls(problem.demand, 0, first)
+    if problem.shelf_life is some(life) and life - problem.starting_stock_age <= first {
+      total_never_falls(problem.demand, life - problem.starting_stock_age, first)
+    }
+  } else if problem.shelf_life is none or period > first - (problem.shelf_life else 0) + 1 {
+    level_is_supplied(problem, schedule, first, period - 1)
+    total_grows(schedule, period - 1)
+  }
+}
+
+proof fn floor_is_enough(problem: Problem, schedule: [Quantity], period: Int) {
+  require rules.works_until(problem, schedule, period) and 0 <= period < schedule.size
+  require level_at(problem, schedule, period + 1) >= demand_until(problem, period + 1)
+  claim rules.works_until(problem, schedule, period + 1)
+
+  prove every first in 0..period + 1 { rules.covers(problem, schedule, first, period) } by {
+    level_is_supplied(problem, schedule, first, period + 1)
+  }
+}
+
+proof fn fullest_is_highest(problem: Problem, rival: [Quantity], period: Int) {
+  require rules.can_be_ordered(problem, rival) and 0 <= period <= rival.size
+  claim level_at(problem, rival, period) <= level_at(problem, rules.fullest(problem), period)
+
+  if period > 0 { fullest_is_highest(problem, rival, period - 1) }
+}
+
+proof fn none_does_better(problem: Problem, period: Int) {
+  require 0 <= period < problem.demand.size
+  require level_at(problem, rules.fullest(problem), period + 1) < demand_until(problem, period + 1)
+  claim every rival: List<Quantity> { not rules.works_until(problem, rival, period + 1) }
+
+  prove every rival: List<Quantity> { not rules.works_until(problem, rival, period + 1) } by {
+    if rules.works_until(problem, rival, period + 1) {
+      level_is_enough(problem, rival, period + 1, period)
+      fullest_is_highest(problem, rival, period + 1)
+    }
+  }
+}
