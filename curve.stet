@@ -1,6 +1,8 @@
 // A cost for each level in a range, kept as straight segments. Its size depends on how often the
 // cost changes course, and not on how many levels there are.
 
+part proofs/curve
+
 // More units never cost less.
 pub type Rate = Int where it >= 0
 
@@ -25,26 +27,6 @@ pub type Curve {
       and @start <= segment.first <= segment.last < @end
   }
   claim every segment in @segments { follows(@segments, segment) }
-
-// Where the first few segments end.
-pub spec fn end_of(start: Int, segments: [Segment], count: Int) -> Int {
-  if 1 <= count <= segments.size { segments[count - 1].last + 1 } else { start }
-}
-
-pub spec fn value_in(segments: [Segment], level: Int) -> Int {
-  last = segments.last() else return 0
-  if level >= last.first {
-    last.line.value(level)
-  } else {
-    value_in(segments[..segments.size - 1], level)
-  }
-}
-
-pub spec fn follows(segments: [Segment], segment: Segment) -> Bool {
-  every level in segment.first..segment.last + 1 {
-    value_in(segments, level) == segment.line.value(level)
-  }
-}
 
 pub spec fn Curve.value(self, level: Int) -> Int { value_in(@segments, level) }
 
@@ -158,19 +140,6 @@ pub fn lower_of(a: Curve, b: Curve) -> Curve {
   lower
 }
 
-spec fn Curve.is_under_so_far(self, other: Curve) -> Bool {
-  every level in @start..@end { @value(level) <= other.value(level) }
-}
-
-// Whether a level is in this segment, or just past the curve if there's no such segment.
-spec fn Curve.is_in_segment(self, level: Int, at: Int) -> Bool {
-  if 0 <= at < @segments.size {
-    @segments[at].first <= level <= @segments[at].last
-  } else {
-    level == @end
-  }
-}
-
 // Like extend_to, but follows whichever line is lower at each level.
 fn Curve.extend_by_lower(edit self, last: Int, a: Line, b: Line) {
   require last >= @end
@@ -193,22 +162,5 @@ fn Curve.extend_by_lower(edit self, last: Int, a: Line, b: Line) {
 
     @extend_to(crossing, steep)
     @extend_to(last, flat)
-  }
-}
-
-proof fn lower_until_crossing(steep: Line, flat: Line, level: Int) {
-  require steep.slope > flat.slope
-  claim (steep.value(level) <= flat.value(level))
-    == (level <= (flat.base - steep.base).floor_div(steep.slope - flat.slope))
-}
-
-pub proof fn Curve.has_segment_for(self, level: Int) {
-  require @start <= level < @end
-  claim any segment in @segments { segment.first <= level <= segment.last }
-
-  prove every count in 0..@segments.size + 1 {
-    if level < end_of(@start, @segments, count) {
-      any segment in @segments { segment.first <= level <= segment.last }
-    }
   }
 }

@@ -1,5 +1,7 @@
 // Turns the quantity that arrives in each period into a full account of orders, stock and costs.
 
+part proofs/plan
+
 import ./problem { Money, Problem, Quantity }
 import ./rules
 
@@ -80,29 +82,6 @@ fn orders_for(problem: Problem, arrivals: [Quantity]) -> List<Order> {
   orders
 }
 
-spec fn is_order_for(problem: Problem, arrivals: [Quantity], order: Order) -> Bool {
-  0 <= order.arrives < arrivals.size
-    and order.placed == order.arrives - problem.delay
-    and order.quantity == arrivals[order.arrives]
-    and order.quantity > 0
-    and order.unit_price == rules.best_price(problem.unit_price, problem.discounts, order.quantity)
-}
-
-spec fn charges(problem: Problem, orders: [Order]) -> Int {
-  problem.order_cost * orders.size + orders.sum(order => order.quantity * order.unit_price)
-}
-
-spec fn follows(problem: Problem, arrivals: [Quantity], periods: [Period]) -> Bool {
-  periods.size <= problem.demand.size
-    and periods.size <= arrivals.size
-    and every at, period in periods {
-      period.opening == (if at == 0 { problem.starting_stock } else { periods[at - 1].closing })
-        and period.arrivals == arrivals[at]
-        and period.demand == problem.demand[at]
-        and period.closing == period.opening + period.arrivals - period.demand
-    }
-}
-
 fn periods_for(problem: Problem, arrivals: [Quantity], orders: [Order]) -> List<Period> {
   claim result.size == problem.demand.size and follows(problem, arrivals, result)
   claim rules.serves_fresh(problem, orders, result)
@@ -150,28 +129,6 @@ data Lot { source: Source, arrives: Int, expires: Int, left: Quantity }
 // Holds every lot, oldest first. Those before `oldest` are used up or expired.
 type Shelf { lots: List<Lot>, oldest: Size = 0, expired: Quantity = 0 }
 
-// The starting stock is lot 0, and the orders follow it.
-spec fn is_source_of(source: Source, lot: Int) -> Bool {
-  match source {
-    :starting_stock => lot == 0
-    :order(index) => lot >= 1 and index == lot - 1
-  }
-}
-
-spec fn lot_size(problem: Problem, orders: [Order], lot: Int) -> Int {
-  if 1 <= lot <= orders.size { orders[lot - 1].quantity } else { problem.starting_stock }
-}
-
-spec fn is_lot(problem: Problem, orders: [Order], at: Int, lot: Lot) -> Bool {
-  is_source_of(lot.source, at) and every period in lot.arrives..lot.expires {
-    rules.can_serve(problem, orders, lot.source, period)
-  }
-}
-
-spec fn Shelf.describes(self, problem: Problem, orders: [Order]) -> Bool {
-  @lots.size == orders.size + 1 and every at, lot in @lots { is_lot(problem, orders, at, lot) }
-}
-
 fn Shelf.new(problem: Problem, orders: [Order]) -> Shelf {
   claim result.describes(problem, orders)
   claim every at, lot in result.lots { lot.left == lot_size(problem, orders, at) }
@@ -201,24 +158,6 @@ fn Shelf.set_aside_expired(edit self, period: Int) {
   while @oldest < @lots.size and @lots[@oldest].expires <= period {
     @expired += @lots[@oldest].left
     @oldest += 1
-  }
-}
-
-// Whether the lots differ only by what the draws took from them.
-spec fn gave(before: [Lot], after: [Lot], draws: [Draw]) -> Bool {
-  after.size == before.size and every at, lot in before {
-    after[at].source == lot.source
-      and after[at].arrives == lot.arrives
-      and after[at].expires == lot.expires
-      and after[at].left == lot.left - rules.drawn(draws, lot.source)
-  }
-}
-
-spec fn are_in_date(lots: [Lot], draws: [Draw], period: Int) -> Bool {
-  every draw in draws {
-    any lot in lots {
-      lot.source == draw.source and lot.arrives <= period < lot.expires
-    }
   }
 }
 

@@ -1,0 +1,53 @@
+// Terms and lemmas for the proofs about curves.
+
+part of curve
+
+// Where the first few segments end.
+pub spec fn end_of(start: Int, segments: [Segment], count: Int) -> Int {
+  if 1 <= count <= segments.size { segments[count - 1].last + 1 } else { start }
+}
+
+pub spec fn value_in(segments: [Segment], level: Int) -> Int {
+  last = segments.last() else return 0
+  if level >= last.first {
+    last.line.value(level)
+  } else {
+    value_in(segments[..segments.size - 1], level)
+  }
+}
+
+pub spec fn follows(segments: [Segment], segment: Segment) -> Bool {
+  every level in segment.first..segment.last + 1 {
+    value_in(segments, level) == segment.line.value(level)
+  }
+}
+
+spec fn Curve.is_under_so_far(self, other: Curve) -> Bool {
+  every level in @start..@end { @value(level) <= other.value(level) }
+}
+
+// Whether a level is in this segment, or just past the curve if there's no such segment.
+spec fn Curve.is_in_segment(self, level: Int, at: Int) -> Bool {
+  if 0 <= at < @segments.size {
+    @segments[at].first <= level <= @segments[at].last
+  } else {
+    level == @end
+  }
+}
+
+proof fn lower_until_crossing(steep: Line, flat: Line, level: Int) {
+  require steep.slope > flat.slope
+  claim (steep.value(level) <= flat.value(level))
+    == (level <= (flat.base - steep.base).floor_div(steep.slope - flat.slope))
+}
+
+pub proof fn Curve.has_segment_for(self, level: Int) {
+  require @start <= level < @end
+  claim any segment in @segments { segment.first <= level <= segment.last }
+
+  prove every count in 0..@segments.size + 1 {
+    if level < end_of(@start, @segments, count) {
+      any segment in @segments { segment.first <= level <= segment.last }
+    }
+  }
+}
