@@ -98,7 +98,6 @@ pub fn Curve.straightened_after(self, edge: Int, slope: Rate) -> Curve {
 
   var straightened = Curve.empty(@start), base = Int.max_value()
   for at, segment in @segments {
-    invariant straightened.start == @start
     invariant straightened.end == max(@start, min(end_of(@start, @segments, at), edge + 1))
     invariant every level in @start..straightened.end { straightened.value(level) == @value(level) }
     invariant every level in max(@start, edge + 1)..end_of(@start, @segments, at) {
@@ -124,7 +123,6 @@ pub fn lower_of(a: Curve, b: Curve) -> Curve {
 
   var lower = Curve.empty(a.start), in_a = 0, in_b = 0
   while in_a < a.segments.size and in_b < b.segments.size {
-    invariant 0 <= in_a <= a.segments.size and 0 <= in_b <= b.segments.size
     invariant lower.start == a.start and lower.is_under_so_far(a) and lower.is_under_so_far(b)
     invariant a.is_in_segment(lower.end, in_a) and b.is_in_segment(lower.end, in_b)
 
@@ -156,8 +154,6 @@ fn Curve.extend_by_lower(edit self, last: Int, a: Line, b: Line) {
     crossing = (flat.base - steep.base).floor_div(steep.slope - flat.slope)
     prove every level in @end..last + 1 {
       (steep.value(level) <= flat.value(level)) == (level <= crossing)
-    } by {
-      lower_until_crossing(steep, flat, level)
     }
 
     @extend_to(crossing, steep)

@@ -67,7 +67,6 @@ fn orders_for(problem: Problem, arrivals: [Quantity]) -> List<Order> {
       is_order_for(problem, arrivals, order) and order.arrives < arrives
     }
 
-    invariant every at in 1..orders.size { orders[at - 1].arrives < orders[at].arrives }
     invariant charges(problem, orders)
       == arrivals[..arrives].sum(each => rules.order_charge(problem, each))
     invariant every at, wanted in arrivals {
@@ -89,11 +88,8 @@ fn periods_for(problem: Problem, arrivals: [Quantity], orders: [Order]) -> List<
 
   var shelf = Shelf(problem, orders), periods = List<Period>(), opening = problem.starting_stock
   for period, demand in problem.demand {
-    invariant periods.size == period and follows(problem, arrivals, periods)
     invariant opening
       == if period == 0 { problem.starting_stock } else { periods[period - 1].closing }
-    invariant rules.serves_fresh(problem, orders, periods)
-    invariant shelf.describes(problem, orders)
     invariant every at, lot in shelf.lots {
       lot.left + rules.used(periods, lot.source) == lot_size(problem, orders, at)
     }
@@ -142,11 +138,6 @@ fn Shelf.new(problem: Problem, orders: [Order]) -> Shelf {
   })
 
   for index, order in orders {
-    invariant lots.size == index + 1
-    invariant every at, lot in lots {
-      is_lot(problem, orders, at, lot) and lot.left == lot_size(problem, orders, at)
-    }
-
     expires = problem.expiry(order.arrives)
     lots.push(Lot { source: :order(index), arrives: order.arrives, expires, left: order.quantity })
   }
@@ -170,7 +161,6 @@ fn Shelf.draw(edit self, period: Int, demand: Quantity) -> List<Draw> {
   var draws = List<Draw>(), needed = demand
   while needed > 0 {
     invariant draws.sum(draw => draw.quantity) == demand - needed
-    invariant gave(old @lots, @lots, draws) and are_in_date(old @lots, draws, period)
 
     edit lot = @lots.get(@oldest) else panic("the arrivals should meet the demand")
     if not (lot.arrives <= period < lot.expires) { panic("the oldest lot should be usable") }

@@ -70,9 +70,7 @@ pub fn Problem.price_for(self, quantity: Int) -> Money {
   claim result == best_price(@unit_price, @discounts, quantity)
 
   var price = @unit_price
-  for at, discount in @discounts {
-    invariant price == best_price(@unit_price, @discounts[..at], quantity)
-
+  for discount in @discounts {
     if quantity >= discount.from { price = min(price, discount.unit_price) }
   }
 

@@ -21,7 +21,6 @@ pub fn Search.new(problem: Problem) -> Search {
 
   var demand_before: List<Int> = [0]
   for period, demand in problem.demand {
-    invariant demand_before.size == period + 1
     invariant every at, total in demand_before { total == rules.total_before(problem.demand, at) }
 
     demand_before.push(demand_before[period] + demand)
@@ -60,9 +59,7 @@ fn offers_in(problem: Problem, period: Int) -> List<Offer> {
   // A price needn't stop where the next begins, since the search takes the cheaper of two offers.
   prices = [Discount { from: 0, unit_price: problem.unit_price }] + problem.discounts
   var offers = List<Offer>()
-  for at, price in prices {
-    invariant has_offers_for(problem, period, prices[..at], offers)
-
+  for price in prices {
     least = max(price.from, max(problem.min_batch, 1))
     if least > most { continue }
     offers.push(Offer { least, most, fixed: problem.order_cost, rate: price.unit_price + storage })
@@ -93,10 +90,8 @@ pub fn Search.first_shortfall(self) -> Shortfall? {
   var level = @starting_level
   for period, stage in @stages {
     invariant level == level_at(@problem, rules.fullest(@problem), period)
-    invariant rules.works_until(@problem, rules.fullest(@problem), period)
 
     largest = stage.largest_order()
-    prove all_prices(@problem)[0].from == 0
     prove largest == rules.fullest(@problem)[period]
     level += min(largest, stage.ceiling - level)
     if level < stage.floor {
@@ -168,15 +163,12 @@ fn Search.retrace(self, curves: [Curve]) -> List<Quantity>? {
   var goal = Goal { level: final.start, budget: try final.cost_at(final.start) }
   var arrivals: List<Quantity> = List.filled(@stages.size, 0)
   for period in reverse 0..@stages.size {
-    invariant arrivals.size == @stages.size and curves[period].reaches(goal.level, goal.budget)
-    invariant every at in period..arrivals.size { rules.can_arrive(@problem, at, arrivals[at]) }
+    // The budget is what the later orders have left of the least cost.
     invariant goal.budget + outlay(@problem, arrivals, period, arrivals.size) <= lowest(final)
 
     step = try @stages[period].retrace(curves[period], goal)
     proof @step_is_real(period, curves[period], goal, step)
-    spec later = arrivals
     arrivals[period] = step.quantity
-    proof outlay_is_local(@problem, later, arrivals, period + 1, arrivals.size)
     goal = step.remaining
   }
 

@@ -73,8 +73,6 @@ pub fn Stage.advance(self, before: Curve) -> Curve {
   var after = Curve.empty(@floor)
   after.extend_along(before)
   for at, offer in @offers {
-    invariant after.start == @floor
-    invariant every level in @floor..before.end { after.reaches(level, before.value(level)) }
     invariant every earlier in @offers[..at] {
       every level in max(before.start, 0)..before.end {
         @counts_orders(after, earlier, level, before.value(level))
@@ -169,13 +167,9 @@ pub fn Stage.retrace(self, before: Curve, goal: Goal) -> Step? {
     invariant every step in steps { @is_step(before, goal, step) }
 
     for segment in before.segments {
-      invariant every step in steps { @is_step(before, goal, step) }
-
       // Cost is linear along a segment, so the best place to order from is as near an end as the
       // offer allows.
       for edge in [segment.first, segment.last] {
-        invariant every step in steps { @is_step(before, goal, step) }
-
         quantity = (goal.level - edge).clamp(offer.least, offer.most)
         level = max(goal.level - quantity, before.start)
         budget = goal.budget - offer.cost(quantity)

@@ -35,19 +35,7 @@ spec fn Curve.is_in_segment(self, level: Int, at: Int) -> Bool {
   }
 }
 
-proof fn lower_until_crossing(steep: Line, flat: Line, level: Int) {
-  require steep.slope > flat.slope
-  claim (steep.value(level) <= flat.value(level))
-    == (level <= (flat.base - steep.base).floor_div(steep.slope - flat.slope))
-}
-
 pub proof fn Curve.has_segment_for(self, level: Int) {
   require @start <= level < @end
   claim any segment in @segments { segment.first <= level <= segment.last }
-
-  prove every count in 0..@segments.size + 1 {
-    if level < end_of(@start, @segments, count) {
-      any segment in @segments { segment.first <= level <= segment.last }
-    }
-  }
 }

@@ -84,14 +84,6 @@ spec fn outlay(problem: Problem, schedule: [Quantity], from: Int, until: Int) ->
     + outlay(problem, schedule, from + 1, until)
 }
 
-proof fn outlay_is_local(problem: Problem, a: [Quantity], b: [Quantity], from: Int, until: Int) {
-  require 0 <= from and until <= a.size == b.size and every at in from..until { a[at] == b[at] }
-  claim outlay(problem, a, from, until) == outlay(problem, b, from, until)
-  decreases until - from
-
-  if from < until { outlay_is_local(problem, a, b, from + 1, until) }
-}
-
 proof fn outlay_grows(problem: Problem, schedule: [Quantity], from: Int, period: Int) {
   require 0 <= from <= period < schedule.size
   claim outlay(problem, schedule, from, period + 1)
@@ -123,21 +115,6 @@ proof fn outlay_gives_cost(problem: Problem, schedule: [Quantity], until: Int) {
   }
 }
 
-proof fn offer_is_real(
-  problem: Problem,
-  period: Int,
-  price: Discount,
-  offer: Offer,
-  quantity: Int,
-) {
-  require period >= problem.delay and all_prices(problem).has(price)
-  require is_offer(problem, period, price, offer) and offer.least <= quantity <= offer.most
-  claim rules.can_arrive(problem, period, quantity)
-  claim order_outlay(problem, period, quantity) <= offer.charge(quantity)
-
-  prove rules.best_price(problem.unit_price, problem.discounts, quantity) <= price.unit_price
-}
-
 proof fn Search.step_is_real(self, period: Int, before: Curve, goal: Goal, step: Step) {
   require 0 <= period < @stages.size and @stages[period].is_step(before, goal, step)
   claim rules.can_arrive(@problem, period, step.quantity)
@@ -150,8 +127,6 @@ proof fn Search.step_is_real(self, period: Int, before: Curve, goal: Goal, step:
           and order_outlay(@problem, period, step.quantity) <= offer.charge(step.quantity)
       }
     }
-  } by {
-    offer_is_real(@problem, period, price, offer, step.quantity)
   }
 }
 
@@ -164,7 +139,6 @@ proof fn order_is_offered(problem: Problem, period: Int, offers: [Offer], quanti
   }
 
   best = rules.best_price(problem.unit_price, problem.discounts, quantity)
-  prove all_prices(problem)[0].from == 0
   prove any price in all_prices(problem) { price.from <= quantity and price.unit_price == best }
 }
 
@@ -206,24 +180,13 @@ proof fn level_is_enough(problem: Problem, schedule: [Quantity], period: Int, la
     total_never_falls(problem.demand, last + 1, expiry)
   }
 
-  if period == 0 {
-    prove rules.covers(problem, schedule, 0, last)
-  } else {
-    level_is_enough(problem, schedule, period - 1, last)
-    total_grows(schedule, period - 1)
-  }
+  if period > 0 { level_is_enough(problem, schedule, period - 1, last) }
 }
 
 proof fn level_is_under_ceiling(problem: Problem, schedule: [Quantity], period: Int) {
   require period >= 0
   claim 0 <= level_at(problem, schedule, period) <= ceiling_for(problem, period)
 
-  arrived = if period == 0 { -problem.starting_stock_age } else { period - 1 }
-  if problem.shelf_life is some(life) {
-    total_never_falls(problem.demand, arrived + life, period + life)
-  }
-
-  total_never_falls(problem.demand, 0, problem.demand.size)
   if period > 0 { level_is_under_ceiling(problem, schedule, period - 1) }
 }
 
@@ -325,15 +288,8 @@ proof fn level_is_supplied(problem: Problem, schedule: [Quantity], first: Int, p
   claim level_at(problem, schedule, period)
     <= demand_until(problem, first) + rules.supply_for(problem, schedule, first, period - 1)
 
-  if period == 0 {
-    total_never_falls(problem.demand, 0, first)
-    if problem.shelf_life is some(life) and life - problem.starting_stock_age <= first {
-      total_never_falls(problem.demand, life - problem.starting_stock_age, first)
-    }
-  } else if problem.shelf_life is none or period > first - (problem.shelf_life else 0) + 1 {
-    level_is_supplied(problem, schedule, first, period - 1)
-    total_grows(schedule, period - 1)
-  }
+  earliest = if problem.shelf_life is some(life) { max(first - life + 1, 0) } else { 0 }
+  if period > earliest { level_is_supplied(problem, schedule, first, period - 1) }
 }
 
 proof fn floor_is_enough(problem: Problem, schedule: [Quantity], period: Int) {
@@ -346,13 +302,6 @@ proof fn floor_is_enough(problem: Problem, schedule: [Quantity], period: Int) {
   }
 }
 
-proof fn fullest_is_highest(problem: Problem, rival: [Quantity], period: Int) {
-  require rules.can_be_ordered(problem, rival) and 0 <= period <= rival.size
-  claim level_at(problem, rival, period) <= level_at(problem, rules.fullest(problem), period)
-
-  if period > 0 { fullest_is_highest(problem, rival, period - 1) }
-}
-
 proof fn none_does_better(problem: Problem, period: Int) {
   require 0 <= period < problem.demand.size
   require level_at(problem, rules.fullest(problem), period + 1) < demand_until(problem, period + 1)
@@ -361,7 +310,6 @@ proof fn none_does_better(problem: Problem, period: Int) {
   prove every rival: List<Quantity> { not rules.works_until(problem, rival, period + 1) } by {
     if rules.works_until(problem, rival, period + 1) {
       level_is_enough(problem, rival, period + 1, period)
-      fullest_is_highest(problem, rival, period + 1)
     }
   }
 }
