@@ -118,6 +118,8 @@ pub fn Search.cheapest_arrivals(self, first_window: Int = 8) -> List<Quantity> {
 
   var window = first_window
   loop {
+    decreases @stages.size - window
+
     curves = @cost_curves(window)
     if @retrace(curves) is some(arrivals) {
       proof @is_cheapest(curves, arrivals)

@@ -60,7 +60,7 @@ fn audit_draws(problem: Problem, plan: Plan) {
 }
 
 fn has_expired(problem: Problem, lot: Lot, period: Int) -> Bool {
-  problem.shelf_life is some(life) and period - lot.arrived >= life
+  problem.shelf_life is some(life) and i128(period) - lot.arrived >= life
 }
 
 fn audit_costs(problem: Problem, plan: Plan) {

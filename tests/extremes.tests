@@ -34,6 +34,21 @@ test "limits and ages may be as large as an Int" {
   expect plan.periods.map(period => (period.arrivals, period.expired)) == [(0, 0), (2, 4), (0, 4)]
 }
 
+test "starting stock of the greatest age has expired from the first period" {
+  problem = Problem {
+    demand: [0, 0],
+    order_cost: 0,
+    holding_cost: 0,
+    starting_stock: each(0, 3),
+    shelf_life: 1,
+    starting_stock_age: Int.max_value(),
+  }
+
+  plan = cheapest_plan(problem)
+  audit(problem, plan)
+  expect plan.periods[0].expired == problem.starting_stock
+}
+
 test "any problem at all is planned or refused" (problem: Problem) {
   plan = cheapest_plan(problem) catch _ { return }
   audit(problem, plan)
