@@ -64,7 +64,27 @@ The search handles whole ranges of stock levels at once, so a demand in the bill
 | No maximum batch | 1 ms | 4 ms | 20 ms |
 | A maximum batch | 7 to 40 ms | 20 to 110 ms | about 1 s |
 | A maximum batch, and free storage | 12 ms | 75 ms | 7 s |
-| A maximum batch, and an order costs as much as storing it for 125 periods | 1 s | 8 s | minutes or more |
-| The same, for 1,250 periods | 6 s | a minute or more, and gigabytes | not tried |
+| A maximum batch, and an order costs as much as storing it for 125 periods | 1 s | 8 s | over 40 s |
+| The same, for 1,250 periods | 6 s | over 40 s, and 2 GB | not tried |
 
 The last rows are slow because a great many ways to fill the batches cost almost the same.
+
+## What's proved and what's tested
+The proofs are about calls of `cheapest_plan` that return a plan or a shortfall. rules.stet has their exact terms.
+
+Proved:
+- Closing stock is opening stock plus arrivals minus demand, and each period opens with what the last one closed with.
+- Every order is within the batch limits, allows for the delay, and has the best price that its size qualifies for.
+- The cost breakdown is what those orders and that stock add up to.
+- No order, nor the starting stock, serves more units than it had.
+- No schedule that meets the demand costs less than the minimum that the search finds. Here a schedule meets the demand if no run of periods needs more than all the stock that's usable in that run.
+- A shortfall names the earliest period: no schedule serves it along with those before it, and ordering as much as possible serves all of those before it.
+
+Checked on every call, with a panic if it ever failed:
+- Every period's demand is served in full, from stock that has arrived and hasn't passed its shelf life, and stock is never negative.
+- The plan costs no more than that minimum, so it's the cheapest.
+
+Only tested, mostly against a planner that tries every schedule of a small problem:
+- A valid problem whose demand can be met does get a plan, with no panic or overflow.
+- The oldest stock is used first, `expired` and `missing` are right, and ties are settled the same way each time.
+- Which discounts and sizes are refused as invalid.
