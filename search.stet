@@ -105,13 +105,15 @@ pub fn Search.first_shortfall(self) -> Shortfall? {
   none
 }
 
+const default_window = 8
+
 // Returns how much should arrive in each period. There has to be no shortfall.
 //
 // With a maximum batch, most of a curve's segments are for stock that would last far longer than
 // any good plan holds it. So curves are only kept exact for a window of periods ahead, and past
 // that their costs are understated. A real schedule that costs no more than the understated minimum
 // must be the cheapest. If there's none, the window was too short.
-pub fn Search.cheapest_arrivals(self, first_window: Int = 8) -> List<Quantity> {
+pub fn Search.cheapest_arrivals(self, first_window: Int = default_window) -> List<Quantity> {
   require first_window >= 1
   claim rules.can_be_ordered(@problem, result)
   claim rules.cannot_be_beaten(@problem, rules.cost_of(@problem, result))

@@ -1,6 +1,9 @@
 import random
 
-// These are too long for the model, and long enough for a window to matter.
+import ./tests/model { best_by_trial }
+import ./tests/samples { long_problem, small_problem }
+
+// These are too large for the models, and long enough for a window to matter.
 test "the window doesn't change the answer" (seed: u64) {
   var rng = random.new(seed)
   size = 1 + rng.below(50)
@@ -26,4 +29,28 @@ test "a window that's too short for a distant peak is widened" {
   search = Search(Problem { demand, order_cost: 1000, holding_cost: 1, max_batch: 10 })
   expect search.retrace(search.cost_curves(8)) is none
   expect search.cheapest_arrivals() == List.filled(4, 0) + [1] + List.filled(35, 10)
+}
+
+test "a short window agrees with the model on small problems" {
+  problem = small_problem(u64(each(0..500)))
+  :best(schedule) = best_by_trial(problem) else return
+  for first_window in 1..=3 {
+    expect Search(problem).cheapest_arrivals(first_window).map(each => Int(each))
+      == schedule.arrivals
+  }
+}
+
+// Otherwise tests/agreement.tests would say nothing about the window.
+test "the long problems have curves that are straightened, and windows that are widened" {
+  var straightened = 0, widened = 0
+  for seed in 0..300 {
+    search = Search(long_problem(u64(seed)))
+    if search.first_shortfall() is not none { continue }
+
+    curves = search.cost_curves(default_window)
+    if curves != search.cost_curves(search.stages.size) { straightened += 1 }
+    if search.retrace(curves) is none { widened += 1 }
+  }
+
+  expect straightened >= 150 and widened >= 40
 }

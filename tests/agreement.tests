@@ -1,13 +1,13 @@
-// Compares the package with the model on small problems.
+// Compares the package with the models.
 
-import lotsize { Discount, Problem, Shortfall, cheapest_plan }
-import random
+import lotsize { Problem, Shortfall, cheapest_plan }
 
 import ./audit { audit }
-import ./model { best_by_trial }
+import ./model { Outcome, best_by_count, best_by_trial }
+import ./samples { long_problem, small_problem }
 
-fn expect_agreement(problem: Problem) {
-  match best_by_trial(problem) {
+fn expect_outcome(problem: Problem, outcome: Outcome) {
+  match outcome {
     :best(schedule) => {
       plan = cheapest_plan(problem)
       audit(problem, plan)
@@ -18,36 +18,11 @@ fn expect_agreement(problem: Problem) {
   }
 }
 
-// The numbers are small and often 0, so that ties are common.
-fn small_problem(seed: u64) -> Problem {
-  var rng = random.new(seed)
-  unit_price = rng.below(12)
-  min_batch = rng.below(2) * rng.below(7)
-  Problem {
-    demand: List.filled_by(rng.below(8), _ => rng.below(5)),
-    order_cost: rng.below(4) * rng.below(8),
-    holding_cost: rng.below(4),
-    unit_price,
-    discounts: small_discounts(edit rng, unit_price),
-    delay: rng.below(2) * rng.below(4),
-    starting_stock: rng.below(2) * rng.below(10),
-    min_batch,
-    max_batch: if rng.below(2) == 0 { none } else { min_batch + rng.below(6) },
-    shelf_life: if rng.below(3) == 0 { none } else { 1 + rng.below(4) },
-    starting_stock_age: rng.below(2) * rng.below(4),
-  }
-}
-
-fn small_discounts(edit rng: random.Rng, full_price: Int) -> List<Discount> {
-  var discounts = List<Discount>(), from = -1, unit_price = full_price
-  for _ in 0..rng.below(4) {
-    from += 1 + rng.below(5)
-    unit_price -= rng.below(unit_price / 2 + 1)
-    discounts.push(Discount { from, unit_price })
-  }
-
-  rng.shuffle(edit discounts)
-  discounts
+// This also checks the quicker model, which the long problems rely on.
+fn expect_agreement(problem: Problem) {
+  outcome = best_by_trial(problem)
+  expect_outcome(problem, outcome)
+  expect best_by_count(problem) == outcome
 }
 
 test "it agrees with the model on a fixed set of problems" {
@@ -56,4 +31,14 @@ test "it agrees with the model on a fixed set of problems" {
 
 test "it agrees with the model on generated problems" (seed: u64) {
   expect_agreement(small_problem(seed))
+}
+
+test "it agrees with the model on a fixed set of long problems" {
+  problem = long_problem(u64(each(0..300)))
+  expect_outcome(problem, best_by_count(problem))
+}
+
+test "it agrees with the model on generated long problems" (seed: u64) {
+  problem = long_problem(seed)
+  expect_outcome(problem, best_by_count(problem))
 }

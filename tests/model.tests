@@ -1,5 +1,5 @@
-// A slow planner, written from SPEC.md and NOTES.md. It tries every quantity in every period, and
-// shares no code with the package.
+// Two slow planners, written from SPEC.md and NOTES.md. They try every quantity in every period,
+// and share no code with the package.
 
 import lotsize { Problem }
 
@@ -47,6 +47,57 @@ pub fn best_by_trial(problem: Problem) -> Outcome {
 fn units(problem: Problem, quantity: Int, arrived: Int, now: Int) -> Shelf {
   life = problem.shelf_life else return List.filled(quantity, problem.demand.size - now)
   List.filled(quantity, min(arrived + life, problem.demand.size) - now)
+}
+
+// There are too many different shelves in a long problem, so this only counts the units in stock
+// that will be used in time. The rest pay at once for their storage to the end.
+pub fn best_by_count(problem: Problem) -> Outcome {
+  var schedules = Map<Int, Schedule>()
+  wanted_at_first = demand_in_life(problem, -problem.starting_stock_age)
+  unwanted = max(problem.starting_stock - wanted_at_first, 0)
+  schedules[problem.starting_stock - unwanted] = Schedule {
+    cost: problem.holding_cost * unwanted * problem.demand.size,
+    arrivals: [],
+  }
+
+  for period, demand in problem.demand {
+    wanted = demand_in_life(problem, period)
+    choices = quantities_to_try(problem, period)
+      .map(quantity => (quantity, order_charge(problem, quantity)))
+
+    var continued = Map<Int, Schedule>(), most_available = 0
+    for stock, schedule in schedules {
+      for (quantity, charge) in choices {
+        most_available = max(most_available, stock + quantity)
+        if stock + quantity < demand { continue }
+
+        wasted = max(stock + quantity - wanted, 0)
+        left = stock + quantity - wasted - demand
+        stored = left + wasted * (problem.demand.size - period)
+        cost = schedule.cost + charge + problem.holding_cost * stored
+        if continued.get(left) is some(known) and known.cost < cost { continue }
+        longer = Schedule { cost, arrivals: schedule.arrivals + [quantity] }
+        if continued.get(left) is some(known) and rank(known) <= rank(longer) { continue }
+        continued[left] = longer
+      }
+    }
+
+    if continued.is_empty() { return :short(period, demand - most_available) }
+    schedules = continued
+  }
+
+  :best(schedules.values().min_by(rank) else panic("a schedule was kept in every period"))
+}
+
+// The demand of all the periods in which stock that arrived in this one can be used.
+fn demand_in_life(problem: Problem, arrived: Int) -> Int {
+  var total = 0
+  for period, demand in problem.demand {
+    age = period - arrived
+    if 0 <= age < (problem.shelf_life else age + 1) { total += demand }
+  }
+
+  total
 }
 
 // Ties go to the schedule with less arriving in the last period where they differ.

@@ -1,0 +1,59 @@
+// Draws problems that the models can solve.
+
+import lotsize { Discount, Problem }
+import random
+
+// The numbers are small and often 0, so that ties are common.
+pub fn small_problem(seed: u64) -> Problem {
+  var rng = random.new(seed)
+  unit_price = rng.below(12)
+  min_batch = rng.below(2) * rng.below(7)
+  Problem {
+    demand: List.filled_by(rng.below(8), _ => rng.below(5)),
+    order_cost: rng.below(4) * rng.below(8),
+    holding_cost: rng.below(4),
+    unit_price,
+    discounts: small_discounts(edit rng, unit_price),
+    delay: rng.below(2) * rng.below(4),
+    starting_stock: rng.below(2) * rng.below(10),
+    min_batch,
+    max_batch: if rng.below(2) == 0 { none } else { min_batch + rng.below(6) },
+    shelf_life: if rng.below(3) == 0 { none } else { 1 + rng.below(4) },
+    starting_stock_age: rng.below(2) * rng.below(4),
+  }
+}
+
+fn small_discounts(edit rng: random.Rng, full_price: Int) -> List<Discount> {
+  var discounts = List<Discount>(), from = -1, unit_price = full_price
+  for _ in 0..rng.below(4) {
+    from += 1 + rng.below(5)
+    unit_price -= rng.below(unit_price / 2 + 1)
+    discounts.push(Discount { from, unit_price })
+  }
+
+  rng.shuffle(edit discounts)
+  discounts
+}
+
+// These are longer than the search's first window. Storage is cheap, batches are limited and a few
+// periods have a peak, so that stock is often worth holding past the window's end.
+pub fn long_problem(seed: u64) -> Problem {
+  var rng = random.new(seed)
+  unit_price = rng.below(30)
+  min_batch = rng.below(2) * rng.below(6)
+  Problem {
+    demand: List.filled_by(10 + rng.below(20), period => {
+      if period > 8 and rng.below(8) == 0 { rng.below(25) } else { rng.below(3) }
+    }),
+    order_cost: rng.below(4) * rng.below(40),
+    holding_cost: rng.below(3),
+    unit_price,
+    discounts: small_discounts(edit rng, unit_price),
+    delay: rng.below(2) * rng.below(4),
+    starting_stock: rng.below(12),
+    min_batch,
+    max_batch: if rng.below(5) == 0 { none } else { max(min_batch, 2) + rng.below(10) },
+    shelf_life: if rng.below(2) == 0 { none } else { 5 + rng.below(16) },
+    starting_stock_age: rng.below(2) * rng.below(12),
+  }
+}
