@@ -54,7 +54,11 @@ A minimum batch or a discount can make a plan buy more than it uses. Nothing is 
 
 ## When there's no plan
 - `Shortfall { period, missing }` names the earliest period that must fall short, and by how many units.
-- `InvalidProblem` is `:min_batch_above_max`, `:discount_raises_price(i)` for `discounts[i]`, or `:too_large` if a cautious estimate of the costs or stock passes 10^18.
+- `InvalidProblem` is `:min_batch_above_max`, `:discount_raises_price(i)` for `discounts[i]`, or `:too_large` if a cautious estimate of the costs or stock passes 10^18. The first of these that applies is given.
+
+That estimate is `units × rate + periods × order_cost`:
+- `units` is the starting stock and all the demand, plus for each period the largest of `min_batch`, any discount's `from`, and 1.
+- `rate` is `unit_price + periods × holding_cost + order_cost / max_batch`, rounded down, and at least 1.
 
 ## Speed
 The search handles whole ranges of stock levels at once, so a demand in the billions is no obstacle. bench/main.stet times it on about a million units a period, with two discounts and a minimum batch:

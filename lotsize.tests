@@ -98,6 +98,10 @@ test "a discount that raises the price is refused" {
   expect cheapest_plan(with_discounts([1], [first, second])) fails :discount_raises_price(1)
 }
 
+expect "{InvalidProblem.min_batch_above_max}" == "the minimum batch is larger than the maximum"
+expect "{InvalidProblem.discount_raises_price(2)}" == "discount 2 raises the price"
+expect "{InvalidProblem.too_large}" == "the costs or quantities could add up to more than 10^18"
+
 test "a shelf life splits what would have been one order" {
   problem = Problem { demand: [5, 5, 5, 6, 5], order_cost: 900, holding_cost: 1, shelf_life: 3 }
   expect batches(cheapest_plan(problem)) == [(0, 15), (3, 11)]

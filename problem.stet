@@ -1,6 +1,8 @@
 // What the user asks for: the demand, the costs and the supplier's terms.
 
-import ./rules { best_price, limits_cross }
+part proofs/problem
+
+import ./rules
 
 // A number of whole units of the item.
 pub type Quantity = Int where it >= 0
@@ -67,7 +69,7 @@ pub fn Problem.starting_expiry(self) -> Int {
 
 // What each unit costs in an order of this size.
 pub fn Problem.price_for(self, quantity: Int) -> Money {
-  claim result == best_price(@unit_price, @discounts, quantity)
+  claim result == rules.best_price(@unit_price, @discounts, quantity)
 
   var price = @unit_price
   for discount in @discounts {
@@ -99,13 +101,16 @@ InvalidProblem is Shown {
 }
 
 pub fn Problem.fault(self) -> InvalidProblem? {
-  claim (result is some(:min_batch_above_max)) == limits_cross(self)
+  claim (result is none) == rules.is_valid(self)
+  claim if result is some(fault) { rules.is_first_fault(self, fault) }
+  claim if rules.is_everyday_size(self) { result is not some(:too_large) }
 
   if @max_batch is some(most) and @min_batch > most { return :min_batch_above_max }
   for index, discount in @discounts {
     if discount.unit_price > @price_for(discount.from) { return :discount_raises_price(index) }
   }
 
+  proof if rules.is_everyday_size(self) { everyday_size_fits(self) }
   if @cost_bound() is some(bound) and bound <= max_total { none } else { :too_large }
 }
 
@@ -117,6 +122,12 @@ const max_total = 1_000_000_000_000_000_000
 // could call for, and that every unit is bought at full price, stored from first to last, and
 // charged its share of a full batch's fixed cost besides.
 fn Problem.cost_bound(self) -> i128? {
+  claim if result is some(bound) {
+    bound == rules.cautious_total(self)
+  } else {
+    rules.cautious_total(self) > max_total
+  }
+
   periods = i128(@demand.size)
   overshoot = max(@min_batch, @discounts.map(discount => discount.from).max() else 0)
   units = @starting_stock + @demand.sum(demand => i128(demand)) + periods * max(overshoot, 1)

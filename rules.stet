@@ -2,7 +2,7 @@
 // nothing of the planner's, and are never compiled.
 
 import ./plan { Draw, Order, Period, Plan, Source }
-import ./problem { Discount, Problem, Quantity }
+import ./problem { Discount, InvalidProblem, Problem, Quantity }
 
 // The lowest price that an order of this size qualifies for.
 pub spec fn best_price(full_price: Int, discounts: [Discount], quantity: Int) -> Int {
@@ -81,7 +81,7 @@ pub spec fn costs_add_up(problem: Problem, plan: Plan) -> Bool {
     and costs.total == costs.ordering + costs.purchase + costs.holding
 }
 
-// The rest are about a *schedule*, which is any list of how much arrives in each period.
+// These are about a *schedule*, which is any list of how much arrives in each period.
 
 // Whether an order could bring this much in this period. 0 stands for no order.
 pub spec fn can_arrive(problem: Problem, period: Int, quantity: Int) -> Bool {
@@ -162,10 +162,6 @@ pub spec fn is_first_shortfall(problem: Problem, period: Int) -> Bool {
     and every rival: List<Quantity> { not works_until(problem, rival, period + 1) }
 }
 
-pub spec fn limits_cross(problem: Problem) -> Bool {
-  problem.max_batch is some(most) and problem.min_batch > most
-}
-
 // Every order is placed in period 0 or later, arrives after the delay, and is within the limits.
 // No two arrive in the same period.
 pub spec fn orders_are_allowed(problem: Problem, orders: [Order]) -> Bool {
@@ -176,4 +172,75 @@ pub spec fn orders_are_allowed(problem: Problem, orders: [Order]) -> Bool {
       and can_arrive(problem, order.arrives, order.quantity)
       and (at == 0 or orders[at - 1].arrives < order.arrives)
   }
+}
+
+// The rest say which problems are refused.
+
+pub spec fn is_valid(problem: Problem) -> Bool {
+  not limits_cross(problem)
+    and (every discount in problem.discounts { not raises_price(problem, discount) })
+    and cautious_total(problem) <= 1_000_000_000_000_000_000
+}
+
+// Whether this is the first thing that's wrong with the problem.
+pub spec fn is_first_fault(problem: Problem, fault: InvalidProblem) -> Bool {
+  discounts = problem.discounts
+  match fault {
+    :min_batch_above_max => limits_cross(problem)
+    :discount_raises_price(index) => not limits_cross(problem)
+      and 0 <= index < discounts.size
+      and raises_price(problem, discounts[index])
+      and every earlier in discounts[..index] { not raises_price(problem, earlier) }
+    :too_large => not limits_cross(problem)
+      and (every discount in discounts { not raises_price(problem, discount) })
+      and cautious_total(problem) > 1_000_000_000_000_000_000
+  }
+}
+
+pub spec fn limits_cross(problem: Problem) -> Bool {
+  problem.max_batch is some(most) and problem.min_batch > most
+}
+
+// Whether it's above the full price, or above a discount that starts no later.
+pub spec fn raises_price(problem: Problem, discount: Discount) -> Bool {
+  discount.unit_price > problem.unit_price or any other in problem.discounts {
+    other.from <= discount.from and other.unit_price < discount.unit_price
+  }
+}
+
+// The estimate that decides whether a problem is too large.
+pub spec fn cautious_total(problem: Problem) -> Int {
+  cautious_units(problem) * cautious_rate(problem) + problem.demand.size * problem.order_cost
+}
+
+pub spec fn cautious_units(problem: Problem) -> Int {
+  problem.starting_stock + problem.demand.sum() + problem.demand.size * overshoot(problem)
+}
+
+// The most that a minimum batch or a discount could call for.
+pub spec fn overshoot(problem: Problem) -> Int {
+  max(max(problem.min_batch, 1), highest_threshold(problem.discounts))
+}
+
+pub spec fn highest_threshold(discounts: [Discount]) -> Int {
+  claim every each in discounts { each.from <= result }
+  claim result == 0 or any each in discounts { each.from == result }
+
+  last = discounts.last() else return 0
+  max(highest_threshold(discounts[..discounts.size - 1]), last.from)
+}
+
+pub spec fn cautious_rate(problem: Problem) -> Int {
+  fixed_share = problem.order_cost / max(problem.max_batch else Int.max_value(), 1)
+  max(problem.unit_price + problem.demand.size * problem.holding_cost + fixed_share, 1)
+}
+
+// Sizes that a user can count on, whatever the estimate is.
+pub spec fn is_everyday_size(problem: Problem) -> Bool {
+  problem.demand.size <= 1000
+    and (every demand in problem.demand { demand <= 1_000_000 })
+    and (every discount in problem.discounts { discount.from <= 1_000_000 })
+    and max(problem.starting_stock, problem.min_batch) <= 1_000_000
+    and max(problem.unit_price, problem.order_cost) <= 100_000_000
+    and problem.holding_cost <= 100_000
 }

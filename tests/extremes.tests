@@ -4,6 +4,8 @@ import lotsize { Discount, InvalidProblem, Problem, Quantity, Shortfall, cheapes
 import random
 
 import ./audit { audit }
+import ./refusals { first_fault, first_shortfall }
+import ./samples { uneven_problem }
 
 const quintillion = 1_000_000_000_000_000_000
 
@@ -49,9 +51,46 @@ test "starting stock of the greatest age has expired from the first period" {
   expect plan.periods[0].expired == problem.starting_stock
 }
 
-test "any problem at all is planned or refused" (problem: Problem) {
-  plan = cheapest_plan(problem) catch _ { return }
-  audit(problem, plan)
+test "the largest problem of everyday size is planned" {
+  problem = Problem {
+    demand: List.filled(1000, 1_000_000),
+    order_cost: 100_000_000,
+    holding_cost: 100_000,
+    unit_price: 100_000_000,
+    discounts: [Discount { from: 1_000_000, unit_price: 99_999_999 }],
+    starting_stock: 1_000_000,
+    min_batch: 1_000_000,
+  }
+
+  audit(problem, cheapest_plan(problem))
+}
+
+fn expect_right_outcome(problem: Problem) {
+  if first_fault(problem) is some(fault) {
+    _ = cheapest_plan(problem) catch InvalidProblem(given) {
+      expect given == fault
+      return
+    }
+
+    panic("an invalid problem was planned")
+  } else if first_shortfall(problem) is some((period, missing)) {
+    expect cheapest_plan(problem) fails Shortfall { period, missing }
+  } else {
+    audit(problem, cheapest_plan(problem))
+  }
+}
+
+test "any problem at all is planned, or refused for the right reason" (problem: Problem) {
+  expect_right_outcome(problem)
+}
+
+// Most generated problems are invalid, so these reach the search more often.
+test "so is a problem whose numbers are of very different sizes" (seed: u64) {
+  expect_right_outcome(uneven_problem(seed))
+}
+
+test "so is each of a fixed set of those" {
+  expect_right_outcome(uneven_problem(u64(each(0..1000))))
 }
 
 // Doubles the costs until they're refused, so the last plan is within a factor of 2 of the limit.

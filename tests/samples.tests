@@ -1,4 +1,4 @@
-// Draws problems that the models can solve.
+// Draws problems from a seed.
 
 import lotsize { Discount, Problem }
 import random
@@ -56,4 +56,36 @@ pub fn long_problem(seed: u64) -> Problem {
     shelf_life: if rng.below(2) == 0 { none } else { 5 + rng.below(16) },
     starting_stock_age: rng.below(2) * rng.below(12),
   }
+}
+
+// These are too large for the models. Quantities and money each have their own scale, and together
+// they're often near the limit of 10^18, on either side.
+pub fn uneven_problem(seed: u64) -> Problem {
+  var rng = random.new(seed)
+  quantity_bits = rng.below(60)
+  money_bits = max(59 - quantity_bits - rng.below(8), 0)
+  unit_price = uneven_number(edit rng, money_bits)
+  min_batch = uneven_number(edit rng, quantity_bits)
+  Problem {
+    demand: List.filled_by(rng.below(16), _ => uneven_number(edit rng, quantity_bits)),
+    order_cost: uneven_number(edit rng, 58),
+    holding_cost: uneven_number(edit rng, money_bits),
+    unit_price,
+    discounts: List.filled_by(rng.below(3), _ => Discount {
+      from: uneven_number(edit rng, quantity_bits),
+      unit_price: rng.below(unit_price + 2),
+    }),
+    delay: rng.below(2) * rng.below(3),
+    starting_stock: uneven_number(edit rng, quantity_bits + 2),
+    min_batch,
+    max_batch: if rng.below(3) == 0 { none } else { min_batch + uneven_number(edit rng, 61) },
+    shelf_life: if rng.below(3) == 0 { none } else { 1 + rng.below(16) },
+    starting_stock_age: rng.below(2) * rng.below(16),
+  }
+}
+
+// Half of these use about all of their bits.
+fn uneven_number(edit rng: random.Rng, bits: Int) -> Int {
+  used = if rng.below(2) == 0 { bits } else { rng.below(bits + 1) }
+  rng.below((1 << used) + 1)
 }
