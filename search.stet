@@ -7,6 +7,7 @@ import ./curve { Curve, Line }
 import ./problem { Discount, Problem, Quantity }
 import ./stage { Goal, Offer, Stage, Step }
 import ./rules
+import ./proofs/levels { ceiling_for, demand_until, first_level, level_at }
 
 // A problem, restated in levels.
 pub type Search {
@@ -99,7 +100,7 @@ pub fn Search.first_shortfall(self) -> Shortfall? {
       return Shortfall { period, missing: stage.floor - level }
     }
 
-    proof floor_is_enough(@problem, rules.fullest(@problem), period)
+    proof levels.floor_is_enough(@problem, rules.fullest(@problem), period)
   }
 
   none

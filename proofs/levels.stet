@@ -1,0 +1,87 @@
+// The level that a schedule reaches in each period, and how that tells whether it meets the demand.
+
+import ../problem { Problem, Quantity }
+import ../rules
+
+pub spec fn demand_until(problem: Problem, period: Int) -> Int {
+  rules.total_before(problem.demand, period)
+}
+
+// The most demand that can have been provided for once stock has arrived in this period.
+pub spec fn ceiling_for(problem: Problem, arrived: Int) -> Int {
+  demand_until(
+    problem,
+    if problem.shelf_life is some(life) { arrived + life } else { problem.demand.size },
+  )
+}
+
+pub spec fn first_level(problem: Problem) -> Int {
+  min(problem.starting_stock, ceiling_for(problem, -problem.starting_stock_age))
+}
+
+pub proof fn total_grows(quantities: [Quantity], period: Int) {
+  require 0 <= period < quantities.size
+  claim rules.total_before(quantities, period + 1)
+    == rules.total_before(quantities, period) + quantities[period]
+}
+
+proof fn total_never_falls(quantities: [Quantity], earlier: Int, later: Int) {
+  require earlier <= later
+  claim 0 <= rules.total_before(quantities, earlier) <= rules.total_before(quantities, later)
+}
+
+// The level that a schedule has reached at the start of a period.
+pub spec fn level_at(problem: Problem, schedule: [Quantity], period: Int) -> Int {
+  if period <= 0 { return first_level(problem) }
+  arriving = schedule.get(period - 1) else 0
+  min(level_at(problem, schedule, period - 1) + arriving, ceiling_for(problem, period - 1))
+}
+
+// In a schedule that works, each level and the arrivals that follow it cover the later demand.
+pub proof fn level_is_enough(problem: Problem, schedule: [Quantity], period: Int, last: Int) {
+  require rules.works_until(problem, schedule, last + 1)
+  require 0 <= period <= last + 1 and 0 <= last < schedule.size
+  claim level_at(problem, schedule, period)
+      + rules.total_before(schedule, last + 1)
+      - rules.total_before(schedule, period)
+    >= demand_until(problem, last + 1)
+
+  arrived = if period == 0 { -problem.starting_stock_age } else { period - 1 }
+  expiry = if problem.shelf_life is some(life) { max(arrived + life, 0) } else { schedule.size }
+  total_never_falls(schedule, period, last + 1)
+  if expiry <= last {
+    prove rules.covers(problem, schedule, expiry, last)
+  } else {
+    total_never_falls(problem.demand, last + 1, expiry)
+  }
+
+  if period > 0 { level_is_enough(problem, schedule, period - 1, last) }
+}
+
+pub proof fn level_is_under_ceiling(problem: Problem, schedule: [Quantity], period: Int) {
+  require period >= 0
+  claim 0 <= level_at(problem, schedule, period) <= ceiling_for(problem, period)
+
+  if period > 0 { level_is_under_ceiling(problem, schedule, period - 1) }
+}
+
+// A level is never more than the demand before some period, plus the stock that's usable from then.
+proof fn level_is_supplied(problem: Problem, schedule: [Quantity], first: Int, period: Int) {
+  require 0 <= first < schedule.size == problem.demand.size and 0 <= period <= schedule.size
+  require if problem.shelf_life is some(life) { period >= first - life + 1 }
+  claim level_at(problem, schedule, period)
+    <= demand_until(problem, first) + rules.supply_for(problem, schedule, first, period - 1)
+
+  earliest = if problem.shelf_life is some(life) { max(first - life + 1, 0) } else { 0 }
+  if period > earliest { level_is_supplied(problem, schedule, first, period - 1) }
+}
+
+pub proof fn floor_is_enough(problem: Problem, schedule: [Quantity], period: Int) {
+  require rules.works_until(problem, schedule, period) and 0 <= period < schedule.size
+  require level_at(problem, schedule, period + 1) >= demand_until(problem, period + 1)
+  claim rules.works_until(problem, schedule, period + 1)
+
+  prove every first in 0..period + 1 { rules.covers(problem, schedule, first, period) } by {
+    level_is_supplied(problem, schedule, first, period + 1)
+  }
+}
