@@ -100,27 +100,53 @@ pub spec fn total_before(quantities: [Quantity], period: Int) -> Int {
   quantities[..max(0, min(period, quantities.size))].sum()
 }
 
-// All the stock that's usable in at least one of the periods from first to last.
-pub spec fn supply_for(problem: Problem, schedule: [Quantity], first: Int, last: Int) -> Int {
-  is_fresh = is_usable(problem, -problem.starting_stock_age, first)
-  earliest = if problem.shelf_life is some(life) { first - life + 1 } else { 0 }
-  (if is_fresh { problem.starting_stock } else { 0 })
-    + total_before(schedule, last + 1)
-    - total_before(schedule, earliest)
+// Some units that a period takes from a *lot*. A lot is named by the period in which it arrives,
+// apart from the starting stock.
+pub spec data Use { lot: Int, period: Int, quantity: Int }
+
+pub const starting_lot = -1
+
+// Any way to share out a schedule's stock among the periods, whether or not the oldest goes first.
+pub spec data Allocation { uses: List<Use> }
+
+pub spec fn arrival_of(problem: Problem, lot: Int) -> Int {
+  if lot == starting_lot { -problem.starting_stock_age } else { lot }
 }
 
-pub spec fn covers(problem: Problem, schedule: [Quantity], first: Int, last: Int) -> Bool {
-  total_before(problem.demand, last + 1) - total_before(problem.demand, first)
-    <= supply_for(problem, schedule, first, last)
+pub spec fn size_of(problem: Problem, schedule: [Quantity], lot: Int) -> Int {
+  if lot == starting_lot { problem.starting_stock } else { schedule.get(lot) else 0 }
 }
 
-// Whether a schedule can be ordered, and can serve the periods before `until`. It can't if some run
-// of periods needs more than all the stock that's usable in it, whichever stock is used first, and
-// by Hall's marriage theorem it otherwise can.
-pub spec fn works_until(problem: Problem, schedule: [Quantity], until: Int) -> Bool {
-  can_be_ordered(problem, schedule) and every last in 0..until {
-    every first in 0..last + 1 { covers(problem, schedule, first, last) }
-  }
+pub spec fn taken_from(uses: [Use], lot: Int) -> Int {
+  uses.sum(use => if use.lot == lot { use.quantity } else { 0 })
+}
+
+pub spec fn given_to(uses: [Use], period: Int) -> Int {
+  uses.sum(use => if use.period == period { use.quantity } else { 0 })
+}
+
+pub spec fn is_fresh(problem: Problem, use: Use) -> Bool {
+  use.quantity > 0
+    and starting_lot <= use.lot < problem.demand.size
+    and is_usable(problem, arrival_of(problem, use.lot), use.period)
+}
+
+// The schedule can be ordered, only fresh stock is used, no unit is used twice, and each period
+// before `until` is served in full.
+pub spec fn meets_demand(problem: Problem, schedule: [Quantity], uses: [Use], until: Int) -> Bool {
+  can_be_ordered(problem, schedule)
+    and (every use in uses { is_fresh(problem, use) })
+    and (every lot in starting_lot..schedule.size {
+      taken_from(uses, lot) <= size_of(problem, schedule, lot)
+    })
+    and every period, demand in problem.demand {
+      if period < until { given_to(uses, period) == demand }
+    }
+}
+
+pub spec fn can_meet_demand(problem: Problem, schedule: [Quantity], until: Int) -> Bool {
+  opaque
+  any allocation: Allocation { meets_demand(problem, schedule, allocation.uses, until) }
 }
 
 pub spec fn order_charge(problem: Problem, quantity: Int) -> Int {
@@ -142,7 +168,7 @@ pub spec fn cost_of(problem: Problem, schedule: [Quantity]) -> Int {
 // No schedule that meets all the demand costs less than this.
 pub spec fn cannot_be_beaten(problem: Problem, cost: Int) -> Bool {
   every rival: List<Quantity> {
-    if works_until(problem, rival, problem.demand.size) { cost <= cost_of(problem, rival) }
+    if can_meet_demand(problem, rival, problem.demand.size) { cost <= cost_of(problem, rival) }
   }
 }
 
@@ -158,8 +184,8 @@ pub spec fn most_arriving(problem: Problem, period: Int) -> Quantity {
 // One schedule serves every period before this one, and none serves this one as well.
 pub spec fn is_first_shortfall(problem: Problem, period: Int) -> Bool {
   0 <= period < problem.demand.size
-    and works_until(problem, fullest(problem), period)
-    and every rival: List<Quantity> { not works_until(problem, rival, period + 1) }
+    and can_meet_demand(problem, fullest(problem), period)
+    and every rival: List<Quantity> { not can_meet_demand(problem, rival, period + 1) }
 }
 
 // Every order is placed in period 0 or later, arrives after the delay, and is within the limits.

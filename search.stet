@@ -7,7 +7,8 @@ import ./curve { Curve, Line }
 import ./problem { Discount, Problem, Quantity }
 import ./stage { Goal, Offer, Stage, Step }
 import ./rules
-import ./proofs/levels { ceiling_for, demand_until, first_level, level_at }
+import ./proofs/levels { ceiling_for, demand_until, first_level, level_at, works_until }
+import ./proofs/allocation
 
 // A problem, restated in levels.
 pub type Search {
@@ -85,7 +86,7 @@ pub fn Search.first_shortfall(self) -> Shortfall? {
   claim if result is some(shortfall) {
     rules.is_first_shortfall(@problem, shortfall.period)
   } else {
-    rules.works_until(@problem, rules.fullest(@problem), @stages.size)
+    works_until(@problem, rules.fullest(@problem), @stages.size)
   }
 
   var level = @starting_level

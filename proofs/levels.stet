@@ -3,6 +3,28 @@
 import ../problem { Problem, Quantity }
 import ../rules
 
+// All the stock that's usable in at least one of the periods from first to last.
+pub spec fn supply_for(problem: Problem, schedule: [Quantity], first: Int, last: Int) -> Int {
+  is_fresh = rules.is_usable(problem, -problem.starting_stock_age, first)
+  earliest = if problem.shelf_life is some(life) { first - life + 1 } else { 0 }
+  (if is_fresh { problem.starting_stock } else { 0 })
+    + rules.total_before(schedule, last + 1)
+    - rules.total_before(schedule, earliest)
+}
+
+pub spec fn covers(problem: Problem, schedule: [Quantity], first: Int, last: Int) -> Bool {
+  rules.total_before(problem.demand, last + 1) - rules.total_before(problem.demand, first)
+    <= supply_for(problem, schedule, first, last)
+}
+
+// Whether a schedule can be ordered, and no run of periods before `until` needs more than all the
+// stock that's usable in it. allocation.stet proves that this is the same as meeting their demand.
+pub spec fn works_until(problem: Problem, schedule: [Quantity], until: Int) -> Bool {
+  rules.can_be_ordered(problem, schedule) and every last in 0..until {
+    every first in 0..last + 1 { covers(problem, schedule, first, last) }
+  }
+}
+
 pub spec fn demand_until(problem: Problem, period: Int) -> Int {
   rules.total_before(problem.demand, period)
 }
@@ -25,7 +47,7 @@ pub proof fn total_grows(quantities: [Quantity], period: Int) {
     == rules.total_before(quantities, period) + quantities[period]
 }
 
-proof fn total_never_falls(quantities: [Quantity], earlier: Int, later: Int) {
+pub proof fn total_never_falls(quantities: [Quantity], earlier: Int, later: Int) {
   require earlier <= later
   claim 0 <= rules.total_before(quantities, earlier) <= rules.total_before(quantities, later)
 }
@@ -39,7 +61,7 @@ pub spec fn level_at(problem: Problem, schedule: [Quantity], period: Int) -> Int
 
 // In a schedule that works, each level and the arrivals that follow it cover the later demand.
 pub proof fn level_is_enough(problem: Problem, schedule: [Quantity], period: Int, last: Int) {
-  require rules.works_until(problem, schedule, last + 1)
+  require works_until(problem, schedule, last + 1)
   require 0 <= period <= last + 1 and 0 <= last < schedule.size
   claim level_at(problem, schedule, period)
       + rules.total_before(schedule, last + 1)
@@ -50,7 +72,7 @@ pub proof fn level_is_enough(problem: Problem, schedule: [Quantity], period: Int
   expiry = if problem.shelf_life is some(life) { max(arrived + life, 0) } else { schedule.size }
   total_never_falls(schedule, period, last + 1)
   if expiry <= last {
-    prove rules.covers(problem, schedule, expiry, last)
+    prove covers(problem, schedule, expiry, last)
   } else {
     total_never_falls(problem.demand, last + 1, expiry)
   }
@@ -70,18 +92,18 @@ proof fn level_is_supplied(problem: Problem, schedule: [Quantity], first: Int, p
   require 0 <= first < schedule.size == problem.demand.size and 0 <= period <= schedule.size
   require if problem.shelf_life is some(life) { period >= first - life + 1 }
   claim level_at(problem, schedule, period)
-    <= demand_until(problem, first) + rules.supply_for(problem, schedule, first, period - 1)
+    <= demand_until(problem, first) + supply_for(problem, schedule, first, period - 1)
 
   earliest = if problem.shelf_life is some(life) { max(first - life + 1, 0) } else { 0 }
   if period > earliest { level_is_supplied(problem, schedule, first, period - 1) }
 }
 
 pub proof fn floor_is_enough(problem: Problem, schedule: [Quantity], period: Int) {
-  require rules.works_until(problem, schedule, period) and 0 <= period < schedule.size
+  require works_until(problem, schedule, period) and 0 <= period < schedule.size
   require level_at(problem, schedule, period + 1) >= demand_until(problem, period + 1)
-  claim rules.works_until(problem, schedule, period + 1)
+  claim works_until(problem, schedule, period + 1)
 
-  prove every first in 0..period + 1 { rules.covers(problem, schedule, first, period) } by {
+  prove every first in 0..period + 1 { covers(problem, schedule, first, period) } by {
     level_is_supplied(problem, schedule, first, period + 1)
   }
 }

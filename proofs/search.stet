@@ -143,7 +143,7 @@ spec fn lowest(curve: Curve) -> Int { curve.value(curve.start) }
 
 proof fn Search.curves_bound(self, curves: [Curve], rival: [Quantity], period: Int) {
   require @is_traced_by(curves) and 0 <= period < curves.size
-  require rules.works_until(@problem, rival, @stages.size)
+  require works_until(@problem, rival, @stages.size)
   claim curves[period].reaches(
     level_at(@problem, rival, period),
     outlay(@problem, rival, 0, period),
@@ -191,7 +191,7 @@ proof fn order_is_counted(
 proof fn Search.beats(self, curves: [Curve], found: [Quantity], rival: [Quantity]) {
   require curves.size == @stages.size + 1 and @is_traced_by(curves) and found.size == @stages.size
   require outlay(@problem, found, 0, found.size) <= lowest(curves[@stages.size])
-  require rules.works_until(@problem, rival, @stages.size)
+  require works_until(@problem, rival, @stages.size)
   claim rules.cost_of(@problem, found) <= rules.cost_of(@problem, rival)
 
   @curves_bound(curves, rival, @stages.size)
@@ -207,10 +207,11 @@ proof fn Search.is_cheapest(self, curves: [Curve], found: [Quantity]) {
   claim rules.cannot_be_beaten(@problem, rules.cost_of(@problem, found))
 
   prove every rival: List<Quantity> {
-    if rules.works_until(@problem, rival, @stages.size) {
+    if rules.can_meet_demand(@problem, rival, @stages.size) {
       rules.cost_of(@problem, found) <= rules.cost_of(@problem, rival)
     }
   } by {
+    allocation.works_exactly_if_met(@problem, rival, @stages.size)
     @beats(curves, found, rival)
   }
 }
@@ -218,12 +219,14 @@ proof fn Search.is_cheapest(self, curves: [Curve], found: [Quantity]) {
 // Shortfalls.
 
 proof fn none_does_better(problem: Problem, period: Int) {
-  require 0 <= period < problem.demand.size
+  require 0 <= period < problem.demand.size and works_until(problem, rules.fullest(problem), period)
   require level_at(problem, rules.fullest(problem), period + 1) < demand_until(problem, period + 1)
-  claim every rival: List<Quantity> { not rules.works_until(problem, rival, period + 1) }
+  claim rules.is_first_shortfall(problem, period)
 
-  prove every rival: List<Quantity> { not rules.works_until(problem, rival, period + 1) } by {
-    if rules.works_until(problem, rival, period + 1) {
+  allocation.works_exactly_if_met(problem, rules.fullest(problem), period)
+  prove every rival: List<Quantity> { not rules.can_meet_demand(problem, rival, period + 1) } by {
+    allocation.works_exactly_if_met(problem, rival, period + 1)
+    if works_until(problem, rival, period + 1) {
       levels.level_is_enough(problem, rival, period + 1, period)
     }
   }
