@@ -94,7 +94,7 @@ pub fn Curve.extend_along(edit self, other: Curve) {
 // Keeps the curve up to and including edge, and replaces the rest with the highest line of this
 // slope that's nowhere above it.
 pub fn Curve.straightened_after(self, edge: Int, slope: Rate) -> Curve {
-  claim result.is_under(self)
+  claim result.is_under(self) and result.end == @end
 
   var straightened = Curve.empty(@start), base = Int.max_value()
   for at, segment in @segments {
@@ -119,7 +119,7 @@ pub fn Curve.straightened_after(self, edge: Int, slope: Rate) -> Curve {
 // Has the lower cost wherever both curves have one, and goes as far as the longer of them.
 pub fn lower_of(a: Curve, b: Curve) -> Curve {
   require a.start == b.start
-  claim result.is_under(a) and result.is_under(b)
+  claim result.is_under(a) and result.is_under(b) and result.end == max(a.end, b.end)
 
   var lower = Curve.empty(a.start), in_a = 0, in_b = 0
   while in_a < a.segments.size and in_b < b.segments.size {

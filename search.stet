@@ -117,7 +117,8 @@ const default_window = 8
 // must be the cheapest. If there's none, the window was too short.
 pub fn Search.cheapest_arrivals(self, first_window: Int = default_window) -> List<Quantity> {
   require first_window >= 1
-  claim rules.can_be_ordered(@problem, result)
+  claim rules.can_meet_demand(@problem, result, result.size)
+    and works_until(@problem, result, result.size)
   claim rules.cannot_be_beaten(@problem, rules.cost_of(@problem, result))
 
   var window = first_window
@@ -127,6 +128,7 @@ pub fn Search.cheapest_arrivals(self, first_window: Int = default_window) -> Lis
     curves = @cost_curves(window)
     if @retrace(curves) is some(arrivals) {
       proof @is_cheapest(curves, arrivals)
+      proof allocation.works_exactly_if_met(@problem, arrivals, arrivals.size)
       return arrivals
     }
 
@@ -146,6 +148,7 @@ fn Search.cost_curves(self, window: Int) -> List<Curve> {
   for period, stage in @stages {
     invariant curves.size == period + 1 and @is_traced_by(curves)
 
+    proof levels.ceilings_rise(@problem, period)
     var curve = stage.advance(curves[period])
     if @stages.get(period + window) is some(later) and stage.best_rate() is some(rate) {
       curve = curve.straightened_after(later.floor, rate)
@@ -161,14 +164,18 @@ fn Search.cost_curves(self, window: Int) -> List<Curve> {
 fn Search.retrace(self, curves: [Curve]) -> List<Quantity>? {
   proved require curves.size == @stages.size + 1 and @is_traced_by(curves)
   claim if result is some(found) {
-    rules.can_be_ordered(@problem, found)
+    works_until(@problem, found, found.size)
       and outlay(@problem, found, 0, found.size) <= lowest(curves[@stages.size])
   }
 
   final = curves[@stages.size]
   var goal = Goal { level: final.start, budget: try final.cost_at(final.start) }
   var arrivals: List<Quantity> = List.filled(@stages.size, 0)
+  spec var goals: [Int] = List.filled(@stages.size + 1, goal.level)
   for period in reverse 0..@stages.size {
+    invariant levels.climbs(@problem, arrivals, goals, period) and goals[period] == goal.level
+    invariant curves[period].start <= goal.level < curves[period].end
+
     // The budget is what the later orders have left of the least cost.
     invariant goal.budget + outlay(@problem, arrivals, period, arrivals.size) <= lowest(final)
 
@@ -176,7 +183,9 @@ fn Search.retrace(self, curves: [Curve]) -> List<Quantity>? {
     proof @step_is_real(period, curves[period], goal, step)
     arrivals[period] = step.quantity
     goal = step.remaining
+    spec goals = goals.with_item_at(period, goal.level)
   }
 
+  proof levels.climbing_works(@problem, arrivals, goals, arrivals.size)
   arrivals
 }

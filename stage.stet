@@ -65,10 +65,14 @@ pub spec fn Stage.leads(self, before: Curve, after: Curve) -> Bool {
     }
 }
 
+// No order takes a curve past this.
+pub spec fn Stage.end_limit(self) -> Int { max(@floor, @ceiling + 1) }
+
 // Returns the curve for the end of this period, given the one for its start.
 pub fn Stage.advance(self, before: Curve) -> Curve {
   require @floor >= before.start
   claim @leads(before, result)
+  claim result.end <= max(before.end, @end_limit())
 
   var after = Curve.empty(@floor)
   after.extend_along(before)
@@ -96,7 +100,7 @@ pub fn Stage.advance(self, before: Curve) -> Curve {
 // allow(deep-input): each call has half of the segments, so there are at most 49 levels.
 fn Stage.order_from_any(self, segments: [Segment], offer: Offer) -> Curve {
   claim terminates
-  claim result.start == @floor
+  claim result.start == @floor and result.end <= @end_limit()
   claim every segment in segments { @counts_segment(result, offer, segment) }
 
   if segments.is_empty() { return Curve.empty(@floor) }
@@ -108,7 +112,8 @@ fn Stage.order_from_any(self, segments: [Segment], offer: Offer) -> Curve {
 
 // The cost of reaching each level by one order, from the best place on one segment.
 fn Stage.order_from(self, segment: Segment, offer: Offer) -> Curve {
-  claim result.start == @floor and @counts_segment(result, offer, segment)
+  claim result.start == @floor and result.end <= @end_limit()
+  claim @counts_segment(result, offer, segment)
 
   Segment { first, last, line } = segment
   least = offer.least
@@ -145,6 +150,7 @@ fn from_level(earlier: Line, offer: Offer, level: Int) -> Line {
 pub spec fn Stage.is_step(self, before: Curve, goal: Goal, step: Step) -> Bool {
   spent = goal.budget - step.remaining.budget
   before.reaches(step.remaining.level, step.remaining.budget)
+    and step.remaining.level + step.quantity >= goal.level
     and if step.quantity == 0 {
       spent == 0
     } else {

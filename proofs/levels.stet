@@ -107,3 +107,33 @@ pub proof fn floor_is_enough(problem: Problem, schedule: [Quantity], period: Int
     level_is_supplied(problem, schedule, first, period + 1)
   }
 }
+
+pub proof fn ceilings_rise(problem: Problem, period: Int) {
+  require 0 <= period < problem.demand.size
+  claim demand_until(problem, period + 1) <= ceiling_for(problem, period)
+  claim first_level(problem) <= ceiling_for(problem, period)
+  claim ceiling_for(problem, period - 1) <= ceiling_for(problem, period)
+}
+
+// Whether, from this period on, each arrival gets from one of these levels to the next, and that
+// level is within the period's floor and ceiling.
+pub spec fn climbs(problem: Problem, schedule: [Quantity], goals: [Int], from: Int) -> Bool {
+  goals.size == schedule.size + 1 and every period, quantity in schedule {
+    if period >= from {
+      demand_until(problem, period + 1)
+        <= goals[period + 1]
+        <= min(goals[period] + quantity, ceiling_for(problem, period))
+    }
+  }
+}
+
+pub proof fn climbing_works(problem: Problem, schedule: [Quantity], goals: [Int], until: Int) {
+  require rules.can_be_ordered(problem, schedule) and 0 <= until <= schedule.size
+  require climbs(problem, schedule, goals, 0) and goals[0] <= first_level(problem)
+  claim works_until(problem, schedule, until) and level_at(problem, schedule, until) >= goals[until]
+
+  if until > 0 {
+    climbing_works(problem, schedule, goals, until - 1)
+    floor_is_enough(problem, schedule, until - 1)
+  }
+}
