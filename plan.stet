@@ -3,6 +3,7 @@
 part proofs/plan
 
 import ./problem { Money, Problem, Quantity }
+import ./proofs/levels { demand_until, works_until }
 import ./rules
 
 pub data Plan {
@@ -38,16 +39,14 @@ pub type Source = starting_stock | order(Int)
 
 pub data Costs { ordering: Money, purchase: Money, holding: Money, total: Money }
 
-// The arrivals have to meet the demand.
 pub fn plan_for(problem: Problem, arrivals: [Quantity]) -> Plan {
   require arrivals.size == problem.demand.size
+  proved require works_until(problem, arrivals, arrivals.size)
   claim rules.stock_balances(problem, result) and rules.costs_add_up(problem, result)
   claim rules.serves_fresh(problem, result.orders, result.periods)
   claim rules.uses_nothing_twice(problem, result.orders, result.periods)
   claim result.costs.total == rules.cost_of(problem, arrivals)
-  claim if rules.can_be_ordered(problem, arrivals) {
-    rules.orders_are_allowed(problem, result.orders)
-  }
+  claim rules.orders_are_allowed(problem, result.orders)
 
   orders = orders_for(problem, arrivals)
   periods = periods_for(problem, arrivals, orders)
@@ -56,9 +55,8 @@ pub fn plan_for(problem: Problem, arrivals: [Quantity]) -> Plan {
 }
 
 fn orders_for(problem: Problem, arrivals: [Quantity]) -> List<Order> {
-  claim every at, quantity in arrivals { rules.arriving(result, at) == quantity }
-  claim every order in result { is_order_for(problem, arrivals, order) }
-  claim every at in 1..result.size { result[at - 1].arrives < result[at].arrives }
+  proved require arrivals.size == problem.demand.size
+  claim are_orders_for(problem, arrivals, result)
   claim charges(problem, result) == arrivals.sum(quantity => rules.order_charge(problem, quantity))
 
   var orders = List<Order>()
@@ -82,11 +80,14 @@ fn orders_for(problem: Problem, arrivals: [Quantity]) -> List<Order> {
 }
 
 fn periods_for(problem: Problem, arrivals: [Quantity], orders: [Order]) -> List<Period> {
+  proved require works_until(problem, arrivals, arrivals.size)
+  proved require are_orders_for(problem, arrivals, orders)
   claim result.size == problem.demand.size and follows(problem, arrivals, result)
   claim rules.serves_fresh(problem, orders, result)
   claim rules.uses_nothing_twice(problem, orders, result)
 
   var shelf = Shelf(problem, orders), periods = List<Period>(), opening = problem.starting_stock
+  proof shelf.full_lots_are_enough(problem, arrivals, orders, 0)
   for period, demand in problem.demand {
     invariant opening
       == if period == 0 { problem.starting_stock } else { periods[period - 1].closing }
@@ -94,8 +95,14 @@ fn periods_for(problem: Problem, arrivals: [Quantity], orders: [Order]) -> List<
       lot.left + rules.used(periods, lot.source) == lot_size(problem, orders, at)
     }
 
+    invariant shelf.describes(problem, orders) and shelf.is_at(period - 1)
+    invariant is_untouched_after(problem, orders, shelf.lots, shelf.oldest)
+    invariant shelf.has_enough(problem, period, period)
+
+    proof levels.total_grows(problem.demand, period)
     shelf.set_aside_expired(period)
     served_by = shelf.draw(period, demand)
+    proof shelf.keeps_enough(problem, arrivals, orders, period)
     closing = opening + arrivals[period] - demand
     periods.push(Period {
       opening,
@@ -126,7 +133,8 @@ data Lot { source: Source, arrives: Int, expires: Int, left: Quantity }
 type Shelf { lots: List<Lot>, oldest: Size = 0, expired: Quantity = 0 }
 
 fn Shelf.new(problem: Problem, orders: [Order]) -> Shelf {
-  claim result.describes(problem, orders)
+  proved require are_in_order(problem, orders)
+  claim result.describes(problem, orders) and result.oldest == 0 and result.expired == 0
   claim every at, lot in result.lots { lot.left == lot_size(problem, orders, at) }
 
   var lots = List<Lot>()
@@ -146,7 +154,13 @@ fn Shelf.new(problem: Problem, orders: [Order]) -> Shelf {
 }
 
 fn Shelf.set_aside_expired(edit self, period: Int) {
+  proved require are_oldest_first(@lots) and @is_at(period - 1)
+  claim @lots == old @lots and @oldest >= old @oldest and @is_at(period)
+  claim @is_fresh_in(period)
+
   while @oldest < @lots.size and @lots[@oldest].expires <= period {
+    invariant @is_at(period)
+
     @expired += @lots[@oldest].left
     @oldest += 1
   }
@@ -154,13 +168,21 @@ fn Shelf.set_aside_expired(edit self, period: Int) {
 
 // Takes a period's demand from the oldest lots.
 fn Shelf.draw(edit self, period: Int, demand: Quantity) -> List<Draw> {
-  proved require every at, lot in @lots { is_source_of(lot.source, at) }
+  proved require are_oldest_first(@lots) and @is_at(period) and @is_fresh_in(period)
+  proved require usable(@lots, period, period) >= demand
+  claim @is_drawn_from(old self, period, demand)
   claim result.sum(draw => draw.quantity) == demand
   claim gave(old @lots, @lots, result) and are_in_date(old @lots, result, period)
 
   var draws = List<Draw>(), needed = demand
   while needed > 0 {
     invariant draws.sum(draw => draw.quantity) == demand - needed
+    invariant gave(old @lots, @lots, draws) and @is_drawn_from(old self, period, demand - needed)
+
+    // So neither panic can happen.
+    prove @oldest < @lots.size and @lots[@oldest].arrives <= period < @lots[@oldest].expires by {
+      @has_usable_lot(period)
+    }
 
     edit lot = @lots.get(@oldest) else panic("the arrivals should meet the demand")
     if not (lot.arrives <= period < lot.expires) { panic("the oldest lot should be usable") }

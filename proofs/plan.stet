@@ -10,6 +10,19 @@ spec fn is_order_for(problem: Problem, arrivals: [Quantity], order: Order) -> Bo
     and order.unit_price == rules.best_price(problem.unit_price, problem.discounts, order.quantity)
 }
 
+spec fn are_in_order(problem: Problem, orders: [Order]) -> Bool {
+  every at, order in orders {
+    0 <= order.arrives < problem.demand.size
+      and every earlier in orders[..at] { earlier.arrives < order.arrives }
+  }
+}
+
+spec fn are_orders_for(problem: Problem, arrivals: [Quantity], orders: [Order]) -> Bool {
+  are_in_order(problem, orders)
+    and (every order in orders { is_order_for(problem, arrivals, order) })
+    and every at, quantity in arrivals { rules.arriving(orders, at) == quantity }
+}
+
 spec fn charges(problem: Problem, orders: [Order]) -> Int {
   problem.order_cost * orders.size + orders.sum(order => order.quantity * order.unit_price)
 }
@@ -37,14 +50,66 @@ spec fn lot_size(problem: Problem, orders: [Order], lot: Int) -> Int {
   if 1 <= lot <= orders.size { orders[lot - 1].quantity } else { problem.starting_stock }
 }
 
+spec fn expiry_of(problem: Problem, arrived: Int) -> Int {
+  life = problem.shelf_life else return problem.demand.size
+  max(min(arrived + life, problem.demand.size), 0)
+}
+
 spec fn is_lot(problem: Problem, orders: [Order], at: Int, lot: Lot) -> Bool {
-  is_source_of(lot.source, at) and every period in lot.arrives..lot.expires {
-    rules.can_serve(problem, orders, lot.source, period)
+  arrived = if 1 <= at <= orders.size {
+    orders[at - 1].arrives
+  } else {
+    -problem.starting_stock_age
+  }
+
+  is_source_of(lot.source, at)
+    and lot.arrives == max(arrived, 0)
+    and lot.expires == expiry_of(problem, arrived)
+}
+
+spec fn are_oldest_first(lots: [Lot]) -> Bool {
+  every at, lot in lots {
+    is_source_of(lot.source, at) and every earlier in 0..at {
+      lots[earlier].arrives <= lot.arrives and lots[earlier].expires <= lot.expires
+    }
   }
 }
 
 spec fn Shelf.describes(self, problem: Problem, orders: [Order]) -> Bool {
-  @lots.size == orders.size + 1 and every at, lot in @lots { is_lot(problem, orders, at, lot) }
+  @lots.size == orders.size + 1
+    and are_oldest_first(@lots)
+    and every at, lot in @lots { is_lot(problem, orders, at, lot) }
+}
+
+// Whether the lots that it has passed over were used up or had expired by this period.
+spec fn Shelf.is_at(self, period: Int) -> Bool {
+  @oldest <= @lots.size
+    and every at in 0..@oldest { @lots[at].left == 0 or @lots[at].expires <= period }
+}
+
+spec fn Shelf.is_fresh_in(self, period: Int) -> Bool {
+  every at, lot in @lots {
+    if at >= @oldest { lot.expires > period }
+  }
+}
+
+// Whether this many units have been taken in this period, and none from a lot after the oldest.
+spec fn Shelf.is_drawn_from(self, before: Shelf, period: Int, quantity: Int) -> Bool {
+  @oldest >= before.oldest
+    and @is_at(period)
+    and @lots.size == before.lots.size
+    and (every at in @oldest + 1..@lots.size { @lots[at].left == before.lots[at].left })
+    and every last: Int {
+      if last >= period {
+        usable(@lots, period, last) == usable(before.lots, period, last) - quantity
+      }
+    }
+}
+
+spec fn is_untouched_after(problem: Problem, orders: [Order], lots: [Lot], oldest: Int) -> Bool {
+  every at, lot in lots {
+    if at > oldest { lot.left == lot_size(problem, orders, at) }
+  }
 }
 
 // Whether the lots differ only by what the draws took from them.
@@ -63,4 +128,134 @@ spec fn are_in_date(lots: [Lot], draws: [Draw], period: Int) -> Bool {
       lot.source == draw.source and lot.arrives <= period < lot.expires
     }
   }
+}
+
+// Why the shelf never runs out. It always has enough for each run of periods that starts now. That
+// can only be lost if some stock expires, but then every newer lot is still full.
+
+// What's left that can be used in at least one of the periods from first to last.
+spec fn usable(lots: [Lot], first: Int, last: Int) -> Int {
+  lots.sum(lot => if lot.expires > first and lot.arrives <= last { lot.left } else { 0 })
+}
+
+// Whether what's usable from this period covers each run of demand that starts at `first`.
+spec fn Shelf.has_enough(self, problem: Problem, period: Int, first: Int) -> Bool {
+  every last in first..problem.demand.size {
+    usable(@lots, period, last) >= demand_until(problem, last + 1) - demand_until(problem, first)
+  }
+}
+
+spec fn ordered_between(orders: [Order], first: Int, until: Int) -> Int {
+  orders.sum(order => if first <= order.arrives < until { order.quantity } else { 0 })
+}
+
+proof fn orders_add_up(
+  problem: Problem,
+  arrivals: [Quantity],
+  orders: [Order],
+  first: Int,
+  until: Int,
+) {
+  require are_orders_for(problem, arrivals, orders) and 0 <= first <= until <= arrivals.size
+  claim ordered_between(orders, first, until)
+    == rules.total_before(arrivals, until) - rules.total_before(arrivals, first)
+
+  if first < until {
+    orders_add_up(problem, arrivals, orders, first, until - 1)
+    levels.total_grows(arrivals, until - 1)
+    prove ordered_between(orders, first, until)
+      == ordered_between(orders, first, until - 1) + rules.arriving(orders, until - 1)
+  }
+}
+
+spec fn Shelf.is_full_from(self, problem: Problem, orders: [Order], period: Int) -> Bool {
+  every at, lot in @lots {
+    if lot.expires > period { lot.left == lot_size(problem, orders, at) }
+  }
+}
+
+proof fn Shelf.lots_add_up(
+  self,
+  problem: Problem,
+  orders: [Order],
+  first: Int,
+  last: Int,
+  count: Int,
+) {
+  require @describes(problem, orders)
+    and @is_full_from(problem, orders, first)
+    and are_in_order(problem, orders)
+  require 0 <= first <= last < problem.demand.size and 0 <= count <= orders.size
+
+  spec earliest = if problem.shelf_life is some(life) { max(first - life + 1, 0) } else { 0 }
+  claim usable(@lots[..count + 1], first, last)
+    == usable(@lots[..1], first, last) + ordered_between(orders[..count], earliest, last + 1)
+
+  if count > 0 { @lots_add_up(problem, orders, first, last, count - 1) }
+}
+
+proof fn Shelf.full_lots_last(
+  self,
+  problem: Problem,
+  arrivals: [Quantity],
+  orders: [Order],
+  first: Int,
+  last: Int,
+) {
+  require works_until(problem, arrivals, arrivals.size) and 0 <= first <= last < arrivals.size
+  require are_orders_for(problem, arrivals, orders) and @describes(problem, orders)
+  require @is_full_from(problem, orders, first)
+  claim usable(@lots, first, last) >= demand_until(problem, last + 1) - demand_until(problem, first)
+
+  earliest = if problem.shelf_life is some(life) { max(first - life + 1, 0) } else { 0 }
+  orders_add_up(problem, arrivals, orders, earliest, last + 1)
+  prove levels.covers(problem, arrivals, first, last)
+  @lots_add_up(problem, orders, first, last, orders.size)
+  prove usable(@lots, first, last) == levels.supply_for(problem, arrivals, first, last)
+}
+
+proof fn Shelf.full_lots_are_enough(
+  self,
+  problem: Problem,
+  arrivals: [Quantity],
+  orders: [Order],
+  period: Int,
+) {
+  require works_until(problem, arrivals, arrivals.size)
+    and are_orders_for(problem, arrivals, orders)
+  require period >= 0 and @describes(problem, orders) and @is_full_from(problem, orders, period)
+  claim @has_enough(problem, period, period)
+
+  prove every last in period..arrivals.size {
+    usable(@lots, period, last) >= demand_until(problem, last + 1) - demand_until(problem, period)
+  } by {
+    @full_lots_last(problem, arrivals, orders, period, last)
+  }
+}
+
+proof fn Shelf.keeps_enough(
+  self,
+  problem: Problem,
+  arrivals: [Quantity],
+  orders: [Order],
+  period: Int,
+) {
+  require works_until(problem, arrivals, arrivals.size)
+    and are_orders_for(problem, arrivals, orders)
+  require @describes(problem, orders) and is_untouched_after(problem, orders, @lots, @oldest)
+  require period >= 0 and @is_at(period) and @has_enough(problem, period, period + 1)
+  claim @has_enough(problem, period + 1, period + 1)
+
+  if @oldest < @lots.size and @lots[@oldest].expires <= period + 1 {
+    @full_lots_are_enough(problem, arrivals, orders, period + 1)
+  } else {
+    prove every last in period + 1..arrivals.size {
+      usable(@lots, period + 1, last) == usable(@lots, period, last)
+    }
+  }
+}
+
+proof fn Shelf.has_usable_lot(self, period: Int) {
+  require are_oldest_first(@lots) and @is_at(period) and usable(@lots, period, period) > 0
+  claim @oldest < @lots.size and @lots[@oldest].arrives <= period
 }
