@@ -33,6 +33,14 @@ pub fn cheapest_plan(problem: Problem) -> Plan fails Shortfall | InvalidProblem 
     rules.uses_nothing_twice(problem, result.orders, result.periods)
   }
 
+  claim if succeeds {
+    rules.uses_oldest_first(problem, result.orders, result.periods)
+  }
+
+  claim if succeeds {
+    rules.reports_expired(problem, result.orders, result.periods)
+  }
+
   claim if succeeds { rules.orders_are_allowed(problem, result.orders) }
   claim if succeeds { rules.costs_add_up(problem, result) }
   claim if succeeds { rules.cannot_be_beaten(problem, result.costs.total) }

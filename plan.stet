@@ -45,6 +45,8 @@ pub fn plan_for(problem: Problem, arrivals: [Quantity]) -> Plan {
   claim rules.stock_balances(problem, result) and rules.costs_add_up(problem, result)
   claim rules.serves_fresh(problem, result.orders, result.periods)
   claim rules.uses_nothing_twice(problem, result.orders, result.periods)
+  claim rules.uses_oldest_first(problem, result.orders, result.periods)
+  claim rules.reports_expired(problem, result.orders, result.periods)
   claim result.costs.total == rules.cost_of(problem, arrivals)
   claim rules.orders_are_allowed(problem, result.orders)
 
@@ -85,23 +87,26 @@ fn periods_for(problem: Problem, arrivals: [Quantity], orders: [Order]) -> List<
   claim result.size == problem.demand.size and follows(problem, arrivals, result)
   claim rules.serves_fresh(problem, orders, result)
   claim rules.uses_nothing_twice(problem, orders, result)
+  claim rules.uses_oldest_first(problem, orders, result)
+  claim rules.reports_expired(problem, orders, result)
 
   var shelf = Shelf(problem, orders), periods = List<Period>(), opening = problem.starting_stock
   proof shelf.full_lots_are_enough(problem, arrivals, orders, 0)
+  proof shelf.holds_all(problem, arrivals, orders)
   for period, demand in problem.demand {
     invariant opening
       == if period == 0 { problem.starting_stock } else { periods[period - 1].closing }
-    invariant every at, lot in shelf.lots {
-      lot.left + rules.used(periods, lot.source) == lot_size(problem, orders, at)
-    }
-
-    invariant shelf.describes(problem, orders) and shelf.is_at(period - 1)
-    invariant is_untouched_after(problem, orders, shelf.lots, shelf.oldest)
-    invariant shelf.has_enough(problem, period, period)
+    invariant opening == rules.closing_stock(problem, arrivals, period - 1)
+    invariant periods.size == period and shelf.is_left_by(problem, arrivals, orders, periods)
+    invariant rules.uses_oldest_first(problem, orders, periods)
+    invariant rules.reports_expired(problem, orders, periods)
 
     proof levels.total_grows(problem.demand, period)
+    proof levels.total_grows(arrivals, period)
     shelf.set_aside_expired(period)
+    proof shelf.counts_expired(problem, orders, periods)
     served_by = shelf.draw(period, demand)
+    proof shelf.holds_expired(problem, orders, period)
     proof shelf.keeps_enough(problem, arrivals, orders, period)
     closing = opening + arrivals[period] - demand
     periods.push(Period {
@@ -113,6 +118,7 @@ fn periods_for(problem: Problem, arrivals: [Quantity], orders: [Order]) -> List<
       served_by,
     })
 
+    proof shelf.drew_oldest_first(problem, orders, periods)
     opening = closing
   }
 
@@ -169,14 +175,17 @@ fn Shelf.set_aside_expired(edit self, period: Int) {
 // Takes a period's demand from the oldest lots.
 fn Shelf.draw(edit self, period: Int, demand: Quantity) -> List<Draw> {
   proved require are_oldest_first(@lots) and @is_at(period) and @is_fresh_in(period)
-  proved require usable(@lots, period, period) >= demand
+  proved require period >= 0 and usable(@lots, period, period) >= demand
   claim @is_drawn_from(old self, period, demand)
+  claim @expired == old @expired
+    and every draw in result { draw.quantity > 0 and lot_of(draw.source) <= @oldest }
   claim result.sum(draw => draw.quantity) == demand
   claim gave(old @lots, @lots, result) and are_in_date(old @lots, result, period)
 
   var draws = List<Draw>(), needed = demand
   while needed > 0 {
     invariant draws.sum(draw => draw.quantity) == demand - needed
+    invariant every draw in draws { draw.quantity > 0 and lot_of(draw.source) <= @oldest }
     invariant gave(old @lots, @lots, draws) and @is_drawn_from(old self, period, demand - needed)
 
     // So neither panic can happen.

@@ -69,6 +69,65 @@ pub spec fn uses_nothing_twice(problem: Problem, orders: [Order], periods: [Peri
     and every index, order in orders { used(periods, :order(index)) <= order.quantity }
 }
 
+pub spec fn has_expired(problem: Problem, arrived: Int, period: Int) -> Bool {
+  problem.shelf_life is some(life) and period - arrived >= life
+}
+
+// What these periods left unused of the stock that's past its shelf life in the next one.
+pub spec fn expired_after(problem: Problem, orders: [Order], periods: [Period]) -> Int {
+  starting = problem.starting_stock - used(periods, :starting_stock)
+  (if has_expired(problem, -problem.starting_stock_age, periods.size) { starting } else { 0 })
+    + range_list(0, orders.size).sum(index => expired_of_order(problem, orders, periods, index))
+}
+
+pub spec fn expired_of_order(
+  problem: Problem,
+  orders: [Order],
+  periods: [Period],
+  index: Int,
+) -> Int {
+  order = orders.get(index) else return 0
+  if not has_expired(problem, order.arrives, periods.size) { return 0 }
+  order.quantity - used(periods, :order(index))
+}
+
+// Each period reports all the stock that has expired, and never more than it holds.
+pub spec fn reports_expired(problem: Problem, orders: [Order], periods: [Period]) -> Bool {
+  every at, period in periods {
+    period.expired == expired_after(problem, orders, periods[..at])
+      and period.expired <= period.closing
+  }
+}
+
+// A period only draws on an order if it leaves nothing of the older stock that it could use.
+pub spec fn uses_oldest_first(problem: Problem, orders: [Order], periods: [Period]) -> Bool {
+  every at, period in periods {
+    every draw in period.served_by {
+      draw.quantity > 0
+        and if draw.source is :order(index) {
+          leaves_none_before(problem, orders, periods[..at + 1], index)
+        }
+    }
+  }
+}
+
+pub spec fn leaves_none_before(
+  problem: Problem,
+  orders: [Order],
+  periods: [Period],
+  index: Int,
+) -> Bool {
+  period = periods.size - 1
+  (used(periods, :starting_stock) == problem.starting_stock
+      or has_expired(problem, -problem.starting_stock_age, period))
+    and every older, order in orders {
+      if older < index {
+        used(periods, :order(older)) == order.quantity
+          or has_expired(problem, order.arrives, period)
+      }
+    }
+}
+
 // Each order has its right price, and the breakdown is what the orders and the stock add up to.
 pub spec fn costs_add_up(problem: Problem, plan: Plan) -> Bool {
   costs = plan.costs

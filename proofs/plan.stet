@@ -46,6 +46,10 @@ spec fn is_source_of(source: Source, lot: Int) -> Bool {
   }
 }
 
+spec fn lot_of(source: Source) -> Int {
+  if source is :order(index) { index + 1 } else { 0 }
+}
+
 spec fn lot_size(problem: Problem, orders: [Order], lot: Int) -> Int {
   if 1 <= lot <= orders.size { orders[lot - 1].quantity } else { problem.starting_stock }
 }
@@ -81,10 +85,18 @@ spec fn Shelf.describes(self, problem: Problem, orders: [Order]) -> Bool {
     and every at, lot in @lots { is_lot(problem, orders, at, lot) }
 }
 
-// Whether the lots that it has passed over were used up or had expired by this period.
+// Whether the lots that it has passed over were used up or had expired by this period, and what's
+// left of them is counted.
 spec fn Shelf.is_at(self, period: Int) -> Bool {
   @oldest <= @lots.size
-    and every at in 0..@oldest { @lots[at].left == 0 or @lots[at].expires <= period }
+    and (every at in 0..@oldest { @lots[at].left == 0 or @lots[at].expires <= period })
+    and @expired == @lots[..@oldest].sum(lot => lot.left)
+}
+
+spec fn Shelf.accounts_for(self, problem: Problem, orders: [Order], periods: [Period]) -> Bool {
+  every at, lot in @lots {
+    lot.left + rules.used(periods, lot.source) == lot_size(problem, orders, at)
+  }
 }
 
 spec fn Shelf.is_fresh_in(self, period: Int) -> Bool {
@@ -102,6 +114,7 @@ spec fn Shelf.is_drawn_from(self, before: Shelf, period: Int, quantity: Int) -> 
     and every last: Int {
       if last >= period {
         usable(@lots, period, last) == usable(before.lots, period, last) - quantity
+          and usable(@lots, -1, last) == usable(before.lots, -1, last) - quantity
       }
     }
 }
@@ -110,6 +123,28 @@ spec fn is_untouched_after(problem: Problem, orders: [Order], lots: [Lot], oldes
   every at, lot in lots {
     if at > oldest { lot.left == lot_size(problem, orders, at) }
   }
+}
+
+// Whether this is the shelf after these periods.
+spec fn Shelf.is_left_by(
+  self,
+  problem: Problem,
+  arrivals: [Quantity],
+  orders: [Order],
+  periods: [Period],
+) -> Bool {
+  next = periods.size
+  @describes(problem, orders)
+    and @accounts_for(problem, orders, periods)
+    and @is_at(next - 1)
+    and is_untouched_after(problem, orders, @lots, @oldest)
+    and @has_enough(problem, next, next)
+    and every last in next..arrivals.size {
+      usable(@lots, -1, last)
+        == problem.starting_stock
+          + rules.total_before(arrivals, last + 1)
+          - demand_until(problem, next)
+    }
 }
 
 // Whether the lots differ only by what the draws took from them.
@@ -185,7 +220,7 @@ proof fn Shelf.lots_add_up(
   require @describes(problem, orders)
     and @is_full_from(problem, orders, first)
     and are_in_order(problem, orders)
-  require 0 <= first <= last < problem.demand.size and 0 <= count <= orders.size
+  require -1 <= first <= last < problem.demand.size and 0 <= count <= orders.size
 
   spec earliest = if problem.shelf_life is some(life) { max(first - life + 1, 0) } else { 0 }
   claim usable(@lots[..count + 1], first, last)
@@ -258,4 +293,64 @@ proof fn Shelf.keeps_enough(
 proof fn Shelf.has_usable_lot(self, period: Int) {
   require are_oldest_first(@lots) and @is_at(period) and usable(@lots, period, period) > 0
   claim @oldest < @lots.size and @lots[@oldest].arrives <= period
+}
+
+// Why `expired` is right, and the oldest stock goes first.
+
+spec fn expired_in(lots: [Lot], period: Int) -> Int {
+  lots.sum(lot => if lot.expires <= period { lot.left } else { 0 })
+}
+
+proof fn Shelf.counts_expired(self, problem: Problem, orders: [Order], periods: [Period]) {
+  require @describes(problem, orders) and @accounts_for(problem, orders, periods)
+  require periods.size < problem.demand.size and @is_at(periods.size) and @is_fresh_in(periods.size)
+  claim @expired == rules.expired_after(problem, orders, periods)
+
+  prove expired_in(@lots[..@oldest], periods.size) == @expired
+  prove expired_in(@lots[@oldest..], periods.size) == 0
+  prove expired_in(@lots, periods.size) == @expired
+
+  @expired_adds_up(problem, orders, periods, orders.size)
+}
+
+proof fn Shelf.expired_adds_up(
+  self,
+  problem: Problem,
+  orders: [Order],
+  periods: [Period],
+  count: Int,
+) {
+  require @describes(problem, orders) and @accounts_for(problem, orders, periods)
+  require periods.size < problem.demand.size and 0 <= count <= orders.size
+  claim expired_in(@lots[..count + 1], periods.size)
+    == expired_in(@lots[..1], periods.size)
+      + range_list(0, count).sum(index => rules.expired_of_order(problem, orders, periods, index))
+
+  if count > 0 { @expired_adds_up(problem, orders, periods, count - 1) }
+}
+
+// No lot has expired before period 0, so what's usable from period -1 is all the stock.
+proof fn Shelf.holds_all(self, problem: Problem, arrivals: [Quantity], orders: [Order]) {
+  require arrivals.size == problem.demand.size and are_orders_for(problem, arrivals, orders)
+  require @describes(problem, orders) and @is_full_from(problem, orders, -1)
+  claim every last in 0..arrivals.size {
+    usable(@lots, -1, last) == problem.starting_stock + rules.total_before(arrivals, last + 1)
+  } by {
+    orders_add_up(problem, arrivals, orders, 0, last + 1)
+    @lots_add_up(problem, orders, -1, last, orders.size)
+  }
+}
+
+proof fn Shelf.holds_expired(self, problem: Problem, orders: [Order], period: Int) {
+  require @describes(problem, orders) and 0 <= period < problem.demand.size and @is_at(period)
+  claim @expired <= usable(@lots, -1, period)
+
+  prove usable(@lots[..@oldest], -1, period) == @expired
+  prove usable(@lots[@oldest..], -1, period) >= 0
+}
+
+proof fn Shelf.drew_oldest_first(self, problem: Problem, orders: [Order], periods: [Period]) {
+  require @describes(problem, orders) and @accounts_for(problem, orders, periods)
+  require 1 <= periods.size <= problem.demand.size and @is_at(periods.size - 1)
+  claim every index in 0..@oldest { rules.leaves_none_before(problem, orders, periods, index) }
 }
