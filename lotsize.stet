@@ -45,6 +45,7 @@ pub fn cheapest_plan(problem: Problem) -> Plan fails Shortfall | InvalidProblem 
   claim if succeeds { rules.costs_add_up(problem, result) }
   claim if succeeds { rules.cannot_be_beaten(problem, result.costs.total) }
   claim if fails Shortfall { period, .. } { rules.is_first_shortfall(problem, period) }
+  claim if fails Shortfall { period, missing } { rules.is_short_by(problem, period, missing) }
   claim (fails InvalidProblem) == not rules.is_valid(problem)
   claim if fails InvalidProblem(fault) { rules.is_first_fault(problem, fault) }
   claim if rules.is_everyday_size(problem) { never fails :too_large }

@@ -247,6 +247,28 @@ pub spec fn is_first_shortfall(problem: Problem, period: Int) -> Bool {
     and every rival: List<Quantity> { not can_meet_demand(problem, rival, period + 1) }
 }
 
+// With the periods before it served in full, one schedule leaves this period short by just this
+// much, and none leaves it less short.
+pub spec fn is_short_by(problem: Problem, period: Int, missing: Int) -> Bool {
+  most = (problem.demand.get(period) else 0) - missing
+  missing > 0
+    and can_give(problem, fullest(problem), period, most)
+    and every rival: List<Quantity> {
+      every allocation: Allocation {
+        if meets_demand(problem, rival, allocation.uses, period) {
+          given_to(allocation.uses, period) <= most
+        }
+      }
+    }
+}
+
+pub spec fn can_give(problem: Problem, schedule: [Quantity], period: Int, quantity: Int) -> Bool {
+  any allocation: Allocation {
+    meets_demand(problem, schedule, allocation.uses, period)
+      and given_to(allocation.uses, period) == quantity
+  }
+}
+
 // Every order is placed in period 0 or later, arrives after the delay, and is within the limits.
 // No two arrive in the same period.
 pub spec fn orders_are_allowed(problem: Problem, orders: [Order]) -> Bool {

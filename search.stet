@@ -85,6 +85,7 @@ pub fn Search.first_shortfall(self) -> Shortfall? {
   proved require not rules.limits_cross(@problem)
   claim if result is some(shortfall) {
     rules.is_first_shortfall(@problem, shortfall.period)
+      and rules.is_short_by(@problem, shortfall.period, shortfall.missing)
   } else {
     works_until(@problem, rules.fullest(@problem), @stages.size)
   }
@@ -98,6 +99,7 @@ pub fn Search.first_shortfall(self) -> Shortfall? {
     level += min(largest, stage.ceiling - level)
     if level < stage.floor {
       proof none_does_better(@problem, period)
+      proof none_comes_closer(@problem, period)
       return Shortfall { period, missing: stage.floor - level }
     }
 

@@ -215,8 +215,45 @@ proof fn oldest_first_meets(problem: Problem, schedule: [Quantity], until: Int) 
   prove every period in 0..until {
     given_to(oldest_first(problem, schedule, schedule.size), period) == problem.demand[period]
   } by {
-    levels.level_is_enough(problem, schedule, period + 1, period)
+    levels.level_is_enough(problem, schedule, period)
     levels.total_grows(problem.demand, period)
     levels.total_never_falls(problem.demand, 0, period)
   }
+}
+
+// A period that falls short can be given all that the level after it has, and no more.
+
+pub proof fn level_limits_given(problem: Problem, schedule: [Quantity], uses: [Use], period: Int) {
+  require 0 <= period < problem.demand.size and meets_demand(problem, schedule, uses, period)
+
+  spec target =
+    min(demand_until(problem, period) + given_to(uses, period), demand_until(problem, period + 1))
+  claim target <= level_at(problem, schedule, period + 1)
+
+  prove every first in 0..period + 1 {
+    target - demand_until(problem, first) <= supply_for(problem, schedule, first, period)
+  } by {
+    run_is_supplied(problem, schedule, uses, first, period)
+  }
+
+  levels.level_gets_to(problem, schedule, period + 1, period, target)
+}
+
+pub proof fn level_can_be_given(problem: Problem, schedule: [Quantity], period: Int) {
+  require 0 <= period < problem.demand.size and works_until(problem, schedule, period)
+
+  spec level = level_at(problem, schedule, period + 1)
+
+  require level < demand_until(problem, period + 1)
+
+  claim rules.can_give(problem, schedule, period, level - demand_until(problem, period))
+
+  allocation = Allocation { uses: oldest_first(problem, schedule, schedule.size) }
+  oldest_first_meets(problem, schedule, period)
+  lots_are_shared(problem, schedule, schedule.size)
+  levels.level_is_under_ceiling(problem, schedule, period)
+  levels.total_never_falls(problem.demand, 0, period)
+  if period > 0 { levels.level_is_enough(problem, schedule, period - 1) }
+  prove given_to(allocation.uses, period) == level - demand_until(problem, period)
+  is_witness(problem, schedule, allocation, period)
 }

@@ -59,25 +59,45 @@ pub spec fn level_at(problem: Problem, schedule: [Quantity], period: Int) -> Int
   min(level_at(problem, schedule, period - 1) + arriving, ceiling_for(problem, period - 1))
 }
 
-// In a schedule that works, each level and the arrivals that follow it cover the later demand.
-pub proof fn level_is_enough(problem: Problem, schedule: [Quantity], period: Int, last: Int) {
-  require works_until(problem, schedule, last + 1)
+// Whether each run of periods that ends with `last` has the stock to get to this level.
+pub spec fn is_supplied_to(problem: Problem, schedule: [Quantity], last: Int, target: Int) -> Bool {
+  target <= demand_until(problem, last + 1) and every first in 0..last + 1 {
+    target - demand_until(problem, first) <= supply_for(problem, schedule, first, last)
+  }
+}
+
+// Then each earlier level gets there too, with the arrivals that follow it.
+pub proof fn level_gets_to(
+  problem: Problem,
+  schedule: [Quantity],
+  period: Int,
+  last: Int,
+  target: Int,
+) {
+  require schedule.size == problem.demand.size and is_supplied_to(problem, schedule, last, target)
   require 0 <= period <= last + 1 and 0 <= last < schedule.size
   claim level_at(problem, schedule, period)
       + rules.total_before(schedule, last + 1)
       - rules.total_before(schedule, period)
-    >= demand_until(problem, last + 1)
+    >= target
 
   arrived = if period == 0 { -problem.starting_stock_age } else { period - 1 }
   expiry = if problem.shelf_life is some(life) { max(arrived + life, 0) } else { schedule.size }
   total_never_falls(schedule, period, last + 1)
   if expiry <= last {
-    prove covers(problem, schedule, expiry, last)
+    prove target - demand_until(problem, expiry) <= supply_for(problem, schedule, expiry, last)
   } else {
     total_never_falls(problem.demand, last + 1, expiry)
   }
 
-  if period > 0 { level_is_enough(problem, schedule, period - 1, last) }
+  if period > 0 { level_gets_to(problem, schedule, period - 1, last, target) }
+}
+
+pub proof fn level_is_enough(problem: Problem, schedule: [Quantity], period: Int) {
+  require 0 <= period < schedule.size and works_until(problem, schedule, period + 1)
+  claim level_at(problem, schedule, period + 1) >= demand_until(problem, period + 1)
+
+  level_gets_to(problem, schedule, period + 1, period, demand_until(problem, period + 1))
 }
 
 pub proof fn level_is_under_ceiling(problem: Problem, schedule: [Quantity], period: Int) {

@@ -154,7 +154,7 @@ proof fn Search.curves_bound(self, curves: [Curve], rival: [Quantity], period: I
   if period > 0 {
     last = period - 1
     @curves_bound(curves, rival, last)
-    levels.level_is_enough(@problem, rival, period, last)
+    levels.level_is_enough(@problem, rival, last)
     outlay_grows(@problem, rival, 0, last)
     order_is_counted(
       @problem,
@@ -227,8 +227,38 @@ proof fn none_does_better(problem: Problem, period: Int) {
   allocation.works_exactly_if_met(problem, rules.fullest(problem), period)
   prove every rival: List<Quantity> { not rules.can_meet_demand(problem, rival, period + 1) } by {
     allocation.works_exactly_if_met(problem, rival, period + 1)
-    if works_until(problem, rival, period + 1) {
-      levels.level_is_enough(problem, rival, period + 1, period)
+    if works_until(problem, rival, period + 1) { levels.level_is_enough(problem, rival, period) }
+  }
+}
+
+proof fn fullest_is_highest(problem: Problem, rival: [Quantity], period: Int) {
+  require rules.can_be_ordered(problem, rival) and 0 <= period <= rival.size
+  require every quantity in rival { quantity <= Int.max_value() }
+  claim level_at(problem, rival, period) <= level_at(problem, rules.fullest(problem), period)
+
+  if period > 0 { fullest_is_highest(problem, rival, period - 1) }
+}
+
+proof fn none_comes_closer(problem: Problem, period: Int) {
+  require 0 <= period < problem.demand.size and works_until(problem, rules.fullest(problem), period)
+
+  spec missing =
+    demand_until(problem, period + 1) - level_at(problem, rules.fullest(problem), period + 1)
+
+  require missing > 0
+
+  claim rules.is_short_by(problem, period, missing)
+
+  levels.total_grows(problem.demand, period)
+  allocation.level_can_be_given(problem, rules.fullest(problem), period)
+  prove every rival: List<Quantity> {
+    every sharing: rules.Allocation {
+      if rules.meets_demand(problem, rival, sharing.uses, period) {
+        rules.given_to(sharing.uses, period) <= problem.demand[period] - missing
+      }
     }
+  } by {
+    allocation.level_limits_given(problem, rival, sharing.uses, period)
+    fullest_is_highest(problem, rival, period + 1)
   }
 }
