@@ -42,6 +42,18 @@ pub spec fn Curve.is_under(self, other: Curve) -> Bool {
     and every level in other.start..other.end { @value(level) <= other.value(level) }
 }
 
+// Whether a higher level never costs less.
+pub spec fn Curve.rises(self) -> Bool {
+  every level in @start..@end {
+    every lower in @start..level { @value(lower) <= @value(level) }
+  }
+}
+
+// Whether it has the other's cost at this level.
+pub spec fn Curve.meets(self, other: Curve, level: Int) -> Bool {
+  level < other.end and @value(level) == other.value(level)
+}
+
 spec fn Curve.continues(self, shorter: Curve, last: Int) -> Bool {
   @start == shorter.start
     and @end == max(shorter.end, last + 1)
@@ -56,7 +68,9 @@ pub fn Curve.empty(start: Int) -> Curve {
 
 pub fn Curve.cost_at(self, level: Int) -> Int? {
   claim if result is some(cost) { @start <= level < @end and cost == @value(level) }
+  claim if @start <= level < @end { result is not none }
 
+  proof if @start <= level < @end { @has_segment_for(level) }
   segment = try @segments.first_where(each => each.first <= level <= each.last)
   segment.line.at(level)
 }
@@ -120,10 +134,16 @@ pub fn Curve.straightened_after(self, edge: Int, slope: Rate) -> Curve {
 pub fn lower_of(a: Curve, b: Curve) -> Curve {
   require a.start == b.start
   claim result.is_under(a) and result.is_under(b) and result.end == max(a.end, b.end)
+  claim every level in result.start..result.end { result.meets(a, level) or result.meets(b, level) }
+  claim if a.rises() and b.rises() { result.rises() }
 
   var lower = Curve.empty(a.start), in_a = 0, in_b = 0
   while in_a < a.segments.size and in_b < b.segments.size {
     invariant lower.start == a.start and lower.is_under_so_far(a) and lower.is_under_so_far(b)
+    invariant every level in lower.start..lower.end {
+      lower.meets(a, level) or lower.meets(b, level)
+    }
+
     invariant a.is_in_segment(lower.end, in_a) and b.is_in_segment(lower.end, in_b)
 
     one = a.segments[in_a]

@@ -119,6 +119,7 @@ const default_window = 8
 // must be the cheapest. If there's none, the window was too short.
 pub fn Search.cheapest_arrivals(self, first_window: Int = default_window) -> List<Quantity> {
   require first_window >= 1
+  proved require works_until(@problem, rules.fullest(@problem), @stages.size)
   claim rules.can_meet_demand(@problem, result, result.size)
     and works_until(@problem, result, result.size)
   claim rules.cannot_be_beaten(@problem, rules.cost_of(@problem, result))
@@ -134,6 +135,8 @@ pub fn Search.cheapest_arrivals(self, first_window: Int = default_window) -> Lis
       return arrivals
     }
 
+    // So the panic can't happen.
+    prove window < @stages.size by { @curves_bound(curves, rules.fullest(@problem), @stages.size) }
     if window >= @stages.size { panic("exact curves should always lead back to a schedule") }
     window *= 2
   }
@@ -142,6 +145,7 @@ pub fn Search.cheapest_arrivals(self, first_window: Int = default_window) -> Lis
 // The curve at the start of each period, and one more for the end of the last.
 fn Search.cost_curves(self, window: Int) -> List<Curve> {
   claim result.size == @stages.size + 1 and @is_traced_by(result)
+  claim if window >= @stages.size { @is_exact(result) }
 
   var free = Curve.empty(0)
   free.extend_to(@starting_level, Line { base: 0, slope: 0 })
@@ -149,6 +153,7 @@ fn Search.cost_curves(self, window: Int) -> List<Curve> {
   var curves: List<Curve> = [free]
   for period, stage in @stages {
     invariant curves.size == period + 1 and @is_traced_by(curves)
+    invariant if window >= @stages.size { @is_exact(curves) }
 
     proof levels.ceilings_rise(@problem, period)
     var curve = stage.advance(curves[period])
@@ -170,16 +175,24 @@ fn Search.retrace(self, curves: [Curve]) -> List<Quantity>? {
       and outlay(@problem, found, 0, found.size) <= lowest(curves[@stages.size])
   }
 
+  claim if @is_exact(curves) and curves[@stages.size].start < curves[@stages.size].end {
+    result is not none
+  }
+
   final = curves[@stages.size]
   var goal = Goal { level: final.start, budget: try final.cost_at(final.start) }
   var arrivals: List<Quantity> = List.filled(@stages.size, 0)
   spec var goals: [Int] = List.filled(@stages.size + 1, goal.level)
   for period in reverse 0..@stages.size {
     invariant levels.climbs(@problem, arrivals, goals, period) and goals[period] == goal.level
-    invariant curves[period].start <= goal.level < curves[period].end
+    invariant curves[period].reaches(goal.level, goal.budget)
 
     // The budget is what the later orders have left of the least cost.
     invariant goal.budget + outlay(@problem, arrivals, period, arrivals.size) <= lowest(final)
+
+    proof if @is_exact(curves) {
+      @stages[period].budget_is_enough(curves[period], curves[period + 1], goal)
+    }
 
     step = try @stages[period].retrace(curves[period], goal)
     proof @step_is_real(period, curves[period], goal, step)

@@ -65,18 +65,44 @@ pub spec fn Stage.leads(self, before: Curve, after: Curve) -> Bool {
     }
 }
 
+// Whether the best order from a segment gets to a level for this cost or less. It takes all that it
+// can from whichever of the two is cheaper.
+pub spec fn Offer.gets_to(self, segment: Segment, level: Int, cost: Int) -> Bool {
+  edge = if segment.line.slope <= @rate { segment.last } else { segment.first }
+  quantity = max(@least, min(level - edge, @most))
+  from = max(level - quantity, segment.first)
+  from <= segment.last and segment.line.value(from) + @charge(quantity) <= cost
+}
+
+// Whether something that could be done in this period gets to a level for this cost or less.
+pub spec fn Stage.gets_to(self, before: Curve, level: Int, cost: Int) -> Bool {
+  before.reaches(level, cost) or any offer in @offers {
+    any segment in before.segments { offer.gets_to(segment, level, cost) }
+  }
+}
+
+// Whether a curve for the end of this period understates no cost.
+pub spec fn Stage.achieves(self, before: Curve, after: Curve) -> Bool {
+  every level in after.start..after.end { @gets_to(before, level, after.value(level)) }
+}
+
 // No order takes a curve past this.
 pub spec fn Stage.end_limit(self) -> Int { max(@floor, @ceiling + 1) }
 
 // Returns the curve for the end of this period, given the one for its start.
 pub fn Stage.advance(self, before: Curve) -> Curve {
   require @floor >= before.start
+  proved require before.start >= 0
   claim @leads(before, result)
   claim result.end <= max(before.end, @end_limit())
+  claim @achieves(before, result) and if before.rises() { result.rises() }
 
   var after = Curve.empty(@floor)
   after.extend_along(before)
   for at, offer in @offers {
+    invariant after.start == @floor
+      and @achieves(before, after)
+      and if before.rises() { after.rises() }
     invariant every earlier in @offers[..at] {
       every level in max(before.start, 0)..before.end {
         @counts_orders(after, earlier, level, before.value(level))
@@ -99,9 +125,13 @@ pub fn Stage.advance(self, before: Curve) -> Curve {
 // Halving keeps the two curves of each merge alike in size, so n segments take n log n steps.
 // allow(deep-input): each call has half of the segments, so there are at most 49 levels.
 fn Stage.order_from_any(self, segments: [Segment], offer: Offer) -> Curve {
+  proved require every segment in segments { 0 <= segment.first <= segment.last }
   claim terminates
   claim result.start == @floor and result.end <= @end_limit()
   claim every segment in segments { @counts_segment(result, offer, segment) }
+  claim result.rises() and every level in @floor..result.end {
+    any segment in segments { offer.gets_to(segment, level, result.value(level)) }
+  }
 
   if segments.is_empty() { return Curve.empty(@floor) }
   if segments.size == 1 { return @order_from(segments[0], offer) }
@@ -112,8 +142,11 @@ fn Stage.order_from_any(self, segments: [Segment], offer: Offer) -> Curve {
 
 // The cost of reaching each level by one order, from the best place on one segment.
 fn Stage.order_from(self, segment: Segment, offer: Offer) -> Curve {
+  proved require 0 <= segment.first <= segment.last
   claim result.start == @floor and result.end <= @end_limit()
   claim @counts_segment(result, offer, segment)
+  claim result.rises()
+    and every level in @floor..result.end { offer.gets_to(segment, level, result.value(level)) }
 
   Segment { first, last, line } = segment
   least = offer.least
@@ -133,7 +166,12 @@ fn Stage.order_from(self, segment: Segment, offer: Offer) -> Curve {
     curve.extend_to(min(last + most, @ceiling), with_quantity(line, offer, most))
   }
 
-  proof if first <= last { @splits_count(curve, segment, offer, most) }
+  prove every level in @floor..curve.end {
+    curve.value(level) == split_cost(segment, offer, most, level)
+  }
+
+  proof @splits_count(curve, segment, offer, most)
+  proof @splits_are_real(curve, segment, offer, most)
   curve
 }
 
@@ -163,16 +201,21 @@ pub spec fn Stage.is_step(self, before: Curve, goal: Goal, step: Step) -> Bool {
 // Finds the smallest order that meets a goal, if any does.
 pub fn Stage.retrace(self, before: Curve, goal: Goal) -> Step? {
   claim if result is some(step) { @is_step(before, goal, step) }
+  claim if before.rises() and @gets_to(before, goal.level, goal.budget) { result is not none }
 
   if before.cost_at(goal.level) is some(cost) and cost <= goal.budget {
     return Step { quantity: 0, remaining: goal }
   }
 
   var steps = List<Step>()
-  for offer in @offers {
+  for tried, offer in @offers {
     invariant every step in steps { @is_step(before, goal, step) }
+    invariant steps.size > 0
+      or every each in @offers[..tried] { misses_all(before, before.segments, each, goal) }
 
-    for segment in before.segments {
+    for at, segment in before.segments {
+      invariant steps.size > 0 or misses_all(before, before.segments[..at], offer, goal)
+
       // Cost is linear along a segment, so the best place to order from is as near an end as the
       // offer allows.
       for edge in [segment.first, segment.last] {
@@ -186,5 +229,6 @@ pub fn Stage.retrace(self, before: Curve, goal: Goal) -> Step? {
     }
   }
 
+  proof if steps.is_empty() and before.rises() { @edges_are_enough(before, goal) }
   steps.min_by(step => step.quantity)
 }

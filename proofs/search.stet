@@ -140,6 +140,15 @@ spec fn Search.is_traced_by(self, curves: [Curve]) -> Bool {
     }
 }
 
+// Whether none of them has been straightened.
+spec fn Search.is_exact(self, curves: [Curve]) -> Bool {
+  curves.size <= @stages.size + 1
+    and (every curve in curves { curve.rises() })
+    and every period in 1..curves.size {
+      @stages[period - 1].achieves(curves[period - 1], curves[period])
+    }
+}
+
 spec fn lowest(curve: Curve) -> Int { curve.value(curve.start) }
 
 proof fn Search.curves_bound(self, curves: [Curve], rival: [Quantity], period: Int) {

@@ -56,3 +56,66 @@ proof fn Stage.splits_count(self, curve: Curve, segment: Segment, offer: Offer, 
     split_is_best(segment, offer, most, min(level + quantity, @ceiling), level, quantity)
   }
 }
+
+// Why each cost on that curve is one that an order really gives.
+
+proof fn split_rises(segment: Segment, offer: Offer, most: Int, lower: Int, target: Int) {
+  require segment.first <= segment.last and offer.least <= most and lower <= target
+  claim split_cost(segment, offer, most, lower) <= split_cost(segment, offer, most, target)
+}
+
+proof fn Stage.splits_are_real(self, curve: Curve, segment: Segment, offer: Offer, most: Int) {
+  require most == min(offer.most, max(offer.least, @ceiling)) and 0 <= segment.first <= segment.last
+  require curve.start == @floor and curve.end <= max(@floor, min(segment.last + most, @ceiling) + 1)
+  require every target in @floor..curve.end {
+    curve.value(target) == split_cost(segment, offer, most, target)
+  }
+
+  claim every level in @floor..curve.end { offer.gets_to(segment, level, curve.value(level)) }
+  claim curve.rises()
+
+  prove every level in @floor..curve.end {
+    every lower in @floor..level { curve.value(lower) <= curve.value(level) }
+  } by {
+    split_rises(segment, offer, most, lower, level)
+  }
+}
+
+// Why retrace only has to try the ends of each segment.
+
+spec fn fits_from(before: Curve, segment: Segment, edge: Int, offer: Offer, goal: Goal) -> Bool {
+  quantity = max(offer.least, min(goal.level - edge, offer.most))
+  level = max(goal.level - quantity, before.start)
+  segment.first <= level <= segment.last
+    and segment.line.value(level) + offer.charge(quantity) <= goal.budget
+}
+
+spec fn misses_all(before: Curve, segments: [Segment], offer: Offer, goal: Goal) -> Bool {
+  every segment in segments {
+    not fits_from(before, segment, segment.first, offer, goal)
+      and not fits_from(before, segment, segment.last, offer, goal)
+  }
+}
+
+proof fn Stage.edges_are_enough(self, before: Curve, goal: Goal) {
+  require before.rises() and not before.reaches(goal.level, goal.budget)
+  require every offer in @offers { misses_all(before, before.segments, offer, goal) }
+  claim not @gets_to(before, goal.level, goal.budget)
+
+  prove every offer in @offers {
+    every segment in before.segments { not offer.gets_to(segment, goal.level, goal.budget) }
+  } by {
+    // If the smallest order overshoots from this segment, it also fits from a lower level, which
+    // costs no more.
+    lower = max(goal.level - offer.least, before.start)
+    if lower < segment.first {
+      before.has_segment_for(lower)
+      prove before.value(lower) <= before.value(segment.first) == segment.line.value(segment.first)
+    }
+  }
+}
+
+pub proof fn Stage.budget_is_enough(self, before: Curve, after: Curve, goal: Goal) {
+  require @achieves(before, after) and after.reaches(goal.level, goal.budget)
+  claim @gets_to(before, goal.level, goal.budget)
+}
