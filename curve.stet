@@ -28,7 +28,9 @@ pub type Curve {
   }
   claim every segment in @segments { follows(@segments, segment) }
 
-pub spec fn Curve.value(self, level: Int) -> Int { value_in(@segments, level) }
+pub spec fn Curve.line_at(self, level: Int) -> Line { line_in(@segments, level) }
+
+pub spec fn Curve.value(self, level: Int) -> Int { @line_at(level).value(level) }
 
 // Whether the curve gets to this level for this cost or less.
 pub spec fn Curve.reaches(self, level: Int, cost: Int) -> Bool {
@@ -49,15 +51,20 @@ pub spec fn Curve.rises(self) -> Bool {
   }
 }
 
-// Whether it has the other's cost at this level.
+// Whether it follows the other's line at this level.
 pub spec fn Curve.meets(self, other: Curve, level: Int) -> Bool {
-  level < other.end and @value(level) == other.value(level)
+  level < other.end and @line_at(level) == other.line_at(level)
+}
+
+// Whether a line has this slope, and has the curve's cost at some level.
+pub spec fn Curve.touches(self, line: Line, slope: Int) -> Bool {
+  line.slope == slope and any level in @start..@end { line.value(level) == @value(level) }
 }
 
 spec fn Curve.continues(self, shorter: Curve, last: Int) -> Bool {
   @start == shorter.start
     and @end == max(shorter.end, last + 1)
-    and every level in shorter.start..shorter.end { @value(level) == shorter.value(level) }
+    and every level in shorter.start..shorter.end { @meets(shorter, level) }
 }
 
 pub fn Curve.empty(start: Int) -> Curve {
@@ -78,7 +85,7 @@ pub fn Curve.cost_at(self, level: Int) -> Int? {
 // Follows a line from the curve's end up to and including last, if it isn't there already.
 pub fn Curve.extend_to(edit self, last: Int, line: Line) {
   claim @continues(old self, last)
-  claim every level in old @end..last + 1 { @value(level) == line.value(level) }
+  claim every level in old @end..last + 1 { @line_at(level) == line }
 
   if last < @end { return }
 
@@ -95,11 +102,11 @@ pub fn Curve.extend_to(edit self, last: Int, line: Line) {
 pub fn Curve.extend_along(edit self, other: Curve) {
   require @end >= other.start
   claim @continues(old self, other.end - 1)
-  claim every level in old @end..other.end { @value(level) == other.value(level) }
+  claim every level in old @end..other.end { @meets(other, level) }
 
   for at, segment in other.segments {
     invariant @continues(old self, end_of(other.start, other.segments, at) - 1)
-    invariant every level in old @end..@end { @value(level) == other.value(level) }
+    invariant every level in old @end..@end { @meets(other, level) }
 
     @extend_to(segment.last, segment.line)
   }
@@ -109,13 +116,22 @@ pub fn Curve.extend_along(edit self, other: Curve) {
 // slope that's nowhere above it.
 pub fn Curve.straightened_after(self, edge: Int, slope: Rate) -> Curve {
   claim result.is_under(self) and result.end == @end
+  claim every level in @start..@end {
+    if level <= edge { result.meets(self, level) } else { @touches(result.line_at(level), slope) }
+  }
 
   var straightened = Curve.empty(@start), base = Int.max_value()
   for at, segment in @segments {
     invariant straightened.end == max(@start, min(end_of(@start, @segments, at), edge + 1))
-    invariant every level in @start..straightened.end { straightened.value(level) == @value(level) }
+    invariant every level in @start..straightened.end { straightened.meets(self, level) }
     invariant every level in max(@start, edge + 1)..end_of(@start, @segments, at) {
       base + slope * level <= @value(level)
+    }
+
+    invariant if end_of(@start, @segments, at) <= max(@start, edge + 1) {
+      base == Int.max_value()
+    } else {
+      @touches(Line { base, slope }, slope)
     }
 
     straightened.extend_to(min(segment.last, edge), segment.line)
@@ -124,6 +140,7 @@ pub fn Curve.straightened_after(self, edge: Int, slope: Rate) -> Curve {
     // The gap between two lines is least at one end or the other.
     level = if segment.line.slope >= slope { max(segment.first, edge + 1) } else { segment.last }
     base = min(base, segment.line.at(level) - slope * level)
+    prove segment.line.value(level) == @value(level)
   }
 
   straightened.extend_to(@end - 1, Line { base, slope })
@@ -163,12 +180,15 @@ fn Curve.extend_by_lower(edit self, last: Int, a: Line, b: Line) {
   require last >= @end
   claim @continues(old self, last)
   claim every level in old @end..last + 1 { @value(level) == min(a.value(level), b.value(level)) }
+  claim every level in old @end..last + 1 { @line_at(level) == a or @line_at(level) == b }
 
   // Where two lines cross, the steeper one is the lower before that, and the flatter one after.
   (steep, flat) = if a.slope >= b.slope { (a, b) } else { (b, a) }
   if flat.at(@end) <= steep.at(@end) {
+    prove every level in @end..last + 1 { flat.value(level) <= steep.value(level) }
     @extend_to(last, flat)
   } else if steep.at(last) <= flat.at(last) {
+    prove every level in @end..last + 1 { steep.value(level) <= flat.value(level) }
     @extend_to(last, steep)
   } else {
     crossing = (flat.base - steep.base).floor_div(steep.slope - flat.slope)

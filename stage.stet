@@ -65,13 +65,30 @@ pub spec fn Stage.leads(self, before: Curve, after: Curve) -> Bool {
     }
 }
 
-// Whether the best order from a segment gets to a level for this cost or less. It takes all that it
-// can from whichever of the two is cheaper.
-pub spec fn Offer.gets_to(self, segment: Segment, level: Int, cost: Int) -> Bool {
+// The best order from a segment to a level takes all that it can from whichever is cheaper.
+pub spec fn Offer.best_quantity(self, segment: Segment, level: Int) -> Int {
   edge = if segment.line.slope <= @rate { segment.last } else { segment.first }
-  quantity = max(@least, min(level - edge, @most))
-  from = max(level - quantity, segment.first)
-  from <= segment.last and segment.line.value(from) + @charge(quantity) <= cost
+  max(@least, min(level - edge, @most))
+}
+
+pub spec fn Offer.best_start(self, segment: Segment, level: Int) -> Int {
+  max(level - @best_quantity(segment, level), segment.first)
+}
+
+pub spec fn Offer.best_cost(self, segment: Segment, level: Int) -> Int {
+  segment.line.value(@best_start(segment, level)) + @charge(@best_quantity(segment, level))
+}
+
+// Whether that order gets to the level for this cost or less.
+pub spec fn Offer.gets_to(self, segment: Segment, level: Int, cost: Int) -> Bool {
+  @best_start(segment, level) <= segment.last and @best_cost(segment, level) <= cost
+}
+
+// Whether a line has just that order's cost at the level, and is no steeper than its parts.
+pub spec fn Offer.gives(self, segment: Segment, level: Int, line: Line) -> Bool {
+  @best_start(segment, level) <= segment.last
+    and @best_cost(segment, level) == line.value(level)
+    and line.slope <= max(segment.line.slope, @rate)
 }
 
 // Whether something that could be done in this period gets to a level for this cost or less.
@@ -81,9 +98,13 @@ pub spec fn Stage.gets_to(self, before: Curve, level: Int, cost: Int) -> Bool {
   }
 }
 
-// Whether a curve for the end of this period understates no cost.
+// Whether each cost on a curve for the end of this period is that of something that could be done.
 pub spec fn Stage.achieves(self, before: Curve, after: Curve) -> Bool {
-  every level in after.start..after.end { @gets_to(before, level, after.value(level)) }
+  every level in after.start..after.end {
+    after.meets(before, level) or any offer in @offers {
+      any segment in before.segments { offer.gives(segment, level, after.line_at(level)) }
+    }
+  }
 }
 
 // No order takes a curve past this.
@@ -130,7 +151,7 @@ fn Stage.order_from_any(self, segments: [Segment], offer: Offer) -> Curve {
   claim result.start == @floor and result.end <= @end_limit()
   claim every segment in segments { @counts_segment(result, offer, segment) }
   claim result.rises() and every level in @floor..result.end {
-    any segment in segments { offer.gets_to(segment, level, result.value(level)) }
+    any segment in segments { offer.gives(segment, level, result.line_at(level)) }
   }
 
   if segments.is_empty() { return Curve.empty(@floor) }
@@ -146,7 +167,7 @@ fn Stage.order_from(self, segment: Segment, offer: Offer) -> Curve {
   claim result.start == @floor and result.end <= @end_limit()
   claim @counts_segment(result, offer, segment)
   claim result.rises()
-    and every level in @floor..result.end { offer.gets_to(segment, level, result.value(level)) }
+    and every level in @floor..result.end { offer.gives(segment, level, result.line_at(level)) }
 
   Segment { first, last, line } = segment
   least = offer.least

@@ -7,19 +7,13 @@ pub spec fn end_of(start: Int, segments: [Segment], count: Int) -> Int {
   if 1 <= count <= segments.size { segments[count - 1].last + 1 } else { start }
 }
 
-pub spec fn value_in(segments: [Segment], level: Int) -> Int {
-  last = segments.last() else return 0
-  if level >= last.first {
-    last.line.value(level)
-  } else {
-    value_in(segments[..segments.size - 1], level)
-  }
+pub spec fn line_in(segments: [Segment], level: Int) -> Line {
+  last = segments.last() else return Line { base: 0, slope: 0 }
+  if level >= last.first { last.line } else { line_in(segments[..segments.size - 1], level) }
 }
 
 pub spec fn follows(segments: [Segment], segment: Segment) -> Bool {
-  every level in segment.first..segment.last + 1 {
-    value_in(segments, level) == segment.line.value(level)
-  }
+  every level in segment.first..segment.last + 1 { line_in(segments, level) == segment.line }
 }
 
 spec fn Curve.is_under_so_far(self, other: Curve) -> Bool {

@@ -71,7 +71,11 @@ proof fn Stage.splits_are_real(self, curve: Curve, segment: Segment, offer: Offe
     curve.value(target) == split_cost(segment, offer, most, target)
   }
 
-  claim every level in @floor..curve.end { offer.gets_to(segment, level, curve.value(level)) }
+  claim every level in @floor..curve.end {
+    offer.best_start(segment, level) <= segment.last
+      and offer.best_cost(segment, level) == curve.value(level)
+  }
+
   claim curve.rises()
 
   prove every level in @floor..curve.end {
@@ -116,6 +120,8 @@ proof fn Stage.edges_are_enough(self, before: Curve, goal: Goal) {
 }
 
 pub proof fn Stage.budget_is_enough(self, before: Curve, after: Curve, goal: Goal) {
-  require @achieves(before, after) and after.reaches(goal.level, goal.budget)
+  require after.start >= before.start
+    and @achieves(before, after)
+    and after.reaches(goal.level, goal.budget)
   claim @gets_to(before, goal.level, goal.budget)
 }
