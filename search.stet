@@ -1,9 +1,9 @@
 // The search over periods and levels. It goes forward to find the least cost of every level in
 // every period, and then back to find the orders that gave the least cost overall.
 
-part proofs/search
+part proofs/bounds, proofs/search
 
-import ./curve { Curve, Line }
+import ./curve { Curve, Line, Segment }
 import ./problem { Discount, Problem, Quantity }
 import ./stage { Goal, Offer, Stage, Step }
 import ./rules
@@ -16,9 +16,10 @@ pub type Search {
   stages: List<Stage>,
   pub readonly problem: ProofOnly<Problem>,
 }
-  claim restates(@problem, @starting_level, @stages)
+  claim rules.is_valid(@problem) and restates(@problem, @starting_level, @stages)
 
 pub fn Search.new(problem: Problem) -> Search {
+  proved require rules.is_valid(problem)
   claim result.problem == problem
 
   var demand_before: List<Int> = [0]
@@ -82,7 +83,6 @@ Shortfall is Shown {
 
 // Orders as much as possible in every period, and finds the first in which that isn't enough.
 pub fn Search.first_shortfall(self) -> Shortfall? {
-  proved require not rules.limits_cross(@problem)
   claim if result is some(shortfall) {
     rules.is_first_shortfall(@problem, shortfall.period)
       and rules.is_short_by(@problem, shortfall.period, shortfall.missing)
@@ -150,6 +150,7 @@ fn Search.cost_curves(self, window: Int) -> List<Curve> {
   var free = Curve.empty(0)
   free.extend_to(@starting_level, Line { base: 0, slope: 0 })
 
+  proof first_is_bounded(@problem, free)
   var curves: List<Curve> = [free]
   for period, stage in @stages {
     invariant curves.size == period + 1 and @is_traced_by(curves)
@@ -157,10 +158,14 @@ fn Search.cost_curves(self, window: Int) -> List<Curve> {
 
     proof levels.ceilings_rise(@problem, period)
     var curve = stage.advance(curves[period])
+    spec advanced = curve
+    proof advance_is_bounded(@problem, period, stage, curves[period], advanced)
+    proof offers_are_bounded(@problem, period, stage.offers)
     if @stages.get(period + window) is some(later) and stage.best_rate() is some(rate) {
       curve = curve.straightened_after(later.floor, rate)
     }
 
+    proof next_is_bounded(@problem, period, advanced, curve)
     curves.push(curve)
   }
 

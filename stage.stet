@@ -38,6 +38,11 @@ pub fn Stage.largest_order(self) -> Int {
 
 // The least that a unit can cost, with its share of the fixed charge, rounded down.
 pub fn Stage.best_rate(self) -> Rate? {
+  claim if result is some(rate) {
+    (every offer in @offers { rate <= offer.rate + offer.fixed / offer.most })
+      and any offer in @offers { rate == offer.rate + offer.fixed / offer.most }
+  }
+
   @offers.map(offer => offer.rate + offer.fixed / offer.most).min()
 }
 

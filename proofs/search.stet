@@ -134,6 +134,7 @@ spec fn Search.is_traced_by(self, curves: [Curve]) -> Bool {
     and curves[0].start == 0
     and curves[0].end == @starting_level + 1
     and (every level in 0..curves[0].end { curves[0].value(level) == 0 })
+    and (every period, curve in curves { is_bounded(@problem, period, curve) })
     and every period in 1..curves.size {
       @stages[period - 1].leads(curves[period - 1], curves[period])
         and curves[period].end <= @stages[period - 1].ceiling + 1

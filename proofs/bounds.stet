@@ -1,0 +1,170 @@
+// Why the search's numbers stay within the cautious estimate. Getting to a level costs at most the
+// estimate's rate for each unit, plus a fixed charge and an overshoot for each period.
+// Straightening lowers costs, but never below what the units would cost at the best rate.
+
+part of search
+
+// What a period can cost, beyond the units that raise the level.
+spec fn allowance(problem: Problem) -> Int {
+  problem.order_cost + rules.cautious_rate(problem) * rules.overshoot(problem)
+}
+
+// The least that a unit can cost in this period. It falls from one period to the next.
+spec fn least_rate(problem: Problem, period: Int) -> Int {
+  most = max(largest_batch(problem), 1)
+  rules.best_price(problem.unit_price, problem.discounts, most)
+    + storage_from(problem, period)
+    + problem.order_cost / most
+}
+
+spec fn least_cost(problem: Problem, period: Int, level: Int) -> Int {
+  least_rate(problem, period) * level - rules.cautious_rate(problem) * problem.starting_stock
+}
+
+spec fn most_cost(problem: Problem, period: Int, level: Int) -> Int {
+  rules.cautious_rate(problem) * level + period * allowance(problem)
+}
+
+// Whether a curve is between one period's least costs and another's most.
+spec fn is_between(problem: Problem, earlier: Int, later: Int, curve: Curve) -> Bool {
+  curve.start >= 0 and every level in curve.start..curve.end {
+    curve.line_at(level).slope <= rules.cautious_rate(problem)
+      and least_cost(problem, earlier, level)
+        <= curve.value(level)
+        <= most_cost(problem, later, level)
+  }
+}
+
+spec fn is_bounded(problem: Problem, period: Int, curve: Curve) -> Bool {
+  is_between(problem, period, period, curve)
+}
+
+spec fn is_bounded_offer(problem: Problem, period: Int, offer: Offer) -> Bool {
+  offer.least <= rules.overshoot(problem)
+    and offer.fixed == problem.order_cost
+    and least_rate(problem, period)
+      <= offer.rate + offer.fixed / offer.most
+      <= rules.cautious_rate(problem)
+}
+
+proof fn least_rate_falls(problem: Problem, period: Int) {
+  require 0 <= period < problem.demand.size
+  claim 0
+    <= least_rate(problem, period + 1)
+    <= least_rate(problem, period)
+    <= rules.cautious_rate(problem)
+}
+
+proof fn offers_are_bounded(problem: Problem, period: Int, offers: [Offer]) {
+  require rules.is_valid(problem) and 0 <= period < problem.demand.size
+  require lists_offers(problem, period, offers)
+  claim every offer in offers { is_bounded_offer(problem, period, offer) }
+  claim offers.is_empty() or any offer in offers {
+    offer.rate + offer.fixed / offer.most == least_rate(problem, period)
+  }
+
+  prove 0 <= storage_from(problem, period) <= problem.demand.size * problem.holding_cost
+
+  best = rules.best_price(problem.unit_price, problem.discounts, max(largest_batch(problem), 1))
+  prove any price in all_prices(problem) {
+    price.from <= max(largest_batch(problem), 1) and price.unit_price == best
+  }
+
+  prove every price in all_prices(problem) {
+    price.unit_price <= problem.unit_price
+      and price.from <= rules.overshoot(problem)
+      and if price.from <= largest_batch(problem) { best <= price.unit_price }
+  }
+}
+
+proof fn order_is_bounded(
+  problem: Problem,
+  period: Int,
+  before: Curve,
+  offer: Offer,
+  segment: Segment,
+  level: Int,
+) {
+  require 0 <= period < problem.demand.size and is_bounded(problem, period, before)
+  require is_bounded_offer(problem, period, offer) and before.segments.has(segment)
+  require level >= 0 and offer.best_start(segment, level) <= segment.last
+  claim segment.line.slope <= rules.cautious_rate(problem)
+  claim least_cost(problem, period, level) <= offer.best_cost(segment, level)
+  claim if level >= segment.first {
+    offer.best_cost(segment, level) <= most_cost(problem, period + 1, level)
+  }
+
+  from = offer.best_start(segment, level)
+  quantity = offer.best_quantity(segment, level)
+  rate = rules.cautious_rate(problem)
+  least_rate_falls(problem, period)
+  prove before.line_at(from) == segment.line
+  prove offer.fixed / offer.most * quantity <= offer.fixed
+  prove least_rate(problem, period) * quantity
+    <= offer.charge(quantity)
+    <= offer.fixed + rate * quantity
+  prove least_rate(problem, period) * level <= least_rate(problem, period) * (from + quantity)
+  prove if level >= segment.first {
+    rate * (from + quantity) <= rate * (level + rules.overshoot(problem))
+  }
+}
+
+proof fn advance_is_bounded(
+  problem: Problem,
+  period: Int,
+  stage: Stage,
+  before: Curve,
+  after: Curve,
+) {
+  require rules.is_valid(problem)
+    and 0 <= period < problem.demand.size
+    and is_stage(problem, period, stage)
+  require is_bounded(problem, period, before) and before.start <= stage.floor
+  require stage.leads(before, after) and stage.achieves(before, after)
+  claim is_between(problem, period, period + 1, after)
+
+  offers_are_bounded(problem, period, stage.offers)
+  prove allowance(problem) >= 0
+  prove every level in after.start..after.end {
+    every offer in stage.offers {
+      every segment in before.segments {
+        if offer.gives(segment, level, after.line_at(level)) {
+          after.line_at(level).slope <= rules.cautious_rate(problem)
+            and least_cost(problem, period, level) <= after.value(level)
+            and if level >= before.end {
+              after.value(level) <= most_cost(problem, period + 1, level)
+            }
+        }
+      }
+    }
+  } by {
+    order_is_bounded(problem, period, before, offer, segment, level)
+  }
+}
+
+proof fn next_is_bounded(problem: Problem, period: Int, after: Curve, kept: Curve) {
+  require 0 <= period < problem.demand.size and is_between(problem, period, period + 1, after)
+  require kept.is_under(after) and kept.end == after.end
+  require every level in after.start..after.end {
+    kept.meets(after, level) or after.touches(kept.line_at(level), least_rate(problem, period))
+  }
+
+  claim is_bounded(problem, period + 1, kept)
+
+  least_rate_falls(problem, period)
+  prove every level in kept.start..kept.end {
+    least_cost(problem, period + 1, level) <= least_cost(problem, period, level)
+  }
+
+  prove every level in kept.start..kept.end {
+    least_cost(problem, period, level) <= kept.value(level)
+  }
+}
+
+proof fn first_is_bounded(problem: Problem, curve: Curve) {
+  require curve.start == 0 and curve.end <= problem.starting_stock + 1
+  require every level in 0..curve.end { curve.line_at(level) == Line { base: 0, slope: 0 } }
+  claim is_bounded(problem, 0, curve)
+
+  prove 0 <= least_rate(problem, 0) <= rules.cautious_rate(problem)
+}
