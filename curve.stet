@@ -3,6 +3,8 @@
 
 part proofs/curve
 
+import ./problem { max_total }
+
 // More units never cost less.
 pub type Rate = Int where it >= 0
 
@@ -11,6 +13,13 @@ pub data Line { base: Int, slope: Rate }
 pub fn Line.at(self, level: Int) -> Int { @base + @slope * level }
 
 pub spec fn Line.value(self, level: Int) -> Int { @base + @slope * level }
+
+// Whether it's safe to work out a line's cost at this level, and to subtract two such lines.
+pub spec fn Line.fits(self, level: Int) -> Bool {
+  0 <= level <= max_total
+    and @slope * level <= max_total
+    and -max_total <= @value(level) <= 3 * max_total
+}
 
 // The levels from first to last, both included.
 pub data Segment { first: Int, last: Int, line: Line }
@@ -44,6 +53,10 @@ pub spec fn Curve.is_under(self, other: Curve) -> Bool {
     and every level in other.start..other.end { @value(level) <= other.value(level) }
 }
 
+pub spec fn Curve.fits(self) -> Bool {
+  @start >= 0 and every level in @start..@end { @line_at(level).fits(level) }
+}
+
 // Whether a higher level never costs less.
 pub spec fn Curve.rises(self) -> Bool {
   every level in @start..@end {
@@ -74,6 +87,8 @@ pub fn Curve.empty(start: Int) -> Curve {
 }
 
 pub fn Curve.cost_at(self, level: Int) -> Int? {
+  proved require @fits()
+  claim never panics
   claim if result is some(cost) { @start <= level < @end and cost == @value(level) }
   claim if @start <= level < @end { result is not none }
 
@@ -115,6 +130,8 @@ pub fn Curve.extend_along(edit self, other: Curve) {
 // Keeps the curve up to and including edge, and replaces the rest with the highest line of this
 // slope that's nowhere above it.
 pub fn Curve.straightened_after(self, edge: Int, slope: Rate) -> Curve {
+  proved require @fits() and edge <= max_total and slope * (@end - 1) <= max_total
+  claim never panics
   claim result.is_under(self) and result.end == @end
   claim every level in @start..@end {
     if level <= edge { result.meets(self, level) } else { @touches(result.line_at(level), slope) }
@@ -150,6 +167,8 @@ pub fn Curve.straightened_after(self, edge: Int, slope: Rate) -> Curve {
 // Has the lower cost wherever both curves have one, and goes as far as the longer of them.
 pub fn lower_of(a: Curve, b: Curve) -> Curve {
   require a.start == b.start
+  proved require a.fits() and b.fits()
+  claim never panics
   claim result.is_under(a) and result.is_under(b) and result.end == max(a.end, b.end)
   claim every level in result.start..result.end { result.meets(a, level) or result.meets(b, level) }
   claim if a.rises() and b.rises() { result.rises() }
@@ -178,6 +197,8 @@ pub fn lower_of(a: Curve, b: Curve) -> Curve {
 // Like extend_to, but follows whichever line is lower at each level.
 fn Curve.extend_by_lower(edit self, last: Int, a: Line, b: Line) {
   require last >= @end
+  proved require a.fits(@end) and a.fits(last) and b.fits(@end) and b.fits(last)
+  claim never panics
   claim @continues(old self, last)
   claim every level in old @end..last + 1 { @value(level) == min(a.value(level), b.value(level)) }
   claim every level in old @end..last + 1 { @line_at(level) == a or @line_at(level) == b }

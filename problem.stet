@@ -115,7 +115,7 @@ pub fn Problem.fault(self) -> InvalidProblem? {
 }
 
 // An Int holds nine times this, which leaves room for the search to add and subtract a few costs.
-const max_total = 1_000_000_000_000_000_000
+pub const max_total = 1_000_000_000_000_000_000
 
 // At least as much as any cost or stock that the search considers, or none if it overflows. It
 // supposes that every period has an order which overshoots as far as a minimum batch or a discount

@@ -4,7 +4,7 @@
 part proofs/bounds, proofs/search
 
 import ./curve { Curve, Line, Segment }
-import ./problem { Discount, Problem, Quantity }
+import ./problem { Discount, Problem, Quantity, max_total }
 import ./stage { Goal, Offer, Stage, Step }
 import ./rules
 import ./proofs/levels { ceiling_for, demand_until, first_level, level_at, works_until }
@@ -20,12 +20,16 @@ pub type Search {
 
 pub fn Search.new(problem: Problem) -> Search {
   proved require rules.is_valid(problem)
+  claim never panics
   claim result.problem == problem
 
+  proof estimate_fits(problem)
   var demand_before: List<Int> = [0]
   for period, demand in problem.demand {
     invariant every at, total in demand_before { total == rules.total_before(problem.demand, at) }
 
+    proof levels.total_never_falls(problem.demand, period + 1, problem.demand.size)
+    proof levels.total_grows(problem.demand, period)
     demand_before.push(demand_before[period] + demand)
   }
 
@@ -52,10 +56,13 @@ pub fn Search.new(problem: Problem) -> Search {
 // storage that demand saves, which is the same for every schedule. In return, an order's cost
 // doesn't depend on when its units are used, so a higher level is never worse than a lower one.
 fn offers_in(problem: Problem, period: Int) -> List<Offer> {
+  proved require rules.is_valid(problem) and 0 <= period < problem.demand.size
+  claim never panics
   claim lists_offers(problem, period, result)
 
   if period < problem.delay { return [] }
 
+  proof estimate_fits(problem)
   storage = problem.holding_cost * (problem.demand.size - period)
   most = problem.max_batch else Int.max_value()
 
@@ -83,6 +90,7 @@ Shortfall is Shown {
 
 // Orders as much as possible in every period, and finds the first in which that isn't enough.
 pub fn Search.first_shortfall(self) -> Shortfall? {
+  claim never panics
   claim if result is some(shortfall) {
     rules.is_first_shortfall(@problem, shortfall.period)
       and rules.is_short_by(@problem, shortfall.period, shortfall.missing)
@@ -94,6 +102,7 @@ pub fn Search.first_shortfall(self) -> Shortfall? {
   for period, stage in @stages {
     invariant level == level_at(@problem, rules.fullest(@problem), period)
 
+    proof levels.level_is_under_ceiling(@problem, rules.fullest(@problem), period)
     largest = stage.largest_order()
     prove largest == rules.fullest(@problem)[period]
     level += min(largest, stage.ceiling - level)
@@ -120,12 +129,15 @@ const default_window = 8
 pub fn Search.cheapest_arrivals(self, first_window: Int = default_window) -> List<Quantity> {
   require first_window >= 1
   proved require works_until(@problem, rules.fullest(@problem), @stages.size)
+    and first_window <= max_total
+  claim never panics except ["deep recursion"]
   claim rules.can_meet_demand(@problem, result, result.size)
     and works_until(@problem, result, result.size)
   claim rules.cannot_be_beaten(@problem, rules.cost_of(@problem, result))
 
   var window = first_window
   loop {
+    invariant 1 <= window <= max_total
     decreases @stages.size - window
 
     curves = @cost_curves(window)
@@ -144,9 +156,12 @@ pub fn Search.cheapest_arrivals(self, first_window: Int = default_window) -> Lis
 
 // The curve at the start of each period, and one more for the end of the last.
 fn Search.cost_curves(self, window: Int) -> List<Curve> {
+  proved require 1 <= window <= max_total
+  claim never panics except ["deep recursion"]
   claim result.size == @stages.size + 1 and @is_traced_by(result)
   claim if window >= @stages.size { @is_exact(result) }
 
+  proof estimate_fits(@problem)
   var free = Curve.empty(0)
   free.extend_to(@starting_level, Line { base: 0, slope: 0 })
 
@@ -157,10 +172,13 @@ fn Search.cost_curves(self, window: Int) -> List<Curve> {
     invariant if window >= @stages.size { @is_exact(curves) }
 
     proof levels.ceilings_rise(@problem, period)
+    proof @has_room(curves, period)
     var curve = stage.advance(curves[period])
     spec advanced = curve
     proof advance_is_bounded(@problem, period, stage, curves[period], advanced)
     proof offers_are_bounded(@problem, period, stage.offers)
+    proof period_fits(@problem, period, advanced.end - 1)
+    proof period_fits(@problem, period + window, 0)
     if @stages.get(period + window) is some(later) and stage.best_rate() is some(rate) {
       curve = curve.straightened_after(later.floor, rate)
     }
@@ -175,6 +193,7 @@ fn Search.cost_curves(self, window: Int) -> List<Curve> {
 // Goes back through the periods to find a schedule that costs no more than the last curve says.
 fn Search.retrace(self, curves: [Curve]) -> List<Quantity>? {
   proved require curves.size == @stages.size + 1 and @is_traced_by(curves)
+  claim never panics
   claim if result is some(found) {
     works_until(@problem, found, found.size)
       and outlay(@problem, found, 0, found.size) <= lowest(curves[@stages.size])
@@ -185,12 +204,13 @@ fn Search.retrace(self, curves: [Curve]) -> List<Quantity>? {
   }
 
   final = curves[@stages.size]
+  proof @curve_fits(curves, @stages.size)
   var goal = Goal { level: final.start, budget: try final.cost_at(final.start) }
   var arrivals: List<Quantity> = List.filled(@stages.size, 0)
   spec var goals: [Int] = List.filled(@stages.size + 1, goal.level)
   for period in reverse 0..@stages.size {
     invariant levels.climbs(@problem, arrivals, goals, period) and goals[period] == goal.level
-    invariant curves[period].reaches(goal.level, goal.budget)
+    invariant curves[period].reaches(goal.level, goal.budget) and goal.budget <= max_total
 
     // The budget is what the later orders have left of the least cost.
     invariant goal.budget + outlay(@problem, arrivals, period, arrivals.size) <= lowest(final)
@@ -199,6 +219,8 @@ fn Search.retrace(self, curves: [Curve]) -> List<Quantity>? {
       @stages[period].budget_is_enough(curves[period], curves[period + 1], goal)
     }
 
+    proof @has_room(curves, period)
+    proof @curve_fits(curves, period + 1)
     step = try @stages[period].retrace(curves[period], goal)
     proof @step_is_real(period, curves[period], goal, step)
     arrivals[period] = step.quantity

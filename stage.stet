@@ -6,6 +6,7 @@
 part proofs/stage
 
 import ./curve { Curve, Line, Rate, Segment, lower_of }
+import ./problem { max_total }
 
 // An order of any size from least to most, at one rate for each unit.
 pub data Offer { least: Int, most: Int, fixed: Int, rate: Rate } where 1 <= least <= most
@@ -112,21 +113,41 @@ pub spec fn Stage.achieves(self, before: Curve, after: Curve) -> Bool {
   }
 }
 
+// Whether there's room in an Int for the cost of any useful order on top of a segment.
+pub spec fn Stage.has_room(self, offer: Offer, segment: Segment) -> Bool {
+  most = max(@ceiling, offer.least)
+  0 <= segment.first <= segment.last <= @ceiling
+    and most <= max_total
+    and 0 <= offer.fixed <= max_total
+    and offer.rate * most <= max_total
+    and segment.line.slope * most <= max_total
+    and -max_total <= segment.line.value(segment.first)
+    and segment.line.value(segment.last) <= max_total
+}
+
+pub spec fn Stage.can_follow(self, before: Curve) -> Bool {
+  before.fits() and every offer in @offers {
+    every segment in before.segments { @has_room(offer, segment) }
+  }
+}
+
 // No order takes a curve past this.
 pub spec fn Stage.end_limit(self) -> Int { max(@floor, @ceiling + 1) }
 
 // Returns the curve for the end of this period, given the one for its start.
 pub fn Stage.advance(self, before: Curve) -> Curve {
   require @floor >= before.start
-  proved require before.start >= 0
+  proved require @can_follow(before)
+  claim never panics except ["deep recursion"]
   claim @leads(before, result)
   claim result.end <= max(before.end, @end_limit())
-  claim @achieves(before, result) and if before.rises() { result.rises() }
+  claim result.fits() and @achieves(before, result) and if before.rises() { result.rises() }
 
   var after = Curve.empty(@floor)
   after.extend_along(before)
   for at, offer in @offers {
     invariant after.start == @floor
+      and after.fits()
       and @achieves(before, after)
       and if before.rises() { after.rises() }
     invariant every earlier in @offers[..at] {
@@ -151,9 +172,10 @@ pub fn Stage.advance(self, before: Curve) -> Curve {
 // Halving keeps the two curves of each merge alike in size, so n segments take n log n steps.
 // allow(deep-input): each call has half of the segments, so there are at most 49 levels.
 fn Stage.order_from_any(self, segments: [Segment], offer: Offer) -> Curve {
-  proved require every segment in segments { 0 <= segment.first <= segment.last }
+  proved require @floor >= 0 and every segment in segments { @has_room(offer, segment) }
+  claim never panics except ["deep recursion"]
   claim terminates
-  claim result.start == @floor and result.end <= @end_limit()
+  claim result.start == @floor and result.end <= @end_limit() and result.fits()
   claim every segment in segments { @counts_segment(result, offer, segment) }
   claim result.rises() and every level in @floor..result.end {
     any segment in segments { offer.gives(segment, level, result.line_at(level)) }
@@ -168,8 +190,9 @@ fn Stage.order_from_any(self, segments: [Segment], offer: Offer) -> Curve {
 
 // The cost of reaching each level by one order, from the best place on one segment.
 fn Stage.order_from(self, segment: Segment, offer: Offer) -> Curve {
-  proved require 0 <= segment.first <= segment.last
-  claim result.start == @floor and result.end <= @end_limit()
+  proved require @floor >= 0 and @has_room(offer, segment)
+  claim never panics
+  claim result.start == @floor and result.end <= @end_limit() and result.fits()
   claim @counts_segment(result, offer, segment)
   claim result.rises()
     and every level in @floor..result.end { offer.gives(segment, level, result.line_at(level)) }
@@ -226,6 +249,9 @@ pub spec fn Stage.is_step(self, before: Curve, goal: Goal, step: Step) -> Bool {
 
 // Finds the smallest order that meets a goal, if any does.
 pub fn Stage.retrace(self, before: Curve, goal: Goal) -> Step? {
+  proved require @can_follow(before) and before.start <= goal.level <= @ceiling
+  proved require -max_total <= goal.budget <= max_total
+  claim never panics
   claim if result is some(step) { @is_step(before, goal, step) }
   claim if before.rises() and @gets_to(before, goal.level, goal.budget) { result is not none }
 

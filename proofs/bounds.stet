@@ -168,3 +168,94 @@ proof fn first_is_bounded(problem: Problem, curve: Curve) {
 
   prove 0 <= least_rate(problem, 0) <= rules.cautious_rate(problem)
 }
+
+// The estimate is at most max_total, and so are all of those.
+
+spec fn all_demand(problem: Problem) -> Int { demand_until(problem, problem.demand.size) }
+
+proof fn estimate_fits(problem: Problem) {
+  require rules.is_valid(problem)
+
+  spec rate = rules.cautious_rate(problem)
+  claim 0 <= all_demand(problem) <= rules.cautious_units(problem) <= max_total
+  claim most_cost(problem, problem.demand.size, all_demand(problem)) + rate * problem.starting_stock
+    <= max_total
+  claim if problem.demand.size > 0 {
+    rate <= rate * rules.overshoot(problem) <= max_total
+      and rules.overshoot(problem) <= max_total
+      and problem.order_cost <= max_total
+  }
+
+  prove all_demand(problem) == problem.demand.sum() and all_demand(problem) >= 0
+  prove rate >= 1 and rules.overshoot(problem) >= 1
+  prove rules.cautious_units(problem) * rate <= max_total
+  prove if problem.demand.size > 0 { rules.overshoot(problem) <= rules.cautious_units(problem) }
+}
+
+proof fn level_fits(problem: Problem, period: Int, level: Int) {
+  require rules.is_valid(problem)
+    and 0 <= period <= problem.demand.size
+    and 0 <= level <= all_demand(problem)
+  claim level <= max_total and rules.cautious_rate(problem) * level <= max_total
+  claim -max_total <= least_cost(problem, period, level)
+    and most_cost(problem, period, level) <= max_total
+
+  estimate_fits(problem)
+  prove allowance(problem) >= 0 and least_rate(problem, period) >= 0
+  prove period * allowance(problem) <= problem.demand.size * allowance(problem)
+  prove rules.cautious_rate(problem) * level <= rules.cautious_rate(problem) * all_demand(problem)
+}
+
+proof fn period_fits(problem: Problem, period: Int, level: Int) {
+  require rules.is_valid(problem)
+  claim 0 <= demand_until(problem, period + 1) <= all_demand(problem) <= max_total
+  claim 0 <= ceiling_for(problem, period) <= all_demand(problem)
+  claim if 0 <= period < problem.demand.size and level <= ceiling_for(problem, period) {
+    least_rate(problem, period) * level <= max_total
+  }
+
+  estimate_fits(problem)
+  if 0 <= period < problem.demand.size {
+    least_rate_falls(problem, period)
+    level_fits(problem, period, ceiling_for(problem, period))
+  }
+}
+
+proof fn Search.curve_fits(self, curves: [Curve], period: Int) {
+  require @is_traced_by(curves) and 0 <= period < curves.size
+
+  spec curve = curves[period]
+  claim curve.fits()
+    and every level in curve.start..curve.end { -max_total <= curve.value(level) <= max_total }
+
+  period_fits(@problem, period - 1, 0)
+  period_fits(@problem, -@problem.starting_stock_age, 0)
+  prove curve.end <= all_demand(@problem) + 1
+  prove every level in curve.start..curve.end {
+    curve.line_at(level).fits(level) and -max_total <= curve.value(level) <= max_total
+  } by {
+    level_fits(@problem, period, level)
+  }
+}
+
+proof fn Search.has_room(self, curves: [Curve], period: Int) {
+  require @is_traced_by(curves) and 0 <= period < curves.size and period < @stages.size
+
+  spec stage = @stages[period]
+  claim stage.can_follow(curves[period]) and curves[period].start <= stage.floor
+
+  before = curves[period]
+  @curve_fits(curves, period)
+  levels.ceilings_rise(@problem, period)
+  levels.total_never_falls(@problem.demand, period, period + 1)
+  offers_are_bounded(@problem, period, stage.offers)
+  estimate_fits(@problem)
+  period_fits(@problem, period, 0)
+  level_fits(@problem, period, stage.ceiling)
+  prove every offer in stage.offers {
+    every segment in before.segments { stage.has_room(offer, segment) }
+  } by {
+    prove before.line_at(segment.first) == segment.line == before.line_at(segment.last)
+    prove rules.cautious_rate(@problem) * max(stage.ceiling, offer.least) <= max_total
+  }
+}
