@@ -27,6 +27,8 @@ pub type InvalidProblem = problems.InvalidProblem
 
 // Returns the cheapest schedule of orders that meets every period's demand.
 pub fn cheapest_plan(problem: Problem) -> Plan fails Shortfall | InvalidProblem {
+  claim never panics except ["deep recursion"]
+  claim terminates
   claim if succeeds { rules.stock_balances(problem, result) }
   claim if succeeds { rules.serves_fresh(problem, result.orders, result.periods) }
   claim if succeeds {

@@ -2,7 +2,7 @@
 
 part proofs/plan
 
-import ./problem { Money, Problem, Quantity }
+import ./problem { Money, Problem, Quantity, max_total }
 import ./proofs/levels { demand_until, works_until }
 import ./rules
 
@@ -42,6 +42,9 @@ pub data Costs { ordering: Money, purchase: Money, holding: Money, total: Money 
 pub fn plan_for(problem: Problem, arrivals: [Quantity]) -> Plan {
   require arrivals.size == problem.demand.size
   proved require works_until(problem, arrivals, arrivals.size)
+  proved require rules.is_valid(problem)
+    and problem.starting_stock + arrivals.sum() <= rules.cautious_units(problem)
+  claim never panics
   claim rules.stock_balances(problem, result) and rules.costs_add_up(problem, result)
   claim rules.serves_fresh(problem, result.orders, result.periods)
   claim rules.uses_nothing_twice(problem, result.orders, result.periods)
@@ -50,6 +53,7 @@ pub fn plan_for(problem: Problem, arrivals: [Quantity]) -> Plan {
   claim result.costs.total == rules.cost_of(problem, arrivals)
   claim rules.orders_are_allowed(problem, result.orders)
 
+  proof cost_fits(problem, arrivals)
   orders = orders_for(problem, arrivals)
   periods = periods_for(problem, arrivals, orders)
   prove every at, period in periods { period.closing == rules.closing_stock(problem, arrivals, at) }
@@ -58,6 +62,7 @@ pub fn plan_for(problem: Problem, arrivals: [Quantity]) -> Plan {
 
 fn orders_for(problem: Problem, arrivals: [Quantity]) -> List<Order> {
   proved require arrivals.size == problem.demand.size
+  claim never panics
   claim are_orders_for(problem, arrivals, result)
   claim charges(problem, result) == arrivals.sum(quantity => rules.order_charge(problem, quantity))
 
@@ -84,6 +89,8 @@ fn orders_for(problem: Problem, arrivals: [Quantity]) -> List<Order> {
 fn periods_for(problem: Problem, arrivals: [Quantity], orders: [Order]) -> List<Period> {
   proved require works_until(problem, arrivals, arrivals.size)
   proved require are_orders_for(problem, arrivals, orders)
+  proved require problem.starting_stock + arrivals.sum() <= max_total
+  claim never panics
   claim result.size == problem.demand.size and follows(problem, arrivals, result)
   claim rules.serves_fresh(problem, orders, result)
   claim rules.uses_nothing_twice(problem, orders, result)
@@ -103,6 +110,7 @@ fn periods_for(problem: Problem, arrivals: [Quantity], orders: [Order]) -> List<
 
     proof levels.total_grows(problem.demand, period)
     proof levels.total_grows(arrivals, period)
+    proof shelf.stock_fits(problem, arrivals, orders, periods)
     shelf.set_aside_expired(period)
     proof shelf.counts_expired(problem, orders, periods)
     served_by = shelf.draw(period, demand)
@@ -126,6 +134,12 @@ fn periods_for(problem: Problem, arrivals: [Quantity], orders: [Order]) -> List<
 }
 
 fn costs_of(problem: Problem, orders: [Order], periods: [Period]) -> Costs {
+  proved require charges(problem, orders)
+      + periods.sum(period => period.closing * problem.holding_cost)
+    <= max_total
+  claim never panics
+
+  proof terms_fit(problem, orders, periods)
   ordering = problem.order_cost * orders.size
   purchase = orders.sum(order => order.quantity * order.unit_price)
   holding = periods.sum(period => period.closing * problem.holding_cost)
@@ -161,12 +175,15 @@ fn Shelf.new(problem: Problem, orders: [Order]) -> Shelf {
 
 fn Shelf.set_aside_expired(edit self, period: Int) {
   proved require are_oldest_first(@lots) and @is_at(period - 1)
+  proved require expired_in(@lots, period) <= max_total
+  claim never panics
   claim @lots == old @lots and @oldest >= old @oldest and @is_at(period)
   claim @is_fresh_in(period)
 
   while @oldest < @lots.size and @lots[@oldest].expires <= period {
     invariant @is_at(period)
 
+    proof @expires_no_more(period)
     @expired += @lots[@oldest].left
     @oldest += 1
   }
@@ -176,6 +193,8 @@ fn Shelf.set_aside_expired(edit self, period: Int) {
 fn Shelf.draw(edit self, period: Int, demand: Quantity) -> List<Draw> {
   proved require are_oldest_first(@lots) and @is_at(period) and @is_fresh_in(period)
   proved require period >= 0 and usable(@lots, period, period) >= demand
+  claim never panics
+  claim terminates
   claim @is_drawn_from(old self, period, demand)
   claim @expired == old @expired
     and every draw in result { draw.quantity > 0 and lot_of(draw.source) <= @oldest }
@@ -187,6 +206,8 @@ fn Shelf.draw(edit self, period: Int, demand: Quantity) -> List<Draw> {
     invariant draws.sum(draw => draw.quantity) == demand - needed
     invariant every draw in draws { draw.quantity > 0 and lot_of(draw.source) <= @oldest }
     invariant gave(old @lots, @lots, draws) and @is_drawn_from(old self, period, demand - needed)
+
+    decreases (@lots.size - @oldest, needed)
 
     // So neither panic can happen.
     prove @oldest < @lots.size and @lots[@oldest].arrives <= period < @lots[@oldest].expires by {

@@ -133,6 +133,7 @@ pub fn Search.cheapest_arrivals(self, first_window: Int = default_window) -> Lis
   claim never panics except ["deep recursion"]
   claim rules.can_meet_demand(@problem, result, result.size)
     and works_until(@problem, result, result.size)
+  claim @problem.starting_stock + result.sum() <= rules.cautious_units(@problem)
   claim rules.cannot_be_beaten(@problem, rules.cost_of(@problem, result))
 
   var window = first_window
@@ -196,6 +197,7 @@ fn Search.retrace(self, curves: [Curve]) -> List<Quantity>? {
   claim never panics
   claim if result is some(found) {
     works_until(@problem, found, found.size)
+      and @problem.starting_stock + found.sum() <= rules.cautious_units(@problem)
       and outlay(@problem, found, 0, found.size) <= lowest(curves[@stages.size])
   }
 
@@ -212,6 +214,10 @@ fn Search.retrace(self, curves: [Curve]) -> List<Quantity>? {
     invariant levels.climbs(@problem, arrivals, goals, period) and goals[period] == goal.level
     invariant curves[period].reaches(goal.level, goal.budget) and goal.budget <= max_total
 
+    invariant every quantity in arrivals[..period] { quantity == 0 }
+    invariant goal.level + arrivals.sum()
+      <= all_demand(@problem) + (@stages.size - period) * rules.overshoot(@problem)
+
     // The budget is what the later orders have left of the least cost.
     invariant goal.budget + outlay(@problem, arrivals, period, arrivals.size) <= lowest(final)
 
@@ -223,6 +229,7 @@ fn Search.retrace(self, curves: [Curve]) -> List<Quantity>? {
     proof @curve_fits(curves, period + 1)
     step = try @stages[period].retrace(curves[period], goal)
     proof @step_is_real(period, curves[period], goal, step)
+    proof offers_are_bounded(@problem, period, @stages[period].offers)
     arrivals[period] = step.quantity
     goal = step.remaining
     spec goals = goals.with_item_at(period, goal.level)

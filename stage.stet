@@ -239,10 +239,12 @@ pub spec fn Stage.is_step(self, before: Curve, goal: Goal, step: Step) -> Bool {
   before.reaches(step.remaining.level, step.remaining.budget)
     and step.remaining.level + step.quantity >= goal.level
     and if step.quantity == 0 {
-      spent == 0
+      spent == 0 and step.remaining.level == goal.level
     } else {
       any offer in @offers {
-        offer.least <= step.quantity <= offer.most and spent == offer.charge(step.quantity)
+        offer.least <= step.quantity <= offer.most
+          and spent == offer.charge(step.quantity)
+          and step.remaining.level + step.quantity <= goal.level + offer.least
       }
     }
 }

@@ -354,3 +354,92 @@ proof fn Shelf.drew_oldest_first(self, problem: Problem, orders: [Order], period
   require 1 <= periods.size <= problem.demand.size and @is_at(periods.size - 1)
   claim every index in 0..@oldest { rules.leaves_none_before(problem, orders, periods, index) }
 }
+
+// Why nothing overflows.
+
+proof fn cost_fits(problem: Problem, arrivals: [Quantity]) {
+  require rules.is_valid(problem) and arrivals.size == problem.demand.size
+
+  spec units = rules.cautious_units(problem)
+
+  require problem.starting_stock + arrivals.sum() <= units
+
+  claim units <= max_total and rules.cost_of(problem, arrivals) <= max_total
+
+  size = arrivals.size
+  charges_fit(problem, arrivals)
+  prove every period in 0..size {
+    rules.closing_stock(problem, arrivals, period) * problem.holding_cost
+      <= units * problem.holding_cost
+  } by {
+    levels.total_never_falls(arrivals, period + 1, size)
+    levels.total_never_falls(problem.demand, 0, period + 1)
+    prove rules.closing_stock(problem, arrivals, period) <= units
+  }
+
+  prove range_list(0, size)
+      .sum(period => rules.closing_stock(problem, arrivals, period) * problem.holding_cost)
+    <= size * (units * problem.holding_cost)
+  prove 0 <= arrivals.sum() <= units
+  prove problem.unit_price * arrivals.sum() <= problem.unit_price * units
+  prove units * (problem.unit_price + size * problem.holding_cost)
+    <= units * rules.cautious_rate(problem)
+}
+
+proof fn charges_fit(problem: Problem, arrivals: [Quantity]) {
+  claim arrivals.sum(quantity => rules.order_charge(problem, quantity))
+    <= arrivals.size * problem.order_cost + problem.unit_price * arrivals.sum()
+
+  if arrivals.size > 0 { charges_fit(problem, arrivals[..arrivals.size - 1]) }
+}
+
+proof fn Shelf.stock_fits(
+  self,
+  problem: Problem,
+  arrivals: [Quantity],
+  orders: [Order],
+  periods: [Period],
+) {
+  spec period = periods.size
+
+  require period < arrivals.size == problem.demand.size
+    and @is_left_by(problem, arrivals, orders, periods)
+  require problem.starting_stock + arrivals.sum() <= max_total
+
+  claim problem.starting_stock
+      + rules.total_before(arrivals, period + 1)
+      - demand_until(problem, period)
+    <= max_total
+  claim expired_in(@lots, period) <= max_total
+    and usable(@lots, period, period) <= usable(@lots, -1, period)
+
+  levels.total_never_falls(arrivals, period + 1, arrivals.size)
+  levels.total_never_falls(problem.demand, 0, period)
+  prove expired_in(@lots, period) <= usable(@lots, -1, period)
+}
+
+proof fn Shelf.expires_no_more(self, period: Int) {
+  require @is_at(period) and @oldest < @lots.size and @lots[@oldest].expires <= period
+  claim @expired + @lots[@oldest].left <= expired_in(@lots, period)
+
+  prove expired_in(@lots[..@oldest], period) == @expired
+  prove expired_in(@lots[@oldest + 1..], period) >= 0
+  prove expired_in(@lots[..@oldest + 1], period) == @expired + @lots[@oldest].left
+}
+
+// No term is negative, so no part of a sum is more than the whole.
+proof fn terms_fit(problem: Problem, orders: [Order], periods: [Period]) {
+  spec purchase = orders.sum(order => order.quantity * order.unit_price)
+  spec holding = periods.sum(period => period.closing * problem.holding_cost)
+  claim purchase >= 0 and holding >= 0
+  claim every count in 0..orders.size + 1 {
+    0 <= orders[..count].sum(order => order.quantity * order.unit_price) <= purchase
+  }
+
+  claim every count in 0..periods.size + 1 {
+    0 <= periods[..count].sum(period => period.closing * problem.holding_cost) <= holding
+  }
+
+  claim every order in orders { order.quantity * order.unit_price <= purchase }
+  claim every period in periods { period.closing * problem.holding_cost <= holding }
+}
