@@ -5,6 +5,7 @@ pub module
 
 import ./plan as plans
 import ./problem as problems
+import ./proofs/allocation
 import ./rules
 import ./search as searches { Search }
 
@@ -27,8 +28,12 @@ pub type InvalidProblem = problems.InvalidProblem
 
 // Returns the cheapest schedule of orders that meets every period's demand.
 pub fn cheapest_plan(problem: Problem) -> Plan fails Shortfall | InvalidProblem {
+  // Only Stage.order_from_any recurses, and it halves its input each time.
   claim never panics except ["deep recursion"]
   claim terminates
+  claim succeeds == (rules.is_valid(problem) and rules.has_a_schedule(problem))
+
+  // The plan.
   claim if succeeds { rules.stock_balances(problem, result) }
   claim if succeeds { rules.serves_fresh(problem, result.orders, result.periods) }
   claim if succeeds {
@@ -46,6 +51,9 @@ pub fn cheapest_plan(problem: Problem) -> Plan fails Shortfall | InvalidProblem 
   claim if succeeds { rules.orders_are_allowed(problem, result.orders) }
   claim if succeeds { rules.costs_add_up(problem, result) }
   claim if succeeds { rules.cannot_be_beaten(problem, result.costs.total) }
+  claim if succeeds { rules.is_among_rivals(problem, result) }
+
+  // The refusals.
   claim if fails Shortfall { period, .. } { rules.is_first_shortfall(problem, period) }
   claim if fails Shortfall { period, missing } { rules.is_short_by(problem, period, missing) }
   claim (fails InvalidProblem) == not rules.is_valid(problem)
@@ -55,6 +63,13 @@ pub fn cheapest_plan(problem: Problem) -> Plan fails Shortfall | InvalidProblem 
   if problem.fault() is some(fault) { fail fault }
 
   search = Search(problem)
-  if search.first_shortfall() is some(shortfall) { fail shortfall }
-  plans.plan_for(problem, search.cheapest_arrivals())
+  if search.first_shortfall() is some(shortfall) {
+    proof allocation.shortfall_leaves_no_schedule(problem, shortfall.period)
+    fail shortfall
+  }
+
+  arrivals = search.cheapest_arrivals()
+  plan = plans.plan_for(problem, arrivals)
+  prove plan.periods.map(period => period.arrivals) == arrivals
+  plan
 }

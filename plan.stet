@@ -50,6 +50,7 @@ pub fn plan_for(problem: Problem, arrivals: [Quantity]) -> Plan {
   claim rules.uses_nothing_twice(problem, result.orders, result.periods)
   claim rules.uses_oldest_first(problem, result.orders, result.periods)
   claim rules.reports_expired(problem, result.orders, result.periods)
+  claim every at, period in result.periods { period.arrivals == arrivals[at] }
   claim result.costs.total == rules.cost_of(problem, arrivals)
   claim rules.orders_are_allowed(problem, result.orders)
 

@@ -231,6 +231,17 @@ pub spec fn cannot_be_beaten(problem: Problem, cost: Int) -> Bool {
   }
 }
 
+// The plan is itself one of those schedules, at the cost that it shows.
+pub spec fn is_among_rivals(problem: Problem, plan: Plan) -> Bool {
+  schedule = plan.periods.map(period => period.arrivals)
+  can_meet_demand(problem, schedule, problem.demand.size)
+    and plan.costs.total == cost_of(problem, schedule)
+}
+
+pub spec fn has_a_schedule(problem: Problem) -> Bool {
+  any schedule: List<Quantity> { can_meet_demand(problem, schedule, problem.demand.size) }
+}
+
 // Orders as much as is allowed in every period.
 pub spec fn fullest(problem: Problem) -> [Quantity] {
   range_list(0, problem.demand.size).map(period => most_arriving(problem, period))

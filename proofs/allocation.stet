@@ -28,13 +28,25 @@ pub proof fn works_exactly_if_met(problem: Problem, schedule: [Quantity], until:
   }
 }
 
+pub proof fn shortfall_leaves_no_schedule(problem: Problem, period: Int) {
+  require rules.is_first_shortfall(problem, period)
+  claim not rules.has_a_schedule(problem)
+
+  prove every schedule: List<Quantity> {
+    not rules.can_meet_demand(problem, schedule, problem.demand.size)
+  } by {
+    works_exactly_if_met(problem, schedule, problem.demand.size)
+    works_exactly_if_met(problem, schedule, period + 1)
+  }
+}
+
 proof fn is_witness(problem: Problem, schedule: [Quantity], allocation: Allocation, until: Int) {
   require meets_demand(problem, schedule, allocation.uses, until)
   claim rules.can_meet_demand(problem, schedule, until)
 }
 
-// Counting isn't too strict: what a run of periods is given comes from the lots that are usable in
-// it.
+// Counting isn't too strict, since all that a run of periods is given comes from the lots that are
+// usable in it.
 
 spec fn given_between(uses: [Use], first: Int, until: Int) -> Int {
   uses.sum(use => if first <= use.period < until { use.quantity } else { 0 })
