@@ -92,7 +92,6 @@ pub fn Curve.cost_at(self, level: Int) -> Int? {
   claim if result is some(cost) { @start <= level < @end and cost == @value(level) }
   claim if @start <= level < @end { result is not none }
 
-  proof if @start <= level < @end { @has_segment_for(level) }
   segment = try @segments.first_where(each => each.first <= level <= each.last)
   segment.line.at(level)
 }
@@ -156,8 +155,8 @@ pub fn Curve.straightened_after(self, edge: Int, slope: Rate) -> Curve {
 
     // The gap between two lines is least at one end or the other.
     level = if segment.line.slope >= slope { max(segment.first, edge + 1) } else { segment.last }
+    proof @gap_is_least(at, max(segment.first, edge + 1), level, slope)
     base = min(base, segment.line.at(level) - slope * level)
-    prove segment.line.value(level) == @value(level)
   }
 
   straightened.extend_to(@end - 1, Line { base, slope })
@@ -176,10 +175,6 @@ pub fn lower_of(a: Curve, b: Curve) -> Curve {
   var lower = Curve.empty(a.start), in_a = 0, in_b = 0
   while in_a < a.segments.size and in_b < b.segments.size {
     invariant lower.start == a.start and lower.is_under_so_far(a) and lower.is_under_so_far(b)
-    invariant every level in lower.start..lower.end {
-      lower.meets(a, level) or lower.meets(b, level)
-    }
-
     invariant a.is_in_segment(lower.end, in_a) and b.is_in_segment(lower.end, in_b)
 
     one = a.segments[in_a]
@@ -206,7 +201,6 @@ fn Curve.extend_by_lower(edit self, last: Int, a: Line, b: Line) {
   // Where two lines cross, the steeper one is the lower before that, and the flatter one after.
   (steep, flat) = if a.slope >= b.slope { (a, b) } else { (b, a) }
   if flat.at(@end) <= steep.at(@end) {
-    prove every level in @end..last + 1 { flat.value(level) <= steep.value(level) }
     @extend_to(last, flat)
   } else if steep.at(last) <= flat.at(last) {
     prove every level in @end..last + 1 { steep.value(level) <= flat.value(level) }

@@ -68,8 +68,5 @@ pub fn cheapest_plan(problem: Problem) -> Plan fails Shortfall | InvalidProblem 
     fail shortfall
   }
 
-  arrivals = search.cheapest_arrivals()
-  plan = plans.plan_for(problem, arrivals)
-  prove plan.periods.map(period => period.arrivals) == arrivals
-  plan
+  plans.plan_for(problem, search.cheapest_arrivals())
 }

@@ -69,16 +69,6 @@ fn orders_for(problem: Problem, arrivals: [Quantity]) -> List<Order> {
 
   var orders = List<Order>()
   for arrives, quantity in arrivals {
-    invariant every order in orders {
-      is_order_for(problem, arrivals, order) and order.arrives < arrives
-    }
-
-    invariant charges(problem, orders)
-      == arrivals[..arrives].sum(each => rules.order_charge(problem, each))
-    invariant every at, wanted in arrivals {
-      rules.arriving(orders, at) == if at < arrives { wanted } else { 0 }
-    }
-
     if quantity == 0 { continue }
     placed = arrives - problem.delay
     orders.push(Order { placed, arrives, quantity, unit_price: problem.price_for(quantity) })
@@ -131,6 +121,7 @@ fn periods_for(problem: Problem, arrivals: [Quantity], orders: [Order]) -> List<
     opening = closing
   }
 
+  proof shelf.gave_no_more(problem, orders, periods)
   periods
 }
 

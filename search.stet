@@ -28,8 +28,6 @@ pub fn Search.new(problem: Problem) -> Search {
   for period, demand in problem.demand {
     invariant every at, total in demand_before { total == rules.total_before(problem.demand, at) }
 
-    proof levels.total_never_falls(problem.demand, period + 1, problem.demand.size)
-    proof levels.total_grows(problem.demand, period)
     demand_before.push(demand_before[period] + demand)
   }
 
@@ -62,7 +60,6 @@ fn offers_in(problem: Problem, period: Int) -> List<Offer> {
 
   if period < problem.delay { return [] }
 
-  proof estimate_fits(problem)
   storage = problem.holding_cost * (problem.demand.size - period)
   most = problem.max_batch else Int.max_value()
 
@@ -138,7 +135,6 @@ pub fn Search.cheapest_arrivals(self, first_window: Int = default_window) -> Lis
 
   var window = first_window
   loop {
-    invariant 1 <= window <= max_total
     decreases @stages.size - window
 
     curves = @cost_curves(window)
@@ -214,7 +210,6 @@ fn Search.retrace(self, curves: [Curve]) -> List<Quantity>? {
     invariant levels.climbs(@problem, arrivals, goals, period) and goals[period] == goal.level
     invariant curves[period].reaches(goal.level, goal.budget) and goal.budget <= max_total
 
-    invariant every quantity in arrivals[..period] { quantity == 0 }
     invariant goal.level + arrivals.sum()
       <= all_demand(@problem) + (@stages.size - period) * rules.overshoot(@problem)
 

@@ -215,10 +215,6 @@ fn Stage.order_from(self, segment: Segment, offer: Offer) -> Curve {
     curve.extend_to(min(last + most, @ceiling), with_quantity(line, offer, most))
   }
 
-  prove every level in @floor..curve.end {
-    curve.value(level) == split_cost(segment, offer, most, level)
-  }
-
   proof @splits_count(curve, segment, offer, most)
   proof @splits_are_real(curve, segment, offer, most)
   curve
@@ -262,10 +258,8 @@ pub fn Stage.retrace(self, before: Curve, goal: Goal) -> Step? {
   }
 
   var steps = List<Step>()
-  for tried, offer in @offers {
+  for offer in @offers {
     invariant every step in steps { @is_step(before, goal, step) }
-    invariant steps.size > 0
-      or every each in @offers[..tried] { misses_all(before, before.segments, each, goal) }
 
     for at, segment in before.segments {
       invariant steps.size > 0 or misses_all(before, before.segments[..at], offer, goal)

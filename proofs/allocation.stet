@@ -17,32 +17,12 @@ pub proof fn works_exactly_if_met(problem: Problem, schedule: [Quantity], until:
     met_demand_works(problem, schedule, allocation.uses, until)
   }
 
-  if works_until(problem, schedule, until) {
-    oldest_first_meets(problem, schedule, until)
-    is_witness(
-      problem,
-      schedule,
-      Allocation { uses: oldest_first(problem, schedule, schedule.size) },
-      until,
-    )
-  }
+  if works_until(problem, schedule, until) { oldest_first_meets(problem, schedule, until) }
 }
 
 pub proof fn shortfall_leaves_no_schedule(problem: Problem, period: Int) {
   require rules.is_first_shortfall(problem, period)
   claim not rules.has_a_schedule(problem)
-
-  prove every schedule: List<Quantity> {
-    not rules.can_meet_demand(problem, schedule, problem.demand.size)
-  } by {
-    works_exactly_if_met(problem, schedule, problem.demand.size)
-    works_exactly_if_met(problem, schedule, period + 1)
-  }
-}
-
-proof fn is_witness(problem: Problem, schedule: [Quantity], allocation: Allocation, until: Int) {
-  require meets_demand(problem, schedule, allocation.uses, until)
-  claim rules.can_meet_demand(problem, schedule, until)
 }
 
 // Counting isn't too strict, since all that a run of periods is given comes from the lots that are
@@ -68,12 +48,7 @@ proof fn periods_add_up(
   claim given_between(uses, first, until)
     == demand_until(problem, until) - demand_until(problem, first)
 
-  if first < until {
-    periods_add_up(problem, schedule, uses, first, until - 1)
-    levels.total_grows(problem.demand, until - 1)
-    prove given_between(uses, first, until)
-      == given_between(uses, first, until - 1) + given_to(uses, until - 1)
-  }
+  if first < until { periods_add_up(problem, schedule, uses, first, until - 1) }
 }
 
 proof fn lots_add_up(problem: Problem, schedule: [Quantity], uses: [Use], first: Int, until: Int) {
@@ -81,12 +56,7 @@ proof fn lots_add_up(problem: Problem, schedule: [Quantity], uses: [Use], first:
   claim taken_between(uses, first, until)
     <= rules.total_before(schedule, until) - rules.total_before(schedule, first)
 
-  if first < until {
-    lots_add_up(problem, schedule, uses, first, until - 1)
-    levels.total_grows(schedule, until - 1)
-    prove taken_between(uses, first, until)
-      == taken_between(uses, first, until - 1) + taken_from(uses, until - 1)
-  }
+  if first < until { lots_add_up(problem, schedule, uses, first, until - 1) }
 }
 
 proof fn run_is_supplied(
@@ -122,7 +92,6 @@ proof fn met_demand_works(problem: Problem, schedule: [Quantity], uses: [Use], u
     every first in 0..last + 1 { levels.covers(problem, schedule, first, last) }
   } by {
     run_is_supplied(problem, schedule, uses, first, last)
-    levels.total_grows(problem.demand, last)
   }
 }
 
@@ -174,13 +143,7 @@ proof fn lot_is_shared(problem: Problem, lot: Int, low: Int, high: Int, until: I
       }
   }
 
-  if until > 0 {
-    lot_is_shared(problem, lot, low, high, until - 1)
-    levels.total_never_falls(problem.demand, until - 1, until)
-    if problem.shelf_life is some(life) and rules.arrival_of(problem, lot) + life < until {
-      levels.total_never_falls(problem.demand, rules.arrival_of(problem, lot) + life, until - 1)
-    }
-  }
+  if until > 0 { lot_is_shared(problem, lot, low, high, until - 1) }
 }
 
 proof fn lots_are_shared(problem: Problem, schedule: [Quantity], until: Int) {
@@ -211,11 +174,9 @@ proof fn lots_are_shared(problem: Problem, schedule: [Quantity], until: Int) {
     own = uses_of(problem, lot, low, high, problem.demand.size)
     lots_are_shared(problem, schedule, lot)
     levels.level_is_under_ceiling(problem, schedule, max(lot, 0))
-    prove 0 <= low <= high <= low + size_of(problem, schedule, lot)
     lot_is_shared(problem, lot, low, high, problem.demand.size)
     prove uses == earlier + own
     prove taken_from(earlier, lot) == 0
-    prove every other in starting_lot..lot { taken_from(own, other) == 0 }
   }
 }
 
@@ -228,8 +189,6 @@ proof fn oldest_first_meets(problem: Problem, schedule: [Quantity], until: Int) 
     given_to(oldest_first(problem, schedule, schedule.size), period) == problem.demand[period]
   } by {
     levels.level_is_enough(problem, schedule, period)
-    levels.total_grows(problem.demand, period)
-    levels.total_never_falls(problem.demand, 0, period)
   }
 }
 
@@ -260,12 +219,8 @@ pub proof fn level_can_be_given(problem: Problem, schedule: [Quantity], period: 
 
   claim rules.can_give(problem, schedule, period, level - demand_until(problem, period))
 
-  allocation = Allocation { uses: oldest_first(problem, schedule, schedule.size) }
   oldest_first_meets(problem, schedule, period)
   lots_are_shared(problem, schedule, schedule.size)
   levels.level_is_under_ceiling(problem, schedule, period)
-  levels.total_never_falls(problem.demand, 0, period)
   if period > 0 { levels.level_is_enough(problem, schedule, period - 1) }
-  prove given_to(allocation.uses, period) == level - demand_until(problem, period)
-  is_witness(problem, schedule, allocation, period)
 }

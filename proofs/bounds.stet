@@ -63,17 +63,9 @@ proof fn offers_are_bounded(problem: Problem, period: Int, offers: [Offer]) {
     offer.rate + offer.fixed / offer.most == least_rate(problem, period)
   }
 
-  prove 0 <= storage_from(problem, period) <= problem.demand.size * problem.holding_cost
-
   best = rules.best_price(problem.unit_price, problem.discounts, max(largest_batch(problem), 1))
   prove any price in all_prices(problem) {
     price.from <= max(largest_batch(problem), 1) and price.unit_price == best
-  }
-
-  prove every price in all_prices(problem) {
-    price.unit_price <= problem.unit_price
-      and price.from <= rules.overshoot(problem)
-      and if price.from <= largest_batch(problem) { best <= price.unit_price }
   }
 }
 
@@ -97,7 +89,6 @@ proof fn order_is_bounded(
   from = offer.best_start(segment, level)
   quantity = offer.best_quantity(segment, level)
   rate = rules.cautious_rate(problem)
-  least_rate_falls(problem, period)
   prove before.line_at(from) == segment.line
   prove offer.fixed / offer.most * quantity <= offer.fixed
   prove least_rate(problem, period) * quantity
@@ -124,7 +115,6 @@ proof fn advance_is_bounded(
   claim is_between(problem, period, period + 1, after)
 
   offers_are_bounded(problem, period, stage.offers)
-  prove allowance(problem) >= 0
   prove every level in after.start..after.end {
     every offer in stage.offers {
       every segment in before.segments {
@@ -150,11 +140,6 @@ proof fn next_is_bounded(problem: Problem, period: Int, after: Curve, kept: Curv
   }
 
   claim is_bounded(problem, period + 1, kept)
-
-  least_rate_falls(problem, period)
-  prove every level in kept.start..kept.end {
-    least_cost(problem, period + 1, level) <= least_cost(problem, period, level)
-  }
 
   prove every level in kept.start..kept.end {
     least_cost(problem, period, level) <= kept.value(level)
@@ -185,11 +170,6 @@ proof fn estimate_fits(problem: Problem) {
       and rules.overshoot(problem) <= max_total
       and problem.order_cost <= max_total
   }
-
-  prove all_demand(problem) == problem.demand.sum() and all_demand(problem) >= 0
-  prove rate >= 1 and rules.overshoot(problem) >= 1
-  prove rules.cautious_units(problem) * rate <= max_total
-  prove if problem.demand.size > 0 { rules.overshoot(problem) <= rules.cautious_units(problem) }
 }
 
 proof fn level_fits(problem: Problem, period: Int, level: Int) {
@@ -201,9 +181,6 @@ proof fn level_fits(problem: Problem, period: Int, level: Int) {
     and most_cost(problem, period, level) <= max_total
 
   estimate_fits(problem)
-  prove allowance(problem) >= 0 and least_rate(problem, period) >= 0
-  prove period * allowance(problem) <= problem.demand.size * allowance(problem)
-  prove rules.cautious_rate(problem) * level <= rules.cautious_rate(problem) * all_demand(problem)
 }
 
 proof fn period_fits(problem: Problem, period: Int, level: Int) {
@@ -215,10 +192,7 @@ proof fn period_fits(problem: Problem, period: Int, level: Int) {
   }
 
   estimate_fits(problem)
-  if 0 <= period < problem.demand.size {
-    least_rate_falls(problem, period)
-    level_fits(problem, period, ceiling_for(problem, period))
-  }
+  if 0 <= period < problem.demand.size { least_rate_falls(problem, period) }
 }
 
 proof fn Search.curve_fits(self, curves: [Curve], period: Int) {
@@ -230,7 +204,6 @@ proof fn Search.curve_fits(self, curves: [Curve], period: Int) {
 
   period_fits(@problem, period - 1, 0)
   period_fits(@problem, -@problem.starting_stock_age, 0)
-  prove curve.end <= all_demand(@problem) + 1
   prove every level in curve.start..curve.end {
     curve.line_at(level).fits(level) and -max_total <= curve.value(level) <= max_total
   } by {
@@ -247,10 +220,8 @@ proof fn Search.has_room(self, curves: [Curve], period: Int) {
   before = curves[period]
   @curve_fits(curves, period)
   levels.ceilings_rise(@problem, period)
-  levels.total_never_falls(@problem.demand, period, period + 1)
   offers_are_bounded(@problem, period, stage.offers)
   estimate_fits(@problem)
-  period_fits(@problem, period, 0)
   level_fits(@problem, period, stage.ceiling)
   prove every offer in stage.offers {
     every segment in before.segments { stage.has_room(offer, segment) }

@@ -33,3 +33,21 @@ pub proof fn Curve.has_segment_for(self, level: Int) {
   require @start <= level < @end
   claim any segment in @segments { segment.first <= level <= segment.last }
 }
+
+// A segment is nearest to a flatter line at its start, and to a steeper one at its end.
+proof fn Curve.gap_is_least(self, at: Int, first: Int, level: Int, slope: Int) {
+  require 0 <= at < @segments.size
+
+  spec segment = @segments[at]
+
+  require segment.first <= first <= segment.last
+  require level == if segment.line.slope >= slope { first } else { segment.last }
+
+  claim @line_at(level) == segment.line
+  claim every other in first..segment.last + 1 {
+    segment.line.value(level) - slope * level + slope * other <= @value(other)
+  } by {
+    prove @line_at(other) == segment.line
+    prove (segment.line.slope - slope) * (other - level) >= 0
+  }
+}

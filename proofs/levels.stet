@@ -84,10 +84,10 @@ pub proof fn level_gets_to(
   arrived = if period == 0 { -problem.starting_stock_age } else { period - 1 }
   expiry = if problem.shelf_life is some(life) { max(arrived + life, 0) } else { schedule.size }
   total_never_falls(schedule, period, last + 1)
-  if expiry <= last {
-    prove target - demand_until(problem, expiry) <= supply_for(problem, schedule, expiry, last)
-  } else {
-    total_never_falls(problem.demand, last + 1, expiry)
+
+  // If the level was cut to its ceiling, the run that starts when that stock expires has the rest.
+  prove if expiry <= last {
+    target - demand_until(problem, expiry) <= supply_for(problem, schedule, expiry, last)
   }
 
   if period > 0 { level_gets_to(problem, schedule, period - 1, last, target) }

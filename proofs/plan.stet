@@ -125,6 +125,14 @@ spec fn is_untouched_after(problem: Problem, orders: [Order], lots: [Lot], oldes
   }
 }
 
+proof fn Shelf.gave_no_more(self, problem: Problem, orders: [Order], periods: [Period]) {
+  require @describes(problem, orders) and @accounts_for(problem, orders, periods)
+  claim rules.uses_nothing_twice(problem, orders, periods)
+
+  prove @lots[0].source == :starting_stock
+  prove every index, _ in orders { @lots[index + 1].source == :order(index) }
+}
+
 // Whether this is the shelf after these periods.
 spec fn Shelf.is_left_by(
   self,
@@ -195,12 +203,7 @@ proof fn orders_add_up(
   claim ordered_between(orders, first, until)
     == rules.total_before(arrivals, until) - rules.total_before(arrivals, first)
 
-  if first < until {
-    orders_add_up(problem, arrivals, orders, first, until - 1)
-    levels.total_grows(arrivals, until - 1)
-    prove ordered_between(orders, first, until)
-      == ordered_between(orders, first, until - 1) + rules.arriving(orders, until - 1)
-  }
+  if first < until { orders_add_up(problem, arrivals, orders, first, until - 1) }
 }
 
 spec fn Shelf.is_full_from(self, problem: Problem, orders: [Order], period: Int) -> Bool {
@@ -244,9 +247,7 @@ proof fn Shelf.full_lots_last(
 
   earliest = if problem.shelf_life is some(life) { max(first - life + 1, 0) } else { 0 }
   orders_add_up(problem, arrivals, orders, earliest, last + 1)
-  prove levels.covers(problem, arrivals, first, last)
   @lots_add_up(problem, orders, first, last, orders.size)
-  prove usable(@lots, first, last) == levels.supply_for(problem, arrivals, first, last)
 }
 
 proof fn Shelf.full_lots_are_enough(
@@ -284,6 +285,7 @@ proof fn Shelf.keeps_enough(
   if @oldest < @lots.size and @lots[@oldest].expires <= period + 1 {
     @full_lots_are_enough(problem, arrivals, orders, period + 1)
   } else {
+    // Nothing that's left expires.
     prove every last in period + 1..arrivals.size {
       usable(@lots, period + 1, last) == usable(@lots, period, last)
     }
@@ -308,7 +310,6 @@ proof fn Shelf.counts_expired(self, problem: Problem, orders: [Order], periods: 
 
   prove expired_in(@lots[..@oldest], periods.size) == @expired
   prove expired_in(@lots[@oldest..], periods.size) == 0
-  prove expired_in(@lots, periods.size) == @expired
 
   @expired_adds_up(problem, orders, periods, orders.size)
 }
@@ -344,9 +345,6 @@ proof fn Shelf.holds_all(self, problem: Problem, arrivals: [Quantity], orders: [
 proof fn Shelf.holds_expired(self, problem: Problem, orders: [Order], period: Int) {
   require @describes(problem, orders) and 0 <= period < problem.demand.size and @is_at(period)
   claim @expired <= usable(@lots, -1, period)
-
-  prove usable(@lots[..@oldest], -1, period) == @expired
-  prove usable(@lots[@oldest..], -1, period) >= 0
 }
 
 proof fn Shelf.drew_oldest_first(self, problem: Problem, orders: [Order], periods: [Period]) {
@@ -371,16 +369,11 @@ proof fn cost_fits(problem: Problem, arrivals: [Quantity]) {
   prove every period in 0..size {
     rules.closing_stock(problem, arrivals, period) * problem.holding_cost
       <= units * problem.holding_cost
-  } by {
-    levels.total_never_falls(arrivals, period + 1, size)
-    levels.total_never_falls(problem.demand, 0, period + 1)
-    prove rules.closing_stock(problem, arrivals, period) <= units
   }
 
   prove range_list(0, size)
       .sum(period => rules.closing_stock(problem, arrivals, period) * problem.holding_cost)
     <= size * (units * problem.holding_cost)
-  prove 0 <= arrivals.sum() <= units
   prove problem.unit_price * arrivals.sum() <= problem.unit_price * units
   prove units * (problem.unit_price + size * problem.holding_cost)
     <= units * rules.cautious_rate(problem)
@@ -412,19 +405,11 @@ proof fn Shelf.stock_fits(
     <= max_total
   claim expired_in(@lots, period) <= max_total
     and usable(@lots, period, period) <= usable(@lots, -1, period)
-
-  levels.total_never_falls(arrivals, period + 1, arrivals.size)
-  levels.total_never_falls(problem.demand, 0, period)
-  prove expired_in(@lots, period) <= usable(@lots, -1, period)
 }
 
 proof fn Shelf.expires_no_more(self, period: Int) {
   require @is_at(period) and @oldest < @lots.size and @lots[@oldest].expires <= period
   claim @expired + @lots[@oldest].left <= expired_in(@lots, period)
-
-  prove expired_in(@lots[..@oldest], period) == @expired
-  prove expired_in(@lots[@oldest + 1..], period) >= 0
-  prove expired_in(@lots[..@oldest + 1], period) == @expired + @lots[@oldest].left
 }
 
 // No term is negative, so no part of a sum is more than the whole.

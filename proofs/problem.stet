@@ -8,6 +8,4 @@ proof fn everyday_size_fits(problem: Problem) {
 
   sum_bounds(problem.demand, demand => demand, 0, 1_000_000)
   prove 1 <= rules.overshoot(problem) <= 1_000_000
-  prove 0 <= rules.cautious_units(problem) <= 2_001_000_000
-  prove rules.cautious_rate(problem) <= 300_000_000
 }

@@ -160,7 +160,6 @@ proof fn Search.curves_bound(self, curves: [Curve], rival: [Quantity], period: I
     outlay(@problem, rival, 0, period),
   )
 
-  levels.level_is_under_ceiling(@problem, rival, max(period - 1, 0))
   if period > 0 {
     last = period - 1
     @curves_bound(curves, rival, last)
@@ -236,7 +235,6 @@ proof fn none_does_better(problem: Problem, period: Int) {
 
   allocation.works_exactly_if_met(problem, rules.fullest(problem), period)
   prove every rival: List<Quantity> { not rules.can_meet_demand(problem, rival, period + 1) } by {
-    allocation.works_exactly_if_met(problem, rival, period + 1)
     if works_until(problem, rival, period + 1) { levels.level_is_enough(problem, rival, period) }
   }
 }
@@ -259,7 +257,6 @@ proof fn none_comes_closer(problem: Problem, period: Int) {
 
   claim rules.is_short_by(problem, period, missing)
 
-  levels.total_grows(problem.demand, period)
   allocation.level_can_be_given(problem, rules.fullest(problem), period)
   prove every rival: List<Quantity> {
     every sharing: rules.Allocation {

@@ -59,11 +59,6 @@ proof fn Stage.splits_count(self, curve: Curve, segment: Segment, offer: Offer, 
 
 // Why each cost on that curve is one that an order really gives.
 
-proof fn split_rises(segment: Segment, offer: Offer, most: Int, lower: Int, target: Int) {
-  require segment.first <= segment.last and offer.least <= most and lower <= target
-  claim split_cost(segment, offer, most, lower) <= split_cost(segment, offer, most, target)
-}
-
 proof fn Stage.splits_are_real(self, curve: Curve, segment: Segment, offer: Offer, most: Int) {
   require most == min(offer.most, max(offer.least, @ceiling)) and 0 <= segment.first <= segment.last
   require curve.start == @floor and curve.end <= max(@floor, min(segment.last + most, @ceiling) + 1)
@@ -77,12 +72,6 @@ proof fn Stage.splits_are_real(self, curve: Curve, segment: Segment, offer: Offe
   }
 
   claim curve.rises()
-
-  prove every level in @floor..curve.end {
-    every lower in @floor..level { curve.value(lower) <= curve.value(level) }
-  } by {
-    split_rises(segment, offer, most, lower, level)
-  }
 }
 
 // Why retrace only has to try the ends of each segment.
