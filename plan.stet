@@ -103,6 +103,9 @@ fn periods_for(problem: Problem, arrivals: [Quantity], orders: [Order]) -> List<
     proof levels.total_grows(arrivals, period)
     proof shelf.stock_fits(problem, arrivals, orders, periods)
     shelf.set_aside_expired(period)
+
+    // The proof needs this step in a program that imports the package. See test/import.sh.
+    prove shelf.describes(problem, orders) and periods.size < problem.demand.size
     proof shelf.counts_expired(problem, orders, periods)
     served_by = shelf.draw(period, demand)
     proof shelf.holds_expired(problem, orders, period)

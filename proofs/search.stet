@@ -105,13 +105,37 @@ proof fn Search.step_is_real(self, period: Int, before: Curve, goal: Goal, step:
   claim order_outlay(@problem, period, step.quantity) <= goal.budget - step.remaining.budget
 
   prove every offer in @stages[period].offers {
-    every price in all_prices(@problem) {
-      if is_offer(@problem, period, price, offer) and offer.least <= step.quantity <= offer.most {
-        rules.can_arrive(@problem, period, step.quantity)
-          and order_outlay(@problem, period, step.quantity) <= offer.charge(step.quantity)
-      }
+    if offer.least <= step.quantity <= offer.most {
+      is_real(@problem, period, offer, step.quantity)
     }
+  } by {
+    offer_is_real(@problem, period, @stages[period].offers, offer, step.quantity)
   }
+}
+
+spec fn is_real(problem: Problem, period: Int, offer: Offer, quantity: Int) -> Bool {
+  rules.can_arrive(problem, period, quantity)
+    and order_outlay(problem, period, quantity) <= offer.charge(quantity)
+}
+
+proof fn offer_is_real(
+  problem: Problem,
+  period: Int,
+  offers: [Offer],
+  offer: Offer,
+  quantity: Int,
+) {
+  require lists_offers(problem, period, offers)
+    and offers.has(offer)
+    and offer.least <= quantity <= offer.most
+  claim is_real(problem, period, offer, quantity)
+
+  best = rules.best_price(problem.unit_price, problem.discounts, quantity)
+  prove every price in all_prices(problem) {
+    if price.from <= quantity { best <= price.unit_price }
+  }
+
+  prove best + storage_from(problem, period) <= offer.rate
 }
 
 proof fn order_is_offered(problem: Problem, period: Int, offers: [Offer], quantity: Quantity) {

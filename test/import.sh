@@ -1,0 +1,21 @@
+#!/bin/sh
+# Adds the package to a new project, and proves and runs README.md's example there.
+#
+# A program that imports the package proves its `proved require` lines again, without proofs/found.
+# That can fail even though the package's own proofs pass.
+set -eu
+
+package=$PWD
+scratch=$(mktemp -d)
+trap 'rm -rf "$scratch"' EXIT
+
+block() { awk -v start="\`\`\`$1" '/^```$/ { on = 0 } on { print } $0 == start { on = 1 }' "$package/README.md"; }
+
+stet new "$scratch/user" tool empty
+cd "$scratch/user"
+stet add "$package" local/lotsize
+block stet > src/main.stet
+stet prove
+
+stet run src/main.stet > "$scratch/printed"
+block text | diff - "$scratch/printed"
