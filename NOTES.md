@@ -12,6 +12,9 @@
 4. The costs that I'm shown are what those orders and that stock really cost.
 5. No other schedule that meets my demand is cheaper.
 6. I'm told that demand can't be met only when that's so, and the period named is the earliest that must fall short.
+7. The units that I'm told are missing or have expired really are.
+8. My problem is refused as invalid only for a reason that README.md gives.
+9. Asking for a plan never crashes my program, given the memory that it needs.
 
 ## Other rules
 - Of equally cheap schedules, the one that's returned has less arriving in the last period where they differ. So with free storage, orders come early.

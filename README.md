@@ -74,21 +74,37 @@ The search handles whole ranges of stock levels at once, so a demand in the bill
 The last rows are slow because a great many ways to fill the batches cost almost the same.
 
 ## What's proved and what's tested
-The proofs are about calls of `cheapest_plan` that return a plan or a shortfall. rules.stet has their exact terms.
+The claims are on `cheapest_plan`, and are proved for every problem. rules.stet has their exact terms, and shares no code with the planner.
 
-Proved:
-- Closing stock is opening stock plus arrivals minus demand, and each period opens with what the last one closed with.
+A schedule *meets the demand* if its orders can be placed, and there's some way to serve each period in full from stock that has arrived and hasn't passed its shelf life, with no unit used twice. It needn't use the oldest stock first.
+
+Proved of every call:
+- It ends, and doesn't panic or overflow.
+- It returns a plan exactly when the problem is valid and some schedule meets the demand.
+
+Proved of a plan:
+- Closing stock is opening stock plus arrivals minus demand, and is never negative. Each period opens with what the last one closed with.
+- Every period's demand is served in full from fresh stock, and no order, nor the starting stock, serves more units than it had.
+- A period only draws on an order if it leaves no older stock that it could use.
+- `expired` is all that was left unused of the stock that's past its shelf life, and is never more than `closing`.
 - Every order is within the batch limits, allows for the delay, and has the best price that its size qualifies for.
 - The cost breakdown is what those orders and that stock add up to.
-- No order, nor the starting stock, serves more units than it had.
-- No schedule that meets the demand costs less than the minimum that the search finds. Here a schedule meets the demand if no run of periods needs more than all the stock that's usable in that run.
+- No schedule that meets the demand costs less.
+
+Proved of a refusal:
 - A shortfall names the earliest period: no schedule serves it along with those before it, and ordering as much as possible serves all of those before it.
+- With the earlier periods served, some schedule leaves that period just `missing` units short, and none does better.
+- A problem is refused as invalid exactly for the reasons given above, with the first that applies.
+- A problem is never `:too_large` if it has at most 1,000 periods, each demand, the starting stock, the minimum batch and each discount's `from` are at most a million, the unit price and the order cost are at most 100 million, and the holding cost is at most 100,000.
 
-Checked on every call, with a panic if it ever failed:
-- Every period's demand is served in full, from stock that has arrived and hasn't passed its shelf life, and stock is never negative.
-- The plan costs no more than that minimum, so it's the cheapest.
+Where the proofs stop:
+- They don't limit time or memory (see Speed), or rule out running out of stack. The one recursion halves a list, so it's fewer than 60 calls deep.
+- They start from a `Problem`. Building one with a negative number panics, as does a shelf life of 0.
+- They charge storage on expired stock, which is an open question in NOTES.md.
 
-Only tested, mostly against a planner that tries every schedule of a small problem:
-- A valid problem whose demand can be met does get a plan, with no panic or overflow.
-- The oldest stock is used first, `expired` and `missing` are right, and ties are settled the same way each time.
-- Which discounts and sizes are refused as invalid.
+No rule depends on a check at run time. The code still has three calls of `panic` and its overflow guards, which `stet add` counts, but none can be reached. Your own `stet prove` proves part of the package again, which takes about 15 seconds the first time.
+
+Only tested:
+- Which of several equally cheap schedules is returned. It's compared with planners that try every quantity in every period, on problems of up to 29 periods.
+- That `served_by` lists its draws oldest first.
+- The wording of the failures' messages.
