@@ -9,7 +9,11 @@ package=$PWD
 scratch=$(mktemp -d)
 trap 'rm -rf "$scratch"' EXIT
 
-block() { awk -v start="\`\`\`$1" '/^```$/ { on = 0 } on { print } $0 == start { on = 1 }' "$package/README.md"; }
+# Prints the README's code block in this language.
+block() {
+  awk -v start="\`\`\`$1" '/^```$/ { on = 0 } on { print } $0 == start { on = 1 }' \
+    "$package/README.md"
+}
 
 stet new "$scratch/user" tool empty
 cd "$scratch/user"
