@@ -1,0 +1,51 @@
+// Ordinary plans of a year or two shouldn't take long. Each of these has a small part of its time
+// limit's worth of work, so one that runs out of time has found a slow case.
+
+import lotsize { Discount, Problem, Quantity, cheapest_plan }
+
+import ./audit { audit }
+
+// Looks random, and is from 0 to `most`.
+fn wobble(period: Int, most: Int) -> Int { (period * period * 7919 + period * 31) % (most + 1) }
+
+test "a year that has to build up stock for its last weeks is planned quickly" {
+  problem = Problem {
+    demand: List.filled_by(365, day => (if day < 320 { 4000 } else { 48_000 }) + wobble(day, 2000)),
+    order_cost: 200_000,
+    holding_cost: 5,
+    unit_price: 10_000,
+    discounts: [
+      Discount { from: 8000, unit_price: 9800 },
+      Discount { from: 10_000, unit_price: 9500 },
+    ],
+    min_batch: 6000,
+    max_batch: 12_000,
+  }
+
+  plan = cheapest_plan(problem)
+  audit(problem, plan)
+  expect plan.costs.total == 37_415_949_080
+}
+
+test "two years of batches that are all one size are planned quickly" {
+  batch = 15_000
+  demand: List<Quantity> = List.filled_by(730, day => 4000 + 15 * day + wobble(day, 4000))
+  problem = Problem {
+    demand,
+    order_cost: 200_000,
+    holding_cost: 1,
+    unit_price: 50_000,
+    min_batch: batch,
+    max_batch: batch,
+  }
+
+  plan = cheapest_plan(problem)
+  audit(problem, plan)
+
+  // There's nothing to choose but when each batch comes, so each comes as late as it can.
+  var needed = 0
+  for period in reverse plan.periods {
+    expect needed <= period.closing < needed + batch
+    needed = max(needed + period.demand - batch, 0)
+  }
+}
