@@ -58,6 +58,47 @@ pub fn long_problem(seed: u64) -> Problem {
   }
 }
 
+// A year of days, with any pattern of demand and any batch limits. An order costs no more than
+// storing a day's average demand for two weeks, since README.md says that dearer ones can be slow.
+pub fn ordinary_problem(seed: u64) -> Problem {
+  var rng = random.new(seed)
+  mean = 10.pow(2 + rng.below(5))
+  pattern = Pattern.all[rng.below(Pattern.all.size)]
+  holding_cost = 1 + rng.below(2) * rng.below(50)
+  unit_price = 10.pow(3 + rng.below(3))
+  most = mean * (12 + rng.below(20)) / 10
+  tiers = rng.below(3)
+  Problem {
+    demand: List.filled_by(365, day => {
+      mean * percent_of_mean(pattern, day) * (800 + rng.below(401)) / 100_000
+    }),
+    order_cost: holding_cost * rng.below(14 * mean + 1),
+    holding_cost,
+    unit_price,
+    discounts: List.filled_by(tiers, tier => Discount {
+      from: most * (tier + 1) / (tiers + 1),
+      unit_price: unit_price * (99 - tier) / 100,
+    }),
+    delay: rng.below(3),
+    starting_stock: 5 * mean,
+    min_batch: most * rng.below(5) / 4,
+    max_batch: if rng.below(8) == 0 { none } else { most },
+    shelf_life: if rng.below(3) == 0 { 200 + rng.below(165) } else { none },
+  }
+}
+
+type Pattern = steady | growing | summer | late_rush | weekly
+
+table percent_of_mean(pattern: Pattern, day: Int) -> Int {
+  :steady    | _         => 100
+  :growing   | _         => 200 * day / 365
+  :summer    | 150..=240 => 220
+  :summer    | _         => 60
+  :late_rush | 320..=364 => 450
+  :late_rush | _         => 50
+  :weekly    | _         => if day % 7 == 6 { 700 } else { 0 }
+}
+
 // These are too large for the models. Quantities and money each have their own scale, and together
 // they're often near the limit of 10^18, on either side.
 pub fn uneven_problem(seed: u64) -> Problem {

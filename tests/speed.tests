@@ -4,6 +4,7 @@
 import lotsize { Discount, Problem, Quantity, cheapest_plan }
 
 import ./audit { audit }
+import ./samples { ordinary_problem }
 
 // Looks random, and is from 0 to `most`.
 fn wobble(period: Int, most: Int) -> Int { (period * period * 7919 + period * 31) % (most + 1) }
@@ -48,4 +49,9 @@ test "two years of batches that are all one size are planned quickly" {
     expect needed <= period.closing < needed + batch
     needed = max(needed + period.demand - batch, 0)
   }
+}
+
+test "a year is planned quickly, whatever its demand and batch limits" {
+  problem = ordinary_problem(u64(each(0..100)))
+  audit(problem, cheapest_plan(problem))
 }
