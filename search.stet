@@ -7,16 +7,18 @@ import ./curve { Curve, Line, Segment }
 import ./problem { Discount, Problem, Quantity, max_total }
 import ./stage { Goal, Offer, Stage, Step }
 import ./rules
-import ./proofs/levels { ceiling_for, demand_until, first_level, level_at, works_until }
+import ./proofs/levels { ceiling_for, demand_until, first_level, floor_at, level_at, works_until }
 import ./proofs/allocation
 
 // A problem, restated in levels.
 pub type Search {
   starting_level: Int,
+  demand_before: List<Int>,
   stages: List<Stage>,
   pub readonly problem: ProofOnly<Problem>,
 }
   claim rules.is_valid(@problem) and restates(@problem, @starting_level, @stages)
+  claim are_totals(@problem, @demand_before) and @demand_before.size == @stages.size + 1
 
 pub fn Search.new(problem: Problem) -> Search {
   proved require rules.is_valid(problem)
@@ -26,10 +28,12 @@ pub fn Search.new(problem: Problem) -> Search {
   proof estimate_fits(problem)
   var demand_before: List<Int> = [0]
   for period, demand in problem.demand {
-    invariant every at, total in demand_before { total == rules.total_before(problem.demand, at) }
+    invariant are_totals(problem, demand_before)
 
     demand_before.push(demand_before[period] + demand)
   }
+
+  floors = floors_for(problem, demand_before)
 
   // The oldest stock is used first, so a lot that expires before it's used up has provided for all
   // the demand until then. A ceiling is therefore all that the search has to know of ages.
@@ -38,14 +42,37 @@ pub fn Search.new(problem: Problem) -> Search {
     invariant stages.size == period and every at, stage in stages { is_stage(problem, at, stage) }
 
     stages.push(Stage {
-      floor: demand_before[period + 1],
+      floor: floors[period + 1],
       ceiling: demand_before[problem.expiry(period)],
       offers: offers_in(problem, period),
     })
   }
 
   starting_level = min(problem.starting_stock, demand_before[problem.starting_expiry()])
-  Search { starting_level, stages, problem: proof_only(problem) }
+  Search { starting_level, demand_before, stages, problem: proof_only(problem) }
+}
+
+// The level that's needed at the start of each period, and at the end of the last. Ahead of a peak
+// that full batches can't keep up with, that's more than the demand so far.
+fn floors_for(problem: Problem, demand_before: [Int]) -> List<Int> {
+  proved require are_totals(problem, demand_before)
+    and demand_before.size == problem.demand.size + 1
+  claim never panics
+  claim result.size == demand_before.size
+  claim every period, floor in result { floor == floor_at(problem, period) }
+
+  most = problem.max_batch else Int.max_value()
+  var floors = copy demand_before
+  for period in reverse 0..problem.demand.size {
+    invariant floors.size == demand_before.size
+    invariant every at, floor in floors {
+      if at >= period { floor == floor_at(problem, at) }
+    }
+
+    floors[period] = max(demand_before[period], floors[period + 1] - most)
+  }
+
+  floors
 }
 
 // The orders that could arrive in a period.
@@ -103,10 +130,11 @@ pub fn Search.first_shortfall(self) -> Shortfall? {
     largest = stage.largest_order()
     prove largest == rules.fullest(@problem)[period]
     level += min(largest, stage.ceiling - level)
-    if level < stage.floor {
+    needed = @demand_before[period + 1]
+    if level < needed {
       proof none_does_better(@problem, period)
       proof none_comes_closer(@problem, period)
-      return Shortfall { period, missing: stage.floor - level }
+      return Shortfall { period, missing: needed - level }
     }
 
     proof levels.floor_is_enough(@problem, rules.fullest(@problem), period)
@@ -154,6 +182,7 @@ pub fn Search.cheapest_arrivals(self, first_window: Int = default_window) -> Lis
 // The curve at the start of each period, and one more for the end of the last.
 fn Search.cost_curves(self, window: Int) -> List<Curve> {
   proved require 1 <= window <= max_total
+  proved require works_until(@problem, rules.fullest(@problem), @stages.size)
   claim never panics except ["deep recursion"]
   claim result.size == @stages.size + 1 and @is_traced_by(result)
   claim if window >= @stages.size { @is_exact(result) }
@@ -169,13 +198,15 @@ fn Search.cost_curves(self, window: Int) -> List<Curve> {
     invariant if window >= @stages.size { @is_exact(curves) }
 
     proof levels.ceilings_rise(@problem, period)
+    proof levels.floor_is_reached(@problem, rules.fullest(@problem), period + 1)
+    proof levels.level_is_under_ceiling(@problem, rules.fullest(@problem), period + 1)
     proof @has_room(curves, period)
     var curve = stage.advance(curves[period])
     spec advanced = curve
     proof advance_is_bounded(@problem, period, stage, curves[period], advanced)
     proof offers_are_bounded(@problem, period, stage.offers)
     proof period_fits(@problem, period, advanced.end - 1)
-    proof period_fits(@problem, period + window, 0)
+    proof if period + window < @stages.size { levels.floors_rise(@problem, period + window) }
     if @stages.get(period + window) is some(later) and stage.best_rate() is some(rate) {
       curve = curve.straightened_after(later.floor, rate)
     }
@@ -216,11 +247,11 @@ fn Search.retrace(self, curves: [Curve]) -> List<Quantity>? {
     // The budget is what the later orders have left of the least cost.
     invariant goal.budget + outlay(@problem, arrivals, period, arrivals.size) <= lowest(final)
 
+    proof @has_room(curves, period)
     proof if @is_exact(curves) {
       @stages[period].budget_is_enough(curves[period], curves[period + 1], goal)
     }
 
-    proof @has_room(curves, period)
     proof @curve_fits(curves, period + 1)
     step = try @stages[period].retrace(curves[period], goal)
     proof @step_is_real(period, curves[period], goal, step)

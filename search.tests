@@ -1,6 +1,6 @@
 import random
 
-import ./tests/model { best_by_trial }
+import ./tests/model { best_by_count, best_by_trial }
 import ./tests/samples { long_problem, small_problem }
 
 // These are too large for the models, and long enough for a window to matter.
@@ -24,11 +24,21 @@ test "the window doesn't change the answer" (seed: u64) {
   expect search.cheapest_arrivals(first_window: 1) == search.cheapest_arrivals(first_window: 30)
 }
 
-test "a window that's too short for a distant peak is widened" {
+test "a distant peak needs no wider window" {
   demand: List<Quantity> = List.filled_by(40, period => if period == 39 { 351 } else { 0 })
   search = Search(Problem { demand, order_cost: 1000, holding_cost: 1, max_batch: 10 })
-  expect search.retrace(search.cost_curves(8)) is none
+  expect search.retrace(search.cost_curves(8)) is not none
   expect search.cheapest_arrivals() == List.filled(4, 0) + [1] + List.filled(35, 10)
+}
+
+test "a window that's too short for dear orders is widened" {
+  demand: List<Quantity> = List.filled_by(40, period => 1 + period % 3)
+  problem = Problem { demand, order_cost: 1000, holding_cost: 1, max_batch: 10 }
+  search = Search(problem)
+  expect search.retrace(search.cost_curves(8)) is none
+
+  :best(schedule) = best_by_count(problem) else panic("the demand can be met")
+  expect search.cheapest_arrivals().map(each => Int(each)) == schedule.arrivals
 }
 
 test "a short window agrees with the model on small problems" {

@@ -16,7 +16,7 @@ fn Offer.cost(self, quantity: Int) -> Int { @fixed + @rate * quantity }
 pub spec fn Offer.charge(self, quantity: Int) -> Int { @fixed + @rate * quantity }
 
 pub data Stage {
-  // The level that this period has to reach, or its demand isn't met.
+  // The level that this period has to reach, or its own demand or a later one isn't met.
   floor: Int,
 
   // What arrives in this period is of no use past this level.

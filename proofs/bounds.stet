@@ -220,6 +220,7 @@ proof fn Search.has_room(self, curves: [Curve], period: Int) {
   before = curves[period]
   @curve_fits(curves, period)
   levels.ceilings_rise(@problem, period)
+  levels.floors_rise(@problem, period)
   offers_are_bounded(@problem, period, stage.offers)
   estimate_fits(@problem)
   level_fits(@problem, period, stage.ceiling)

@@ -100,6 +100,38 @@ pub proof fn level_is_enough(problem: Problem, schedule: [Quantity], period: Int
   level_gets_to(problem, schedule, period + 1, period, demand_until(problem, period + 1))
 }
 
+// The least level at the start of a period from which full batches can keep up with the demand.
+pub spec fn floor_at(problem: Problem, period: Int) -> Int {
+  decreases problem.demand.size - period
+
+  if period >= problem.demand.size { return demand_until(problem, period) }
+  most = problem.max_batch else Int.max_value()
+  max(demand_until(problem, period), floor_at(problem, period + 1) - most)
+}
+
+pub proof fn floors_rise(problem: Problem, period: Int) {
+  require 0 <= period < problem.demand.size
+  claim 0 <= floor_at(problem, period) <= floor_at(problem, period + 1)
+  claim demand_until(problem, period + 1)
+    <= floor_at(problem, period + 1)
+    <= demand_until(problem, problem.demand.size)
+  decreases problem.demand.size - period
+
+  total_never_falls(problem.demand, period, period + 1)
+  total_never_falls(problem.demand, period + 1, problem.demand.size)
+  if period + 1 < problem.demand.size { floors_rise(problem, period + 1) }
+}
+
+pub proof fn floor_is_reached(problem: Problem, schedule: [Quantity], period: Int) {
+  require 0 < period <= schedule.size and works_until(problem, schedule, schedule.size)
+  require every quantity in schedule { quantity <= Int.max_value() }
+  claim level_at(problem, schedule, period) >= floor_at(problem, period)
+  decreases schedule.size - period
+
+  level_is_enough(problem, schedule, period - 1)
+  if period < schedule.size { floor_is_reached(problem, schedule, period + 1) }
+}
+
 pub proof fn level_is_under_ceiling(problem: Problem, schedule: [Quantity], period: Int) {
   require period >= 0
   claim 0 <= level_at(problem, schedule, period) <= ceiling_for(problem, period)

@@ -12,8 +12,12 @@ spec fn restates(problem: Problem, starting_level: Int, stages: [Stage]) -> Bool
     and every period, stage in stages { is_stage(problem, period, stage) }
 }
 
+spec fn are_totals(problem: Problem, totals: [Int]) -> Bool {
+  every period, total in totals { total == demand_until(problem, period) }
+}
+
 spec fn is_stage(problem: Problem, period: Int, stage: Stage) -> Bool {
-  stage.floor == demand_until(problem, period + 1)
+  stage.floor == floor_at(problem, period + 1)
     and stage.ceiling == ceiling_for(problem, period)
     and lists_offers(problem, period, stage.offers)
 }
@@ -187,7 +191,7 @@ proof fn Search.curves_bound(self, curves: [Curve], rival: [Quantity], period: I
   if period > 0 {
     last = period - 1
     @curves_bound(curves, rival, last)
-    levels.level_is_enough(@problem, rival, last)
+    levels.floor_is_reached(@problem, rival, period)
     outlay_grows(@problem, rival, 0, last)
     order_is_counted(
       @problem,
@@ -230,6 +234,7 @@ proof fn Search.beats(self, curves: [Curve], found: [Quantity], rival: [Quantity
 
   @curves_bound(curves, rival, @stages.size)
   levels.level_is_under_ceiling(@problem, rival, @stages.size)
+  prove floor_at(@problem, @stages.size) == demand_until(@problem, @stages.size)
   prove level_at(@problem, rival, @stages.size) == curves[@stages.size].start
   outlay_gives_cost(@problem, found, @stages.size)
   outlay_gives_cost(@problem, rival, @stages.size)
