@@ -148,13 +148,15 @@ const default_window = 8
 // Returns how much should arrive in each period. There has to be no shortfall.
 //
 // With a maximum batch, most of a curve's segments are for stock that would last far longer than
-// any good plan holds it. So curves are only kept exact for a window of periods ahead, and past
-// that their costs are understated. A real schedule that costs no more than the understated minimum
-// must be the cheapest. If there's none, the window was too short.
+// any good plan holds it. So a curve is only kept exact for a window of its first few segments, and
+// past that its costs are understated. A real schedule that costs no more than the understated
+// minimum must be the cheapest. If there's none, the window was too short.
+//
+// The window counts segments because they're what takes time and memory. Understated costs lead to
+// segments that an exact curve wouldn't have, so a few periods' levels can hold any number of them.
 pub fn Search.cheapest_arrivals(self, first_window: Int = default_window) -> List<Quantity> {
   require first_window >= 1
   proved require works_until(@problem, rules.fullest(@problem), @stages.size)
-    and first_window <= max_total
   claim never panics except ["deep recursion"]
   claim rules.can_meet_demand(@problem, result, result.size)
     and works_until(@problem, result, result.size)
@@ -163,7 +165,7 @@ pub fn Search.cheapest_arrivals(self, first_window: Int = default_window) -> Lis
 
   var window = first_window
   loop {
-    decreases @stages.size - window
+    decreases max_total - window
 
     curves = @cost_curves(window)
     if @retrace(curves) is some(arrivals) {
@@ -173,19 +175,20 @@ pub fn Search.cheapest_arrivals(self, first_window: Int = default_window) -> Lis
     }
 
     // So the panic can't happen.
-    prove window < @stages.size by { @curves_bound(curves, rules.fullest(@problem), @stages.size) }
-    if window >= @stages.size { panic("exact curves should always lead back to a schedule") }
+    prove window < max_total by { @curves_bound(curves, rules.fullest(@problem), @stages.size) }
+    if window >= max_total { panic("exact curves should always lead back to a schedule") }
     window *= 2
   }
 }
 
 // The curve at the start of each period, and one more for the end of the last.
 fn Search.cost_curves(self, window: Int) -> List<Curve> {
-  proved require 1 <= window <= max_total
   proved require works_until(@problem, rules.fullest(@problem), @stages.size)
   claim never panics except ["deep recursion"]
   claim result.size == @stages.size + 1 and @is_traced_by(result)
-  claim if window >= @stages.size { @is_exact(result) }
+
+  // No curve has this many segments.
+  claim if window >= max_total { @is_exact(result) }
 
   proof estimate_fits(@problem)
   var free = Curve.empty(0)
@@ -195,7 +198,7 @@ fn Search.cost_curves(self, window: Int) -> List<Curve> {
   var curves: List<Curve> = [free]
   for period, stage in @stages {
     invariant curves.size == period + 1 and @is_traced_by(curves)
-    invariant if window >= @stages.size { @is_exact(curves) }
+    invariant if window >= max_total { @is_exact(curves) }
 
     proof levels.ceilings_rise(@problem, period)
     proof levels.floor_is_reached(@problem, rules.fullest(@problem), period + 1)
@@ -206,9 +209,8 @@ fn Search.cost_curves(self, window: Int) -> List<Curve> {
     proof advance_is_bounded(@problem, period, stage, curves[period], advanced)
     proof offers_are_bounded(@problem, period, stage.offers)
     proof period_fits(@problem, period, advanced.end - 1)
-    proof if period + window < @stages.size { levels.floors_rise(@problem, period + window) }
-    if @stages.get(period + window) is some(later) and stage.best_rate() is some(rate) {
-      curve = curve.straightened_after(later.floor, rate)
+    if curve.segments.get(window) is some(beyond) and stage.best_rate() is some(rate) {
+      curve = curve.straightened_after(beyond.first - 1, rate)
     }
 
     proof next_is_bounded(@problem, period, advanced, curve)

@@ -21,13 +21,14 @@ test "the window doesn't change the answer" (seed: u64) {
 
   search = Search(problem)
   expect search.first_shortfall() is none
-  expect search.cheapest_arrivals(first_window: 1) == search.cheapest_arrivals(first_window: 30)
+  expect search.cheapest_arrivals(first_window: 1)
+    == search.cheapest_arrivals(first_window: max_total)
 }
 
-test "a distant peak needs no wider window" {
+test "a window that's too short for a distant peak is widened" {
   demand: List<Quantity> = List.filled_by(40, period => if period == 39 { 351 } else { 0 })
   search = Search(Problem { demand, order_cost: 1000, holding_cost: 1, max_batch: 10 })
-  expect search.retrace(search.cost_curves(8)) is not none
+  expect search.retrace(search.cost_curves(8)) is none
   expect search.cheapest_arrivals() == List.filled(4, 0) + [1] + List.filled(35, 10)
 }
 
@@ -50,15 +51,24 @@ test "a short window agrees with the model on small problems" {
   }
 }
 
-// Otherwise tests/agreement.tests would say nothing about the window.
+const short_window = 2
+
+// tests/agreement.tests compares the default window's answers with the model's.
+test "a short window gives the same answers on the long problems" {
+  search = Search(long_problem(u64(each(0..300))))
+  if search.first_shortfall() is not none { return }
+  expect search.cheapest_arrivals(short_window) == search.cheapest_arrivals()
+}
+
+// Otherwise that test would say nothing about the window.
 test "the long problems have curves that are straightened, and windows that are widened" {
   var straightened = 0, widened = 0
   for seed in 0..300 {
     search = Search(long_problem(u64(seed)))
     if search.first_shortfall() is not none { continue }
 
-    curves = search.cost_curves(default_window)
-    if curves != search.cost_curves(search.stages.size) { straightened += 1 }
+    curves = search.cost_curves(short_window)
+    if curves != search.cost_curves(max_total) { straightened += 1 }
     if search.retrace(curves) is none { widened += 1 }
   }
 

@@ -35,7 +35,7 @@ fn small_discounts(edit rng: random.Rng, full_price: Int) -> List<Discount> {
   discounts
 }
 
-// These are longer than the search's first window. Storage is cheap, batches are limited and a few
+// These have curves that outgrow a short window. Storage is cheap, batches are limited and a few
 // periods have a peak, so that stock is often worth holding past the window's end.
 pub fn long_problem(seed: u64) -> Problem {
   var rng = random.new(seed)

@@ -1,5 +1,5 @@
-// Ordinary plans of a year or two shouldn't take long. Each of these has a small part of its time
-// limit's worth of work, so one that runs out of time has found a slow case.
+// Ordinary plans of a year or two shouldn't take long. Each run of these tests needs a small part
+// of its time limit, so one that runs out of time has found a slow case.
 
 import lotsize { Discount, Problem, Quantity, cheapest_plan }
 
