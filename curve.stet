@@ -173,6 +173,7 @@ pub fn lower_of(a: Curve, b: Curve) -> Curve {
   claim if a.rises() and b.rises() { result.rises() }
 
   var lower = Curve.empty(a.start), in_a = 0, in_b = 0
+  lower.segments.reserve(a.segments.size + b.segments.size)
   while in_a < a.segments.size and in_b < b.segments.size {
     invariant lower.start == a.start and lower.is_under_so_far(a) and lower.is_under_so_far(b)
     invariant a.is_in_segment(lower.end, in_a) and b.is_in_segment(lower.end, in_b)
