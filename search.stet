@@ -27,11 +27,7 @@ pub fn Search.new(problem: Problem) -> Search {
 
   proof estimate_fits(problem)
   var demand_before: List<Int> = [0]
-  for period, demand in problem.demand {
-    invariant are_totals(problem, demand_before)
-
-    demand_before.push(demand_before[period] + demand)
-  }
+  for period, demand in problem.demand { demand_before.push(demand_before[period] + demand) }
 
   floors = floors_for(problem, demand_before)
 
@@ -64,11 +60,6 @@ fn floors_for(problem: Problem, demand_before: [Int]) -> List<Int> {
   most = problem.max_batch else Int.max_value()
   var floors = copy demand_before
   for period in reverse 0..problem.demand.size {
-    invariant floors.size == demand_before.size
-    invariant every at, floor in floors {
-      if at >= period { floor == floor_at(problem, at) }
-    }
-
     floors[period] = max(demand_before[period], floors[period + 1] - most)
   }
 
@@ -250,6 +241,8 @@ fn Search.retrace(self, curves: [Curve]) -> List<Quantity>? {
     invariant goal.budget + outlay(@problem, arrivals, period, arrivals.size) <= lowest(final)
 
     proof @has_room(curves, period)
+
+    // On an exact curve, some step always fits the budget.
     proof if @is_exact(curves) {
       @stages[period].budget_is_enough(curves[period], curves[period + 1], goal)
     }

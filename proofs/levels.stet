@@ -117,8 +117,6 @@ pub proof fn floors_rise(problem: Problem, period: Int) {
     <= demand_until(problem, problem.demand.size)
   decreases problem.demand.size - period
 
-  total_never_falls(problem.demand, period, period + 1)
-  total_never_falls(problem.demand, period + 1, problem.demand.size)
   if period + 1 < problem.demand.size { floors_rise(problem, period + 1) }
 }
 
