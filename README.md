@@ -54,7 +54,7 @@ A minimum batch or a discount can make a plan buy more than it uses. Nothing is 
 
 ## When there's no plan
 - `Shortfall { period, missing }` names the earliest period that must fall short, and by how many units.
-- `InvalidProblem` is `:min_batch_above_max`, `:discount_raises_price(i)` for `discounts[i]`, or `:too_large` if a cautious estimate of the costs or stock passes 10^18. The first of these that applies is given.
+- `InvalidProblem` is `:min_batch_above_max`, `:discount_raises_price(i)` for `discounts[i]`, or `:too_large` if a cautious estimate of the costs or stock passes 10^18. The first of these that applies is given. A discount raises the price if it's above `unit_price`, or above another discount whose `from` is no larger.
 
 That estimate is `units × rate + periods × order_cost`:
 - `units` is the starting stock and all the demand, plus for each period the largest of `min_batch`, any discount's `from`, and 1.
@@ -65,13 +65,13 @@ The search handles whole ranges of stock levels at once, so a demand in the bill
 
 | | 365 periods | 1,000 | 10,000 |
 |-|-|-|-|
-| No maximum batch | 1 ms | 4 ms | 20 ms |
-| A maximum batch | 7 to 40 ms | 20 to 110 ms | about 1 s |
-| A maximum batch, and free storage | 12 ms | 75 ms | 7 s |
-| A maximum batch, and an order costs as much as storing it for 125 periods | 1 s | 8 s | over 40 s |
-| The same, for 1,250 periods | 6 s | over 40 s, and 2 GB | not tried |
+| No maximum batch | 2 ms | 4 ms | 50 ms |
+| A maximum batch | 10 ms | 30 ms | under 1 s |
+| A maximum batch, and free storage | 12 ms | 75 ms | 12 s |
+| A maximum batch, and an order costs as much as storing it for 125 periods | 1 s | 15 s | over 40 s |
+| The same, for 1,250 periods | 9 s | over 40 s | not tried |
 
-The last rows are slow because a great many ways to fill the batches cost almost the same.
+The last rows are slow because a great many ways to fill the batches cost almost the same. Expect that with a maximum batch when storage is free, or when an order costs as much as storing a period's demand for about 100 periods or more. A year or two of days can then take over 10 s and a gigabyte.
 
 ## What's proved and what's tested
 The claims are on `cheapest_plan`, and are proved for every problem. rules.stet has their exact terms, and shares no code with the planner.
@@ -108,3 +108,4 @@ Only tested:
 - Which of several equally cheap schedules is returned. It's compared with planners that try every quantity in every period, on problems of up to 29 periods.
 - That `served_by` lists its draws oldest first.
 - The wording of the failures' messages.
+- That a year of ordinary demand is planned quickly, with or without peaks and batch limits.
