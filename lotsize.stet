@@ -8,6 +8,7 @@ import ./problem as problems
 import ./proofs/allocation
 import ./rules
 import ./search as searches { Search }
+import ./shelf
 
 pub type Problem = problems.Problem
 pub type Discount = problems.Discount
@@ -19,8 +20,8 @@ pub type ShelfLife = problems.ShelfLife
 pub type Plan = plans.Plan
 pub type Order = plans.Order
 pub type Period = plans.Period
-pub type Draw = plans.Draw
-pub type Source = plans.Source
+pub type Draw = shelf.Draw
+pub type Source = shelf.Source
 pub type Costs = plans.Costs
 
 pub type Shortfall = searches.Shortfall

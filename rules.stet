@@ -1,8 +1,9 @@
 // The rules that the package's claims are stated in. They're written from the user's side, call
 // nothing of the planner's, and are never compiled.
 
-import ./plan { Draw, Order, Period, Plan, Source }
+import ./plan { Order, Period, Plan }
 import ./problem { Discount, InvalidProblem, Problem, Quantity }
+import ./shelf { Draw, Source }
 
 // The lowest price that an order of this size qualifies for.
 pub spec fn best_price(full_price: Int, discounts: [Discount], quantity: Int) -> Int {
