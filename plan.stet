@@ -93,7 +93,8 @@ fn periods_for(problem: Problem, arrivals: [Quantity], orders: [Order]) -> List<
   }
 
   var shelf = Shelf(problem.shelf_life, supplies)
-  var periods = List<Period>(), opening = problem.starting_stock
+  var periods = List<Period>()
+  var opening = problem.starting_stock + problem.lots.sum(lot => lot.quantity)
   for period, demand in problem.demand {
     served_by = shelf.serve(period, demand)
     closing = opening + arrivals[period] - demand

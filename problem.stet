@@ -19,6 +19,9 @@ pub type ShelfLife = Int where it >= 1
 // An order of at least `from` units pays this price for all of its units.
 pub data Discount { from: Quantity, unit_price: Money }
 
+// Some stock on hand, which arrived this many periods before period 0.
+pub data Lot { quantity: Quantity, age: Periods }
+
 pub data Problem {
   // How many units each period needs. Periods are numbered from 0.
   demand: List<Quantity>,
@@ -50,21 +53,16 @@ pub data Problem {
 
   // How many periods before period 0 the starting stock arrived.
   starting_stock_age: Periods = 0,
+
+  // More stock that's there when period 0 opens, in any order.
+  lots: List<Lot> = [],
 }
 
-// The first period in which an order that arrives in this one can't be used, or the number of
-// periods if it lasts through them all.
+// The first period in which stock that arrives in this one is past its shelf life, or the number of
+// periods if it lasts through them all. What's on hand may have arrived before period 0.
 pub fn Problem.expiry(self, arrives: Int) -> Int {
-  require 0 <= arrives < @demand.size
-
   life = @shelf_life else return @demand.size
-  arrives + min(life, @demand.size - arrives)
-}
-
-// The same for the starting stock.
-pub fn Problem.starting_expiry(self) -> Int {
-  life = @shelf_life else return @demand.size
-  (life - @starting_stock_age).clamp(0, @demand.size)
+  Int((i128(arrives) + life).clamp(0, @demand.size))
 }
 
 // What each unit costs in an order of this size.
@@ -130,7 +128,8 @@ fn Problem.cost_bound(self) -> i128? {
 
   periods = i128(@demand.size)
   overshoot = max(@min_batch, @discounts.map(discount => discount.from).max() else 0)
-  units = @starting_stock + @demand.sum(demand => i128(demand)) + periods * max(overshoot, 1)
+  on_hand = @starting_stock + @lots.sum(lot => i128(lot.quantity))
+  units = on_hand + @demand.sum(demand => i128(demand)) + periods * max(overshoot, 1)
   fixed_share = @order_cost / max(@max_batch else Int.max_value(), 1)
   rate = max(@unit_price + periods * @holding_cost + fixed_share, 1)
   (try units.checked_mul(rate)).checked_add(periods * @order_cost)

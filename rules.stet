@@ -44,6 +44,7 @@ pub spec fn is_usable(problem: Problem, arrived: Int, period: Int) -> Bool {
 pub spec fn can_serve(problem: Problem, orders: [Order], source: Source, period: Int) -> Bool {
   match source {
     :starting_stock => is_usable(problem, -problem.starting_stock_age, period)
+    :lot(index) => problem.lots.get(index) is some(lot) and is_usable(problem, -lot.age, period)
     :order(index) => 0 <= index < orders.size and is_usable(problem, orders[index].arrives, period)
   }
 }

@@ -5,6 +5,7 @@ part proofs/bounds, proofs/search
 
 import ./curve { Curve, Line, Segment }
 import ./problem { Discount, Problem, Quantity, max_total }
+import ./shelf { supplies_of }
 import ./stage { Goal, Offer, Stage, Step }
 import ./rules
 import ./proofs/levels { ceiling_for, demand_until, first_level, floor_at, level_at, works_until }
@@ -44,8 +45,20 @@ pub fn Search.new(problem: Problem) -> Search {
     })
   }
 
-  starting_level = min(problem.starting_stock, demand_before[problem.starting_expiry()])
+  starting_level = level_on_hand(problem, demand_before)
   Search { starting_level, demand_before, stages, problem: proof_only(problem) }
+}
+
+// How much of the demand the stock on hand provides for, if what expires first is used first.
+fn level_on_hand(problem: Problem, demand_before: [Int]) -> Int {
+  var expiring: List<Int> = List.filled(demand_before.size, 0)
+  for supply in supplies_of(problem) {
+    expiring[problem.expiry(Int(supply.arrives))] += supply.quantity
+  }
+
+  var level = 0
+  for period, quantity in expiring { level = min(level + quantity, demand_before[period]) }
+  level
 }
 
 // The level that's needed at the start of each period, and at the end of the last. Ahead of a peak

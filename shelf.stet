@@ -2,8 +2,8 @@
 
 import ./problem { Problem, Quantity, ShelfLife }
 
-// An order is named by its position in Plan.orders.
-pub type Source = starting_stock | order(Int)
+// A lot is named by its position in Problem.lots, and an order by its position in Plan.orders.
+pub type Source = starting_stock | lot(Int) | order(Int)
 
 // Some units that a period takes from one source.
 pub data Draw { source: Source, quantity: Quantity }
@@ -11,10 +11,18 @@ pub data Draw { source: Source, quantity: Quantity }
 // The units that come from one source. Those on hand arrived as long before period 0 as their age.
 pub data Supply { source: Source, arrives: i128, quantity: Quantity }
 
-// All that a problem has without ordering any more.
+// All that a problem has without ordering any more, listed in the order that settles ties of age.
 pub fn supplies_of(problem: Problem) -> List<Supply> {
   arrives = -problem.starting_stock_age
-  [Supply { source: :starting_stock, arrives, quantity: problem.starting_stock }]
+  var supplies: List<Supply> = [
+    Supply { source: :starting_stock, arrives, quantity: problem.starting_stock },
+  ]
+
+  for index, lot in problem.lots {
+    supplies.push(Supply { source: :lot(index), arrives: -lot.age, quantity: lot.quantity })
+  }
+
+  supplies
 }
 
 pub type Shelf {

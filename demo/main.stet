@@ -51,6 +51,7 @@ fn print_plan(plan: Plan) {
 fn describe(draw: Draw) -> Text {
   match draw.source {
     :starting_stock => "{draw.quantity} from the starting stock"
+    :lot(index) => "{draw.quantity} from lot {index}"
     :order(index) => "{draw.quantity} from order {index}"
   }
 }

@@ -4,7 +4,7 @@ import lotsize { Problem, Shortfall, cheapest_plan }
 
 import ./audit { audit }
 import ./model { Outcome, best_by_count, best_by_trial }
-import ./samples { long_problem, small_problem }
+import ./samples { long_problem, small_problem, stocked }
 
 fn expect_outcome(problem: Problem, outcome: Outcome) {
   match outcome {
@@ -40,5 +40,20 @@ test "it agrees with the model on a fixed set of long problems" {
 
 test "it agrees with the model on generated long problems" (seed: u64) {
   problem = long_problem(seed)
+  expect_outcome(problem, best_by_count(problem))
+}
+
+test "it agrees with the model on a fixed set of stocked problems" {
+  seed = u64(each(0..1000))
+  expect_agreement(stocked(small_problem(seed), seed))
+}
+
+test "it agrees with the model on generated stocked problems" (seed: u64) {
+  expect_agreement(stocked(small_problem(seed), seed))
+}
+
+test "it agrees with the model on a fixed set of long stocked problems" {
+  seed = u64(each(0..300))
+  problem = stocked(long_problem(seed), seed, count: 6)
   expect_outcome(problem, best_by_count(problem))
 }

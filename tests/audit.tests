@@ -25,7 +25,7 @@ fn audit_orders(problem: Problem, plan: Plan) {
 fn audit_stock(problem: Problem, plan: Plan) {
   expect plan.periods.map(period => period.demand) == problem.demand
 
-  var stock = Int(problem.starting_stock)
+  var stock = problem.starting_stock + problem.lots.sum(lot => lot.quantity)
   for at, period in plan.periods {
     expect period.opening == stock
     arriving = plan.orders.filter(order => order.arrives == at)
@@ -41,10 +41,15 @@ fn audit_draws(problem: Problem, plan: Plan) {
   var lots = List<Lot>()
   arrived = -problem.starting_stock_age
   lots.push(Lot { source: :starting_stock, arrived, left: problem.starting_stock })
+  for index, lot in problem.lots {
+    lots.push(Lot { source: :lot(index), arrived: -lot.age, left: lot.quantity })
+  }
+
   for index, order in plan.orders {
     lots.push(Lot { source: :order(index), arrived: order.arrives, left: order.quantity })
   }
 
+  lots.sort_by(lot => lot.arrived)
   for at, period in plan.periods {
     expect period.served_by.sum(draw => draw.quantity) == period.demand
     for draw in period.served_by {

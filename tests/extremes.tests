@@ -1,11 +1,11 @@
 // Numbers near the limits of an Int have to give a sound plan or a refusal, and never a panic.
 
-import lotsize { Discount, InvalidProblem, Problem, Quantity, Shortfall, cheapest_plan }
+import lotsize { Discount, InvalidProblem, Lot, Problem, Quantity, Shortfall, cheapest_plan }
 import random
 
 import ./audit { audit }
 import ./refusals { first_fault, first_shortfall }
-import ./samples { uneven_problem }
+import ./samples { stocked, uneven_problem }
 
 const quintillion = 1_000_000_000_000_000_000
 
@@ -51,6 +51,13 @@ test "starting stock of the greatest age has expired from the first period" {
   expect plan.periods[0].expired == problem.starting_stock
 }
 
+test "lots count toward the limit, even if they've expired" {
+  lot = Lot { quantity: quintillion / 2, age: Int.max_value() }
+  problem = Problem { demand: [0], order_cost: 0, holding_cost: 1, shelf_life: 1, lots: [lot] }
+  expect cheapest_plan(problem).periods[0].expired == lot.quantity
+  expect cheapest_plan(Problem { ..problem, lots: [lot, lot] }) fails :too_large
+}
+
 test "the largest problem of everyday size is planned" {
   problem = Problem {
     demand: List.filled(1000, 1_000_000),
@@ -91,6 +98,11 @@ test "so is a problem whose numbers are of very different sizes" (seed: u64) {
 
 test "so is each of a fixed set of those" {
   expect_right_outcome(uneven_problem(u64(each(0..1000))))
+}
+
+test "so is each of those when it's stocked" {
+  seed = u64(each(0..1000))
+  expect_right_outcome(stocked(uneven_problem(seed), seed))
 }
 
 // Doubles the costs until they're refused, so the last plan is within a factor of 2 of the limit.

@@ -1,7 +1,7 @@
 // Two slow planners, written from SPEC.md and NOTES.md. They try every quantity in every period,
 // and share no code with the package.
 
-import lotsize { Problem }
+import lotsize { Lot, Problem }
 
 pub type Outcome = best(Schedule) | short(Int, Int)
 
@@ -13,10 +13,8 @@ type Shelf = List<Int>
 pub fn best_by_trial(problem: Problem) -> Outcome {
   // Of the schedules that leave the same shelf, only the best is worth continuing.
   var schedules = Map<Shelf, Schedule>()
-  schedules[units(problem, problem.starting_stock, -problem.starting_stock_age, 0)] = Schedule {
-    cost: 0,
-    arrivals: [],
-  }
+  on_hand = lots_of(problem).flat_map(lot => units(problem, lot.quantity, -lot.age, 0))
+  schedules[on_hand] = Schedule { cost: 0, arrivals: [] }
 
   for period, demand in problem.demand {
     var continued = Map<Shelf, Schedule>(), most_available = 0
@@ -44,6 +42,12 @@ pub fn best_by_trial(problem: Problem) -> Outcome {
   :best(schedules.values().min_by(rank) else panic("a schedule was kept in every period"))
 }
 
+// Everything on hand, oldest first.
+fn lots_of(problem: Problem) -> List<Lot> {
+  starting = Lot { quantity: problem.starting_stock, age: problem.starting_stock_age }
+  (problem.lots + [starting]).sorted_by(lot => -lot.age)
+}
+
 fn units(problem: Problem, quantity: Int, arrived: Int, now: Int) -> Shelf {
   life = problem.shelf_life else return List.filled(quantity, problem.demand.size - now)
   List.filled(quantity, min(arrived + life, problem.demand.size) - now)
@@ -53,9 +57,14 @@ fn units(problem: Problem, quantity: Int, arrived: Int, now: Int) -> Shelf {
 // that will be used in time. The rest pay at once for their storage to the end.
 pub fn best_by_count(problem: Problem) -> Outcome {
   var schedules = Map<Int, Schedule>()
-  wanted_at_first = demand_in_life(problem, -problem.starting_stock_age)
-  unwanted = max(problem.starting_stock - wanted_at_first, 0)
-  schedules[problem.starting_stock - unwanted] = Schedule {
+  var useful = 0, unwanted = 0
+  for lot in lots_of(problem) {
+    spare = max(useful + lot.quantity - demand_in_life(problem, -lot.age), 0)
+    useful += lot.quantity - spare
+    unwanted += spare
+  }
+
+  schedules[useful] = Schedule {
     cost: problem.holding_cost * unwanted * problem.demand.size,
     arrivals: [],
   }

@@ -25,6 +25,7 @@ fn is_too_large(problem: Problem) -> Bool {
   var units = i128(problem.starting_stock), room = i128(1_000_000_000_000_000_000)
   var rate =
     i128(problem.unit_price) + problem.order_cost / max(problem.max_batch else Int.max_value(), 1)
+  for lot in problem.lots { units += lot.quantity }
   for demand in problem.demand {
     units += i128(demand) + overshoot
     rate += problem.holding_cost
@@ -40,6 +41,9 @@ data Lot { arrived: Int, left: Int }
 // short along with what it lacks.
 pub fn first_shortfall(problem: Problem) -> (Int, Int)? {
   var lots: List<Lot> = [Lot { arrived: -problem.starting_stock_age, left: problem.starting_stock }]
+  for lot in problem.lots { lots.push(Lot { arrived: -lot.age, left: lot.quantity }) }
+  lots.sort_by(lot => lot.arrived)
+
   for period, demand in problem.demand {
     if period >= problem.delay {
       lots.push(Lot { arrived: period, left: problem.max_batch else Int.max_value() })

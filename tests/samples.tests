@@ -1,6 +1,6 @@
 // Draws problems from a seed.
 
-import lotsize { Discount, Problem }
+import lotsize { Discount, Lot, Problem }
 import random
 
 // The numbers are small and often 0, so that ties are common.
@@ -55,6 +55,21 @@ pub fn long_problem(seed: u64) -> Problem {
     max_batch: if rng.below(5) == 0 { none } else { max(min_batch, 2) + rng.below(10) },
     shelf_life: if rng.below(2) == 0 { none } else { 5 + rng.below(16) },
     starting_stock_age: rng.below(2) * rng.below(12),
+  }
+}
+
+// Adds up to `count` lots, of about a period's demand or a few periods'. Some are empty, and some
+// have expired.
+pub fn stocked(problem: Problem, seed: u64, count: Int = 3) -> Problem {
+  var rng = random.new(~seed)
+  most = (problem.demand.max() else 0) * (1 + rng.below(2)) + 1
+  ages = (problem.shelf_life else 3) + 2
+  Problem {
+    ..problem,
+    lots: List.filled_by(rng.below(count + 1), _ => Lot {
+      quantity: rng.below(most + 1),
+      age: rng.below(ages),
+    }),
   }
 }
 
