@@ -13,6 +13,7 @@ import ./shelf
 pub type Problem = problems.Problem
 pub type Discount = problems.Discount
 pub type Lot = problems.Lot
+pub type Delivery = problems.Delivery
 pub type Quantity = problems.Quantity
 pub type Money = problems.Money
 pub type Periods = problems.Periods

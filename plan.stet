@@ -1,4 +1,4 @@
-// Turns the quantity that arrives in each period into a full account of orders, stock and costs.
+// Turns what each period's order brings into a full account of orders, stock and costs.
 
 part proofs/plan
 
@@ -20,6 +20,8 @@ pub data Order { placed: Int, arrives: Int, quantity: Quantity, unit_price: Mone
 
 pub data Period {
   opening: Quantity,
+
+  // What this period's order and deliveries bring.
   arrivals: Quantity,
   demand: Quantity,
   closing: Quantity,
@@ -92,15 +94,16 @@ fn periods_for(problem: Problem, arrivals: [Quantity], orders: [Order]) -> List<
     })
   }
 
+  incoming = with_deliveries(problem, arrivals)
   var shelf = Shelf(problem.shelf_life, supplies)
   var periods = List<Period>()
   var opening = problem.starting_stock + problem.lots.sum(lot => lot.quantity)
   for period, demand in problem.demand {
     served_by = shelf.serve(period, demand)
-    closing = opening + arrivals[period] - demand
+    closing = opening + incoming[period] - demand
     periods.push(Period {
       opening,
-      arrivals: arrivals[period],
+      arrivals: incoming[period],
       demand,
       closing,
       expired: Int(shelf.expired),
@@ -111,6 +114,16 @@ fn periods_for(problem: Problem, arrivals: [Quantity], orders: [Order]) -> List<
   }
 
   periods
+}
+
+// All that arrives in each period, given what its order brings.
+fn with_deliveries(problem: Problem, ordered: [Quantity]) -> List<Quantity> {
+  var incoming = copy ordered
+  for delivery in problem.deliveries {
+    if delivery.arrives < incoming.size { incoming[delivery.arrives] += delivery.quantity }
+  }
+
+  incoming
 }
 
 fn costs_of(problem: Problem, orders: [Order], periods: [Period]) -> Costs {

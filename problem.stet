@@ -22,6 +22,9 @@ pub data Discount { from: Quantity, unit_price: Money }
 // Some stock on hand, which arrived this many periods before period 0.
 pub data Lot { quantity: Quantity, age: Periods }
 
+// Something that's already ordered. It can't be changed or refused, and only pays for storage.
+pub data Delivery { quantity: Quantity, arrives: Periods }
+
 pub data Problem {
   // How many units each period needs. Periods are numbered from 0.
   demand: List<Quantity>,
@@ -56,6 +59,9 @@ pub data Problem {
 
   // More stock that's there when period 0 opens, in any order.
   lots: List<Lot> = [],
+
+  // In any order. One that's due after the last period has no effect on the plan.
+  deliveries: List<Delivery> = [],
 }
 
 // The first period in which stock that arrives in this one is past its shelf life, or the number of
@@ -129,7 +135,8 @@ fn Problem.cost_bound(self) -> i128? {
   periods = i128(@demand.size)
   overshoot = max(@min_batch, @discounts.map(discount => discount.from).max() else 0)
   on_hand = @starting_stock + @lots.sum(lot => i128(lot.quantity))
-  units = on_hand + @demand.sum(demand => i128(demand)) + periods * max(overshoot, 1)
+  due = @deliveries.sum(each => if each.arrives < periods { i128(each.quantity) } else { 0 })
+  units = on_hand + due + @demand.sum(demand => i128(demand)) + periods * max(overshoot, 1)
   fixed_share = @order_cost / max(@max_batch else Int.max_value(), 1)
   rate = max(@unit_price + periods * @holding_cost + fixed_share, 1)
   (try units.checked_mul(rate)).checked_add(periods * @order_cost)

@@ -45,6 +45,8 @@ pub spec fn can_serve(problem: Problem, orders: [Order], source: Source, period:
   match source {
     :starting_stock => is_usable(problem, -problem.starting_stock_age, period)
     :lot(index) => problem.lots.get(index) is some(lot) and is_usable(problem, -lot.age, period)
+    :delivery(index) => problem.deliveries.get(index) is some(delivery)
+      and is_usable(problem, delivery.arrives, period)
     :order(index) => 0 <= index < orders.size and is_usable(problem, orders[index].arrives, period)
   }
 }

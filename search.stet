@@ -4,8 +4,8 @@
 part proofs/bounds, proofs/search
 
 import ./curve { Curve, Line, Segment }
+import ./needs { needs_of }
 import ./problem { Discount, Problem, Quantity, max_total }
-import ./shelf { supplies_of }
 import ./stage { Goal, Offer, Stage, Step }
 import ./rules
 import ./proofs/levels { ceiling_for, demand_until, first_level, floor_at, level_at, works_until }
@@ -13,13 +13,12 @@ import ./proofs/allocation
 
 // A problem, restated in levels.
 pub type Search {
-  starting_level: Int,
-  demand_before: List<Int>,
+  needed_before: List<Int>,
   stages: List<Stage>,
   pub readonly problem: ProofOnly<Problem>,
 }
-  claim rules.is_valid(@problem) and restates(@problem, @starting_level, @stages)
-  claim are_totals(@problem, @demand_before) and @demand_before.size == @stages.size + 1
+  claim rules.is_valid(@problem) and restates(@problem, @stages)
+  claim are_totals(@problem, @needed_before) and @needed_before.size == @stages.size + 1
 
 pub fn Search.new(problem: Problem) -> Search {
   proved require rules.is_valid(problem)
@@ -27,53 +26,36 @@ pub fn Search.new(problem: Problem) -> Search {
   claim result.problem == problem
 
   proof estimate_fits(problem)
-  var demand_before: List<Int> = [0]
-  for period, demand in problem.demand { demand_before.push(demand_before[period] + demand) }
+  needs = needs_of(problem)
+  floors = floors_for(problem, needs.before)
 
-  floors = floors_for(problem, demand_before)
-
-  // The oldest stock is used first, so a lot that expires before it's used up has provided for all
-  // the demand until then. A ceiling is therefore all that the search has to know of ages.
   var stages = List<Stage>()
   for period in 0..problem.demand.size {
     invariant stages.size == period and every at, stage in stages { is_stage(problem, at, stage) }
 
     stages.push(Stage {
       floor: floors[period + 1],
-      ceiling: demand_before[problem.expiry(period)],
+      ceiling: needs.ceilings[period],
       offers: offers_in(problem, period),
     })
   }
 
-  starting_level = level_on_hand(problem, demand_before)
-  Search { starting_level, demand_before, stages, problem: proof_only(problem) }
-}
-
-// How much of the demand the stock on hand provides for, if what expires first is used first.
-fn level_on_hand(problem: Problem, demand_before: [Int]) -> Int {
-  var expiring: List<Int> = List.filled(demand_before.size, 0)
-  for supply in supplies_of(problem) {
-    expiring[problem.expiry(Int(supply.arrives))] += supply.quantity
-  }
-
-  var level = 0
-  for period, quantity in expiring { level = min(level + quantity, demand_before[period]) }
-  level
+  Search { needed_before: needs.before, stages, problem: proof_only(problem) }
 }
 
 // The level that's needed at the start of each period, and at the end of the last. Ahead of a peak
-// that full batches can't keep up with, that's more than the demand so far.
-fn floors_for(problem: Problem, demand_before: [Int]) -> List<Int> {
-  proved require are_totals(problem, demand_before)
-    and demand_before.size == problem.demand.size + 1
+// that full batches can't keep up with, that's more than the need so far.
+fn floors_for(problem: Problem, needed_before: [Int]) -> List<Int> {
+  proved require are_totals(problem, needed_before)
+    and needed_before.size == problem.demand.size + 1
   claim never panics
-  claim result.size == demand_before.size
+  claim result.size == needed_before.size
   claim every period, floor in result { floor == floor_at(problem, period) }
 
   most = problem.max_batch else Int.max_value()
-  var floors = copy demand_before
+  var floors = copy needed_before
   for period in reverse 0..problem.demand.size {
-    floors[period] = max(demand_before[period], floors[period + 1] - most)
+    floors[period] = max(needed_before[period], floors[period + 1] - most)
   }
 
   floors
@@ -126,7 +108,7 @@ pub fn Search.first_shortfall(self) -> Shortfall? {
     works_until(@problem, rules.fullest(@problem), @stages.size)
   }
 
-  var level = @starting_level
+  var level = 0
   for period, stage in @stages {
     invariant level == level_at(@problem, rules.fullest(@problem), period)
 
@@ -134,7 +116,7 @@ pub fn Search.first_shortfall(self) -> Shortfall? {
     largest = stage.largest_order()
     prove largest == rules.fullest(@problem)[period]
     level += min(largest, stage.ceiling - level)
-    needed = @demand_before[period + 1]
+    needed = @needed_before[period + 1]
     if level < needed {
       proof none_does_better(@problem, period)
       proof none_comes_closer(@problem, period)
@@ -149,7 +131,7 @@ pub fn Search.first_shortfall(self) -> Shortfall? {
 
 const default_window = 8
 
-// Returns how much should arrive in each period. There has to be no shortfall.
+// Returns what each period's order should bring. There has to be no shortfall.
 //
 // With a maximum batch, most of a curve's segments are for stock that would last far longer than
 // any good plan holds it. So a curve is only kept exact for a window of its first few segments, and
@@ -196,7 +178,7 @@ fn Search.cost_curves(self, window: Int) -> List<Curve> {
 
   proof estimate_fits(@problem)
   var free = Curve.empty(0)
-  free.extend_to(@starting_level, Line { base: 0, slope: 0 })
+  free.extend_to(0, Line { base: 0, slope: 0 })
 
   proof first_is_bounded(@problem, free)
   var curves: List<Curve> = [free]

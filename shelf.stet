@@ -2,8 +2,8 @@
 
 import ./problem { Problem, Quantity, ShelfLife }
 
-// A lot is named by its position in Problem.lots, and an order by its position in Plan.orders.
-pub type Source = starting_stock | lot(Int) | order(Int)
+// Each number is a position in Problem.lots, Problem.deliveries or Plan.orders.
+pub type Source = starting_stock | lot(Int) | delivery(Int) | order(Int)
 
 // Some units that a period takes from one source.
 pub data Draw { source: Source, quantity: Quantity }
@@ -20,6 +20,14 @@ pub fn supplies_of(problem: Problem) -> List<Supply> {
 
   for index, lot in problem.lots {
     supplies.push(Supply { source: :lot(index), arrives: -lot.age, quantity: lot.quantity })
+  }
+
+  for index, delivery in problem.deliveries {
+    supplies.push(Supply {
+      source: :delivery(index),
+      arrives: delivery.arrives,
+      quantity: delivery.quantity,
+    })
   }
 
   supplies

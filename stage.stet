@@ -1,7 +1,7 @@
 // One period of the search, forward and back.
 //
-// A *level* is how much of the demand has been provided for, counting every unit since period 0. A
-// curve gives the least that it costs to get to each level or above.
+// A *level* is how much of the need (see needs.stet) the orders have provided for, counting every
+// unit since period 0. A curve gives the least that it costs to get to each level or above.
 
 part proofs/stage
 

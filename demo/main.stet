@@ -52,6 +52,7 @@ fn describe(draw: Draw) -> Text {
   match draw.source {
     :starting_stock => "{draw.quantity} from the starting stock"
     :lot(index) => "{draw.quantity} from lot {index}"
+    :delivery(index) => "{draw.quantity} from delivery {index}"
     :order(index) => "{draw.quantity} from order {index}"
   }
 }

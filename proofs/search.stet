@@ -6,9 +6,8 @@ part of search
 
 // What it means for the stages to restate a problem.
 
-spec fn restates(problem: Problem, starting_level: Int, stages: [Stage]) -> Bool {
-  starting_level == first_level(problem)
-    and stages.size == problem.demand.size
+spec fn restates(problem: Problem, stages: [Stage]) -> Bool {
+  stages.size == problem.demand.size
     and every period, stage in stages { is_stage(problem, period, stage) }
 }
 
@@ -160,7 +159,7 @@ proof fn order_is_offered(problem: Problem, period: Int, offers: [Offer], quanti
 spec fn Search.is_traced_by(self, curves: [Curve]) -> Bool {
   1 <= curves.size <= @stages.size + 1
     and curves[0].start == 0
-    and curves[0].end == @starting_level + 1
+    and curves[0].end == 1
     and (every level in 0..curves[0].end { curves[0].value(level) == 0 })
     and (every period, curve in curves { is_bounded(@problem, period, curve) })
     and every period in 1..curves.size {

@@ -3,7 +3,7 @@
 import lotsize { Problem, Shortfall, cheapest_plan }
 
 import ./audit { audit }
-import ./model { Outcome, best_by_count, best_by_trial }
+import ./model { Outcome, best_by_count, best_by_trial, delivered }
 import ./samples { long_problem, small_problem, stocked }
 
 fn expect_outcome(problem: Problem, outcome: Outcome) {
@@ -12,7 +12,9 @@ fn expect_outcome(problem: Problem, outcome: Outcome) {
       plan = cheapest_plan(problem)
       audit(problem, plan)
       expect plan.costs.total == schedule.cost
-      expect plan.periods.map(period => Int(period.arrivals)) == schedule.arrivals
+      for at, period in plan.periods {
+        expect period.arrivals == schedule.arrivals[at] + delivered(problem, at)
+      }
     }
     :short(period, missing) => expect cheapest_plan(problem) fails Shortfall { period, missing }
   }

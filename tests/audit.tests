@@ -2,7 +2,7 @@
 
 import lotsize { Plan, Problem, Source }
 
-import ./model { price }
+import ./model { delivered, price }
 
 pub fn audit(problem: Problem, plan: Plan) {
   audit_orders(problem, plan)
@@ -29,7 +29,7 @@ fn audit_stock(problem: Problem, plan: Plan) {
   for at, period in plan.periods {
     expect period.opening == stock
     arriving = plan.orders.filter(order => order.arrives == at)
-    expect period.arrivals == arriving.sum(order => order.quantity)
+    expect period.arrivals == delivered(problem, at) + arriving.sum(order => order.quantity)
     stock += period.arrivals - period.demand
     expect period.closing == stock and stock >= 0
   }
@@ -43,6 +43,10 @@ fn audit_draws(problem: Problem, plan: Plan) {
   lots.push(Lot { source: :starting_stock, arrived, left: problem.starting_stock })
   for index, lot in problem.lots {
     lots.push(Lot { source: :lot(index), arrived: -lot.age, left: lot.quantity })
+  }
+
+  for index, delivery in problem.deliveries {
+    lots.push(Lot { source: :delivery(index), arrived: delivery.arrives, left: delivery.quantity })
   }
 
   for index, order in plan.orders {

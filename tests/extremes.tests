@@ -1,6 +1,8 @@
 // Numbers near the limits of an Int have to give a sound plan or a refusal, and never a panic.
 
-import lotsize { Discount, InvalidProblem, Lot, Problem, Quantity, Shortfall, cheapest_plan }
+import lotsize {
+  Delivery, Discount, InvalidProblem, Lot, Problem, Quantity, Shortfall, cheapest_plan,
+}
 import random
 
 import ./audit { audit }
@@ -56,6 +58,15 @@ test "lots count toward the limit, even if they've expired" {
   problem = Problem { demand: [0], order_cost: 0, holding_cost: 1, shelf_life: 1, lots: [lot] }
   expect cheapest_plan(problem).periods[0].expired == lot.quantity
   expect cheapest_plan(Problem { ..problem, lots: [lot, lot] }) fails :too_large
+}
+
+test "a delivery only counts toward the limit if it's due in time" {
+  problem = Problem { demand: [1, 1], order_cost: 1, holding_cost: 1 }
+  late = Delivery { quantity: Int.max_value(), arrives: each(2, Int.max_value()) }
+  expect cheapest_plan(Problem { ..problem, deliveries: [late, late] }) == cheapest_plan(problem)
+
+  in_time = Delivery { ..late, arrives: 1 }
+  expect cheapest_plan(Problem { ..problem, deliveries: [in_time, in_time] }) fails :too_large
 }
 
 test "the largest problem of everyday size is planned" {

@@ -5,6 +5,7 @@ import lotsize { Lot, Problem }
 
 pub type Outcome = best(Schedule) | short(Int, Int)
 
+// `arrivals` is what each period's order brings.
 pub data Schedule { cost: Int, arrivals: List<Int> }
 
 // How many more periods each usable unit can be used in, counting the current one. Oldest first.
@@ -20,7 +21,7 @@ pub fn best_by_trial(problem: Problem) -> Outcome {
     var continued = Map<Shelf, Schedule>(), most_available = 0
     for shelf, schedule in schedules {
       for quantity in quantities_to_try(problem, period) {
-        stock = shelf + units(problem, quantity, period, period)
+        stock = shelf + units(problem, delivered(problem, period) + quantity, period, period)
         usable = stock.filter(life => life > 0)
         most_available = max(most_available, usable.size)
         if usable.size < demand { continue }
@@ -48,6 +49,10 @@ fn lots_of(problem: Problem) -> List<Lot> {
   (problem.lots + [starting]).sorted_by(lot => -lot.age)
 }
 
+pub fn delivered(problem: Problem, period: Int) -> Int {
+  problem.deliveries.filter(each => each.arrives == period).sum(each => each.quantity)
+}
+
 fn units(problem: Problem, quantity: Int, arrived: Int, now: Int) -> Shelf {
   life = problem.shelf_life else return List.filled(quantity, problem.demand.size - now)
   List.filled(quantity, min(arrived + life, problem.demand.size) - now)
@@ -71,11 +76,13 @@ pub fn best_by_count(problem: Problem) -> Outcome {
 
   for period, demand in problem.demand {
     wanted = demand_in_life(problem, period)
+    due = delivered(problem, period)
     choices = quantities_to_try(problem, period)
       .map(quantity => (quantity, order_charge(problem, quantity)))
 
     var continued = Map<Int, Schedule>(), most_available = 0
-    for stock, schedule in schedules {
+    for opening, schedule in schedules {
+      stock = opening + due
       for (quantity, charge) in choices {
         most_available = max(most_available, stock + quantity)
         if stock + quantity < demand { continue }

@@ -26,6 +26,10 @@ fn is_too_large(problem: Problem) -> Bool {
   var rate =
     i128(problem.unit_price) + problem.order_cost / max(problem.max_batch else Int.max_value(), 1)
   for lot in problem.lots { units += lot.quantity }
+  for delivery in problem.deliveries {
+    if delivery.arrives < problem.demand.size { units += delivery.quantity }
+  }
+
   for demand in problem.demand {
     units += i128(demand) + overshoot
     rate += problem.holding_cost
@@ -45,6 +49,10 @@ pub fn first_shortfall(problem: Problem) -> (Int, Int)? {
   lots.sort_by(lot => lot.arrived)
 
   for period, demand in problem.demand {
+    for delivery in problem.deliveries {
+      if delivery.arrives == period { lots.push(Lot { arrived: period, left: delivery.quantity }) }
+    }
+
     if period >= problem.delay {
       lots.push(Lot { arrived: period, left: problem.max_batch else Int.max_value() })
     }

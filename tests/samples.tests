@@ -1,6 +1,6 @@
 // Draws problems from a seed.
 
-import lotsize { Discount, Lot, Problem }
+import lotsize { Delivery, Discount, Lot, Problem }
 import random
 
 // The numbers are small and often 0, so that ties are common.
@@ -58,8 +58,8 @@ pub fn long_problem(seed: u64) -> Problem {
   }
 }
 
-// Adds up to `count` lots, of about a period's demand or a few periods'. Some are empty, and some
-// have expired.
+// Adds up to `count` lots and as many deliveries, each of up to a few periods' demand. Some are
+// empty, some have expired, and some are due after the last period.
 pub fn stocked(problem: Problem, seed: u64, count: Int = 3) -> Problem {
   var rng = random.new(~seed)
   most = (problem.demand.max() else 0) * (1 + rng.below(2)) + 1
@@ -69,6 +69,10 @@ pub fn stocked(problem: Problem, seed: u64, count: Int = 3) -> Problem {
     lots: List.filled_by(rng.below(count + 1), _ => Lot {
       quantity: rng.below(most + 1),
       age: rng.below(ages),
+    }),
+    deliveries: List.filled_by(rng.below(count + 1), _ => Delivery {
+      quantity: rng.below(most + 1),
+      arrives: rng.below(problem.demand.size + 2),
     }),
   }
 }
