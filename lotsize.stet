@@ -3,6 +3,7 @@
 
 pub module
 
+import ./carry
 import ./plan as plans
 import ./problem as problems
 import ./proofs/allocation
@@ -26,8 +27,11 @@ pub type Draw = shelf.Draw
 pub type Source = shelf.Source
 pub type Costs = plans.Costs
 
+pub type PassedPeriod = carry.PassedPeriod
+
 pub type Shortfall = searches.Shortfall
 pub type InvalidProblem = problems.InvalidProblem
+pub type CannotCarry = carry.CannotCarry
 
 // Returns the cheapest schedule of orders that meets every period's demand.
 pub fn cheapest_plan(problem: Problem) -> Plan fails Shortfall | InvalidProblem {
@@ -72,4 +76,15 @@ pub fn cheapest_plan(problem: Problem) -> Plan fails Shortfall | InvalidProblem 
   }
 
   plans.plan_for(problem, search.cheapest_arrivals())
+}
+
+// Returns the problem as it stands after these periods, with the rest numbered from 0. All that's
+// on hand becomes lots, oldest first, and all that's yet to arrive becomes deliveries, soonest
+// first.
+pub fn carry_forward(problem: Problem, passed: [PassedPeriod]) -> Problem
+    fails Shortfall | InvalidProblem | CannotCarry {
+  if passed.size > problem.demand.size { fail CannotCarry.too_many_periods }
+  if problem.fault() is some(fault) { fail fault }
+
+  carry.restarted(problem, passed.size, carry.shelf_after(problem, passed).supplies)
 }
