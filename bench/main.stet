@@ -1,6 +1,6 @@
 // Times the planner on long horizons. It takes the number of periods, which is 365 if left out.
 
-import lotsize { Discount, Problem, cheapest_plan }
+import lotsize { Delivery, Discount, Lot, Problem, cheapest_plan }
 import random
 
 const mean_demand = 1_000_000
@@ -43,6 +43,18 @@ fn main() {
   time("no limits", plain)
   time("discounts and a minimum", discounted)
   time("a maximum too", limited)
+  time("a lot and a delivery for each period", Problem {
+    ..limited,
+    lots: List.filled_by(periods, _ => Lot {
+      quantity: rng.below(mean_demand / 10),
+      age: rng.below(30),
+    }),
+    deliveries: List.filled_by(periods, _ => Delivery {
+      quantity: rng.below(mean_demand),
+      arrives: rng.below(periods),
+    }),
+  })
+
   time("a shelf life too", Problem { ..limited, shelf_life: 14 })
   time("a tight maximum", Problem { ..limited, max_batch: mean_demand * 13 / 10 })
   time("free storage", Problem { ..limited, holding_cost: 0 })

@@ -1,7 +1,9 @@
 // Ordinary plans of a year or two shouldn't take long. Each run of these tests needs a small part
 // of its time limit, so one that runs out of time has found a slow case.
 
-import lotsize { Discount, Problem, Quantity, cheapest_plan }
+import lotsize {
+  Delivery, Discount, Lot, PassedPeriod, Problem, Quantity, carry_forward, cheapest_plan,
+}
 
 import ./audit { audit }
 import ./samples { ordinary_problem }
@@ -54,4 +56,33 @@ test "two years of batches that are all one size are planned quickly" {
 test "a year is planned quickly, whatever its demand and batch limits" {
   problem = ordinary_problem(u64(each(0..100)))
   audit(problem, cheapest_plan(problem))
+}
+
+test "so is a year with hundreds of lots and deliveries, however much of the demand they meet" {
+  year = ordinary_problem(u64(each(0..25)))
+  most = year.demand.sum() * each(2, 20, 100, 250) / 36_500
+  problem = Problem {
+    ..year,
+    lots: List.filled_by(300, at => Lot { quantity: wobble(at, most / 10), age: wobble(at, 400) }),
+    deliveries: List.filled_by(400, at => Delivery {
+      quantity: wobble(at, most),
+      arrives: wobble(at, 378),
+    }),
+  }
+
+  audit(problem, cheapest_plan(problem))
+}
+
+test "a long history is carried forward quickly" {
+  size = 200_000
+  problem = Problem {
+    demand: List.filled(size, 1),
+    order_cost: 1,
+    holding_cost: 1,
+    shelf_life: 1,
+    deliveries: List.filled_by(size, at => Delivery { quantity: 2, arrives: size - 1 - at }),
+  }
+
+  now = carry_forward(problem, List.filled(size, PassedPeriod { used: 2, ordered: 1 }))
+  expect now.lots == List.filled_by(size, at => Lot { quantity: 1, age: size - at })
 }
