@@ -1,8 +1,14 @@
 // Works out what's left for orders to do, once the stock on hand and the deliveries have done all
 // that they can. The search then doesn't have to know of either.
 
-import ./problem { Problem }
-import ./shelf { supplies_of }
+part proofs/needs
+
+import ./problem { Problem, max_total }
+import ./proofs/counting { demand_until, limit_for, provided_at, stock_before }
+import ./proofs/levels { ceiling_for, need_until, room_in, shares_at }
+import ./proofs/supplies as supply_lists
+import ./rules
+import ./shelf { Supply, supplies_of }
 
 pub data Needs {
   // The fewest units that orders must bring before each period, and by the end of the last.
@@ -16,37 +22,103 @@ pub data Needs {
 // The oldest stock is used first, so a supply that expires before it's used up has provided for all
 // the demand until then. A limit on how much is provided for is therefore all that ages come to.
 pub fn needs_of(problem: Problem) -> Needs {
+  proved require rules.is_valid(problem)
+  claim never panics
+  claim result.before.size == problem.demand.size + 1
+    and result.ceilings.size == problem.demand.size
+  claim every period, need in result.before { need == need_until(problem, period) }
+  claim every period, ceiling in result.ceilings { ceiling == ceiling_for(problem, period) }
+
+  proof units_fit(problem)
   size = problem.demand.size
   var demand_before: List<Int> = [0]
   for period, demand in problem.demand { demand_before.push(demand_before[period] + demand) }
 
-  // Older stock is grouped by the period when it expires, and the rest by when it arrives.
-  var expiring: List<Int> = List.filled(size + 1, 0), arriving: List<Int> = List.filled(size, 0)
-  for supply in supplies_of(problem) {
-    arrives = Int(supply.arrives)
-    if arrives < 0 {
-      expiring[problem.expiry(arrives)] += supply.quantity
-    } else if arrives < size {
-      arriving[arrives] += supply.quantity
-    }
-  }
-
-  // How much of the demand those have provided for, if each order is as late and small as can be.
-  var covered = 0
-  for period, quantity in expiring { covered = min(covered + quantity, demand_before[period]) }
-
+  // How much of the demand the supplies provide for, if each order is as late and small as can be.
+  supplies = supplies_of(problem)
+  var covered = covered_by_older(problem, supplies, demand_before)
   var before: List<Int> = [0], ceilings = List<Int>()
-  for period, quantity in arriving {
+  for period, quantity in arrivals_of(problem, supplies) {
+    invariant covered == shares_at(problem, period).covered
+    invariant before.size == period + 1
+      and every at, need in before { need == need_until(problem, at) }
+    invariant ceilings.size == period
+      and every at, room in ceilings { room == room_in(problem, at) }
+
+    proof levels.shares_fit(problem, period)
+    proof counting.limits_rise(problem, period)
     limit = demand_before[problem.expiry(period)]
+    prove limit == limit_for(problem, period)
     covered = min(covered + quantity, limit - before[period])
     before.push(max(before[period], demand_before[period + 1] - covered))
     ceilings.push(limit - covered)
   }
 
   // A delivery can lower the ceiling, and then it's no use to go above that beforehand.
-  for period in reverse 1..size {
-    ceilings[period - 1] = min(ceilings[period - 1], ceilings[period])
+  for period in reverse 0..size {
+    invariant ceilings.size == size and every at, ceiling in ceilings {
+      ceiling == if at < period { room_in(problem, at) } else { ceiling_for(problem, at) }
+    }
+
+    if period + 1 < size {
+      ceilings[period] = min(ceilings[period], ceilings[period + 1])
+    }
   }
 
   Needs { before, ceilings }
+}
+
+// How much of the demand is provided for by what arrived before period 0.
+fn covered_by_older(problem: Problem, supplies: [Supply], demand_before: [Int]) -> Int {
+  proved require rules.is_valid(problem) and supplies == rules.known_supplies(problem)
+  proved require demand_before.size == problem.demand.size + 1
+    and every period, total in demand_before { total == demand_until(problem, period) }
+  claim never panics
+  claim result == provided_at(problem, [], 0)
+
+  proof units_fit(problem)
+  var expiring: List<Int> = List.filled(demand_before.size, 0)
+  for at, supply in supplies {
+    invariant expiring.size == demand_before.size and every period, quantity in expiring {
+      quantity == expiring_in(problem, supplies[..at], period)
+    }
+
+    proof groups_fit(problem, supplies, at + 1, expiry_of(problem, supply.arrives))
+    if supply.arrives < 0 {
+      expiring[problem.expiry(Int(supply.arrives))] += supply.quantity
+    }
+  }
+
+  var covered = 0
+  for period, quantity in expiring {
+    invariant covered == provided_at(problem, [], group_start(problem, period))
+    invariant 0 <= covered <= demand_until(problem, period)
+
+    proof groups_fit(problem, supplies, supplies.size, period)
+    proof group_adds_up(problem, period)
+    covered = min(covered + quantity, demand_before[period])
+  }
+
+  covered
+}
+
+// What the supplies bring in each period. Stock of age 0 counts as arriving in period 0.
+fn arrivals_of(problem: Problem, supplies: [Supply]) -> List<Int> {
+  proved require rules.units_before(supplies, problem.demand.size) <= max_total
+  claim never panics
+  claim result.size == problem.demand.size
+  claim every period, quantity in result { quantity == rules.units_in(supplies, period) }
+  claim every quantity in result { 0 <= quantity <= max_total }
+
+  var arrivals: List<Int> = List.filled(problem.demand.size, 0)
+  for at, supply in supplies {
+    invariant arrivals.size == problem.demand.size and every period, quantity in arrivals {
+      quantity == rules.units_in(supplies[..at], period) and 0 <= quantity <= max_total
+    }
+
+    proof groups_fit(problem, supplies, at + 1, supply.arrives)
+    if 0 <= supply.arrives < arrivals.size { arrivals[Int(supply.arrives)] += supply.quantity }
+  }
+
+  arrivals
 }

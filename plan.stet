@@ -3,7 +3,7 @@
 part proofs/plan
 
 import ./problem { Money, Problem, Quantity, max_total }
-import ./proofs/levels { works_until }
+import ./proofs/counting { works_until }
 import ./rules
 import ./shelf { Draw, Shelf, Supply, supplies_of }
 
@@ -40,14 +40,14 @@ pub fn plan_for(problem: Problem, arrivals: [Quantity]) -> Plan {
   require arrivals.size == problem.demand.size
   proved require works_until(problem, arrivals, arrivals.size)
   proved require rules.is_valid(problem)
-    and problem.starting_stock + arrivals.sum() <= rules.cautious_units(problem)
+    and rules.known_units(problem) + arrivals.sum() <= rules.cautious_units(problem)
   claim never panics
   claim rules.stock_balances(problem, result) and rules.costs_add_up(problem, result)
   claim rules.serves_fresh(problem, result.orders, result.periods)
   claim rules.uses_nothing_twice(problem, result.orders, result.periods)
   claim rules.uses_oldest_first(problem, result.orders, result.periods)
   claim rules.reports_expired(problem, result.orders, result.periods)
-  claim every at, period in result.periods { period.arrivals == arrivals[at] }
+  claim every at, quantity in arrivals { quantity == rules.arriving(result.orders, at) }
   claim result.costs.total == rules.cost_of(problem, arrivals)
   claim rules.orders_are_allowed(problem, result.orders)
 
@@ -77,7 +77,7 @@ fn orders_for(problem: Problem, arrivals: [Quantity]) -> List<Order> {
 fn periods_for(problem: Problem, arrivals: [Quantity], orders: [Order]) -> List<Period> {
   proved require works_until(problem, arrivals, arrivals.size)
   proved require are_orders_for(problem, arrivals, orders)
-  proved require problem.starting_stock + arrivals.sum() <= max_total
+  proved require rules.known_units(problem) + arrivals.sum() <= max_total
   claim never panics
   claim result.size == problem.demand.size and follows(problem, arrivals, result)
   claim rules.serves_fresh(problem, orders, result)

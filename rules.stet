@@ -2,8 +2,8 @@
 // nothing of the planner's, and are never compiled.
 
 import ./plan { Order, Period, Plan }
-import ./problem { Discount, InvalidProblem, Problem, Quantity }
-import ./shelf { Draw, Source }
+import ./problem { Delivery, Discount, InvalidProblem, Lot, Problem, Quantity }
+import ./shelf { Draw, Source, Supply }
 
 // The lowest price that an order of this size qualifies for.
 pub spec fn best_price(full_price: Int, discounts: [Discount], quantity: Int) -> Int {
@@ -20,12 +20,65 @@ pub spec fn best_price(full_price: Int, discounts: [Discount], quantity: Int) ->
   if last.from <= quantity { min(others, last.unit_price) } else { others }
 }
 
+// What there is without ordering any more: the starting stock, the lots and the deliveries.
+pub spec fn known_supplies(problem: Problem) -> [Supply] {
+  arrives = -problem.starting_stock_age
+  [Supply { source: :starting_stock, arrives, quantity: problem.starting_stock }]
+    + lot_supplies(problem.lots)
+    + delivery_supplies(problem.deliveries)
+}
+
+pub spec fn all_supplies(problem: Problem, orders: [Order]) -> [Supply] {
+  known_supplies(problem) + order_supplies(orders)
+}
+
+pub spec fn lot_supplies(lots: [Lot]) -> [Supply] {
+  range_list(0, lots.size)
+    .map(at => Supply { source: :lot(at), arrives: -lots[at].age, quantity: lots[at].quantity })
+}
+
+pub spec fn delivery_supplies(due: [Delivery]) -> [Supply] {
+  range_list(0, due.size).map(at => Supply {
+    source: :delivery(at),
+    arrives: due[at].arrives,
+    quantity: due[at].quantity,
+  })
+}
+
+pub spec fn order_supplies(orders: [Order]) -> [Supply] {
+  range_list(0, orders.size).map(at => Supply {
+    source: :order(at),
+    arrives: orders[at].arrives,
+    quantity: orders[at].quantity,
+  })
+}
+
+pub spec fn units_in(supplies: [Supply], period: Int) -> Int {
+  supplies.sum(supply => if supply.arrives == period { supply.quantity } else { 0 })
+}
+
+pub spec fn units_before(supplies: [Supply], period: Int) -> Int {
+  supplies.sum(supply => if supply.arrives < period { supply.quantity } else { 0 })
+}
+
+pub spec fn on_hand(problem: Problem) -> Int {
+  problem.starting_stock + problem.lots.sum(lot => lot.quantity)
+}
+
+pub spec fn delivered_in(deliveries: [Delivery], period: Int) -> Int {
+  deliveries.sum(each => if each.arrives == period { each.quantity } else { 0 })
+}
+
+pub spec fn delivered_before(deliveries: [Delivery], period: Int) -> Int {
+  deliveries.sum(each => if each.arrives < period { each.quantity } else { 0 })
+}
+
 // Each period opens with the last one's closing stock, and closes with that plus what its orders
-// bring, less its demand.
+// and deliveries bring, less its demand.
 pub spec fn stock_balances(problem: Problem, plan: Plan) -> Bool {
   plan.periods.size == problem.demand.size and every at, period in plan.periods {
-    period.opening == (if at == 0 { problem.starting_stock } else { plan.periods[at - 1].closing })
-      and period.arrivals == arriving(plan.orders, at)
+    period.opening == (if at == 0 { on_hand(problem) } else { plan.periods[at - 1].closing })
+      and period.arrivals == arriving(plan.orders, at) + delivered_in(problem.deliveries, at)
       and period.demand == problem.demand[at]
       and period.closing == period.opening + period.arrivals - period.demand
       and period.closing >= 0
@@ -42,12 +95,8 @@ pub spec fn is_usable(problem: Problem, arrived: Int, period: Int) -> Bool {
 }
 
 pub spec fn can_serve(problem: Problem, orders: [Order], source: Source, period: Int) -> Bool {
-  match source {
-    :starting_stock => is_usable(problem, -problem.starting_stock_age, period)
-    :lot(index) => problem.lots.get(index) is some(lot) and is_usable(problem, -lot.age, period)
-    :delivery(index) => problem.deliveries.get(index) is some(delivery)
-      and is_usable(problem, delivery.arrives, period)
-    :order(index) => 0 <= index < orders.size and is_usable(problem, orders[index].arrives, period)
+  any supply in all_supplies(problem, orders) {
+    supply.source == source and is_usable(problem, supply.arrives, period)
   }
 }
 
@@ -69,8 +118,7 @@ pub spec fn used(periods: [Period], source: Source) -> Int {
 
 // No source gives more than it had.
 pub spec fn uses_nothing_twice(problem: Problem, orders: [Order], periods: [Period]) -> Bool {
-  used(periods, :starting_stock) <= problem.starting_stock
-    and every index, order in orders { used(periods, :order(index)) <= order.quantity }
+  every supply in all_supplies(problem, orders) { used(periods, supply.source) <= supply.quantity }
 }
 
 pub spec fn has_expired(problem: Problem, arrived: Int, period: Int) -> Bool {
@@ -79,20 +127,13 @@ pub spec fn has_expired(problem: Problem, arrived: Int, period: Int) -> Bool {
 
 // What these periods left unused of the stock that's past its shelf life in the next one.
 pub spec fn expired_after(problem: Problem, orders: [Order], periods: [Period]) -> Int {
-  starting = problem.starting_stock - used(periods, :starting_stock)
-  (if has_expired(problem, -problem.starting_stock_age, periods.size) { starting } else { 0 })
-    + range_list(0, orders.size).sum(index => expired_of_order(problem, orders, periods, index))
+  all_supplies(problem, orders).sum(supply => {
+    if has_expired(problem, supply.arrives, periods.size) { unused(periods, supply) } else { 0 }
+  })
 }
 
-pub spec fn expired_of_order(
-  problem: Problem,
-  orders: [Order],
-  periods: [Period],
-  index: Int,
-) -> Int {
-  order = orders.get(index) else return 0
-  if not has_expired(problem, order.arrives, periods.size) { return 0 }
-  order.quantity - used(periods, :order(index))
+pub spec fn unused(periods: [Period], supply: Supply) -> Int {
+  supply.quantity - used(periods, supply.source)
 }
 
 // Each period reports all the stock that has expired, and never more than it holds.
@@ -103,14 +144,26 @@ pub spec fn reports_expired(problem: Problem, orders: [Order], periods: [Period]
   }
 }
 
-// A period only draws on an order if it leaves nothing of the older stock that it could use.
+// Of equally old stock, the source with the lower rank goes first.
+pub spec fn rank(source: Source) -> (Int, Int) {
+  match source {
+    :starting_stock => (0, 0)
+    :lot(index) => (1, index)
+    :delivery(index) => (2, index)
+    :order(index) => (3, index)
+  }
+}
+
+pub spec fn goes_before(one: Supply, other: Supply) -> Bool {
+  one.arrives < other.arrives
+    or (one.arrives == other.arrives and rank(one.source) < rank(other.source))
+}
+
+// A period only draws on a supply if it leaves nothing usable of those that go before it.
 pub spec fn uses_oldest_first(problem: Problem, orders: [Order], periods: [Period]) -> Bool {
   every at, period in periods {
     every draw in period.served_by {
-      draw.quantity > 0
-        and if draw.source is :order(index) {
-          leaves_none_before(problem, orders, periods[..at + 1], index)
-        }
+      draw.quantity > 0 and leaves_none_before(problem, orders, periods[..at + 1], draw.source)
     }
   }
 }
@@ -119,17 +172,16 @@ pub spec fn leaves_none_before(
   problem: Problem,
   orders: [Order],
   periods: [Period],
-  index: Int,
+  source: Source,
 ) -> Bool {
-  period = periods.size - 1
-  (used(periods, :starting_stock) == problem.starting_stock
-      or has_expired(problem, -problem.starting_stock_age, period))
-    and every older, order in orders {
-      if older < index {
-        used(periods, :order(older)) == order.quantity
-          or has_expired(problem, order.arrives, period)
+  supplies = all_supplies(problem, orders)
+  every supply in supplies {
+    every older in supplies {
+      if supply.source == source and goes_before(older, supply) {
+        unused(periods, older) == 0 or has_expired(problem, older.arrives, periods.size - 1)
       }
     }
+  }
 }
 
 // Each order has its right price, and the breakdown is what the orders and the stock add up to.
@@ -144,7 +196,7 @@ pub spec fn costs_add_up(problem: Problem, plan: Plan) -> Bool {
     and costs.total == costs.ordering + costs.purchase + costs.holding
 }
 
-// These are about a *schedule*, which is any list of how much arrives in each period.
+// These are about a *schedule*, which is any list of how much each period's order brings.
 
 // Whether an order could bring this much in this period. 0 stands for no order.
 pub spec fn can_arrive(problem: Problem, period: Int, quantity: Int) -> Bool {
@@ -163,25 +215,21 @@ pub spec fn total_before(quantities: [Quantity], period: Int) -> Int {
   quantities[..max(0, min(period, quantities.size))].sum()
 }
 
-// Some units that a period takes from a *lot*. A lot is named by the period in which it arrives,
-// apart from the starting stock.
-pub spec data Use { lot: Int, period: Int, quantity: Int }
+// Some units that a period takes from all the stock that arrived in one period.
+pub spec data Use { arrived: Int, period: Int, quantity: Int }
 
-pub const starting_lot = -1
+// No age is larger than an Int.
+pub const earliest_arrival = -Int.max_value()
 
 // Any way to share out a schedule's stock among the periods, whether or not the oldest goes first.
 pub spec data Allocation { uses: List<Use> }
 
-pub spec fn arrival_of(problem: Problem, lot: Int) -> Int {
-  if lot == starting_lot { -problem.starting_stock_age } else { lot }
+pub spec fn stock_from(problem: Problem, schedule: [Quantity], arrived: Int) -> Int {
+  units_in(known_supplies(problem), arrived) + (schedule.get(arrived) else 0)
 }
 
-pub spec fn size_of(problem: Problem, schedule: [Quantity], lot: Int) -> Int {
-  if lot == starting_lot { problem.starting_stock } else { schedule.get(lot) else 0 }
-}
-
-pub spec fn taken_from(uses: [Use], lot: Int) -> Int {
-  uses.sum(use => if use.lot == lot { use.quantity } else { 0 })
+pub spec fn taken_from(uses: [Use], arrived: Int) -> Int {
+  uses.sum(use => if use.arrived == arrived { use.quantity } else { 0 })
 }
 
 pub spec fn given_to(uses: [Use], period: Int) -> Int {
@@ -190,8 +238,8 @@ pub spec fn given_to(uses: [Use], period: Int) -> Int {
 
 pub spec fn is_fresh(problem: Problem, use: Use) -> Bool {
   use.quantity > 0
-    and starting_lot <= use.lot < problem.demand.size
-    and is_usable(problem, arrival_of(problem, use.lot), use.period)
+    and earliest_arrival <= use.arrived < problem.demand.size
+    and is_usable(problem, use.arrived, use.period)
 }
 
 // The schedule can be ordered, only fresh stock is used, no unit is used twice, and each period
@@ -199,8 +247,8 @@ pub spec fn is_fresh(problem: Problem, use: Use) -> Bool {
 pub spec fn meets_demand(problem: Problem, schedule: [Quantity], uses: [Use], until: Int) -> Bool {
   can_be_ordered(problem, schedule)
     and (every use in uses { is_fresh(problem, use) })
-    and (every lot in starting_lot..schedule.size {
-      taken_from(uses, lot) <= size_of(problem, schedule, lot)
+    and (every arrived in earliest_arrival..schedule.size {
+      taken_from(uses, arrived) <= stock_from(problem, schedule, arrived)
     })
     and every period, demand in problem.demand {
       if period < until { given_to(uses, period) == demand }
@@ -218,7 +266,8 @@ pub spec fn order_charge(problem: Problem, quantity: Int) -> Int {
 }
 
 pub spec fn closing_stock(problem: Problem, schedule: [Quantity], period: Int) -> Int {
-  problem.starting_stock
+  on_hand(problem)
+    + delivered_before(problem.deliveries, period + 1)
     + total_before(schedule, period + 1)
     - total_before(problem.demand, period + 1)
 }
@@ -237,9 +286,11 @@ pub spec fn cannot_be_beaten(problem: Problem, cost: Int) -> Bool {
 
 // The plan is itself one of those schedules, at the cost that it shows.
 pub spec fn is_among_rivals(problem: Problem, plan: Plan) -> Bool {
-  schedule = plan.periods.map(period => period.arrivals)
-  can_meet_demand(problem, schedule, problem.demand.size)
-    and plan.costs.total == cost_of(problem, schedule)
+  any schedule: List<Quantity> {
+    (every period, quantity in schedule { quantity == arriving(plan.orders, period) })
+      and can_meet_demand(problem, schedule, problem.demand.size)
+      and plan.costs.total == cost_of(problem, schedule)
+  }
 }
 
 pub spec fn has_a_schedule(problem: Problem) -> Bool {
@@ -336,7 +387,12 @@ pub spec fn cautious_total(problem: Problem) -> Int {
 }
 
 pub spec fn cautious_units(problem: Problem) -> Int {
-  problem.starting_stock + problem.demand.sum() + problem.demand.size * overshoot(problem)
+  known_units(problem) + problem.demand.sum() + problem.demand.size * overshoot(problem)
+}
+
+// What's on hand, or is due by the last period.
+pub spec fn known_units(problem: Problem) -> Int {
+  on_hand(problem) + delivered_before(problem.deliveries, problem.demand.size)
 }
 
 // The most that a minimum batch or a discount could call for.
@@ -363,6 +419,7 @@ pub spec fn is_everyday_size(problem: Problem) -> Bool {
     and (every demand in problem.demand { demand <= 1_000_000 })
     and (every discount in problem.discounts { discount.from <= 1_000_000 })
     and max(problem.starting_stock, problem.min_batch) <= 1_000_000
+    and known_units(problem) - problem.starting_stock <= 1_000_000_000
     and max(problem.unit_price, problem.order_cost) <= 100_000_000
     and problem.holding_cost <= 100_000
 }

@@ -8,7 +8,8 @@ import ./needs { needs_of }
 import ./problem { Discount, Problem, Quantity, max_total }
 import ./stage { Goal, Offer, Stage, Step }
 import ./rules
-import ./proofs/levels { ceiling_for, demand_until, first_level, floor_at, level_at, works_until }
+import ./proofs/counting { demand_until, provided_at, works_until }
+import ./proofs/levels { all_need, ceiling_for, floor_at, level_at, need_until }
 import ./proofs/allocation
 
 // A problem, restated in levels.
@@ -118,6 +119,7 @@ pub fn Search.first_shortfall(self) -> Shortfall? {
     level += min(largest, stage.ceiling - level)
     needed = @needed_before[period + 1]
     if level < needed {
+      proof levels.level_follows(@problem, rules.fullest(@problem), period)
       proof none_does_better(@problem, period)
       proof none_comes_closer(@problem, period)
       return Shortfall { period, missing: needed - level }
@@ -146,7 +148,7 @@ pub fn Search.cheapest_arrivals(self, first_window: Int = default_window) -> Lis
   claim never panics except ["deep recursion"]
   claim rules.can_meet_demand(@problem, result, result.size)
     and works_until(@problem, result, result.size)
-  claim @problem.starting_stock + result.sum() <= rules.cautious_units(@problem)
+  claim rules.known_units(@problem) + result.sum() <= rules.cautious_units(@problem)
   claim rules.cannot_be_beaten(@problem, rules.cost_of(@problem, result))
 
   var window = first_window
@@ -177,9 +179,7 @@ fn Search.cost_curves(self, window: Int) -> List<Curve> {
   claim if window >= max_total { @is_exact(result) }
 
   proof estimate_fits(@problem)
-  var free = Curve.empty(0)
-  free.extend_to(0, Line { base: 0, slope: 0 })
-
+  free = first_curve()
   proof first_is_bounded(@problem, free)
   var curves: List<Curve> = [free]
   for period, stage in @stages {
@@ -206,13 +206,23 @@ fn Search.cost_curves(self, window: Int) -> List<Curve> {
   curves
 }
 
+// Before any order there's only level 0, which costs nothing.
+fn first_curve() -> Curve {
+  claim never panics
+  claim result.start == 0 and result.end == 1 and result.line_at(0) == Line { base: 0, slope: 0 }
+
+  var curve = Curve.empty(0)
+  curve.extend_to(0, Line { base: 0, slope: 0 })
+  curve
+}
+
 // Goes back through the periods to find a schedule that costs no more than the last curve says.
 fn Search.retrace(self, curves: [Curve]) -> List<Quantity>? {
   proved require curves.size == @stages.size + 1 and @is_traced_by(curves)
   claim never panics
   claim if result is some(found) {
     works_until(@problem, found, found.size)
-      and @problem.starting_stock + found.sum() <= rules.cautious_units(@problem)
+      and rules.known_units(@problem) + found.sum() <= rules.cautious_units(@problem)
       and outlay(@problem, found, 0, found.size) <= lowest(curves[@stages.size])
   }
 
@@ -230,7 +240,7 @@ fn Search.retrace(self, curves: [Curve]) -> List<Quantity>? {
     invariant curves[period].reaches(goal.level, goal.budget) and goal.budget <= max_total
 
     invariant goal.level + arrivals.sum()
-      <= all_demand(@problem) + (@stages.size - period) * rules.overshoot(@problem)
+      <= all_need(@problem) + (@stages.size - period) * rules.overshoot(@problem)
 
     // The budget is what the later orders have left of the least cost.
     invariant goal.budget + outlay(@problem, arrivals, period, arrivals.size) <= lowest(final)
@@ -252,5 +262,7 @@ fn Search.retrace(self, curves: [Curve]) -> List<Quantity>? {
   }
 
   proof levels.climbing_works(@problem, arrivals, goals, arrivals.size)
+  proof estimate_fits(@problem)
+  prove goal.level == 0 and all_need(@problem) <= @problem.demand.sum()
   arrivals
 }

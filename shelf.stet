@@ -1,6 +1,7 @@
 // The stock that's on hand or on its way, and the order in which it's used.
 
 import ./problem { Problem, Quantity, ShelfLife }
+import ./rules
 
 // Each number is a position in Problem.lots, Problem.deliveries or Plan.orders.
 pub type Source = starting_stock | lot(Int) | delivery(Int) | order(Int)
@@ -13,6 +14,9 @@ pub data Supply { source: Source, arrives: i128, quantity: Quantity }
 
 // All that a problem has without ordering any more, listed in the order that settles ties of age.
 pub fn supplies_of(problem: Problem) -> List<Supply> {
+  claim never panics
+  claim result == rules.known_supplies(problem)
+
   arrives = -problem.starting_stock_age
   var supplies: List<Supply> = [
     Supply { source: :starting_stock, arrives, quantity: problem.starting_stock },

@@ -39,6 +39,11 @@ pub fn Stage.largest_order(self) -> Int {
 
 // The least that a unit can cost, with its share of the fixed charge, rounded down.
 pub fn Stage.best_rate(self) -> Rate? {
+  proved require every offer in @offers {
+    offer.fixed >= 0 and offer.rate + offer.fixed / offer.most <= max_total
+  }
+
+  claim never panics
   claim if result is some(rate) {
     (every offer in @offers { rate <= offer.rate + offer.fixed / offer.most })
       and any offer in @offers { rate == offer.rate + offer.fixed / offer.most }

@@ -18,7 +18,7 @@ spec fn least_rate(problem: Problem, period: Int) -> Int {
 }
 
 spec fn least_cost(problem: Problem, period: Int, level: Int) -> Int {
-  least_rate(problem, period) * level - rules.cautious_rate(problem) * problem.starting_stock
+  least_rate(problem, period) * level
 }
 
 spec fn most_cost(problem: Problem, period: Int, level: Int) -> Int {
@@ -147,7 +147,7 @@ proof fn next_is_bounded(problem: Problem, period: Int, after: Curve, kept: Curv
 }
 
 proof fn first_is_bounded(problem: Problem, curve: Curve) {
-  require curve.start == 0 and curve.end <= problem.starting_stock + 1
+  require curve.start == 0 and curve.end == 1
   require every level in 0..curve.end { curve.line_at(level) == Line { base: 0, slope: 0 } }
   claim is_bounded(problem, 0, curve)
 
@@ -156,26 +156,27 @@ proof fn first_is_bounded(problem: Problem, curve: Curve) {
 
 // The estimate is at most max_total, and so are all of those.
 
-spec fn all_demand(problem: Problem) -> Int { demand_until(problem, problem.demand.size) }
-
 proof fn estimate_fits(problem: Problem) {
   require rules.is_valid(problem)
 
   spec rate = rules.cautious_rate(problem)
-  claim 0 <= all_demand(problem) <= rules.cautious_units(problem) <= max_total
-  claim most_cost(problem, problem.demand.size, all_demand(problem)) + rate * problem.starting_stock
-    <= max_total
+  claim 0 <= all_need(problem) <= problem.demand.sum() <= rules.cautious_units(problem) <= max_total
+  claim most_cost(problem, problem.demand.size, all_need(problem)) <= max_total
   claim if problem.demand.size > 0 {
     rate <= rate * rules.overshoot(problem) <= max_total
       and rules.overshoot(problem) <= max_total
       and problem.order_cost <= max_total
   }
+
+  levels.shares_fit(problem, problem.demand.size)
+  counting.limits_rise(problem, problem.demand.size)
+  prove rules.known_units(problem) >= 0
 }
 
 proof fn level_fits(problem: Problem, period: Int, level: Int) {
   require rules.is_valid(problem)
     and 0 <= period <= problem.demand.size
-    and 0 <= level <= all_demand(problem)
+    and 0 <= level <= all_need(problem)
   claim level <= max_total and rules.cautious_rate(problem) * level <= max_total
   claim -max_total <= least_cost(problem, period, level)
     and most_cost(problem, period, level) <= max_total
@@ -184,15 +185,15 @@ proof fn level_fits(problem: Problem, period: Int, level: Int) {
 }
 
 proof fn period_fits(problem: Problem, period: Int, level: Int) {
-  require rules.is_valid(problem)
-  claim 0 <= demand_until(problem, period + 1) <= all_demand(problem) <= max_total
-  claim 0 <= ceiling_for(problem, period) <= all_demand(problem)
-  claim if 0 <= period < problem.demand.size and level <= ceiling_for(problem, period) {
+  require rules.is_valid(problem) and 0 <= period < problem.demand.size
+  claim 0 <= ceiling_for(problem, period) <= all_need(problem) <= max_total
+  claim if level <= ceiling_for(problem, period) {
     least_rate(problem, period) * level <= max_total
   }
 
   estimate_fits(problem)
-  if 0 <= period < problem.demand.size { least_rate_falls(problem, period) }
+  levels.ceilings_rise(problem, period)
+  least_rate_falls(problem, period)
 }
 
 proof fn Search.curve_fits(self, curves: [Curve], period: Int) {
@@ -202,8 +203,8 @@ proof fn Search.curve_fits(self, curves: [Curve], period: Int) {
   claim curve.fits()
     and every level in curve.start..curve.end { -max_total <= curve.value(level) <= max_total }
 
-  period_fits(@problem, period - 1, 0)
-  period_fits(@problem, -@problem.starting_stock_age, 0)
+  estimate_fits(@problem)
+  if period > 0 { period_fits(@problem, period - 1, 0) }
   prove every level in curve.start..curve.end {
     curve.line_at(level).fits(level) and -max_total <= curve.value(level) <= max_total
   } by {

@@ -1,122 +1,175 @@
-// The level that a schedule reaches in each period, and how that tells whether it meets the demand.
+// The level that a schedule's orders reach in each period, and why it meets the demand just when
+// each level meets the need.
 
 import ../problem { Problem, Quantity }
 import ../rules
+import ./counting { demand_until, limit_for, provided_at, works_until }
 
-// All the stock that's usable in at least one of the periods from first to last.
-pub spec fn supply_for(problem: Problem, schedule: [Quantity], first: Int, last: Int) -> Int {
-  is_fresh = rules.is_usable(problem, -problem.starting_stock_age, first)
-  earliest = if problem.shelf_life is some(life) { first - life + 1 } else { 0 }
-  (if is_fresh { problem.starting_stock } else { 0 })
-    + rules.total_before(schedule, last + 1)
-    - rules.total_before(schedule, earliest)
+// How much of the demand is provided for by the known supplies, and how much by orders, if each
+// order is as late and small as can be.
+pub spec data Shares { covered: Int, needed: Int }
+
+pub spec fn shares_at(problem: Problem, period: Int) -> Shares {
+  claim result.needed >= 0
+
+  if period <= 0 {
+    return Shares { covered: provided_at(problem, [], 0), needed: 0 }
+  }
+
+  last = shares_at(problem, period - 1)
+  arriving = rules.units_in(rules.known_supplies(problem), period - 1)
+  covered = min(last.covered + arriving, limit_for(problem, period - 1) - last.needed)
+  Shares { covered, needed: max(last.needed, demand_until(problem, period) - covered) }
 }
 
-pub spec fn covers(problem: Problem, schedule: [Quantity], first: Int, last: Int) -> Bool {
-  rules.total_before(problem.demand, last + 1) - rules.total_before(problem.demand, first)
-    <= supply_for(problem, schedule, first, last)
-}
+pub spec fn need_until(problem: Problem, period: Int) -> Int { shares_at(problem, period).needed }
 
-// Whether a schedule can be ordered, and no run of periods before `until` needs more than all the
-// stock that's usable in it. allocation.stet proves that this is the same as meeting their demand.
-pub spec fn works_until(problem: Problem, schedule: [Quantity], until: Int) -> Bool {
-  rules.can_be_ordered(problem, schedule) and every last in 0..until {
-    every first in 0..last + 1 { covers(problem, schedule, first, last) }
+pub spec fn all_need(problem: Problem) -> Int { need_until(problem, problem.demand.size) }
+
+pub proof fn shares_fit(problem: Problem, period: Int) {
+  require period >= 0
+
+  spec shares = shares_at(problem, period)
+  claim shares.covered >= 0 and shares.needed >= 0
+  claim demand_until(problem, period)
+    <= shares.covered + shares.needed
+    <= limit_for(problem, period - 1)
+
+  if period == 0 {
+    counting.provided_is_in_limit(problem, [], 0)
+  } else {
+    shares_fit(problem, period - 1)
+    counting.limits_rise(problem, period - 1)
+    counting.stock_grows(problem, [], period - 1)
   }
 }
 
-pub spec fn demand_until(problem: Problem, period: Int) -> Int {
-  rules.total_before(problem.demand, period)
+pub proof fn need_never_falls(problem: Problem, earlier: Int, later: Int) {
+  require 0 <= earlier <= later
+  claim 0 <= need_until(problem, earlier) <= need_until(problem, later)
+
+  shares_fit(problem, earlier)
+  if earlier < later { need_never_falls(problem, earlier, later - 1) }
 }
 
-// The most demand that can have been provided for once stock has arrived in this period.
-pub spec fn ceiling_for(problem: Problem, arrived: Int) -> Int {
-  demand_until(
-    problem,
-    if problem.shelf_life is some(life) { arrived + life } else { problem.demand.size },
-  )
+// What the known supplies leave of a period's limit.
+pub spec fn room_in(problem: Problem, period: Int) -> Int {
+  limit_for(problem, period) - shares_at(problem, period + 1).covered
 }
 
-pub spec fn first_level(problem: Problem) -> Int {
-  min(problem.starting_stock, ceiling_for(problem, -problem.starting_stock_age))
+// The highest level that's of use in this period and all the later ones.
+pub spec fn ceiling_for(problem: Problem, period: Int) -> Int {
+  decreases problem.demand.size - period
+
+  if period >= problem.demand.size - 1 { return room_in(problem, period) }
+  min(room_in(problem, period), ceiling_for(problem, period + 1))
 }
 
-pub proof fn total_grows(quantities: [Quantity], period: Int) {
-  require 0 <= period < quantities.size
-  claim rules.total_before(quantities, period + 1)
-    == rules.total_before(quantities, period) + quantities[period]
-}
+pub proof fn ceilings_rise(problem: Problem, period: Int) {
+  require 0 <= period < problem.demand.size
+  claim 0
+    <= need_until(problem, period)
+    <= need_until(problem, period + 1)
+    <= ceiling_for(problem, period)
+    <= all_need(problem)
+  claim ceiling_for(problem, period - 1) <= ceiling_for(problem, period) <= room_in(problem, period)
+  decreases problem.demand.size - period
 
-pub proof fn total_never_falls(quantities: [Quantity], earlier: Int, later: Int) {
-  require earlier <= later
-  claim 0 <= rules.total_before(quantities, earlier) <= rules.total_before(quantities, later)
+  shares_fit(problem, period + 1)
+  need_never_falls(problem, period, period + 1)
+  counting.limits_rise(problem, period)
+  if period + 1 < problem.demand.size { ceilings_rise(problem, period + 1) }
 }
 
 // The level that a schedule has reached at the start of a period.
 pub spec fn level_at(problem: Problem, schedule: [Quantity], period: Int) -> Int {
-  if period <= 0 { return first_level(problem) }
+  if period <= 0 { return 0 }
   arriving = schedule.get(period - 1) else 0
   min(level_at(problem, schedule, period - 1) + arriving, ceiling_for(problem, period - 1))
 }
 
-// Whether each run of periods that ends with `last` has the stock to get to this level.
-pub spec fn is_supplied_to(problem: Problem, schedule: [Quantity], last: Int, target: Int) -> Bool {
-  target <= demand_until(problem, last + 1) and every first in 0..last + 1 {
-    target - demand_until(problem, first) <= supply_for(problem, schedule, first, last)
+pub proof fn level_is_under_ceiling(problem: Problem, schedule: [Quantity], period: Int) {
+  require 0 <= period <= problem.demand.size
+  claim 0 <= level_at(problem, schedule, period) <= all_need(problem)
+  claim if period < problem.demand.size {
+    level_at(problem, schedule, period) <= ceiling_for(problem, period)
+  }
+
+  need_never_falls(problem, 0, problem.demand.size)
+  if period < problem.demand.size { ceilings_rise(problem, period) }
+  if period > 0 {
+    level_is_under_ceiling(problem, schedule, period - 1)
+    ceilings_rise(problem, period - 1)
   }
 }
 
-// Then each earlier level gets there too, with the arrivals that follow it.
-pub proof fn level_gets_to(
-  problem: Problem,
-  schedule: [Quantity],
-  period: Int,
-  last: Int,
-  target: Int,
-) {
-  require schedule.size == problem.demand.size and is_supplied_to(problem, schedule, last, target)
-  require 0 <= period <= last + 1 and 0 <= last < schedule.size
-  claim level_at(problem, schedule, period)
-      + rules.total_before(schedule, last + 1)
-      - rules.total_before(schedule, period)
-    >= target
+proof fn orders_come_later(problem: Problem, schedule: [Quantity], period: Int) {
+  require period <= 0
+  claim provided_at(problem, schedule, period) == provided_at(problem, [], period)
+  decreases period - rules.earliest_arrival
 
-  arrived = if period == 0 { -problem.starting_stock_age } else { period - 1 }
-  expiry = if problem.shelf_life is some(life) { max(arrived + life, 0) } else { schedule.size }
-  total_never_falls(schedule, period, last + 1)
+  if period > rules.earliest_arrival { orders_come_later(problem, schedule, period - 1) }
+}
 
-  // If the level was cut to its ceiling, the run that starts when that stock expires has the rest.
-  prove if expiry <= last {
-    target - demand_until(problem, expiry) <= supply_for(problem, schedule, expiry, last)
+// Until a schedule falls short, its level is what it provides for beyond the known supplies' share.
+// So the level misses the need by just as much as the schedule misses the demand.
+pub proof fn level_follows(problem: Problem, schedule: [Quantity], period: Int) {
+  require 0 <= period < schedule.size and works_until(problem, schedule, period)
+
+  spec level = level_at(problem, schedule, period + 1)
+  spec provided = provided_at(problem, schedule, period + 1)
+  claim level
+    == min(provided - shares_at(problem, period + 1).covered, ceiling_for(problem, period))
+  claim max(need_until(problem, period + 1) - level, 0)
+    == max(demand_until(problem, period + 1) - provided, 0)
+
+  ceilings_rise(problem, period)
+  if period == 0 {
+    orders_come_later(problem, schedule, 0)
+  } else {
+    level_follows(problem, schedule, period - 1)
+    counting.enough_is_provided(problem, schedule, period - 1)
+    counting.provided_is_in_limit(problem, schedule, period)
   }
 
-  if period > 0 { level_gets_to(problem, schedule, period - 1, last, target) }
+  prove level_at(problem, schedule, period) >= need_until(problem, period)
 }
 
 pub proof fn level_is_enough(problem: Problem, schedule: [Quantity], period: Int) {
   require 0 <= period < schedule.size and works_until(problem, schedule, period + 1)
-  claim level_at(problem, schedule, period + 1) >= demand_until(problem, period + 1)
+  claim level_at(problem, schedule, period + 1) >= need_until(problem, period + 1)
 
-  level_gets_to(problem, schedule, period + 1, period, demand_until(problem, period + 1))
+  level_follows(problem, schedule, period)
+  counting.enough_is_provided(problem, schedule, period)
 }
 
-// The least level at the start of a period from which full batches can keep up with the demand.
+pub proof fn floor_is_enough(problem: Problem, schedule: [Quantity], period: Int) {
+  require works_until(problem, schedule, period) and 0 <= period < schedule.size
+  require level_at(problem, schedule, period + 1) >= need_until(problem, period + 1)
+  claim works_until(problem, schedule, period + 1)
+
+  level_follows(problem, schedule, period)
+  counting.providing_works(problem, schedule, period)
+}
+
+// The least level at the start of a period from which full batches can keep up with the need.
 pub spec fn floor_at(problem: Problem, period: Int) -> Int {
   decreases problem.demand.size - period
 
-  if period >= problem.demand.size { return demand_until(problem, period) }
+  if period >= problem.demand.size { return need_until(problem, period) }
   most = problem.max_batch else Int.max_value()
-  max(demand_until(problem, period), floor_at(problem, period + 1) - most)
+  max(need_until(problem, period), floor_at(problem, period + 1) - most)
 }
 
 pub proof fn floors_rise(problem: Problem, period: Int) {
   require 0 <= period < problem.demand.size
   claim 0 <= floor_at(problem, period) <= floor_at(problem, period + 1)
-  claim demand_until(problem, period + 1)
+  claim need_until(problem, period + 1)
     <= floor_at(problem, period + 1)
-    <= demand_until(problem, problem.demand.size)
+    <= need_until(problem, problem.demand.size)
   decreases problem.demand.size - period
 
+  ceilings_rise(problem, period)
   if period + 1 < problem.demand.size { floors_rise(problem, period + 1) }
 }
 
@@ -130,47 +183,12 @@ pub proof fn floor_is_reached(problem: Problem, schedule: [Quantity], period: In
   if period < schedule.size { floor_is_reached(problem, schedule, period + 1) }
 }
 
-pub proof fn level_is_under_ceiling(problem: Problem, schedule: [Quantity], period: Int) {
-  require period >= 0
-  claim 0 <= level_at(problem, schedule, period) <= ceiling_for(problem, period)
-
-  if period > 0 { level_is_under_ceiling(problem, schedule, period - 1) }
-}
-
-// A level is never more than the demand before some period, plus the stock that's usable from then.
-proof fn level_is_supplied(problem: Problem, schedule: [Quantity], first: Int, period: Int) {
-  require 0 <= first < schedule.size == problem.demand.size and 0 <= period <= schedule.size
-  require if problem.shelf_life is some(life) { period >= first - life + 1 }
-  claim level_at(problem, schedule, period)
-    <= demand_until(problem, first) + supply_for(problem, schedule, first, period - 1)
-
-  earliest = if problem.shelf_life is some(life) { max(first - life + 1, 0) } else { 0 }
-  if period > earliest { level_is_supplied(problem, schedule, first, period - 1) }
-}
-
-pub proof fn floor_is_enough(problem: Problem, schedule: [Quantity], period: Int) {
-  require works_until(problem, schedule, period) and 0 <= period < schedule.size
-  require level_at(problem, schedule, period + 1) >= demand_until(problem, period + 1)
-  claim works_until(problem, schedule, period + 1)
-
-  prove every first in 0..period + 1 { covers(problem, schedule, first, period) } by {
-    level_is_supplied(problem, schedule, first, period + 1)
-  }
-}
-
-pub proof fn ceilings_rise(problem: Problem, period: Int) {
-  require 0 <= period < problem.demand.size
-  claim demand_until(problem, period + 1) <= ceiling_for(problem, period)
-  claim first_level(problem) <= ceiling_for(problem, period)
-  claim ceiling_for(problem, period - 1) <= ceiling_for(problem, period)
-}
-
 // Whether, from this period on, each arrival gets from one of these levels to the next, and that
 // level is within the period's floor and ceiling.
 pub spec fn climbs(problem: Problem, schedule: [Quantity], goals: [Int], from: Int) -> Bool {
   goals.size == schedule.size + 1 and every period, quantity in schedule {
     if period >= from {
-      demand_until(problem, period + 1)
+      need_until(problem, period + 1)
         <= goals[period + 1]
         <= min(goals[period] + quantity, ceiling_for(problem, period))
     }
@@ -179,7 +197,7 @@ pub spec fn climbs(problem: Problem, schedule: [Quantity], goals: [Int], from: I
 
 pub proof fn climbing_works(problem: Problem, schedule: [Quantity], goals: [Int], until: Int) {
   require rules.can_be_ordered(problem, schedule) and 0 <= until <= schedule.size
-  require climbs(problem, schedule, goals, 0) and goals[0] <= first_level(problem)
+  require climbs(problem, schedule, goals, 0) and goals[0] <= 0
   claim works_until(problem, schedule, until) and level_at(problem, schedule, until) >= goals[until]
 
   if until > 0 {

@@ -31,8 +31,8 @@ spec fn follows(problem: Problem, arrivals: [Quantity], periods: [Period]) -> Bo
   periods.size <= problem.demand.size
     and periods.size <= arrivals.size
     and every at, period in periods {
-      period.opening == (if at == 0 { problem.starting_stock } else { periods[at - 1].closing })
-        and period.arrivals == arrivals[at]
+      period.opening == (if at == 0 { rules.on_hand(problem) } else { periods[at - 1].closing })
+        and period.arrivals == arrivals[at] + rules.delivered_in(problem.deliveries, at)
         and period.demand == problem.demand[at]
         and period.closing == period.opening + period.arrivals - period.demand
     }
@@ -45,7 +45,7 @@ proof fn cost_fits(problem: Problem, arrivals: [Quantity]) {
 
   spec units = rules.cautious_units(problem)
 
-  require problem.starting_stock + arrivals.sum() <= units
+  require rules.known_units(problem) + arrivals.sum() <= units
 
   claim units <= max_total and rules.cost_of(problem, arrivals) <= max_total
 

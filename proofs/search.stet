@@ -12,7 +12,7 @@ spec fn restates(problem: Problem, stages: [Stage]) -> Bool {
 }
 
 spec fn are_totals(problem: Problem, totals: [Int]) -> Bool {
-  every period, total in totals { total == demand_until(problem, period) }
+  every period, total in totals { total == need_until(problem, period) }
 }
 
 spec fn is_stage(problem: Problem, period: Int, stage: Stage) -> Bool {
@@ -84,7 +84,7 @@ proof fn outlay_grows(problem: Problem, schedule: [Quantity], from: Int, period:
 spec fn common_storage(problem: Problem, until: Int) -> Int {
   if until <= 0 { return 0 }
   common_storage(problem, until - 1)
-    + (problem.starting_stock - demand_until(problem, until)) * problem.holding_cost
+    + rules.closing_stock(problem, [], until - 1) * problem.holding_cost
 }
 
 proof fn outlay_gives_cost(problem: Problem, schedule: [Quantity], until: Int) {
@@ -98,7 +98,7 @@ proof fn outlay_gives_cost(problem: Problem, schedule: [Quantity], until: Int) {
   if until > 0 {
     outlay_gives_cost(problem, schedule, until - 1)
     outlay_grows(problem, schedule, 0, until - 1)
-    levels.total_grows(schedule, until - 1)
+    counting.total_grows(schedule, until - 1)
   }
 }
 
@@ -233,7 +233,7 @@ proof fn Search.beats(self, curves: [Curve], found: [Quantity], rival: [Quantity
 
   @curves_bound(curves, rival, @stages.size)
   levels.level_is_under_ceiling(@problem, rival, @stages.size)
-  prove floor_at(@problem, @stages.size) == demand_until(@problem, @stages.size)
+  prove floor_at(@problem, @stages.size) == all_need(@problem)
   prove level_at(@problem, rival, @stages.size) == curves[@stages.size].start
   outlay_gives_cost(@problem, found, @stages.size)
   outlay_gives_cost(@problem, rival, @stages.size)
@@ -258,34 +258,38 @@ proof fn Search.is_cheapest(self, curves: [Curve], found: [Quantity]) {
 
 proof fn none_does_better(problem: Problem, period: Int) {
   require 0 <= period < problem.demand.size and works_until(problem, rules.fullest(problem), period)
-  require level_at(problem, rules.fullest(problem), period + 1) < demand_until(problem, period + 1)
+  require provided_at(problem, rules.fullest(problem), period + 1)
+    < demand_until(problem, period + 1)
   claim rules.is_first_shortfall(problem, period)
 
   allocation.works_exactly_if_met(problem, rules.fullest(problem), period)
   prove every rival: List<Quantity> { not rules.can_meet_demand(problem, rival, period + 1) } by {
-    if works_until(problem, rival, period + 1) { levels.level_is_enough(problem, rival, period) }
+    if works_until(problem, rival, period + 1) {
+      counting.enough_is_provided(problem, rival, period)
+    }
   }
 }
 
 proof fn fullest_is_highest(problem: Problem, rival: [Quantity], period: Int) {
-  require rules.can_be_ordered(problem, rival) and 0 <= period <= rival.size
+  require rules.can_be_ordered(problem, rival) and period <= rival.size
   require every quantity in rival { quantity <= Int.max_value() }
-  claim level_at(problem, rival, period) <= level_at(problem, rules.fullest(problem), period)
+  claim provided_at(problem, rival, period) <= provided_at(problem, rules.fullest(problem), period)
+  decreases period - rules.earliest_arrival
 
-  if period > 0 { fullest_is_highest(problem, rival, period - 1) }
+  if period > rules.earliest_arrival { fullest_is_highest(problem, rival, period - 1) }
 }
 
 proof fn none_comes_closer(problem: Problem, period: Int) {
   require 0 <= period < problem.demand.size and works_until(problem, rules.fullest(problem), period)
 
   spec missing =
-    demand_until(problem, period + 1) - level_at(problem, rules.fullest(problem), period + 1)
+    demand_until(problem, period + 1) - provided_at(problem, rules.fullest(problem), period + 1)
 
   require missing > 0
 
   claim rules.is_short_by(problem, period, missing)
 
-  allocation.level_can_be_given(problem, rules.fullest(problem), period)
+  allocation.provided_can_be_given(problem, rules.fullest(problem), period)
   prove every rival: List<Quantity> {
     every sharing: rules.Allocation {
       if rules.meets_demand(problem, rival, sharing.uses, period) {
@@ -293,7 +297,7 @@ proof fn none_comes_closer(problem: Problem, period: Int) {
       }
     }
   } by {
-    allocation.level_limits_given(problem, rival, sharing.uses, period)
+    allocation.provided_limits_given(problem, rival, sharing.uses, period)
     fullest_is_highest(problem, rival, period + 1)
   }
 }
