@@ -3,9 +3,10 @@
 part proofs/plan
 
 import ./problem { Money, Problem, Quantity, max_total }
-import ./proofs/counting { works_until }
-import ./rules
-import ./shelf { Draw, Shelf, Supply, supplies_of }
+import ./proofs/counting { demand_until, first_fresh, stock_before, works_until }
+import ./proofs/supplies as supply_lists
+import ./rules { units_before }
+import ./shelf as shelves { Draw, Shelf, Supply, supplies_of }
 
 pub data Plan {
   // The orders, earliest first.
@@ -54,7 +55,6 @@ pub fn plan_for(problem: Problem, arrivals: [Quantity]) -> Plan {
   proof cost_fits(problem, arrivals)
   orders = orders_for(problem, arrivals)
   periods = periods_for(problem, arrivals, orders)
-  prove every at, period in periods { period.closing == rules.closing_stock(problem, arrivals, at) }
   Plan { orders, periods, costs: costs_of(problem, orders, periods) }
 }
 
@@ -84,22 +84,33 @@ fn periods_for(problem: Problem, arrivals: [Quantity], orders: [Order]) -> List<
   claim rules.uses_nothing_twice(problem, orders, result)
   claim rules.uses_oldest_first(problem, orders, result)
   claim rules.reports_expired(problem, orders, result)
-
-  var supplies = supplies_of(problem)
-  for index, order in orders {
-    supplies.push(Supply {
-      source: :order(index),
-      arrives: order.arrives,
-      quantity: order.quantity,
-    })
-  }
+  claim every at, period in result { period.closing == rules.closing_stock(problem, arrivals, at) }
 
   incoming = with_deliveries(problem, arrivals)
-  var shelf = Shelf(problem.shelf_life, supplies)
+  var shelf = Shelf(problem.shelf_life, supplies_with(problem, orders))
+  spec full = shelf.supplies
+  proof holds_all(problem, arrivals, orders, full)
+  proof lots_fit(problem)
+
   var periods = List<Period>()
   var opening = problem.starting_stock + problem.lots.sum(lot => lot.quantity)
   for period, demand in problem.demand {
+    invariant periods.size == period and follows(problem, arrivals, periods)
+    invariant opening
+      == if period == 0 { rules.on_hand(problem) } else { periods[period - 1].closing }
+    invariant opening == rules.closing_stock(problem, arrivals, period - 1)
+    invariant shelf.life == problem.shelf_life and shelf.is_at(period)
+    invariant is_left_of(full, shelf.supplies, periods)
+    invariant has_enough(problem, arrivals, shelf.supplies, period)
+    invariant rules.serves_fresh(problem, orders, periods)
+    invariant rules.uses_oldest_first(problem, orders, periods)
+    invariant rules.reports_expired(problem, orders, periods)
+
+    spec before = shelf.supplies
+    proof stock_adds_up(problem, arrivals, before, period)
+    proof expired_adds_up(problem, orders, full, before, periods)
     served_by = shelf.serve(period, demand)
+    proof keeps_enough(problem, arrivals, before, shelf.supplies, period)
     closing = opening + incoming[period] - demand
     periods.push(Period {
       opening,
@@ -110,16 +121,48 @@ fn periods_for(problem: Problem, arrivals: [Quantity], orders: [Order]) -> List<
       served_by,
     })
 
+    proof drew_by_the_rules(problem, orders, full, shelf, periods)
     opening = closing
   }
 
+  proof gave_no_more(problem, orders, full, shelf.supplies, periods)
   periods
+}
+
+fn supplies_with(problem: Problem, orders: [Order]) -> List<Supply> {
+  proved require every order in orders { order.arrives >= 0 }
+  claim never panics
+  claim result == rules.all_supplies(problem, orders)
+  claim shelves.are_ranked(result) and shelves.are_in_range(result)
+
+  var supplies = supplies_of(problem)
+  for index, order in orders {
+    supplies.push(Supply {
+      source: :order(index),
+      arrives: order.arrives,
+      quantity: order.quantity,
+    })
+  }
+
+  supplies
 }
 
 // All that arrives in each period, given what its order brings.
 fn with_deliveries(problem: Problem, ordered: [Quantity]) -> List<Quantity> {
+  proved require ordered.size == problem.demand.size
+    and rules.known_units(problem) + ordered.sum() <= max_total
+  claim never panics
+  claim result.size == ordered.size and every period, quantity in result {
+    quantity == ordered[period] + rules.delivered_in(problem.deliveries, period)
+  }
+
   var incoming = copy ordered
-  for delivery in problem.deliveries {
+  for at, delivery in problem.deliveries {
+    invariant incoming.size == ordered.size and every period, quantity in incoming {
+      quantity == ordered[period] + rules.delivered_in(problem.deliveries[..at], period)
+    }
+
+    proof deliveries_fit(problem, ordered, at + 1, delivery.arrives)
     if delivery.arrives < incoming.size { incoming[delivery.arrives] += delivery.quantity }
   }
 

@@ -38,7 +38,274 @@ spec fn follows(problem: Problem, arrivals: [Quantity], periods: [Period]) -> Bo
     }
 }
 
+// Why the shelf never runs out.
+
+// Whether these supplies are all the stock that this period finds, and each run of periods from
+// then on still has enough that's usable.
+spec fn has_enough(
+  problem: Problem,
+  arrivals: [Quantity],
+  supplies: [Supply],
+  period: Int,
+) -> Bool {
+  opaque
+  every last in period..problem.demand.size {
+    units_before(supplies, last + 1)
+        == stock_before(problem, arrivals, last + 1) - demand_until(problem, period)
+      and every first in period..last + 1 { covers(problem, supplies, first, last) }
+  }
+}
+
+spec fn covers(problem: Problem, supplies: [Supply], first: Int, last: Int) -> Bool {
+  units_before(supplies, last + 1) - units_before(supplies, first_fresh(problem, first))
+    >= demand_until(problem, last + 1) - demand_until(problem, first)
+}
+
+spec fn ordered_before(orders: [Order], until: Int) -> Int {
+  orders.sum(order => if order.arrives < until { order.quantity } else { 0 })
+}
+
+proof fn orders_add_up(problem: Problem, arrivals: [Quantity], orders: [Order], until: Int) {
+  require are_orders_for(problem, arrivals, orders) and until <= arrivals.size
+  claim ordered_before(orders, until) == rules.total_before(arrivals, until)
+
+  if until > 0 {
+    orders_add_up(problem, arrivals, orders, until - 1)
+    prove ordered_before(orders, until)
+      == ordered_before(orders, until - 1) + rules.arriving(orders, until - 1)
+  }
+}
+
+proof fn orders_are_supplies(orders: [Order], count: Int, until: Int) {
+  require 0 <= count <= orders.size
+  claim units_before(rules.order_supplies(orders)[..count], until)
+    == ordered_before(orders[..count], until)
+
+  if count > 0 { orders_are_supplies(orders, count - 1, until) }
+}
+
+proof fn holds_all_before(
+  problem: Problem,
+  arrivals: [Quantity],
+  orders: [Order],
+  full: [Supply],
+  until: Int,
+) {
+  require are_orders_for(problem, arrivals, orders) and until <= arrivals.size
+  require is_permutation(full, rules.all_supplies(problem, orders))
+  claim units_before(full, until) == stock_before(problem, arrivals, until)
+
+  prove units_before(full, until) == units_before(rules.all_supplies(problem, orders), until)
+
+  orders_add_up(problem, arrivals, orders, until)
+  orders_are_supplies(orders, orders.size, until)
+}
+
+proof fn holds_all(problem: Problem, arrivals: [Quantity], orders: [Order], full: [Supply]) {
+  require works_until(problem, arrivals, arrivals.size)
+    and are_orders_for(problem, arrivals, orders)
+  require is_permutation(full, rules.all_supplies(problem, orders))
+  claim has_enough(problem, arrivals, full, 0)
+
+  prove every last in 0..arrivals.size {
+    units_before(full, last + 1) == stock_before(problem, arrivals, last + 1)
+  } by {
+    holds_all_before(problem, arrivals, orders, full, last + 1)
+  }
+
+  prove every last in 0..arrivals.size {
+    every first in 0..last + 1 { covers(problem, full, first, last) }
+  } by {
+    holds_all_before(problem, arrivals, orders, full, first_fresh(problem, first))
+    prove counting.covers(problem, arrivals, first, last)
+  }
+}
+
+// A later run loses some of its stock only if all that's older is used up. Then it has all that's
+// left of the run that began in this period.
+proof fn keeps_enough(
+  problem: Problem,
+  arrivals: [Quantity],
+  before: [Supply],
+  after: [Supply],
+  period: Int,
+) {
+  require 0 <= period < problem.demand.size <= Int.max_value()
+    and has_enough(problem, arrivals, before, period)
+  require shelves.took_oldest(before, after, first_fresh(problem, period), problem.demand[period])
+  claim has_enough(problem, arrivals, after, period + 1)
+
+  counting.total_grows(problem.demand, period)
+  prove every last in period + 1..problem.demand.size {
+    units_before(after, last + 1) == units_before(before, last + 1) - problem.demand[period]
+  } by {
+    prove covers(problem, before, period, last)
+    counting.total_never_falls(problem.demand, period + 1, last + 1)
+  }
+
+  prove every last in period + 1..problem.demand.size {
+    every first in period + 1..last + 1 { covers(problem, after, first, last) }
+  } by {
+    prove covers(problem, before, period, last) and covers(problem, before, first, last)
+    counting.total_never_falls(problem.demand, period + 1, first)
+    prove units_before(after, first_fresh(problem, first)) <= max(
+      units_before(before, first_fresh(problem, first)) - problem.demand[period],
+      units_before(before, first_fresh(problem, period)),
+    )
+  }
+}
+
+proof fn stock_adds_up(problem: Problem, arrivals: [Quantity], supplies: [Supply], period: Int) {
+  require 0 <= period < arrivals.size == problem.demand.size
+    and has_enough(problem, arrivals, supplies, period)
+
+  spec stock = units_before(supplies, period + 1)
+  claim stock
+    == rules.closing_stock(problem, arrivals, period - 1)
+      + arrivals[period]
+      + rules.delivered_in(problem.deliveries, period)
+  claim stock == rules.closing_stock(problem, arrivals, period) + problem.demand[period]
+  claim stock <= rules.known_units(problem) + arrivals.sum()
+  claim 0 <= units_before(supplies, first_fresh(problem, period)) <= stock - problem.demand[period]
+
+  prove covers(problem, supplies, period, period)
+  supply_lists.known_add_up(problem, period + 1)
+  counting.total_grows(problem.demand, period)
+  counting.total_grows(arrivals, period)
+  closing_fits(problem, arrivals, period)
+  prove rules.delivered_before(problem.deliveries, period + 1)
+    == rules.delivered_before(problem.deliveries, period)
+      + rules.delivered_in(problem.deliveries, period)
+}
+
+// Why the draws and the expired stock are as the rules say.
+
+spec fn is_left_of(full: [Supply], left: [Supply], periods: [Period]) -> Bool {
+  left.size == full.size and every at, supply in full {
+    left[at].source == supply.source
+      and left[at].arrives == supply.arrives
+      and left[at].quantity == rules.unused(periods, supply)
+  }
+}
+
+spec fn unused_before(supplies: [Supply], periods: [Period], until: Int) -> Int {
+  supplies.sum(supply => if supply.arrives < until { rules.unused(periods, supply) } else { 0 })
+}
+
+proof fn unused_adds_up(full: [Supply], left: [Supply], periods: [Period], count: Int, until: Int) {
+  require is_left_of(full, left, periods) and 0 <= count <= full.size
+  claim units_before(left[..count], until) == unused_before(full[..count], periods, until)
+
+  if count > 0 { unused_adds_up(full, left, periods, count - 1, until) }
+}
+
+proof fn expired_adds_up(
+  problem: Problem,
+  orders: [Order],
+  full: [Supply],
+  left: [Supply],
+  periods: [Period],
+) {
+  require is_permutation(full, rules.all_supplies(problem, orders))
+    and is_left_of(full, left, periods)
+  require shelves.are_in_range(full)
+  claim units_before(left, first_fresh(problem, periods.size))
+    == rules.expired_after(problem, orders, periods)
+
+  fresh = first_fresh(problem, periods.size)
+  all = rules.all_supplies(problem, orders)
+  unused_adds_up(full, left, periods, full.size, fresh)
+  prove unused_before(full, periods, fresh) == unused_before(all, periods, fresh)
+  prove every supply in all {
+    rules.has_expired(problem, supply.arrives, periods.size) == (supply.arrives < fresh)
+  }
+}
+
+proof fn drew_by_the_rules(
+  problem: Problem,
+  orders: [Order],
+  full: [Supply],
+  shelf: Shelf,
+  periods: [Period],
+) {
+  spec period = periods.size - 1
+
+  require is_permutation(full, rules.all_supplies(problem, orders))
+    and is_left_of(full, shelf.supplies, periods)
+  require period >= 0 and shelf.life == problem.shelf_life and shelf.is_at(period)
+  require every draw in periods[period].served_by { shelf.could_give(draw, period) }
+
+  claim every draw in periods[period].served_by {
+    draw.quantity > 0 and rules.can_serve(problem, orders, draw.source, period)
+  } by {
+    prove any supply in full {
+      supply.source == draw.source and rules.is_usable(problem, supply.arrives, period)
+    }
+  }
+
+  claim every draw in periods[period].served_by {
+    rules.leaves_none_before(problem, orders, periods, draw.source)
+  } by {
+    shelf.drew_in_order(draw, period)
+    prove every at, supply in full {
+      every earlier, older in full {
+        if supply.source == draw.source and rules.goes_before(older, supply) {
+          rules.unused(periods, older) == 0 or rules.has_expired(problem, older.arrives, period)
+        }
+      }
+    } by {
+      prove rules.goes_before(shelf.supplies[earlier], shelf.supplies[at])
+    }
+  }
+}
+
+proof fn gave_no_more(
+  problem: Problem,
+  orders: [Order],
+  full: [Supply],
+  left: [Supply],
+  periods: [Period],
+) {
+  require is_permutation(full, rules.all_supplies(problem, orders))
+    and is_left_of(full, left, periods)
+  claim rules.uses_nothing_twice(problem, orders, periods)
+
+  prove every supply in full { rules.unused(periods, supply) >= 0 }
+}
+
 // Why nothing overflows.
+
+proof fn lots_fit(problem: Problem) {
+  claim every count in 0..problem.lots.size + 1 {
+    0
+      <= problem.lots[..count].sum(lot => lot.quantity)
+      <= rules.on_hand(problem)
+      <= rules.known_units(problem)
+  }
+}
+
+proof fn deliveries_fit(problem: Problem, ordered: [Quantity], count: Int, period: Int) {
+  require 0 <= count <= problem.deliveries.size
+    and period >= 0
+    and ordered.size == problem.demand.size
+  claim if period < ordered.size {
+    ordered[period] + rules.delivered_in(problem.deliveries[..count], period)
+      <= rules.known_units(problem) + ordered.sum()
+  }
+
+  due = problem.deliveries
+  prove rules.delivered_before(due[..count], ordered.size)
+    <= rules.delivered_before(due, ordered.size)
+}
+
+proof fn closing_fits(problem: Problem, arrivals: [Quantity], period: Int) {
+  require 0 <= period < arrivals.size == problem.demand.size
+  claim rules.closing_stock(problem, arrivals, period) + problem.demand[period]
+    <= rules.known_units(problem) + arrivals.sum()
+
+  prove rules.delivered_before(problem.deliveries, period + 1)
+    <= rules.delivered_before(problem.deliveries, arrivals.size)
+}
 
 proof fn cost_fits(problem: Problem, arrivals: [Quantity]) {
   require rules.is_valid(problem) and arrivals.size == problem.demand.size
@@ -51,9 +318,12 @@ proof fn cost_fits(problem: Problem, arrivals: [Quantity]) {
 
   size = arrivals.size
   charges_fit(problem, arrivals)
+  prove rules.known_units(problem) >= 0
   prove every period in 0..size {
     rules.closing_stock(problem, arrivals, period) * problem.holding_cost
       <= units * problem.holding_cost
+  } by {
+    closing_fits(problem, arrivals, period)
   }
 
   prove range_list(0, size)
