@@ -1,8 +1,12 @@
 // Brings a problem up to date with what has really happened since its period 0.
 
+part proofs/carry
+
 import ./problem { Delivery, Lot, Periods, Problem, Quantity }
+import ./proofs/supplies as supply_lists
+import ./rules { left_at, units_before }
 import ./search { Shortfall }
-import ./shelf { Shelf, Supply, supplies_of }
+import ./shelf as shelves { Draw, Shelf, Supply, supplies_of }
 
 // The units that were really used in a period, and really ordered in it.
 pub data PassedPeriod { used: Quantity, ordered: Quantity }
@@ -24,38 +28,76 @@ CannotCarry is Shown {
   }
 }
 
-// What's left of each supply and each order after these periods.
-pub fn shelf_after(problem: Problem, passed: [PassedPeriod]) -> Shelf fails Shortfall {
+// What's left of each supply and each order after these periods, oldest first.
+pub fn left_after(problem: Problem, passed: [PassedPeriod]) -> List<Supply> fails Shortfall {
+  claim never panics
+  claim terminates
+  claim succeeds == rules.had_enough(problem, passed, passed.size)
+  claim if fails Shortfall { period, missing } {
+    rules.fell_short(problem, passed, period, missing)
+  }
+
+  claim if succeeds { is_left_at(problem, passed, passed.size, result) }
+
+  var shelf = Shelf(problem.shelf_life, supplies_with(problem, passed))
+  proof starts_full(problem, passed, shelf.supplies)
+  for period, actual in passed {
+    invariant shelf.life == problem.shelf_life and shelf.is_at(period)
+    invariant is_left_at(problem, passed, period, shelf.supplies)
+    invariant rules.had_enough(problem, passed, period)
+
+    spec before = shelf.supplies
+    prove rules.fresh_in(problem, passed, period)
+      == units_before(before, period + 1) - units_before(before, rules.first_fresh(problem, period))
+    draws = shelf.serve(period, actual.used)
+    proof draws_fit(draws)
+    missing = actual.used - draws.sum(draw => draw.quantity)
+    if missing > 0 { fail Shortfall { period, missing } }
+    proof leaves_the_rest(problem, passed, period, before, shelf.supplies, draws)
+  }
+
+  shelf.supplies
+}
+
+fn supplies_with(problem: Problem, passed: [PassedPeriod]) -> List<Supply> {
+  claim never panics
+  claim result == rules.real_supplies(problem, passed)
+  claim shelves.are_ranked(result) and can_be_renumbered(result, passed.size)
+
   var supplies = supplies_of(problem)
   for placed, period in passed {
     arrives = i128(placed) + problem.delay
     supplies.push(Supply { source: :order(placed), arrives, quantity: period.ordered })
   }
 
-  var shelf = Shelf(problem.shelf_life, supplies)
-  for period, actual in passed {
-    missing = actual.used - shelf.serve(period, actual.used).sum(draw => draw.quantity)
-    if missing > 0 { fail Shortfall { period, missing } }
-  }
-
-  shelf
+  supplies
 }
 
 // The problem that starts in this period, with these supplies.
-pub fn restarted(problem: Problem, now: Size, supplies: [Supply]) -> Problem fails CannotCarry {
+pub fn restarted(problem: Problem, start: Size, supplies: [Supply]) -> Problem fails CannotCarry {
+  proved require start <= problem.demand.size and can_be_renumbered(supplies, start)
+  claim never panics
+  claim never fails :too_many_periods
+  claim fails == (units_before(supplies, start - Int.max_value()) > 0)
+  claim if succeeds { rules.keeps_terms(problem, start, result) }
+  claim if succeeds { lists_all(result.lots, result.deliveries, start, supplies) }
+
   var lots = List<Lot>(), deliveries = List<Delivery>()
-  for supply in supplies {
+  for at, supply in supplies {
+    invariant lists_all(lots, deliveries, start, supplies[..at])
+    invariant units_before(supplies[..at], start - Int.max_value()) == 0
+
     if supply.quantity == 0 { continue }
 
     // Stock of age 0 is on hand before any period has passed, unlike a delivery that's as old.
-    if supply.arrives < now or supply.source is :starting_stock | :lot(_) {
-      age = Periods.of(now - supply.arrives) else fail :age_too_large
+    if supply.arrives < start or supply.source is :starting_stock | :lot(_) {
+      age = Periods.of(start - supply.arrives) else fail :age_too_large
       lots.push(Lot { quantity: supply.quantity, age })
     } else {
-      deliveries.push(Delivery { quantity: supply.quantity, arrives: Int(supply.arrives - now) })
+      deliveries.push(Delivery { quantity: supply.quantity, arrives: Int(supply.arrives - start) })
     }
   }
 
-  demand = copy problem.demand[now..]
+  demand = copy problem.demand[start..]
   Problem { ..problem, demand, starting_stock: 0, starting_stock_age: 0, lots, deliveries }
 }

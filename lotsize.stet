@@ -83,8 +83,34 @@ pub fn cheapest_plan(problem: Problem) -> Plan fails Shortfall | InvalidProblem 
 // first.
 pub fn carry_forward(problem: Problem, passed: [PassedPeriod]) -> Problem
     fails Shortfall | InvalidProblem | CannotCarry {
+  claim never panics
+  claim terminates
+  claim succeeds == rules.can_carry(problem, passed)
+
+  // The new problem.
+  claim if succeeds { rules.keeps_terms(problem, passed.size, result) }
+  claim if succeeds { rules.lists_what_is_left(problem, passed, result) }
+  claim if succeeds { rules.keeps_every_unit(problem, passed, result) }
+  claim if succeeds { rules.freshens_nothing(problem, passed, result) }
+
+  // The refusals.
+  claim (fails :too_many_periods) == (passed.size > problem.demand.size)
+  claim (fails InvalidProblem)
+    == (passed.size <= problem.demand.size and not rules.is_valid(problem))
+  claim if fails InvalidProblem(fault) { rules.is_first_fault(problem, fault) }
+  claim if fails Shortfall { period, missing } {
+    rules.fell_short(problem, passed, period, missing)
+  }
+
+  claim if fails :age_too_large {
+    rules.had_enough(problem, passed, passed.size) and rules.leaves_too_old(problem, passed)
+  }
+
   if passed.size > problem.demand.size { fail CannotCarry.too_many_periods }
   if problem.fault() is some(fault) { fail fault }
 
-  carry.restarted(problem, passed.size, carry.shelf_after(problem, passed).supplies)
+  left = carry.left_after(problem, passed)
+  now = carry.restarted(problem, passed.size, left)
+  proof carry.does_no_harm(problem, passed, now)
+  now
 }

@@ -3,9 +3,9 @@
 part proofs/plan
 
 import ./problem { Money, Problem, Quantity, max_total }
-import ./proofs/counting { demand_until, first_fresh, stock_before, works_until }
+import ./proofs/counting { demand_until, stock_before, works_until }
 import ./proofs/supplies as supply_lists
-import ./rules { units_before }
+import ./rules { first_fresh, units_before }
 import ./shelf as shelves { Draw, Shelf, Supply, supplies_of }
 
 pub data Plan {

@@ -1,6 +1,7 @@
 // The rules that the package's claims are stated in. They're written from the user's side, call
 // nothing of the planner's, and are never compiled.
 
+import ./carry { PassedPeriod }
 import ./plan { Order, Period, Plan }
 import ./problem { Delivery, Discount, InvalidProblem, Lot, Problem, Quantity }
 import ./shelf { Draw, Source, Supply }
@@ -422,4 +423,119 @@ pub spec fn is_everyday_size(problem: Problem) -> Bool {
     and known_units(problem) - problem.starting_stock <= 1_000_000_000
     and max(problem.unit_price, problem.order_cost) <= 100_000_000
     and problem.holding_cost <= 100_000
+}
+
+// These are about carrying forward. A period has its old number, except in the problem called
+// `now`.
+
+// The known supplies, and all that was really ordered.
+pub spec fn real_supplies(problem: Problem, passed: [PassedPeriod]) -> [Supply] {
+  known_supplies(problem) + real_orders(problem, passed)
+}
+
+pub spec fn real_orders(problem: Problem, passed: [PassedPeriod]) -> [Supply] {
+  range_list(0, passed.size).map(placed => Supply {
+    source: :order(placed),
+    arrives: placed + problem.delay,
+    quantity: passed[placed].ordered,
+  })
+}
+
+// The earliest arrival that's still usable in this period.
+pub spec fn first_fresh(problem: Problem, period: Int) -> Int {
+  if problem.shelf_life is some(life) { period - life + 1 } else { earliest_arrival }
+}
+
+// What's left when a period opens of all the stock that arrives before `until`. The oldest goes
+// first, so each period takes from that stock until only what has expired is left.
+pub spec fn left_at(problem: Problem, passed: [PassedPeriod], period: Int, until: Int) -> Int {
+  if not (1 <= period <= passed.size) { return units_before(real_supplies(problem, passed), until) }
+
+  last = period - 1
+  stock = left_at(problem, passed, last, until)
+  expired = left_at(problem, passed, last, first_fresh(problem, last))
+  max(stock - passed[last].used, min(stock, expired))
+}
+
+// The fresh stock that a period had to use.
+pub spec fn fresh_in(problem: Problem, passed: [PassedPeriod], period: Int) -> Int {
+  left_at(problem, passed, period, period + 1)
+    - left_at(problem, passed, period, first_fresh(problem, period))
+}
+
+pub spec fn had_enough(problem: Problem, passed: [PassedPeriod], until: Int) -> Bool {
+  every period, actual in passed {
+    if period < until { actual.used <= fresh_in(problem, passed, period) }
+  }
+}
+
+pub spec fn fell_short(
+  problem: Problem,
+  passed: [PassedPeriod],
+  period: Int,
+  missing: Int,
+) -> Bool {
+  0 <= period < passed.size
+    and had_enough(problem, passed, period)
+    and missing > 0
+    and missing == passed[period].used - fresh_in(problem, passed, period)
+}
+
+pub spec fn leaves_too_old(problem: Problem, passed: [PassedPeriod]) -> Bool {
+  left_at(problem, passed, passed.size, passed.size - Int.max_value()) > 0
+}
+
+pub spec fn can_carry(problem: Problem, passed: [PassedPeriod]) -> Bool {
+  passed.size <= problem.demand.size
+    and is_valid(problem)
+    and had_enough(problem, passed, passed.size)
+    and not leaves_too_old(problem, passed)
+}
+
+// The passed periods are dropped, there's no starting stock, and the costs and terms are the same.
+pub spec fn keeps_terms(problem: Problem, count: Int, now: Problem) -> Bool {
+  0 <= count <= problem.demand.size
+    and now.demand == problem.demand[count..]
+    and now == Problem {
+      ..problem,
+      demand: now.demand,
+      starting_stock: 0,
+      starting_stock_age: 0,
+      lots: now.lots,
+      deliveries: now.deliveries,
+    }
+}
+
+// The units in these lots and deliveries that arrive before a period.
+pub spec fn listed_before(lots: [Lot], deliveries: [Delivery], period: Int) -> Int {
+  lots.sum(lot => if -lot.age < period { lot.quantity } else { 0 })
+    + delivered_before(deliveries, period)
+}
+
+// The lots and deliveries are just what's left, each unit with the period when it really arrives.
+pub spec fn lists_what_is_left(problem: Problem, passed: [PassedPeriod], now: Problem) -> Bool {
+  every until: i128 {
+    listed_before(now.lots, now.deliveries, until - passed.size)
+      == left_at(problem, passed, passed.size, until)
+  }
+}
+
+// The last two state the harm that mustn't happen, and don't rely on left_at.
+
+pub spec fn all_units(problem: Problem) -> Int {
+  on_hand(problem) + problem.deliveries.sum(delivery => delivery.quantity)
+}
+
+pub spec fn keeps_every_unit(problem: Problem, passed: [PassedPeriod], now: Problem) -> Bool {
+  all_units(now) + passed.sum(period => period.used)
+    == all_units(problem) + passed.sum(period => period.ordered)
+}
+
+// No period is said to bring more units than it really does, so none of them is younger or older.
+pub spec fn freshens_nothing(problem: Problem, passed: [PassedPeriod], now: Problem) -> Bool {
+  every period: Int {
+    now.lots.sum(lot => if -lot.age == period { lot.quantity } else { 0 })
+        + delivered_in(now.deliveries, period)
+      <= units_in(real_supplies(problem, passed), period + passed.size)
+  }
 }

@@ -83,7 +83,7 @@ proof fn run_is_supplied(
   claim demand_until(problem, last) - demand_until(problem, first) + given_to(uses, last)
     <= supply_for(problem, schedule, first, last)
 
-  earliest = counting.first_fresh(problem, first)
+  earliest = rules.first_fresh(problem, first)
   periods_add_up(problem, schedule, uses, first, last)
   arrivals_add_up(problem, schedule, uses, earliest, last + 1)
   prove given_between(uses, first, last + 1)

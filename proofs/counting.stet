@@ -2,7 +2,7 @@
 // it.
 
 import ../problem { Problem, Quantity }
-import ../rules { earliest_arrival, stock_from }
+import ../rules { earliest_arrival, first_fresh, stock_from }
 
 // All the stock that arrives before this period, including what arrived before period 0.
 pub spec fn stock_before(problem: Problem, schedule: [Quantity], period: Int) -> Int {
@@ -33,11 +33,6 @@ pub proof fn none_is_older(problem: Problem, schedule: [Quantity]) {
   claim stock_before(problem, schedule, earliest_arrival) == 0
 
   prove every supply in rules.known_supplies(problem) { supply.arrives >= earliest_arrival }
-}
-
-// The earliest arrival that's still usable in this period.
-pub spec fn first_fresh(problem: Problem, period: Int) -> Int {
-  if problem.shelf_life is some(life) { period - life + 1 } else { earliest_arrival }
 }
 
 // All the stock that's usable in at least one of the periods from first to last.

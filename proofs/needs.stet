@@ -22,7 +22,7 @@ spec fn expiring_in(problem: Problem, supplies: [Supply], period: Int) -> Int {
 spec fn group_start(problem: Problem, period: Int) -> Int {
   if period <= 0 { return rules.earliest_arrival }
   if period > problem.demand.size { return 0 }
-  min(counting.first_fresh(problem, period - 1), 0)
+  min(rules.first_fresh(problem, period - 1), 0)
 }
 
 proof fn same_limit_adds_up(problem: Problem, first: Int, until: Int, limit: Int) {
