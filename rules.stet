@@ -33,25 +33,49 @@ pub spec fn all_supplies(problem: Problem, orders: [Order]) -> [Supply] {
   known_supplies(problem) + order_supplies(orders)
 }
 
+// A proof's lists can be of any length, but a Source only holds an Int. No real list is that long.
+pub spec fn position(at: Int) -> Int { min(at, Int.max_value()) }
+
 pub spec fn lot_supplies(lots: [Lot]) -> [Supply] {
-  range_list(0, lots.size)
-    .map(at => Supply { source: :lot(at), arrives: -lots[at].age, quantity: lots[at].quantity })
+  claim result.size == lots.size and every at, supply in result {
+    supply.source is :lot(index)
+      and index == position(at)
+      and supply.arrives == -lots[at].age
+      and supply.quantity == lots[at].quantity
+  }
+
+  last = lots.last() else return []
+  at = lots.size - 1
+  lot_supplies(lots[..at])
+    + [Supply { source: :lot(position(at)), arrives: -last.age, quantity: last.quantity }]
 }
 
 pub spec fn delivery_supplies(due: [Delivery]) -> [Supply] {
-  range_list(0, due.size).map(at => Supply {
-    source: :delivery(at),
-    arrives: due[at].arrives,
-    quantity: due[at].quantity,
-  })
+  claim result.size == due.size and every at, supply in result {
+    supply.source is :delivery(index)
+      and index == position(at)
+      and supply.arrives == due[at].arrives
+      and supply.quantity == due[at].quantity
+  }
+
+  last = due.last() else return []
+  at = due.size - 1
+  delivery_supplies(due[..at])
+    + [Supply { source: :delivery(position(at)), arrives: last.arrives, quantity: last.quantity }]
 }
 
 pub spec fn order_supplies(orders: [Order]) -> [Supply] {
-  range_list(0, orders.size).map(at => Supply {
-    source: :order(at),
-    arrives: orders[at].arrives,
-    quantity: orders[at].quantity,
-  })
+  claim result.size == orders.size and every at, supply in result {
+    supply.source is :order(index)
+      and index == position(at)
+      and supply.arrives == orders[at].arrives
+      and supply.quantity == orders[at].quantity
+  }
+
+  last = orders.last() else return []
+  at = orders.size - 1
+  order_supplies(orders[..at])
+    + [Supply { source: :order(position(at)), arrives: last.arrives, quantity: last.quantity }]
 }
 
 pub spec fn units_in(supplies: [Supply], period: Int) -> Int {
@@ -434,11 +458,22 @@ pub spec fn real_supplies(problem: Problem, passed: [PassedPeriod]) -> [Supply] 
 }
 
 pub spec fn real_orders(problem: Problem, passed: [PassedPeriod]) -> [Supply] {
-  range_list(0, passed.size).map(placed => Supply {
-    source: :order(placed),
-    arrives: placed + problem.delay,
-    quantity: passed[placed].ordered,
-  })
+  claim result.size == passed.size and every at, supply in result {
+    supply.source is :order(index)
+      and index == position(at)
+      and supply.arrives == position(at) + problem.delay
+      and supply.quantity == passed[at].ordered
+  }
+
+  last = passed.last() else return []
+  at = passed.size - 1
+  real_orders(problem, passed[..at]) + [
+    Supply {
+      source: :order(position(at)),
+      arrives: position(at) + problem.delay,
+      quantity: last.ordered,
+    },
+  ]
 }
 
 // The earliest arrival that's still usable in this period.

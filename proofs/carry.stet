@@ -146,6 +146,11 @@ proof fn freshens_none(problem: Problem, passed: [PassedPeriod], now: Problem, p
   using_adds_none(problem, passed, passed.size, arrives, arrives + 1)
   prove rules.units_in(real, arrives)
     == units_before(real, arrives + 1) - units_before(real, arrives)
+  prove now.lots.sum(lot => if -lot.age < period + 1 { lot.quantity } else { 0 })
+    == now.lots.sum(lot => if -lot.age < period { lot.quantity } else { 0 })
+      + held_from(now.lots, period)
+  prove rules.delivered_before(now.deliveries, period + 1)
+    == rules.delivered_before(now.deliveries, period) + rules.delivered_in(now.deliveries, period)
   prove listed
     == rules.listed_before(now.lots, now.deliveries, period + 1)
       - rules.listed_before(now.lots, now.deliveries, period)
