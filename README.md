@@ -1,10 +1,10 @@
 # lotsize
-Decides in which periods to order or produce, and how much, by weighing a fixed cost for each batch against the cost of holding things early. It returns the cheapest schedule, or names the earliest period that must fall short.
+Decides in which periods to order or produce, and how much, by weighing a fixed cost for each batch against the cost of holding things early. It returns the cheapest schedule, or names the earliest period that must fall short. As periods pass, it can bring the problem up to date, so that you can plan again.
 
 Add it to your project with `stet add PATH/TO/THIS/FOLDER local/lotsize`, and then:
 
 ```stet
-import local/lotsize { Problem, cheapest_plan }
+import local/lotsize { PassedPeriod, Problem, carry_forward, cheapest_plan }
 
 fn main() {
   problem = Problem { demand: [40, 25, 30, 90], order_cost: 4000, holding_cost: 35 }
@@ -15,12 +15,21 @@ fn main() {
 
   for order in plan.orders { Console.print("Order {order.quantity} in period {order.placed}") }
   Console.print("The total is {plan.costs.total} cents")
+
+  // A period has passed, and it used less than was expected.
+  now = carry_forward(problem, [PassedPeriod { used: 32, ordered: 95 }]) catch e {
+    Console.print("That can't be carried forward: {e}")
+    return
+  }
+
+  for lot in now.lots { Console.print("There are {lot.quantity} left, of age {lot.age}") }
 }
 ```
 ```text
 Order 95 in period 0
 Order 90 in period 3
 The total is 10975 cents
+There are 63 left, of age 1
 ```
 
 demo/main.stet uses more of the options, and prints a whole plan.
@@ -31,7 +40,7 @@ Periods are numbered from 0. Quantities and money are whole numbers that can't b
 | Field | Default | Meaning |
 |-|-|-|
 | `demand` | | The units that each period needs. |
-| `order_cost` | | The fixed charge for each order. A period has at most one. |
+| `order_cost` | | The fixed charge for each order. A period has at most one, not counting `deliveries`. |
 | `holding_cost` | | The charge for each unit of each period's closing stock, including the last period's. |
 | `unit_price` | 0 | The price of a unit, before any discount. |
 | `discounts` | none | Each `Discount { from, unit_price }` is the price of every unit in an order of at least `from`. They can be in any order. |
@@ -40,6 +49,10 @@ Periods are numbered from 0. Quantities and money are whole numbers that can't b
 | `shelf_life` | no limit | The periods in which stock can be used, counting the one in which it arrives. At least 1. |
 | `starting_stock` | 0 | What's in stock when period 0 opens. |
 | `starting_stock_age` | 0 | How many periods before period 0 that stock arrived. |
+| `lots` | none | Each `Lot { quantity, age }` is more stock on hand, and behaves as the starting stock does. |
+| `deliveries` | none | Each `Delivery { quantity, arrives }` is already ordered, and can arrive before the delay is up. |
+
+Lots and deliveries can be in any order, and can be empty. A delivery can't be changed or refused. It counts in its period's `arrivals`, and its shelf life starts then. It pays for storage, but has no order charge or price, and isn't among the plan's `orders`. Batch limits don't apply to it, and an order that arrives with it has limits and a discount that go by its own size. One that's due after the last period has no effect.
 
 ## The plan
 | Field | What it has |
@@ -48,7 +61,7 @@ Periods are numbered from 0. Quantities and money are whole numbers that can't b
 | `periods` | Each period's `opening`, `arrivals`, `demand`, `closing`, `expired` and `served_by`. |
 | `costs` | `ordering`, `purchase`, `holding` and `total`. |
 
-`served_by` lists a `quantity` from each `source`, which is `:starting_stock` or `:order(i)` for `orders[i]`. The oldest usable stock goes first.
+`served_by` lists a `quantity` from each `source`, which is `:starting_stock`, `:lot(i)` for `lots[i]`, `:delivery(i)` for `deliveries[i]`, or `:order(i)` for the plan's `orders[i]`. The oldest usable stock goes first. Equally old stock goes in that order, with lots and deliveries as they're listed.
 
 A minimum batch or a discount can make a plan buy more than it uses. Nothing is thrown away: units that expire stay in `closing` and go on paying for storage, and `expired` says how many of them there are so far.
 
@@ -57,8 +70,24 @@ A minimum batch or a discount can make a plan buy more than it uses. Nothing is 
 - `InvalidProblem` is `:min_batch_above_max`, `:discount_raises_price(i)` for `discounts[i]`, or `:too_large` if a cautious estimate of the costs or stock passes 10^18. The first of these that applies is given. A discount raises the price if it's above `unit_price`, or above another discount whose `from` is no larger.
 
 That estimate is `units × rate + periods × order_cost`:
-- `units` is the starting stock and all the demand, plus for each period the largest of `min_batch`, any discount's `from`, and 1.
+- `units` is the starting stock, the lots, the deliveries that are due by the last period and all the demand, plus for each period the largest of `min_batch`, any discount's `from`, and 1.
 - `rate` is `unit_price + periods × holding_cost + order_cost / max_batch`, rounded down, and at least 1.
+
+## Carrying forward
+`carry_forward(problem, passed)` takes a `PassedPeriod { used, ordered }` for each period since period 0, with what you really used and ordered in it. That can be none of the periods, or all of them. It returns the problem as it stands now, to edit or to plan:
+- The passed periods are dropped, and the rest are numbered from 0. Costs and terms stay the same.
+- What you ordered arrives after the delay, even if it's outside the batch limits. What you used came from the oldest usable stock.
+- Everything on hand, expired or not, becomes a lot with its true age. The starting stock and its age become 0.
+- Everything yet to arrive becomes a delivery, even if it's due after the last period.
+- Lots come oldest first and deliveries soonest first, with ties as in `served_by`. Nothing is merged, and empty ones are left out.
+
+If everything went as planned, planning again gives the rest of the same plan, unless the problem is now `:too_large`.
+
+It fails with the first of these that applies:
+1. `CannotCarry.too_many_periods`, if more periods have passed than the problem has.
+2. `InvalidProblem`, as for a plan.
+3. `Shortfall { period, missing }`, for the earliest period that used more than the fresh stock there was. The period has its old number.
+4. `CannotCarry.age_too_large`, if the age of some stock that's left doesn't fit in an Int.
 
 ## Speed
 The search handles whole ranges of stock levels at once, so a demand in the billions is no obstacle. bench/main.stet times it on about a million units a period, with two discounts and a minimum batch:
@@ -67,6 +96,7 @@ The search handles whole ranges of stock levels at once, so a demand in the bill
 |-|-|-|-|
 | No maximum batch | 2 ms | 4 ms | 50 ms |
 | A maximum batch | 10 ms | 30 ms | under 1 s |
+| A maximum batch, and as many lots and deliveries as periods | 10 ms | 30 ms | under 1 s |
 | A maximum batch, and free storage | 12 ms | 75 ms | 12 s |
 | A maximum batch, and an order costs as much as storing it for 125 periods | 1 s | 15 s | over 40 s |
 | The same, for 1,250 periods | 9 s | over 40 s | not tried |
@@ -74,38 +104,47 @@ The search handles whole ranges of stock levels at once, so a demand in the bill
 The last rows are slow because a great many ways to fill the batches cost almost the same. Expect that with a maximum batch when storage is free, or when an order costs as much as storing a period's demand for about 100 periods or more. A year or two of days can then take over 10 s and a gigabyte.
 
 ## What's proved and what's tested
-The claims are on `cheapest_plan`, and are proved for every problem. rules.stet has their exact terms, and shares no code with the planner.
+The claims are on `cheapest_plan` and `carry_forward`, and are proved for every problem. rules.stet has their exact terms, and shares no code with the planner.
 
 A schedule *meets the demand* if its orders can be placed, and there's some way to serve each period in full from stock that has arrived and hasn't passed its shelf life, with no unit used twice. It needn't use the oldest stock first.
 
-Proved of every call:
+Proved of every call of `cheapest_plan`:
 - It ends, and doesn't panic or overflow.
 - It returns a plan exactly when the problem is valid and some schedule meets the demand.
 
 Proved of a plan:
-- Closing stock is opening stock plus arrivals minus demand, and is never negative. Each period opens with what the last one closed with.
-- Every period's demand is served in full from fresh stock, and no order, nor the starting stock, serves more units than it had.
-- A period only draws on an order if it leaves no older stock that it could use.
+- Closing stock is opening stock plus arrivals minus demand, and is never negative. Period 0 opens with the starting stock and the lots, and each later one with what the last one closed with. Arrivals are the period's order and deliveries.
+- Every period's demand is served in full from fresh stock, and no order, lot or delivery, nor the starting stock, serves more units than it had.
+- A period only draws on a source if it leaves nothing usable that's older, or that's as old and goes first.
 - `expired` is all that was left unused of the stock that's past its shelf life, and is never more than `closing`.
 - Every order is within the batch limits, allows for the delay, and has the best price that its size qualifies for.
 - The cost breakdown is what those orders and that stock add up to.
 - No schedule that meets the demand costs less.
 
-Proved of a refusal:
+Proved when there's no plan:
 - A shortfall names the earliest period: no schedule serves it along with those before it, and ordering as much as possible serves all of those before it.
 - With the earlier periods served, some schedule leaves that period just `missing` units short, and none does better.
 - A problem is refused as invalid exactly for the reasons given above, with the first that applies.
-- A problem is never `:too_large` if it has at most 1,000 periods, each demand, the starting stock, the minimum batch and each discount's `from` are at most a million, the unit price and the order cost are at most 100 million, and the holding cost is at most 100,000.
+- A problem is never `:too_large` if it has at most 1,000 periods, each demand, the starting stock, the minimum batch and each discount's `from` are at most a million, the unit price and the order cost are at most 100 million, the holding cost is at most 100,000, and the lots and the deliveries that are due by the last period add up to at most a billion.
+
+Proved of `carry_forward`:
+- It ends, and doesn't panic or overflow.
+- It's refused exactly for the reasons given above, with the first that applies. A shortfall has the earliest period, and just the units that were missing.
+- The passed periods are dropped, the starting stock and its age are 0, and the costs and terms are the same.
+- No unit is lost or invented: the new lots and deliveries, plus what was used, add up to all that there was plus what was ordered.
+- No unit is freshened: for each period of arrival, the new lots and deliveries have just what's left of the stock that really arrives then, if the oldest usable stock went first.
 
 Where the proofs stop:
 - They don't limit time or memory (see Speed), or rule out running out of stack. The one recursion halves a list, so it's fewer than 60 calls deep.
 - They start from a `Problem`. Building one with a negative number panics, as does a shelf life of 0.
-- They charge storage on expired stock, which is an open question in NOTES.md.
 
-No rule depends on a check at run time. The code still has three calls of `panic` and its overflow guards, which `stet add` counts, but none can be reached. Your own `stet prove` proves part of the package again, which takes about 15 seconds the first time.
+No rule depends on a check at run time. The code still has one call of `panic` and its overflow guards, which `stet add` counts, but none can be reached. Your own `stet prove` proves part of the package again, which takes about 15 seconds the first time.
 
 Only tested:
+- That planning again gives the rest of the same plan. It relies on the next point.
 - Which of several equally cheap schedules is returned. It's compared with planners that try every quantity in every period, on problems of up to 29 periods.
 - That `served_by` lists its draws oldest first.
+- How `carry_forward` lists the stock: what's a lot and what's a delivery, their order, and that none is merged or empty. It's compared with a model that goes one period at a time.
+- That a delivery after the last period leaves the choice among equally cheap schedules alone.
 - The wording of the failures' messages.
-- That a year of ordinary demand is planned quickly, with or without peaks and batch limits.
+- That a year of ordinary demand is planned quickly, with or without peaks, batch limits, and hundreds of lots and deliveries.
