@@ -6,7 +6,7 @@ import ./problem { Delivery, Lot, Periods, Problem, Quantity }
 import ./proofs/supplies as supply_lists
 import ./rules { left_at, units_before }
 import ./search { Shortfall }
-import ./shelf as shelves { Draw, Shelf, Supply, supplies_of }
+import ./shelf as shelves { Shelf, Supply, supplies_of }
 
 // The units that were really used in a period, and really ordered in it.
 pub data PassedPeriod { used: Quantity, ordered: Quantity }
@@ -42,18 +42,11 @@ pub fn left_after(problem: Problem, passed: [PassedPeriod]) -> List<Supply> fail
   var shelf = Shelf(problem.shelf_life, supplies_with(problem, passed))
   proof starts_full(problem, passed, shelf.supplies)
   for period, actual in passed {
-    invariant shelf.life == problem.shelf_life and shelf.is_at(period)
     invariant is_left_at(problem, passed, period, shelf.supplies)
-    invariant rules.had_enough(problem, passed, period)
 
-    spec before = shelf.supplies
-    prove rules.fresh_in(problem, passed, period)
-      == units_before(before, period + 1) - units_before(before, rules.first_fresh(problem, period))
     draws = shelf.serve(period, actual.used)
-    proof draws_fit(draws)
     missing = actual.used - draws.sum(draw => draw.quantity)
     if missing > 0 { fail Shortfall { period, missing } }
-    proof leaves_the_rest(problem, passed, period, before, shelf.supplies, draws)
   }
 
   shelf.supplies
@@ -84,8 +77,8 @@ pub fn restarted(problem: Problem, start: Size, supplies: [Supply]) -> Problem f
 
   var lots = List<Lot>(), deliveries = List<Delivery>()
   for at, supply in supplies {
+    // Each unit so far is listed, with the same time of arrival in the new numbering.
     invariant lists_all(lots, deliveries, start, supplies[..at])
-    invariant units_before(supplies[..at], start - Int.max_value()) == 0
 
     if supply.quantity == 0 { continue }
 

@@ -48,7 +48,6 @@ pub fn needs_of(problem: Problem) -> Needs {
     proof levels.shares_fit(problem, period)
     proof counting.limits_rise(problem, period)
     limit = demand_before[problem.expiry(period)]
-    prove limit == limit_for(problem, period)
     covered = min(covered + quantity, limit - before[period])
     before.push(max(before[period], demand_before[period + 1] - covered))
     ceilings.push(limit - covered)

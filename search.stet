@@ -26,14 +26,11 @@ pub fn Search.new(problem: Problem) -> Search {
   claim never panics
   claim result.problem == problem
 
-  proof estimate_fits(problem)
   needs = needs_of(problem)
   floors = floors_for(problem, needs.before)
 
   var stages = List<Stage>()
   for period in 0..problem.demand.size {
-    invariant stages.size == period and every at, stage in stages { is_stage(problem, at, stage) }
-
     stages.push(Stage {
       floor: floors[period + 1],
       ceiling: needs.ceilings[period],

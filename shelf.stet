@@ -62,7 +62,6 @@ pub fn Shelf.new(life: ShelfLife?, take supplies: List<Supply>) -> Shelf {
   claim result.life == life and is_permutation(result.supplies, old supplies) and result.is_at(0)
 
   supplies.sort_by(supply => supply.arrives)
-  proof sorting_keeps_ranks(supplies, old supplies)
   Shelf { life, supplies }
 }
 
@@ -87,14 +86,11 @@ pub fn Shelf.serve(edit self, period: Size, demand: Quantity) -> List<Draw> {
 
   var draws = List<Draw>(), needed = demand
   while needed > 0 and @oldest < @supplies.size and @supplies[@oldest].arrives <= period {
-    invariant @life == old @life and @is_at(period) and @is_fresh_in(period)
-    invariant @expired == units_before(old @supplies, fresh)
     invariant draws.sum(draw => draw.quantity) == demand - needed
     invariant units_before(@supplies, period + 1)
       == units_before(old @supplies, period + 1) - (demand - needed)
     invariant gave(old @supplies, @supplies, draws)
     invariant took_oldest(old @supplies, @supplies, fresh, demand - needed)
-    invariant every draw in draws { @could_give(draw, period) }
     decreases (@supplies.size - @oldest, needed)
 
     proof @oldest_is_next(period)
@@ -121,8 +117,6 @@ fn Shelf.set_aside_expired(edit self, period: Size) {
 
   life = @life else return
   while @oldest < @supplies.size and @supplies[@oldest].arrives <= period - life {
-    invariant @is_at(period) and 0 <= @expired <= @oldest * Int.max_value()
-
     @expired += @supplies[@oldest].quantity
     @oldest += 1
   }

@@ -86,8 +86,6 @@ proof fn run_is_supplied(
   earliest = rules.first_fresh(problem, first)
   periods_add_up(problem, schedule, uses, first, last)
   arrivals_add_up(problem, schedule, uses, earliest, last + 1)
-  prove given_between(uses, first, last + 1)
-    == given_between(uses, first, last) + given_to(uses, last)
   prove given_between(uses, first, last + 1) <= taken_between(uses, earliest, last + 1)
 }
 

@@ -114,7 +114,6 @@ proof fn advance_is_bounded(
   require stage.leads(before, after) and stage.achieves(before, after)
   claim is_between(problem, period, period + 1, after)
 
-  offers_are_bounded(problem, period, stage.offers)
   prove every level in after.start..after.end {
     every offer in stage.offers {
       every segment in before.segments {
@@ -150,8 +149,6 @@ proof fn first_is_bounded(problem: Problem, curve: Curve) {
   require curve.start == 0 and curve.end == 1
   require every level in 0..curve.end { curve.line_at(level) == Line { base: 0, slope: 0 } }
   claim is_bounded(problem, 0, curve)
-
-  prove 0 <= least_rate(problem, 0) <= rules.cautious_rate(problem)
 }
 
 // The estimate is at most max_total, and so are all of those.
@@ -192,7 +189,6 @@ proof fn period_fits(problem: Problem, period: Int, level: Int) {
   }
 
   estimate_fits(problem)
-  levels.ceilings_rise(problem, period)
   least_rate_falls(problem, period)
 }
 
@@ -203,7 +199,6 @@ proof fn Search.curve_fits(self, curves: [Curve], period: Int) {
   claim curve.fits()
     and every level in curve.start..curve.end { -max_total <= curve.value(level) <= max_total }
 
-  estimate_fits(@problem)
   if period > 0 { period_fits(@problem, period - 1, 0) }
   prove every level in curve.start..curve.end {
     curve.line_at(level).fits(level) and -max_total <= curve.value(level) <= max_total

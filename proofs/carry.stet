@@ -33,36 +33,6 @@ proof fn starts_full(problem: Problem, passed: [PassedPeriod], full: [Supply]) {
   require is_permutation(full, listed) and can_be_renumbered(listed, passed.size)
 
   claim is_left_at(problem, passed, 0, full)
-
-  prove every until: i128 { units_before(full, until) == units_before(listed, until) }
-}
-
-proof fn leaves_the_rest(
-  problem: Problem,
-  passed: [PassedPeriod],
-  period: Size,
-  before: [Supply],
-  after: [Supply],
-  draws: [Draw],
-) {
-  require period < passed.size and is_left_at(problem, passed, period, before)
-  require shelves.gave(before, after, draws)
-  require shelves.took_oldest(
-    before,
-    after,
-    rules.first_fresh(problem, period),
-    passed[period].used,
-  )
-  claim is_left_at(problem, passed, period + 1, after)
-
-  fresh = rules.first_fresh(problem, period)
-  prove units_before(before, fresh) == left_at(problem, passed, period, fresh)
-}
-
-proof fn draws_fit(draws: [Draw]) {
-  claim every count in 0..draws.size + 1 {
-    0 <= draws[..count].sum(draw => draw.quantity) <= draws.sum(draw => draw.quantity)
-  }
 }
 
 // Why listing what's left loses, invents and freshens nothing.
@@ -81,11 +51,7 @@ proof fn using_adds_none(
     <= left_at(problem, passed, period, until) - left_at(problem, passed, period, first)
     <= units_before(real, until) - units_before(real, first)
 
-  if period == 0 {
-    shelves.units_never_fall(real, first, until)
-  } else {
-    using_adds_none(problem, passed, period - 1, first, until)
-  }
+  if period > 0 { using_adds_none(problem, passed, period - 1, first, until) }
 }
 
 // Everything has arrived before this period.
@@ -101,7 +67,6 @@ proof fn only_use_takes(problem: Problem, passed: [PassedPeriod], period: Int) {
   if period > 0 {
     only_use_takes(problem, passed, period - 1)
     using_adds_none(problem, passed, period - 1, period, end_of_time(passed))
-    prove passed[period - 1].used <= rules.fresh_in(problem, passed, period - 1)
   }
 }
 
@@ -123,11 +88,7 @@ proof fn loses_none(problem: Problem, passed: [PassedPeriod], now: Problem) {
   only_use_takes(problem, passed, passed.size)
   orders_add_up(problem, passed, passed.size)
   supply_lists.known_add_up(problem, end)
-  prove rules.delivered_before(problem.deliveries, end)
-    == problem.deliveries.sum(each => each.quantity)
   prove rules.listed_before(now.lots, now.deliveries, end - passed.size) == rules.all_units(now)
-  prove rules.listed_before(now.lots, now.deliveries, end - passed.size)
-    == left_at(problem, passed, passed.size, end)
 }
 
 spec fn held_from(lots: [Lot], period: Int) -> Int {
@@ -144,8 +105,6 @@ proof fn freshens_none(problem: Problem, passed: [PassedPeriod], now: Problem, p
   claim listed <= rules.units_in(real, arrives)
 
   using_adds_none(problem, passed, passed.size, arrives, arrives + 1)
-  prove rules.units_in(real, arrives)
-    == units_before(real, arrives + 1) - units_before(real, arrives)
   prove now.lots.sum(lot => if -lot.age < period + 1 { lot.quantity } else { 0 })
     == now.lots.sum(lot => if -lot.age < period { lot.quantity } else { 0 })
       + held_from(now.lots, period)

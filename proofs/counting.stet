@@ -23,16 +23,6 @@ pub proof fn stock_grows(problem: Problem, schedule: [Quantity], period: Int) {
 pub proof fn stock_never_falls(problem: Problem, schedule: [Quantity], earlier: Int, later: Int) {
   require earlier <= later
   claim 0 <= stock_before(problem, schedule, earlier) <= stock_before(problem, schedule, later)
-
-  known = rules.known_supplies(problem)
-  prove 0 <= rules.units_before(known, earlier) <= rules.units_before(known, later)
-  total_never_falls(schedule, earlier, later)
-}
-
-pub proof fn none_is_older(problem: Problem, schedule: [Quantity]) {
-  claim stock_before(problem, schedule, earliest_arrival) == 0
-
-  prove every supply in rules.known_supplies(problem) { supply.arrives >= earliest_arrival }
 }
 
 // All the stock that's usable in at least one of the periods from first to last.
@@ -113,9 +103,7 @@ pub proof fn provided_gets_to(
   decreases period - earliest_arrival
 
   if period == earliest_arrival {
-    none_is_older(problem, schedule)
     stock_never_falls(problem, schedule, period, first_fresh(problem, 0))
-    prove target <= supply_for(problem, schedule, 0, last)
   } else {
     expiry = if problem.shelf_life is some(life) {
       max(period - 1 + life, 0)
@@ -126,7 +114,6 @@ pub proof fn provided_gets_to(
     provided_gets_to(problem, schedule, period - 1, last, target)
     stock_grows(problem, schedule, period - 1)
     stock_never_falls(problem, schedule, period, last + 1)
-    prove limit_for(problem, period - 1) == demand_until(problem, expiry)
 
     // If it was cut to its limit, the run that starts when that stock expires has the rest.
     if expiry <= last {
@@ -160,8 +147,6 @@ pub proof fn provided_is_in_limit(problem: Problem, schedule: [Quantity], period
     <= limit_for(problem, period)
   decreases period - earliest_arrival
 
-  limits_rise(problem, period)
-  stock_grows(problem, schedule, period - 1)
   if period > earliest_arrival { provided_is_in_limit(problem, schedule, period - 1) }
 }
 
@@ -176,8 +161,6 @@ proof fn provided_is_supplied(problem: Problem, schedule: [Quantity], first: Int
   if period > first_fresh(problem, first) {
     provided_is_supplied(problem, schedule, first, period - 1)
     stock_grows(problem, schedule, period - 1)
-  } else {
-    provided_is_in_limit(problem, schedule, period)
   }
 }
 

@@ -48,6 +48,5 @@ proof fn Curve.gap_is_least(self, at: Int, first: Int, level: Int, slope: Int) {
     segment.line.value(level) - slope * level + slope * other <= @value(other)
   } by {
     prove @line_at(other) == segment.line
-    prove (segment.line.slope - slope) * (other - level) >= 0
   }
 }

@@ -40,16 +40,7 @@ pub proof fn shares_fit(problem: Problem, period: Int) {
   } else {
     shares_fit(problem, period - 1)
     counting.limits_rise(problem, period - 1)
-    counting.stock_grows(problem, [], period - 1)
   }
-}
-
-pub proof fn need_never_falls(problem: Problem, earlier: Int, later: Int) {
-  require 0 <= earlier <= later
-  claim 0 <= need_until(problem, earlier) <= need_until(problem, later)
-
-  shares_fit(problem, earlier)
-  if earlier < later { need_never_falls(problem, earlier, later - 1) }
 }
 
 // What the known supplies leave of a period's limit.
@@ -75,9 +66,6 @@ pub proof fn ceilings_rise(problem: Problem, period: Int) {
   claim ceiling_for(problem, period - 1) <= ceiling_for(problem, period) <= room_in(problem, period)
   decreases problem.demand.size - period
 
-  shares_fit(problem, period + 1)
-  need_never_falls(problem, period, period + 1)
-  counting.limits_rise(problem, period)
   if period + 1 < problem.demand.size { ceilings_rise(problem, period + 1) }
 }
 
@@ -95,12 +83,8 @@ pub proof fn level_is_under_ceiling(problem: Problem, schedule: [Quantity], peri
     level_at(problem, schedule, period) <= ceiling_for(problem, period)
   }
 
-  need_never_falls(problem, 0, problem.demand.size)
   if period < problem.demand.size { ceilings_rise(problem, period) }
-  if period > 0 {
-    level_is_under_ceiling(problem, schedule, period - 1)
-    ceilings_rise(problem, period - 1)
-  }
+  if period > 0 { level_is_under_ceiling(problem, schedule, period - 1) }
 }
 
 proof fn orders_come_later(problem: Problem, schedule: [Quantity], period: Int) {
@@ -129,10 +113,7 @@ pub proof fn level_follows(problem: Problem, schedule: [Quantity], period: Int) 
   } else {
     level_follows(problem, schedule, period - 1)
     counting.enough_is_provided(problem, schedule, period - 1)
-    counting.provided_is_in_limit(problem, schedule, period)
   }
-
-  prove level_at(problem, schedule, period) >= need_until(problem, period)
 }
 
 pub proof fn level_is_enough(problem: Problem, schedule: [Quantity], period: Int) {
@@ -169,7 +150,6 @@ pub proof fn floors_rise(problem: Problem, period: Int) {
     <= need_until(problem, problem.demand.size)
   decreases problem.demand.size - period
 
-  ceilings_rise(problem, period)
   if period + 1 < problem.demand.size { floors_rise(problem, period + 1) }
 }
 

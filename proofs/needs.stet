@@ -59,9 +59,6 @@ proof fn group_adds_up(problem: Problem, period: Int) {
   prove every supply in known { supply.arrives >= rules.earliest_arrival }
   prove expiring_in(problem, known, period)
     == rules.units_before(known, until) - rules.units_before(known, first)
-  prove every arrived in first..until {
-    limit_for(problem, arrived) == demand_until(problem, period)
-  }
 
   same_limit_adds_up(problem, first, until, demand_until(problem, period))
 }
@@ -87,6 +84,4 @@ proof fn groups_fit(problem: Problem, supplies: [Supply], count: Int, period: In
   spec all = rules.units_before(supplies, problem.demand.size)
   claim 0 <= expiring_in(problem, supplies[..count], period) <= all
   claim if period < problem.demand.size { 0 <= rules.units_in(supplies[..count], period) <= all }
-
-  prove rules.units_before(supplies[..count], problem.demand.size) <= all
 }

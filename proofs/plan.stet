@@ -69,19 +69,7 @@ proof fn orders_add_up(problem: Problem, arrivals: [Quantity], orders: [Order], 
   require are_orders_for(problem, arrivals, orders) and until <= arrivals.size
   claim ordered_before(orders, until) == rules.total_before(arrivals, until)
 
-  if until > 0 {
-    orders_add_up(problem, arrivals, orders, until - 1)
-    prove ordered_before(orders, until)
-      == ordered_before(orders, until - 1) + rules.arriving(orders, until - 1)
-  }
-}
-
-proof fn orders_are_supplies(orders: [Order], count: Int, until: Int) {
-  require 0 <= count <= orders.size
-  claim units_before(rules.order_supplies(orders)[..count], until)
-    == ordered_before(orders[..count], until)
-
-  if count > 0 { orders_are_supplies(orders, count - 1, until) }
+  if until > 0 { orders_add_up(problem, arrivals, orders, until - 1) }
 }
 
 proof fn holds_all_before(
@@ -95,10 +83,7 @@ proof fn holds_all_before(
   require is_permutation(full, rules.all_supplies(problem, orders))
   claim units_before(full, until) == stock_before(problem, arrivals, until)
 
-  prove units_before(full, until) == units_before(rules.all_supplies(problem, orders), until)
-
   orders_add_up(problem, arrivals, orders, until)
-  orders_are_supplies(orders, orders.size, until)
 }
 
 proof fn holds_all(problem: Problem, arrivals: [Quantity], orders: [Order], full: [Supply]) {
@@ -111,13 +96,6 @@ proof fn holds_all(problem: Problem, arrivals: [Quantity], orders: [Order], full
     units_before(full, last + 1) == stock_before(problem, arrivals, last + 1)
   } by {
     holds_all_before(problem, arrivals, orders, full, last + 1)
-  }
-
-  prove every last in 0..arrivals.size {
-    every first in 0..last + 1 { covers(problem, full, first, last) }
-  } by {
-    holds_all_before(problem, arrivals, orders, full, first_fresh(problem, first))
-    prove counting.covers(problem, arrivals, first, last)
   }
 }
 
@@ -136,23 +114,6 @@ proof fn keeps_enough(
   claim has_enough(problem, arrivals, after, period + 1)
 
   counting.total_grows(problem.demand, period)
-  prove every last in period + 1..problem.demand.size {
-    units_before(after, last + 1) == units_before(before, last + 1) - problem.demand[period]
-  } by {
-    prove covers(problem, before, period, last)
-    counting.total_never_falls(problem.demand, period + 1, last + 1)
-  }
-
-  prove every last in period + 1..problem.demand.size {
-    every first in period + 1..last + 1 { covers(problem, after, first, last) }
-  } by {
-    prove covers(problem, before, period, last) and covers(problem, before, first, last)
-    counting.total_never_falls(problem.demand, period + 1, first)
-    prove units_before(after, first_fresh(problem, first)) <= max(
-      units_before(before, first_fresh(problem, first)) - problem.demand[period],
-      units_before(before, first_fresh(problem, period)),
-    )
-  }
 }
 
 proof fn stock_adds_up(problem: Problem, arrivals: [Quantity], supplies: [Supply], period: Int) {
@@ -168,10 +129,7 @@ proof fn stock_adds_up(problem: Problem, arrivals: [Quantity], supplies: [Supply
   claim stock <= rules.known_units(problem) + arrivals.sum()
   claim 0 <= units_before(supplies, first_fresh(problem, period)) <= stock - problem.demand[period]
 
-  prove covers(problem, supplies, period, period)
   supply_lists.known_add_up(problem, period + 1)
-  counting.total_grows(problem.demand, period)
-  counting.total_grows(arrivals, period)
   closing_fits(problem, arrivals, period)
   prove rules.delivered_before(problem.deliveries, period + 1)
     == rules.delivered_before(problem.deliveries, period)
@@ -237,25 +195,10 @@ proof fn drew_by_the_rules(
 
   claim every draw in periods[period].served_by {
     draw.quantity > 0 and rules.can_serve(problem, orders, draw.source, period)
-  } by {
-    prove any supply in full {
-      supply.source == draw.source and rules.is_usable(problem, supply.arrives, period)
-    }
   }
 
   claim every draw in periods[period].served_by {
     rules.leaves_none_before(problem, orders, periods, draw.source)
-  } by {
-    shelf.drew_in_order(draw, period)
-    prove every at, supply in full {
-      every earlier, older in full {
-        if supply.source == draw.source and rules.goes_before(older, supply) {
-          rules.unused(periods, older) == 0 or rules.has_expired(problem, older.arrives, period)
-        }
-      }
-    } by {
-      prove rules.goes_before(shelf.supplies[earlier], shelf.supplies[at])
-    }
   }
 }
 
@@ -269,8 +212,6 @@ proof fn gave_no_more(
   require is_permutation(full, rules.all_supplies(problem, orders))
     and is_left_of(full, left, periods)
   claim rules.uses_nothing_twice(problem, orders, periods)
-
-  prove every supply in full { rules.unused(periods, supply) >= 0 }
 }
 
 // Why nothing overflows.
@@ -292,19 +233,12 @@ proof fn deliveries_fit(problem: Problem, ordered: [Quantity], count: Int, perio
     ordered[period] + rules.delivered_in(problem.deliveries[..count], period)
       <= rules.known_units(problem) + ordered.sum()
   }
-
-  due = problem.deliveries
-  prove rules.delivered_before(due[..count], ordered.size)
-    <= rules.delivered_before(due, ordered.size)
 }
 
 proof fn closing_fits(problem: Problem, arrivals: [Quantity], period: Int) {
   require 0 <= period < arrivals.size == problem.demand.size
   claim rules.closing_stock(problem, arrivals, period) + problem.demand[period]
     <= rules.known_units(problem) + arrivals.sum()
-
-  prove rules.delivered_before(problem.deliveries, period + 1)
-    <= rules.delivered_before(problem.deliveries, arrivals.size)
 }
 
 proof fn cost_fits(problem: Problem, arrivals: [Quantity]) {
@@ -318,7 +252,6 @@ proof fn cost_fits(problem: Problem, arrivals: [Quantity]) {
 
   size = arrivals.size
   charges_fit(problem, arrivals)
-  prove rules.known_units(problem) >= 0
   prove every period in 0..size {
     rules.closing_stock(problem, arrivals, period) * problem.holding_cost
       <= units * problem.holding_cost

@@ -137,8 +137,6 @@ proof fn offer_is_real(
   prove every price in all_prices(problem) {
     if price.from <= quantity { best <= price.unit_price }
   }
-
-  prove best + storage_from(problem, period) <= offer.rate
 }
 
 proof fn order_is_offered(problem: Problem, period: Int, offers: [Offer], quantity: Quantity) {
@@ -191,7 +189,6 @@ proof fn Search.curves_bound(self, curves: [Curve], rival: [Quantity], period: I
     last = period - 1
     @curves_bound(curves, rival, last)
     levels.floor_is_reached(@problem, rival, period)
-    outlay_grows(@problem, rival, 0, last)
     order_is_counted(
       @problem,
       last,

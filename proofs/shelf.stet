@@ -23,22 +23,6 @@ pub spec fn are_in_order(supplies: [Supply]) -> Bool {
   }
 }
 
-proof fn sorting_keeps_ranks(sorted: [Supply], listed: [Supply]) {
-  require are_ranked(listed) and keeps_ties(sorted, listed, (a, b) => a.arrives < b.arrives)
-  require every at, supply in sorted {
-    every earlier in 0..at { sorted[earlier].arrives <= supply.arrives }
-  }
-
-  claim are_in_order(sorted)
-
-  permutation_distinct(sorted, listed, supply => supply.source)
-  prove every at, supply in sorted {
-    every earlier in 0..at { rules.goes_before(sorted[earlier], supply) }
-  } by {
-    tied_items_kept_order(sorted, listed, earlier, at, (a, b) => a.arrives < b.arrives)
-  }
-}
-
 // The earliest arrival that's still usable in this period.
 pub spec fn Shelf.first_fresh(self, period: Int) -> Int {
   if @life is some(life) { period - life + 1 } else { rules.earliest_arrival }
@@ -88,28 +72,9 @@ pub spec fn Shelf.could_give(self, draw: Draw, period: Int) -> Bool {
   }
 }
 
-pub proof fn units_never_fall(supplies: [Supply], earlier: Int, later: Int) {
-  require earlier <= later
-  claim 0 <= units_before(supplies, earlier) <= units_before(supplies, later)
-}
-
 proof fn Shelf.counts_expired(self, period: Int) {
   require @is_at(period) and @is_fresh_in(period)
   claim @expired == units_before(@supplies, @first_fresh(period))
-
-  prove units_before(@supplies[..@oldest], @first_fresh(period)) == @expired
-  prove units_before(@supplies[@oldest..], @first_fresh(period)) == 0
-}
-
-proof fn Shelf.has_none_before(self, period: Int, until: Int) {
-  require @is_at(period) and (@oldest == @supplies.size or until <= @supplies[@oldest].arrives)
-  claim units_before(@supplies, until) <= units_before(@supplies, @first_fresh(period))
-
-  prove every supply in @supplies {
-    if supply.arrives < until {
-      supply.quantity == 0 or supply.arrives < @first_fresh(period)
-    }
-  }
 }
 
 proof fn Shelf.oldest_is_next(self, period: Int) {
@@ -123,12 +88,6 @@ proof fn Shelf.oldest_is_next(self, period: Int) {
     } else {
       units_before(@supplies, until) >= units_before(@supplies, fresh) + next.quantity
     }
-  } by {
-    if until <= next.arrives {
-      @has_none_before(period, until)
-    } else {
-      units_never_fall(@supplies.without(@oldest), fresh, until)
-    }
   }
 }
 
@@ -138,21 +97,4 @@ proof fn Shelf.counts_usable(self, period: Int) {
   spec usable = units_before(@supplies, period + 1) - units_before(@supplies, @first_fresh(period))
   claim usable >= 0
   claim if @oldest == @supplies.size or @supplies[@oldest].arrives > period { usable == 0 }
-
-  units_never_fall(@supplies, @first_fresh(period), period + 1)
-  if @oldest == @supplies.size or @supplies[@oldest].arrives > period {
-    @has_none_before(period, period + 1)
-  }
-}
-
-// So a draw passes over nothing that it should have used first.
-pub proof fn Shelf.drew_in_order(self, draw: Draw, period: Int) {
-  require @is_at(period) and @could_give(draw, period)
-  claim every supply in @supplies {
-    every older in @supplies {
-      if supply.source == draw.source and rules.goes_before(older, supply) {
-        older.quantity == 0 or older.arrives < @first_fresh(period)
-      }
-    }
-  }
 }
