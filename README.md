@@ -138,7 +138,7 @@ Where the proofs stop:
 - They don't limit time or memory (see Speed), or rule out running out of stack. The one recursion halves a list, so it's fewer than 60 calls deep.
 - They start from a `Problem`. Building one with a negative number panics, as does a shelf life of 0.
 
-No rule depends on a check at run time. The code still has one call of `panic` and its overflow guards, which `stet add` counts, but none can be reached. Your own `stet prove` proves part of the package again, which takes about 15 seconds the first time.
+No rule depends on a check at run time. The code still has one call of `panic` and its overflow guards, which `stet add` counts, but none can be reached. Your own `stet prove` proves part of the package again, which takes about 30 seconds the first time.
 
 Only tested:
 - That planning again gives the rest of the same plan. It relies on the next point.
