@@ -62,6 +62,9 @@ pub data Problem {
 
   // In any order. One that's due after the last period has no effect on the plan.
   deliveries: List<Delivery> = [],
+
+  // No order may arrive in these periods. They can be in any order, repeated, or after the last.
+  closed_periods: List<Periods> = [],
 }
 
 // The first period in which stock that arrives in this one is past its shelf life, or the number of

@@ -27,6 +27,7 @@ pub fn Search.new(problem: Problem) -> Search {
   claim result.problem == problem
 
   needs = needs_of(problem)
+  is_closed = closed_by_period(problem)
   floors = floors_for(problem, needs.before)
 
   var stages = List<Stage>()
@@ -34,11 +35,21 @@ pub fn Search.new(problem: Problem) -> Search {
     stages.push(Stage {
       floor: floors[period + 1],
       ceiling: needs.ceilings[period],
-      offers: offers_in(problem, period),
+      offers: if is_closed[period] { [] } else { offers_in(problem, period) },
     })
   }
 
   Search { needed_before: needs.before, stages, problem: proof_only(problem) }
+}
+
+// Whether each period is closed.
+fn closed_by_period(problem: Problem) -> List<Bool> {
+  var is_closed = List.filled(problem.demand.size, false)
+  for period in problem.closed_periods {
+    if period < is_closed.size { is_closed[period] = true }
+  }
+
+  is_closed
 }
 
 // The level that's needed at the start of each period, and at the end of the last. Ahead of a peak
@@ -59,7 +70,7 @@ fn floors_for(problem: Problem, needed_before: [Int]) -> List<Int> {
   floors
 }
 
-// The orders that could arrive in a period.
+// The orders that could arrive in a period that isn't closed.
 //
 // Each unit is charged for storage from its arrival to the end of the plan. That overcharges by the
 // storage that demand saves, which is the same for every schedule. In return, an order's cost

@@ -4,7 +4,7 @@ import lotsize { Problem, Shortfall, cheapest_plan }
 
 import ./audit { audit }
 import ./model { Outcome, best_by_count, best_by_trial, delivered }
-import ./samples { long_problem, small_problem, stocked }
+import ./samples { long_problem, small_problem, stocked, with_closures }
 
 fn expect_outcome(problem: Problem, outcome: Outcome) {
   match outcome {
@@ -57,5 +57,21 @@ test "it agrees with the model on generated stocked problems" (seed: u64) {
 test "it agrees with the model on a fixed set of long stocked problems" {
   seed = u64(each(0..300))
   problem = stocked(long_problem(seed), seed, count: 6)
+  expect_outcome(problem, best_by_count(problem))
+}
+
+test "it agrees with the model on a fixed set of problems with closed periods" {
+  seed = u64(each(0..500))
+  problem = with_closures(small_problem(seed), seed)
+  expect_agreement(each(problem, stocked(problem, seed)))
+}
+
+test "it agrees with the model on generated problems with closed periods" (seed: u64) {
+  expect_agreement(with_closures(stocked(small_problem(seed), seed), seed))
+}
+
+test "it agrees with the model on a fixed set of long problems with closed periods" {
+  seed = u64(each(0..300))
+  problem = with_closures(stocked(long_problem(seed), seed), seed)
   expect_outcome(problem, best_by_count(problem))
 }

@@ -14,7 +14,7 @@ pub fn audit(problem: Problem, plan: Plan) {
 fn audit_orders(problem: Problem, plan: Plan) {
   for index, order in plan.orders {
     expect order.placed >= 0 and order.arrives == order.placed + problem.delay
-    expect order.arrives < problem.demand.size
+    expect order.arrives < problem.demand.size and not problem.closed_periods.has(order.arrives)
     expect index == 0 or plan.orders[index - 1].arrives < order.arrives
     expect order.quantity > 0 and order.quantity >= problem.min_batch
     if problem.max_batch is some(most) { expect order.quantity <= most }

@@ -7,7 +7,7 @@ import random
 
 import ./audit { audit }
 import ./refusals { first_fault, first_shortfall }
-import ./samples { stocked, uneven_problem }
+import ./samples { stocked, uneven_problem, with_closures }
 
 const quintillion = 1_000_000_000_000_000_000
 
@@ -114,6 +114,24 @@ test "so is each of a fixed set of those" {
 test "so is each of those when it's stocked" {
   seed = u64(each(0..1000))
   expect_right_outcome(stocked(uneven_problem(seed), seed))
+}
+
+test "so is each of those when it has closed periods" {
+  seed = u64(each(0..1000))
+  expect_right_outcome(with_closures(stocked(uneven_problem(seed), seed), seed))
+}
+
+test "closed periods don't change the estimate" {
+  problem = Problem {
+    demand: [quintillion / 2 - 2, 0],
+    order_cost: 0,
+    holding_cost: 0,
+    unit_price: 2,
+    closed_periods: [1, Int.max_value(), 1],
+  }
+
+  expect cheapest_plan(problem).costs.total == quintillion - 4
+  expect cheapest_plan(Problem { ..problem, demand: [quintillion / 2 - 1, 0] }) fails :too_large
 }
 
 // Doubles the costs until they're refused, so the last plan is within a factor of 2 of the limit.

@@ -121,7 +121,7 @@ fn rank(schedule: Schedule) -> (Int, List<Int>) { (schedule.cost, schedule.arriv
 
 // These go a little past the largest order that could be of use.
 fn quantities_to_try(problem: Problem, period: Int) -> List<Int> {
-  if period < problem.delay { return [0] }
+  if period < problem.delay or problem.closed_periods.has(period) { return [0] }
 
   var useful = max(problem.demand[period..].sum(), problem.min_batch)
   for discount in problem.discounts { useful = max(useful, discount.from) }

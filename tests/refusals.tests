@@ -53,7 +53,7 @@ pub fn first_shortfall(problem: Problem) -> (Int, Int)? {
       if delivery.arrives == period { lots.push(Lot { arrived: period, left: delivery.quantity }) }
     }
 
-    if period >= problem.delay {
+    if period >= problem.delay and not problem.closed_periods.has(period) {
       lots.push(Lot { arrived: period, left: problem.max_batch else Int.max_value() })
     }
 

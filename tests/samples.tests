@@ -1,6 +1,6 @@
 // Draws problems from a seed.
 
-import lotsize { Delivery, Discount, Lot, Problem }
+import lotsize { Delivery, Discount, Lot, Periods, Problem }
 import random
 
 // The numbers are small and often 0, so that ties are common.
@@ -75,6 +75,19 @@ pub fn stocked(problem: Problem, seed: u64, count: Int = 3) -> Problem {
       arrives: rng.below(problem.demand.size + 2),
     }),
   }
+}
+
+// Closes a few runs of periods, listed in any order. Some overlap, and some are after the last
+// period. Few include period 0, since closing that is most often just a shortfall.
+pub fn with_closures(problem: Problem, seed: u64) -> Problem {
+  var rng = random.new(seed +% 2), closed_periods = List<Periods>()
+  for _ in 0..1 + rng.below(problem.demand.size / 3 + 1) {
+    first = if rng.below(12) == 0 { 0 } else { 1 + rng.below(problem.demand.size + 1) }
+    for period in first..=first + rng.below(2) * rng.below(4) { closed_periods.push(period) }
+  }
+
+  rng.shuffle(edit closed_periods)
+  Problem { ..problem, closed_periods }
 }
 
 // A year of days, with any pattern of demand and any batch limits. An order costs no more than
