@@ -92,5 +92,23 @@ pub fn restarted(problem: Problem, start: Size, supplies: [Supply]) -> Problem f
   }
 
   demand = copy problem.demand[start..]
-  Problem { ..problem, demand, starting_stock: 0, starting_stock_age: 0, lots, deliveries }
+  Problem {
+    ..problem,
+    demand,
+    starting_stock: 0,
+    starting_stock_age: 0,
+    lots,
+    deliveries,
+    closed_periods: renumbered(problem.closed_periods, start),
+  }
+}
+
+// Those of these periods that haven't passed, with `start` as period 0.
+fn renumbered(periods: [Periods], start: Size) -> List<Periods> {
+  var rest = List<Periods>()
+  for period in periods {
+    if period >= start { rest.push(period - start) }
+  }
+
+  rest
 }

@@ -80,7 +80,7 @@ pub fn cheapest_plan(problem: Problem) -> Plan fails Shortfall | InvalidProblem 
 
 // Returns the problem as it stands after these periods, with the rest numbered from 0. All that's
 // on hand becomes lots, oldest first, and all that's yet to arrive becomes deliveries, soonest
-// first.
+// first. The closed periods that haven't passed are renumbered too.
 pub fn carry_forward(problem: Problem, passed: [PassedPeriod]) -> Problem
     fails Shortfall | InvalidProblem | CannotCarry {
   claim never panics

@@ -7,7 +7,9 @@ import lotsize {
 import random
 
 import ./refusals { first_fault, first_shortfall }
-import ./samples { long_problem, ordinary_problem, small_problem, stocked, uneven_problem }
+import ./samples {
+  long_problem, ordinary_problem, small_problem, stocked, uneven_problem, with_closures,
+}
 
 type Outcome = carried(Problem) | short(Shortfall) | invalid(InvalidProblem) | refused(CannotCarry)
 
@@ -23,7 +25,9 @@ fn carried_by_hand(problem: Problem, passed: [PassedPeriod]) -> Outcome {
     .map(lot => Held { quantity: lot.quantity, age: lot.age })
     .sorted_by(lot => -lot.age)
   var due = problem.deliveries.sorted_by(delivery => delivery.arrives)
+  var closed_periods = copy problem.closed_periods
   for period, actual in passed {
+    closed_periods = closed_periods.filter(each => each > 0).map(each => each - 1)
     due.push(Delivery { quantity: actual.ordered, arrives: problem.delay })
     for delivery in due {
       if delivery.arrives == 0 { held.push(Held { quantity: delivery.quantity, age: 0 }) }
@@ -55,6 +59,7 @@ fn carried_by_hand(problem: Problem, passed: [PassedPeriod]) -> Outcome {
     starting_stock_age: 0,
     lots: held.map(lot => Lot { quantity: lot.quantity, age: Int(lot.age) }),
     deliveries: due.filter(each => each.quantity > 0).sorted_by(each => each.arrives),
+    closed_periods,
   })
 }
 
@@ -87,6 +92,13 @@ test "it agrees with the model on a fixed set of histories" {
   expect outcome_of(problem, passed) == carried_by_hand(problem, passed)
 }
 
+test "it agrees with the model on a fixed set of histories with closed periods" {
+  seed = u64(each(0..1000))
+  problem = with_closures(stocked(small_problem(seed), seed, count: 5), seed)
+  passed = drawn_history(problem, seed)
+  expect outcome_of(problem, passed) == carried_by_hand(problem, passed)
+}
+
 test "it agrees with the model on any problem" (problem: Problem, passed: List<PassedPeriod>) {
   expect outcome_of(problem, passed) == carried_by_hand(problem, passed)
 }
@@ -104,6 +116,7 @@ test "it agrees with the model on any ages, times and history" (
     shelf_life: other.shelf_life,
     lots: other.lots.map(lot => Lot { ..lot, quantity: lot.quantity % 1000 }),
     deliveries: other.deliveries.map(each => Delivery { ..each, quantity: each.quantity % 1000 }),
+    closed_periods: other.closed_periods,
   }
 
   history = each(passed, passed.map(period => PassedPeriod { ..period, used: period.used % 2 }))
@@ -156,6 +169,12 @@ test "so it does for a fixed set of long problems" {
 
 test "so it does for generated ones" (seed: u64) {
   expect_plan_to_hold(stocked(long_problem(seed), seed))
+}
+
+test "so it does with closed periods" {
+  seed = u64(each(0..300))
+  problem = each(small_problem(seed), long_problem(seed))
+  expect_plan_to_hold(with_closures(stocked(problem, seed), seed))
 }
 
 test "so it does partway through a year" {

@@ -292,6 +292,19 @@ test "carrying forward by no periods sorts the stock, and merges none of it" {
   expect lots(now) == [(6, 2), (3, 1), (2, 1), (5, 0)] and now.demand.size == 4
 }
 
+test "closed periods that have passed are dropped, and the rest are renumbered" {
+  most = Int.max_value()
+  now = carry_forward(four_tens([9, 2, 1, most, 3, 2]), history([(10, 30), (10, 0)]))
+  expect now.closed_periods == [7, 0, most - 2, 1, 0]
+  expect cheapest_plan(now) fails Shortfall { period: 1, missing: 10 }
+}
+
+test "what was really ordered arrives even in a closed period" {
+  problem = Problem { ..four_tens([1, 2]), delay: 1, starting_stock: 10 }
+  now = carry_forward(problem, history([(10, 15), (10, 25)]))
+  expect lots(now) == [(5, 1)] and now.deliveries == [Delivery { quantity: 25, arrives: 0 }]
+}
+
 test "an invalid problem isn't carried forward" {
   problem = Problem { ..narrow_batches(), min_batch: 13 }
   expect carry_forward(problem, history([(99, 0)])) fails :min_batch_above_max
