@@ -28,7 +28,7 @@ pub fn Search.new(problem: Problem) -> Search {
 
   needs = needs_of(problem)
   is_closed = closed_by_period(problem)
-  floors = floors_for(problem, needs.before)
+  floors = floors_for(problem, needs.before, is_closed)
 
   var stages = List<Stage>()
   for period in 0..problem.demand.size {
@@ -52,18 +52,18 @@ fn closed_by_period(problem: Problem) -> List<Bool> {
   is_closed
 }
 
-// The level that's needed at the start of each period, and at the end of the last. Ahead of a peak
-// that full batches can't keep up with, that's more than the need so far.
-fn floors_for(problem: Problem, needed_before: [Int]) -> List<Int> {
+// The level that's needed at the start of each period, and at the end of the last. Ahead of closed
+// periods, or a peak that full batches can't keep up with, that's more than the need so far.
+fn floors_for(problem: Problem, needed_before: [Int], is_closed: [Bool]) -> List<Int> {
   proved require are_totals(problem, needed_before)
     and needed_before.size == problem.demand.size + 1
   claim never panics
   claim result.size == needed_before.size
   claim every period, floor in result { floor == floor_at(problem, period) }
 
-  most = problem.max_batch else Int.max_value()
   var floors = copy needed_before
   for period in reverse 0..problem.demand.size {
+    most = if is_closed[period] { 0 } else { problem.max_batch else Int.max_value() }
     floors[period] = max(needed_before[period], floors[period + 1] - most)
   }
 

@@ -1,7 +1,7 @@
 import random
 
 import ./tests/model { best_by_count, best_by_trial }
-import ./tests/samples { long_problem, small_problem }
+import ./tests/samples { long_problem, small_problem, with_closures }
 
 // These are too large for the models, and long enough for a window to matter.
 test "the window doesn't change the answer" (seed: u64) {
@@ -42,6 +42,19 @@ test "a window that's too short for dear orders is widened" {
   expect search.cheapest_arrivals().map(each => Int(each)) == schedule.arrivals
 }
 
+test "levels that are too low to get through closed periods aren't searched" {
+  problem = Problem {
+    demand: List.filled(6, 6),
+    order_cost: 1,
+    holding_cost: 1,
+    closed_periods: [4, 3],
+  }
+
+  expect Search(problem).stages.map(stage => stage.floor) == [6, 12, 30, 30, 30, 36]
+  expect Search(Problem { ..problem, max_batch: 11 }).stages.map(stage => stage.floor)
+    == [8, 19, 30, 30, 30, 36]
+}
+
 test "a short window agrees with the model on small problems" {
   problem = small_problem(u64(each(0..500)))
   :best(schedule) = best_by_trial(problem) else return
@@ -60,7 +73,14 @@ test "a short window gives the same answers on the long problems" {
   expect search.cheapest_arrivals(short_window) == search.cheapest_arrivals()
 }
 
-// Otherwise that test would say nothing about the window.
+test "so it does when they have closed periods" {
+  seed = u64(each(0..300))
+  search = Search(with_closures(long_problem(seed), seed))
+  if search.first_shortfall() is not none { return }
+  expect search.cheapest_arrivals(short_window) == search.cheapest_arrivals(max_total)
+}
+
+// Otherwise those tests would say nothing about the window.
 test "the long problems have curves that are straightened, and windows that are widened" {
   var straightened = 0, widened = 0
   for seed in 0..300 {

@@ -1,6 +1,6 @@
 // Times the planner on long horizons. It takes the number of periods, which is 365 if left out.
 
-import lotsize { Delivery, Discount, Lot, Problem, cheapest_plan }
+import lotsize { Delivery, Discount, Lot, Periods, Problem, cheapest_plan }
 import random
 
 const mean_demand = 1_000_000
@@ -39,6 +39,7 @@ fn main() {
   }
 
   limited = Problem { ..discounted, max_batch: 4 * mean_demand + 1 }
+  days: List<Periods> = List.filled_by(periods, day => day)
 
   time("no limits", plain)
   time("discounts and a minimum", discounted)
@@ -53,6 +54,16 @@ fn main() {
       quantity: rng.below(mean_demand),
       arrives: rng.below(periods),
     }),
+  })
+
+  time("closed at weekends", Problem {
+    ..limited,
+    closed_periods: days.filter(day => day % 7 >= 5),
+  })
+
+  time("closed for two weeks each summer", Problem {
+    ..limited,
+    closed_periods: days.filter(day => 210 <= day % 365 < 224),
   })
 
   time("a shelf life too", Problem { ..limited, shelf_life: 14 })

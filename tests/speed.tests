@@ -2,10 +2,11 @@
 // of its time limit, so one that runs out of time has found a slow case.
 
 import lotsize {
-  Delivery, Discount, Lot, PassedPeriod, Problem, Quantity, carry_forward, cheapest_plan,
+  Delivery, Discount, Lot, PassedPeriod, Periods, Problem, Quantity, carry_forward, cheapest_plan,
 }
 
 import ./audit { audit }
+import ./refusals { first_shortfall }
 import ./samples { ordinary_problem }
 
 // Looks random, and is from 0 to `most`.
@@ -71,6 +72,48 @@ test "so is a year with hundreds of lots and deliveries, however much of the dem
   }
 
   audit(problem, cheapest_plan(problem))
+}
+
+type Calendar = weekends | summer | both
+
+fn closed_days(calendar: Calendar) -> List<Periods> {
+  weekends: List<Periods> = List.filled_by(104, at => at / 2 * 7 + 5 + at % 2)
+  summer: List<Periods> = List.filled_by(14, at => 210 + at)
+  match calendar {
+    :weekends => weekends
+    :summer => summer
+    :both => weekends + summer
+  }
+}
+
+test "so is a year that's closed at weekends or in the summer, at a plant near its capacity" {
+  year = ordinary_problem(u64(each(0..20)))
+  var problem = Problem { ..year, closed_periods: closed_days(each(Calendar.all)) }
+
+  // The batches grow from the day's average until they can just keep up.
+  var most = year.demand.sum() / 365
+  loop {
+    problem.max_batch = most
+    problem.min_batch = most * 3 / 4
+    if first_shortfall(problem) is none { break }
+    most += most / 8
+  }
+
+  audit(problem, cheapest_plan(problem))
+}
+
+test "a long list of closed periods is no obstacle" {
+  size = 200_000
+  problem = Problem {
+    demand: List.filled(size, 1),
+    order_cost: 1,
+    holding_cost: 1,
+    shelf_life: 2,
+    closed_periods: List.filled_by(size, at => 2 * (size - at) - 1),
+  }
+
+  expect cheapest_plan(problem).orders.map(order => order.arrives)
+    == List.filled_by(size / 2, at => 2 * at)
 }
 
 test "a long history is carried forward quickly" {
