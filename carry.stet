@@ -73,6 +73,7 @@ pub fn restarted(problem: Problem, start: Size, supplies: [Supply]) -> Problem f
   claim never fails :too_many_periods
   claim fails == (units_before(supplies, start - Int.max_value()) > 0)
   claim if succeeds { rules.keeps_terms(problem, start, result) }
+  claim if succeeds { rules.keeps_closed_periods(problem, start, result) }
   claim if succeeds { lists_all(result.lots, result.deliveries, start, supplies) }
 
   var lots = List<Lot>(), deliveries = List<Delivery>()
@@ -105,6 +106,13 @@ pub fn restarted(problem: Problem, start: Size, supplies: [Supply]) -> Problem f
 
 // Those of these periods that haven't passed, with `start` as period 0.
 fn renumbered(periods: [Periods], start: Size) -> List<Periods> {
+  claim never panics
+  claim every period in result {
+    any was in periods { was == period + start }
+  }
+
+  claim every period in periods { period < start or result.has(period - start) }
+
   var rest = List<Periods>()
   for period in periods {
     if period >= start { rest.push(period - start) }

@@ -56,6 +56,7 @@ pub fn cheapest_plan(problem: Problem) -> Plan fails Shortfall | InvalidProblem 
   }
 
   claim if succeeds { rules.orders_are_allowed(problem, result.orders) }
+  claim if succeeds { rules.stays_closed(problem, result) }
   claim if succeeds { rules.costs_add_up(problem, result) }
   claim if succeeds { rules.cannot_be_beaten(problem, result.costs.total) }
   claim if succeeds { rules.is_among_rivals(problem, result) }
@@ -89,6 +90,7 @@ pub fn carry_forward(problem: Problem, passed: [PassedPeriod]) -> Problem
 
   // The new problem.
   claim if succeeds { rules.keeps_terms(problem, passed.size, result) }
+  claim if succeeds { rules.keeps_closed_periods(problem, passed.size, result) }
   claim if succeeds { rules.lists_what_is_left(problem, passed, result) }
   claim if succeeds { rules.keeps_every_unit(problem, passed, result) }
   claim if succeeds { rules.freshens_nothing(problem, passed, result) }

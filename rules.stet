@@ -223,10 +223,15 @@ pub spec fn costs_add_up(problem: Problem, plan: Plan) -> Bool {
 
 // These are about a *schedule*, which is any list of how much each period's order brings.
 
+pub spec fn is_closed(problem: Problem, period: Int) -> Bool {
+  any closed in problem.closed_periods { closed == period }
+}
+
 // Whether an order could bring this much in this period. 0 stands for no order.
 pub spec fn can_arrive(problem: Problem, period: Int, quantity: Int) -> Bool {
   quantity == 0
     or (period >= problem.delay
+      and not is_closed(problem, period)
       and quantity >= problem.min_batch
       and if problem.max_batch is some(most) { quantity <= most })
 }
@@ -328,7 +333,8 @@ pub spec fn fullest(problem: Problem) -> [Quantity] {
 }
 
 pub spec fn most_arriving(problem: Problem, period: Int) -> Quantity {
-  if period < problem.delay { 0 } else { problem.max_batch else Int.max_value() }
+  if period < problem.delay or is_closed(problem, period) { return 0 }
+  problem.max_batch else Int.max_value()
 }
 
 // One schedule serves every period before this one, and none serves this one as well.
@@ -360,8 +366,8 @@ pub spec fn can_give(problem: Problem, schedule: [Quantity], period: Int, quanti
   }
 }
 
-// Every order is placed in period 0 or later, arrives after the delay, and is within the limits.
-// No two arrive in the same period.
+// Every order is placed in period 0 or later, arrives after the delay in a period that isn't
+// closed, and is within the limits. No two arrive in the same period.
 pub spec fn orders_are_allowed(problem: Problem, orders: [Order]) -> Bool {
   every at, order in orders {
     order.placed >= 0
@@ -369,6 +375,17 @@ pub spec fn orders_are_allowed(problem: Problem, orders: [Order]) -> Bool {
       and order.quantity > 0
       and can_arrive(problem, order.arrives, order.quantity)
       and (at == 0 or orders[at - 1].arrives < order.arrives)
+  }
+}
+
+// This states the harm that mustn't happen, and doesn't rely on can_arrive. Nothing comes in while
+// I'm closed, except for the deliveries that were already due.
+pub spec fn stays_closed(problem: Problem, plan: Plan) -> Bool {
+  every closed in problem.closed_periods {
+    (every order in plan.orders { order.arrives != closed })
+      and if plan.periods.get(closed) is some(period) {
+        period.arrivals == delivered_in(problem.deliveries, closed)
+      }
   }
 }
 
@@ -538,7 +555,14 @@ pub spec fn keeps_terms(problem: Problem, count: Int, now: Problem) -> Bool {
       starting_stock_age: 0,
       lots: now.lots,
       deliveries: now.deliveries,
+      closed_periods: now.closed_periods,
     }
+}
+
+// Each period that's still to come is closed just if it was before, even past the last one.
+pub spec fn keeps_closed_periods(problem: Problem, count: Int, now: Problem) -> Bool {
+  (every period in now.closed_periods { is_closed(problem, period + count) })
+    and every period in problem.closed_periods { period < count or is_closed(now, period - count) }
 }
 
 // The units in these lots and deliveries that arrive before a period.

@@ -44,6 +44,9 @@ pub fn Search.new(problem: Problem) -> Search {
 
 // Whether each period is closed.
 fn closed_by_period(problem: Problem) -> List<Bool> {
+  claim never panics
+  claim marks_closed(problem, result)
+
   var is_closed = List.filled(problem.demand.size, false)
   for period in problem.closed_periods {
     if period < is_closed.size { is_closed[period] = true }
@@ -57,6 +60,7 @@ fn closed_by_period(problem: Problem) -> List<Bool> {
 fn floors_for(problem: Problem, needed_before: [Int], is_closed: [Bool]) -> List<Int> {
   proved require are_totals(problem, needed_before)
     and needed_before.size == problem.demand.size + 1
+  proved require marks_closed(problem, is_closed)
   claim never panics
   claim result.size == needed_before.size
   claim every period, floor in result { floor == floor_at(problem, period) }
@@ -77,6 +81,7 @@ fn floors_for(problem: Problem, needed_before: [Int], is_closed: [Bool]) -> List
 // doesn't depend on when its units are used, so a higher level is never worse than a lower one.
 fn offers_in(problem: Problem, period: Int) -> List<Offer> {
   proved require rules.is_valid(problem) and 0 <= period < problem.demand.size
+  proved require not rules.is_closed(problem, period)
   claim never panics
   claim lists_offers(problem, period, result)
 

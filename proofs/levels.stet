@@ -133,12 +133,13 @@ pub proof fn floor_is_enough(problem: Problem, schedule: [Quantity], period: Int
   counting.providing_works(problem, schedule, period)
 }
 
-// The least level at the start of a period from which full batches can keep up with the need.
+// The least level at the start of a period from which full batches in the open periods can keep up
+// with the need.
 pub spec fn floor_at(problem: Problem, period: Int) -> Int {
   decreases problem.demand.size - period
 
   if period >= problem.demand.size { return need_until(problem, period) }
-  most = problem.max_batch else Int.max_value()
+  most = if rules.is_closed(problem, period) { 0 } else { problem.max_batch else Int.max_value() }
   max(need_until(problem, period), floor_at(problem, period + 1) - most)
 }
 

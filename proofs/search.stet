@@ -15,6 +15,11 @@ spec fn are_totals(problem: Problem, totals: [Int]) -> Bool {
   every period, total in totals { total == need_until(problem, period) }
 }
 
+spec fn marks_closed(problem: Problem, is_closed: [Bool]) -> Bool {
+  is_closed.size == problem.demand.size
+    and every period, mark in is_closed { mark == rules.is_closed(problem, period) }
+}
+
 spec fn is_stage(problem: Problem, period: Int, stage: Stage) -> Bool {
   stage.floor == floor_at(problem, period + 1)
     and stage.ceiling == ceiling_for(problem, period)
@@ -53,7 +58,7 @@ spec fn all_prices(problem: Problem) -> [Discount] {
 }
 
 spec fn lists_offers(problem: Problem, period: Int, offers: [Offer]) -> Bool {
-  if period < problem.delay { return offers.is_empty() }
+  if period < problem.delay or rules.is_closed(problem, period) { return offers.is_empty() }
   has_offers_for(problem, period, all_prices(problem), offers)
 }
 
