@@ -51,8 +51,19 @@ Periods are numbered from 0. Quantities and money are whole numbers that can't b
 | `starting_stock_age` | 0 | How many periods before period 0 that stock arrived. |
 | `lots` | none | Each `Lot { quantity, age }` is more stock on hand, and behaves as the starting stock does. |
 | `deliveries` | none | Each `Delivery { quantity, arrives }` is already ordered, and can arrive before the delay is up. |
+| `closed_periods` | none | The periods in which no order may arrive. |
 
 Lots and deliveries can be in any order, and can be empty. A delivery can't be changed or refused. It counts in its period's `arrivals`, and its shelf life starts then. It pays for storage, but has no order charge or price, and isn't among the plan's `orders`. Batch limits don't apply to it, and an order that arrives with it has limits and a discount that go by its own size. One that's due after the last period has no effect.
+
+### Closed periods
+List the periods in which you're closed, such as `closed_periods: [5, 6, 12, 13]` for the first two weekends of a plan whose period 0 is a Monday. The plan is the cheapest in which no order arrives in one of them. If that leaves no way to meet the demand, you get a `Shortfall`.
+
+Only the arrival of the plan's orders is affected:
+- An order can be placed in a closed period, and closed periods count toward the delay.
+- A closed period's demand is still served, and stock still ages and pays for storage in it.
+- A delivery that's due in a closed period still arrives then.
+
+The list can be in any order, and can name a period more than once. One that's after the last period has no effect on the plan. The list never makes a problem invalid, and isn't part of the estimate below.
 
 ## The plan
 | Field | What it has |
@@ -76,7 +87,8 @@ That estimate is `units × rate + periods × order_cost`:
 ## Carrying forward
 `carry_forward(problem, passed)` takes a `PassedPeriod { used, ordered }` for each period since period 0, with what you really used and ordered in it. That can be none of the periods, or all of them. It returns the problem as it stands now, to edit or to plan:
 - The passed periods are dropped, and the rest are numbered from 0. Costs and terms stay the same.
-- What you ordered arrives after the delay, even if it's outside the batch limits. What you used came from the oldest usable stock.
+- Closed periods that have passed are dropped. The rest get their new numbers, even if they're after the last period, and stay in the order that you listed them.
+- What you ordered arrives after the delay, even if it's outside the batch limits or you're closed then. What you used came from the oldest usable stock.
 - Everything on hand, expired or not, becomes a lot with its true age. The starting stock and its age become 0.
 - Everything yet to arrive becomes a delivery, even if it's due after the last period.
 - Lots come oldest first and deliveries soonest first, with ties as in `served_by`. Nothing is merged, and empty ones are left out.
@@ -97,6 +109,7 @@ The search handles whole ranges of stock levels at once, so a demand in the bill
 | No maximum batch | 2 ms | 4 ms | 50 ms |
 | A maximum batch | 10 ms | 30 ms | under 1 s |
 | A maximum batch, and as many lots and deliveries as periods | 10 ms | 30 ms | under 1 s |
+| A maximum batch, and closed at weekends or for two weeks each summer | 10 ms | 30 ms | under 1 s |
 | A maximum batch, and free storage | 12 ms | 75 ms | 12 s |
 | A maximum batch, and an order costs as much as storing it for 125 periods | 1 s | 15 s | over 40 s |
 | The same, for 1,250 periods | 9 s | over 40 s | not tried |
@@ -106,7 +119,7 @@ The last rows are slow because a great many ways to fill the batches cost almost
 ## What's proved and what's tested
 The claims are on `cheapest_plan` and `carry_forward`, and are proved for every problem. rules.stet has their exact terms, and shares no code with the planner.
 
-A schedule *meets the demand* if its orders can be placed, and there's some way to serve each period in full from stock that has arrived and hasn't passed its shelf life, with no unit used twice. It needn't use the oldest stock first.
+A schedule *meets the demand* if its orders can be placed, none of them arrives in a closed period, and there's some way to serve each period in full from stock that has arrived and hasn't passed its shelf life, with no unit used twice. It needn't use the oldest stock first.
 
 Proved of every call of `cheapest_plan`:
 - It ends, and doesn't panic or overflow.
@@ -118,6 +131,7 @@ Proved of a plan:
 - A period only draws on a source if it leaves nothing usable that's older, or that's as old and goes first.
 - `expired` is all that was left unused of the stock that's past its shelf life, and is never more than `closing`.
 - Every order is within the batch limits, allows for the delay, and has the best price that its size qualifies for.
+- No order arrives in a closed period. Such a period's arrivals are just the deliveries that are due in it.
 - The cost breakdown is what those orders and that stock add up to.
 - No schedule that meets the demand costs less.
 
@@ -131,6 +145,7 @@ Proved of `carry_forward`:
 - It ends, and doesn't panic or overflow.
 - It's refused exactly for the reasons given above, with the first that applies. A shortfall has the earliest period, and just the units that were missing.
 - The passed periods are dropped, the starting stock and its age are 0, and the costs and terms are the same.
+- A period that's still to come is closed under its new number exactly if it was closed under its old one.
 - No unit is lost or invented: the new lots and deliveries, plus what was used, add up to all that there was plus what was ordered.
 - No unit is freshened: for each period of arrival, the new lots and deliveries have just what's left of the stock that really arrives then, if the oldest usable stock went first.
 
@@ -145,6 +160,7 @@ Only tested:
 - Which of several equally cheap schedules is returned. It's compared with planners that try every quantity in every period, on problems of up to 29 periods.
 - That `served_by` lists its draws oldest first.
 - How `carry_forward` lists the stock: what's a lot and what's a delivery, their order, and that none is merged or empty. It's compared with a model that goes one period at a time.
-- That a delivery after the last period leaves the choice among equally cheap schedules alone.
+- That `carry_forward` keeps the closed periods in their order, with any repeats.
+- That a delivery or a closed period after the last period leaves the choice among equally cheap schedules alone, as do the closed periods' order and repeats.
 - The wording of the failures' messages.
-- That a year of ordinary demand is planned quickly, with or without peaks, batch limits, and hundreds of lots and deliveries.
+- That a year of ordinary demand is planned quickly, with or without peaks, batch limits, closed weekends or summer weeks, and hundreds of lots and deliveries.
