@@ -1,5 +1,50 @@
 # Reviews
 
+## 2027-01-07, second review, after closed periods
+
+### Bug found, not fixed
+1. **Batches that are nearly all one size take over a minute and gigabytes, even with cheap orders.** Two years of days, with a tank that has to be at least 99.9% full:
+
+   ```stet
+   Problem {
+     demand: List.filled_by(730, day => 5000 + 30 * (day % 365)),
+     order_cost: 20_000,
+     holding_cost: 1,
+     unit_price: 10_000,
+     min_batch: 29_970,
+     max_batch: 30_000,
+   }
+   ```
+
+   The right answer is a total of 76,439,537,650, within seconds. A separate exact planner, which tries every number of batches and every amount that they could add up to, finds that total in 2 s. README.md only warns of free storage, and of orders that cost about 100 periods' storage. Here an order costs about two.
+
+   `cheapest_plan` returned that total after **68 s and 5.8 GB**. A discount for a full batch, or a nearly full one, does the same with no minimum at all:
+
+   | Change to that problem | Time | Memory |
+   |-|-|-|
+   | `unit_price: 100_000` | stopped, unfinished, at 94 s | 9 GB |
+   | Only the first 365 days | 15 s | 1.6 GB |
+   | No minimum, and a price of 9,000 from 29,970 | 66 s | 4.2 GB |
+   | No minimum, and a price of 9,000 from 30,000 | 26 s | 2.3 GB |
+   | No minimum, and a price of 9,000 from 27,000 | 30 ms | 13 MB |
+   | A minimum of 27,000, or of 30,000 | 30 ms | 13 MB |
+
+   Of 400 drawn years whose minimum was within 0.5% of the maximum, 35 took over 3 s. It happens with and without closed periods.
+
+### For the owner to decide
+Both are as NOTES.md says. The last review's three questions were settled by the ticket "Plan again from where I stand".
+1. **Should carrying forward say when an order that I placed is due while I'm closed?** Take a demand of 5, 5, 5, a starting stock of 5, a delay of 1 and period 1 closed. If period 0 used 5 and ordered 10, the new problem has a delivery of 10 in its closed period 0, and its plan orders nothing. If that truck is turned away I run out, with no warning.
+2. **With free storage, should a tie go to the earliest order even if stock spoils?** With a shelf life of 30 and only a demand of 10 in period 29, the order arrives in period 0 and is used on its last good day. Arriving in period 29 costs the same. NOTES.md's rule 11 relies on how ties are settled.
+
+### What was tried
+No wrong answer or panic was found.
+- 100,000 problems of up to 44 periods, with many ties and every option, against a separate planner that tracks stock by age and tries every quantity. The totals, orders, stock, `expired`, `served_by` and shortfalls all agreed, as did the choice among equally cheap schedules.
+- 175,000 calls of `carry_forward`, against a separate model. In 75,000 of them the plan had been followed, and planning again gave the rest of it.
+- About 9,000 problems of a year or two, for time. Of 1,491 years near capacity, 91 took over a second with weekends or summer weeks closed, and 188 did with nothing closed. The 12 slowest closed ones all had a discount for a full batch, as in the bug.
+- No periods, a maximum batch of 0, a million lots, and `Int.max_value()` as a delay, age, shelf life, delivery, closed period and real order.
+- Many discounts. A year with 100 takes 0.5 s, with 300 takes 3 s, and with 1,000 takes over 20 s. No real price list is likely to be that long.
+- Each sentence that README.md calls proved, against its claims. None says more than they do.
+
 ## 2027-01-07, independent review
 
 ### For the owner to decide
