@@ -128,8 +128,8 @@ Proved of every call of `cheapest_plan`:
 Proved of a plan:
 - Closing stock is opening stock plus arrivals minus demand, and is never negative. Period 0 opens with the starting stock and the lots, and each later one with what the last one closed with. Arrivals are the period's order and deliveries.
 - Every period's demand is served in full from fresh stock, and no order, lot or delivery, nor the starting stock, serves more units than it had.
-- A period only draws on a source if it leaves nothing usable that's older, or that's as old and goes first.
-- `expired` is all that was left unused of the stock that's past its shelf life, and is never more than `closing`.
+- The oldest usable stock is used first, with ties settled as under "The plan".
+- `expired` counts exactly the unused units that are past their shelf life, and is never more than `closing`.
 - Every order is within the batch limits, allows for the delay, and has the best price that its size qualifies for.
 - No order arrives in a closed period. Such a period's arrivals are just the deliveries that are due in it.
 - The cost breakdown is what those orders and that stock add up to.
@@ -137,9 +137,13 @@ Proved of a plan:
 
 Proved when there's no plan:
 - A shortfall names the earliest period: no schedule serves it along with those before it, and ordering as much as possible serves all of those before it.
-- With the earlier periods served, some schedule leaves that period just `missing` units short, and none does better.
+- `missing` is the least by which that period can fall short, once the earlier ones are served.
 - A problem is refused as invalid exactly for the reasons given above, with the first that applies.
-- A problem is never `:too_large` if it has at most 1,000 periods, each demand, the starting stock, the minimum batch and each discount's `from` are at most a million, the unit price and the order cost are at most 100 million, the holding cost is at most 100,000, and the lots and the deliveries that are due by the last period add up to at most a billion.
+- A problem is never `:too_large` if it's within all of these limits:
+  - 1,000 periods.
+  - A million for each demand, the starting stock, the minimum batch and each discount's `from`.
+  - A billion for the total of the lots and the deliveries that are due by the last period.
+  - 100 million for the unit price and for the order cost, and 100,000 for the holding cost.
 
 Proved of `carry_forward`:
 - It ends, and doesn't panic or overflow.
@@ -147,20 +151,20 @@ Proved of `carry_forward`:
 - The passed periods are dropped, the starting stock and its age are 0, and the costs and terms are the same.
 - A period that's still to come is closed under its new number exactly if it was closed under its old one.
 - No unit is lost or invented: the new lots and deliveries, plus what was used, add up to all that there was plus what was ordered.
-- No unit is freshened: for each period of arrival, the new lots and deliveries have just what's left of the stock that really arrives then, if the oldest usable stock went first.
+- Every unit that's left keeps its true age or arrival period. This takes it that you really used the oldest usable stock first.
 
 Where the proofs stop:
 - They don't limit time or memory (see Speed), or rule out running out of stack. The one recursion halves a list, so it's fewer than 60 calls deep.
-- They start from a `Problem`. Building one with a negative number panics, as does a shelf life of 0.
+- They don't cover building the input. A negative number in a `Problem` or a `PassedPeriod` panics, as does a shelf life of 0.
 
 No rule depends on a check at run time. The code still has one call of `panic` and its overflow guards, which `stet add` counts, but none can be reached. Your own `stet prove` proves part of the package again, which takes about 30 seconds the first time.
 
 Only tested:
-- That planning again gives the rest of the same plan. It relies on the next point.
+- That planning again gives the rest of the same plan, if everything went as planned.
 - Which of several equally cheap schedules is returned. It's compared with planners that try every quantity in every period, on problems of up to 29 periods.
 - That `served_by` lists its draws oldest first.
 - How `carry_forward` lists the stock: what's a lot and what's a delivery, their order, and that none is merged or empty. It's compared with a model that goes one period at a time.
 - That `carry_forward` keeps the closed periods in their order, with any repeats.
 - That a delivery or a closed period after the last period leaves the choice among equally cheap schedules alone, as do the closed periods' order and repeats.
 - The wording of the failures' messages.
-- That a year of ordinary demand is planned quickly, with or without peaks, batch limits, closed weekends or summer weeks, and hundreds of lots and deliveries.
+- That a year of ordinary demand is planned quickly, with or without peaks, batch limits, closed weekends or summer weeks, and hundreds of lots and deliveries. Those tests miss a known bug: if the minimum batch is just under the maximum, or a discount needs a full or nearly full batch, a year can take over 10 s, and two years over a minute and several gigabytes. REVIEWS.md has examples.
