@@ -1,5 +1,53 @@
 # Reviews
 
+## 2027-01-07, third review, of long plans and large quantities
+
+### Bug found, not fixed
+The second review's bug is still open too. This one needs no minimum batch, and no discount for a nearly full one.
+
+1. **The same demand every day takes up to minutes and gigabytes, if a full batch is almost a whole number of days' demand.** Three years of days, with a truck that holds just under two days' worth:
+
+   ```stet
+   Problem {
+     demand: List.filled(1095, 1_000_100),
+     order_cost: 20_000_000,
+     holding_cost: 1,
+     unit_price: 10_000,
+     discounts: [Discount { from: 1_500_000, unit_price: 9900 }],
+     max_batch: 2_000_000,
+   }
+   ```
+
+   The right answer is a total of 10,853,131,369,500, within seconds. With the quantities and the order cost divided by 100, it's the same problem in a larger unit. For that, `cheapest_plan` returns a hundredth of this total in 3 s, and a separate exact planner agrees. README.md says that large quantities are no obstacle. It warns of orders that cost about 100 periods' storage, and here one costs 20.
+
+   `cheapest_plan` returned that total after **42 s and 3.9 GB**.
+
+   | Change to that problem | Time | Memory |
+   |-|-|-|
+   | Five years | stopped, unfinished, at 136 s | 10 GB |
+   | Two years | 11 s | 1.3 GB |
+   | No discount | 22 s | 4.1 GB |
+   | One year, a demand of 999,700 and an order cost of 50 million | 12 s | 1.2 GB |
+   | One year | 10 ms | 16 MB |
+   | A demand of 1,020,000 | 0.3 s | 31 MB |
+   | A demand of 1,000,000 | 20 ms | 16 MB |
+
+   It's uncommon. Of 1,500 two-year problems that were drawn near such a ratio, with orders that cost at most 30 periods' storage, 26 took over 3 s and 3 took over 10 s. It happens with and without closed periods or a shelf life.
+
+### For the owner to decide
+Nothing new. The second review's two questions are still open.
+
+### What was tried
+No wrong answer or panic was found. The earlier reviews compared answers on up to 89 periods, so this one tried longer problems, and the rules that README.md says are only tested.
+- 4,000 problems of 90 to 400 periods, with many ties, against a separate planner that tries every quantity. They had every option but lots and deliveries. They agreed on whether there's a plan, on its total, and on which of equally cheap schedules it is.
+- 3,499 such plans, about half with lots and deliveries added, in a unit that's a thousand to a billion times smaller. Each had the same orders and total, scaled up.
+- 3,432 of those were followed to the end, carrying the last problem forward every 1, 7 or 30 periods. All 278,734 new plans were the rest of the first.
+- About 40,000 problems of 24 to 8,760 periods for time, most from a search for slow ones. No year or two took over a second if it had no maximum batch, or batches of exactly one size. With a maximum and nearly even demand, closing weekends or summer weeks left fewer years slow: 79 of 2,500 took over a second, against 134 with nothing closed.
+- From a program that imports the package: telling the failures apart, each one's message, `of` on numbers that are out of range, and a release.
+- README.md's times for 365 periods, and for 10,000 as far as free storage. They hold.
+
+What README.md calls proved wasn't gone through again.
+
 ## 2027-01-07, second review, after closed periods
 
 ### Bug found, not fixed
