@@ -1,7 +1,7 @@
 import random
 
 import ./tests/model { best_by_count, best_by_trial }
-import ./tests/samples { long_problem, small_problem, with_closures }
+import ./tests/samples { even_problem, long_problem, small_problem, with_closures }
 
 // These are too large for the models, and long enough for a window to matter.
 test "the window doesn't change the answer" (seed: u64) {
@@ -93,4 +93,14 @@ test "the long problems have curves that are straightened, and windows that are 
   }
 
   expect straightened >= 150 and widened >= 40
+}
+
+// Time and memory go by segments. With quantities this large, a cost seldom changes course at two
+// levels in a row. A splinter of one level can be left where two lines tie, but they mustn't breed.
+test "a curve's segments don't break up into single levels" {
+  problem = even_problem(u64(each(0..40)), days: 60)
+  for curve in Search(problem).cost_curves(max_total) {
+    splinters = curve.segments.count(segment => segment.first == segment.last)
+    expect splinters <= 2 + curve.segments.size / 3
+  }
 }

@@ -4,6 +4,7 @@
 import lotsize { Discount, Problem, cheapest_plan }
 
 import ./audit { audit }
+import ./samples { even_problem }
 
 fn expect_plan(problem: Problem, orders: Int, total: Int) {
   plan = cheapest_plan(problem)
@@ -42,4 +43,9 @@ test "a year of trucks that hold just over two days' demand" {
 
 test "three years of trucks that hold exactly two days' demand" {
   expect_plan(trucks(1095, 1_000_000), 548, 10_852_007_500_000)
+}
+
+test "a year is planned quickly, however near a full batch is to a whole number of days' demand" {
+  problem = even_problem(u64(each(0..20)), days: 365)
+  audit(problem, cheapest_plan(problem))
 }

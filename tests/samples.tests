@@ -131,6 +131,24 @@ table percent_of_mean(pattern: Pattern, day: Int) -> Int {
   :weekly    | _         => if day % 7 == 6 { 700 } else { 0 }
 }
 
+// The same demand every day, of which a full batch holds almost a whole number of days' worth.
+pub fn even_problem(seed: u64, days: Int) -> Problem {
+  var rng = random.new(seed)
+  daily = 10.pow(5 + rng.below(3))
+  nudge = (1 + rng.below(daily / 2000)) * (2 * rng.below(2) - 1)
+  most = daily * (2 + rng.below(4)) + nudge
+  Problem {
+    demand: List.filled(days, daily),
+    order_cost: rng.below(60 * daily),
+    holding_cost: 1,
+    unit_price: 10_000,
+    discounts: List.filled(rng.below(2), Discount { from: most * 3 / 4, unit_price: 9900 }),
+    min_batch: most * rng.below(3) / 4,
+    max_batch: most,
+    shelf_life: if rng.below(3) == 0 { 10 + rng.below(50) } else { none },
+  }
+}
+
 // These are too large for the models. Quantities and money each have their own scale, and together
 // they're often near the limit of 10^18, on either side.
 pub fn uneven_problem(seed: u64) -> Problem {
