@@ -206,17 +206,19 @@ fn Stage.order_from(self, segment: Segment, offer: Offer) -> Curve {
   least = offer.least
   most = min(offer.most, max(least, @ceiling))
 
-  // The smallest order overshoots the levels up to here, so they all cost the same.
+  // The smallest order overshoots the levels before its own, so they all cost the same.
   var curve = Curve.empty(@floor)
   smallest = Line { base: line.at(first) + offer.cost(least), slope: 0 }
-  curve.extend_to(min(first + least, @ceiling), smallest)
+  curve.extend_to(min(first + least - 1, @ceiling), smallest)
 
   // Each further unit comes from the cheaper source until that runs out, and then from the other.
+  // Where two of these lines meet, the level goes to the segment's own. Otherwise the segment would
+  // lose a level to a new one with every order, and a long plan's curves would end up in splinters.
   if line.slope <= offer.rate {
     curve.extend_to(min(last + least, @ceiling), with_quantity(line, offer, least))
     curve.extend_to(min(last + most, @ceiling), from_level(line, offer, last))
   } else {
-    curve.extend_to(min(first + most, @ceiling), from_level(line, offer, first))
+    curve.extend_to(min(first + most - 1, @ceiling), from_level(line, offer, first))
     curve.extend_to(min(last + most, @ceiling), with_quantity(line, offer, most))
   }
 
