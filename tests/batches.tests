@@ -5,7 +5,7 @@
 import lotsize { Discount, Periods, Problem, cheapest_plan }
 
 import ./audit { audit }
-import ./samples { even_problem }
+import ./samples { even_problem, nearly_full_problem }
 
 fn expect_plan(problem: Problem, orders: Int, total: Int) {
   plan = cheapest_plan(problem)
@@ -99,4 +99,9 @@ test "tanks that must be full to within a millionth" {
 test "tanks that are cheaper when they're full to within a millionth, with dearer orders" {
   problem = Problem { ..tanks(730, scale: 1000), order_cost: 400_000_000 }
   expect_plan(cheaper_from(29_999_990, problem), 256, 68_850_907_220_000)
+}
+
+test "two years are planned quickly, however near the minimum or a discount is to the maximum" {
+  problem = nearly_full_problem(u64(each(0..12)), days: 730)
+  audit(problem, cheapest_plan(problem))
 }

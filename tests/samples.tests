@@ -149,6 +149,31 @@ pub fn even_problem(seed: u64, days: Int) -> Problem {
   }
 }
 
+// A batch has to be nearly full, or is cheaper if it is. It can miss by anything from a unit in
+// millions to about a hundredth.
+pub fn nearly_full_problem(seed: u64, days: Int) -> Problem {
+  var rng = random.new(seed)
+  mean = 10.pow(4 + rng.below(4))
+  pattern = [Pattern.steady, :growing, :summer][rng.below(3)]
+  most = mean * (35 + rng.below(30)) / 10
+  nearly = most - (1 + rng.below(9)) * max(mean / 10.pow(2 + rng.below(6)), 1)
+  is_minimum = rng.below(3) == 0
+  all_days: List<Periods> = List.filled_by(days, day => day)
+  Problem {
+    demand: List.filled_by(days, day => {
+      mean * percent_of_mean(pattern, day % 365) * (900 + rng.below(201)) / 100_000
+    }),
+    order_cost: rng.below(60 * mean),
+    holding_cost: 1,
+    unit_price: 10_000,
+    discounts: if is_minimum { [] } else { [Discount { from: nearly, unit_price: 9500 }] },
+    min_batch: if is_minimum { nearly } else { 0 },
+    max_batch: most,
+    shelf_life: if rng.below(3) == 0 { 5 + rng.below(50) } else { none },
+    closed_periods: if rng.below(3) == 0 { all_days.filter(day => day % 7 >= 5) } else { [] },
+  }
+}
+
 // These are too large for the models. Quantities and money each have their own scale, and together
 // they're often near the limit of 10^18, on either side.
 pub fn uneven_problem(seed: u64) -> Problem {
