@@ -4,7 +4,7 @@
 part proofs/bounds, proofs/search
 
 import ./curve { Curve, Line, Segment }
-import ./needs { needs_of }
+import ./needs { Needs, needs_of }
 import ./problem { Discount, Problem, Quantity, max_total }
 import ./stage { Goal, Offer, Stage, Step }
 import ./rules
@@ -13,13 +13,11 @@ import ./proofs/levels { all_need, ceiling_for, floor_at, level_at, need_until }
 import ./proofs/allocation
 
 // A problem, restated in levels.
-pub type Search {
-  needed_before: List<Int>,
-  stages: List<Stage>,
-  pub readonly problem: ProofOnly<Problem>,
-}
+pub type Search { needs: Needs, stages: List<Stage>, pub readonly problem: ProofOnly<Problem> }
   claim rules.is_valid(@problem) and restates(@problem, @stages)
-  claim are_totals(@problem, @needed_before) and @needed_before.size == @stages.size + 1
+  claim are_totals(@problem, @needs.before) and @needs.before.size == @stages.size + 1
+  claim @needs.ceilings.size == @stages.size
+    and every period, ceiling in @needs.ceilings { ceiling == ceiling_for(@problem, period) }
 
 pub fn Search.new(problem: Problem) -> Search {
   proved require rules.is_valid(problem)
@@ -34,12 +32,12 @@ pub fn Search.new(problem: Problem) -> Search {
   for period in 0..problem.demand.size {
     stages.push(Stage {
       floor: floors[period + 1],
-      ceiling: needs.ceilings[period],
+      ceiling: highest_worthwhile(problem, floors[period + 1], needs.ceilings[period]),
       offers: if is_closed[period] { [] } else { offers_in(problem, period) },
     })
   }
 
-  Search { needed_before: needs.before, stages, problem: proof_only(problem) }
+  Search { needs, stages, problem: proof_only(problem) }
 }
 
 // Whether each period is closed.
@@ -72,6 +70,18 @@ fn floors_for(problem: Problem, needed_before: [Int], is_closed: [Bool]) -> List
   }
 
   floors
+}
+
+// The highest level that a cheapest schedule can have at the end of a period.
+//
+// An order that leaves over two full batches to spare could change places with a later and smaller
+// one, or else be shared out among the later ones. Either way it saves on storage, and no unit
+// costs more. If storage is free then that's only a tie, and ties go to the earlier order.
+fn highest_worthwhile(problem: Problem, floor: Int, ceiling: Int) -> Int {
+  if problem.holding_cost == 0 { return ceiling }
+
+  most = problem.max_batch else return ceiling
+  Int(min(floor + 2 * i128(most), ceiling))
 }
 
 // The orders that could arrive in a period that isn't closed.
@@ -129,8 +139,8 @@ pub fn Search.first_shortfall(self) -> Shortfall? {
     proof levels.level_is_under_ceiling(@problem, rules.fullest(@problem), period)
     largest = stage.largest_order()
     prove largest == rules.fullest(@problem)[period]
-    level += min(largest, stage.ceiling - level)
-    needed = @needed_before[period + 1]
+    level += min(largest, @needs.ceilings[period] - level)
+    needed = @needs.before[period + 1]
     if level < needed {
       proof levels.level_follows(@problem, rules.fullest(@problem), period)
       proof none_does_better(@problem, period)

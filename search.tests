@@ -28,8 +28,8 @@ test "the window doesn't change the answer" (seed: u64) {
 test "a window that's too short for a distant peak is widened" {
   demand: List<Quantity> = List.filled_by(40, period => if period == 39 { 351 } else { 0 })
   search = Search(Problem { demand, order_cost: 1000, holding_cost: 1, max_batch: 10 })
-  expect search.retrace(search.cost_curves(8)) is none
-  expect search.cheapest_arrivals() == List.filled(4, 0) + [1] + List.filled(35, 10)
+  expect search.retrace(search.cost_curves(1)) is none
+  expect search.cheapest_arrivals(each(1, 8)) == List.filled(4, 0) + [1] + List.filled(35, 10)
 }
 
 test "a window that's too short for dear orders is widened" {
@@ -103,4 +103,10 @@ test "a curve's segments don't break up into single levels" {
     splinters = curve.segments.count(segment => segment.first == segment.last)
     expect splinters <= 2 + curve.segments.size / 3
   }
+}
+
+test "levels with over two full batches to spare aren't searched, unless storage is free" {
+  problem = Problem { demand: List.filled(8, 4), order_cost: 1, holding_cost: 1, max_batch: 5 }
+  expect Search(problem).stages.map(stage => stage.ceiling) == [14, 18, 22, 26, 30, 32, 32, 32]
+  expect Search(Problem { ..problem, holding_cost: 0 }).stages.all(stage => stage.ceiling == 32)
 }

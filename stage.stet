@@ -19,7 +19,7 @@ pub data Stage {
   // The level that this period has to reach, or its own demand or a later one isn't met.
   floor: Int,
 
-  // What arrives in this period is of no use past this level.
+  // What arrives in this period is of no use past this level, or isn't worth storing.
   ceiling: Int,
   offers: List<Offer>,
 }
