@@ -163,6 +163,29 @@ pub fn Curve.straightened_after(self, edge: Int, slope: Rate) -> Curve {
   straightened
 }
 
+// Has one line for each run of segments that it can understate by no more than the tolerance,
+// without going below 0.
+pub fn Curve.outlined(self, tolerance: Int) -> Curve {
+  // The run's line starts at the outline's end, and `error` is the most that it understates by.
+  var outline = Curve.empty(@start), line = Line { base: 0, slope: 0 }, error = 0
+  for segment in @segments {
+    first_gap = segment.line.at(segment.first) - line.at(segment.first)
+    last_gap = segment.line.at(segment.last) - line.at(segment.last)
+    drop = max(-min(first_gap, last_gap), 0)
+    error = max(error, max(first_gap, last_gap)) + drop
+    if error <= tolerance and drop <= line.at(outline.end) {
+      line.base -= drop
+    } else {
+      outline.extend_to(segment.first - 1, line)
+      line = segment.line
+      error = 0
+    }
+  }
+
+  outline.extend_to(@end - 1, line)
+  outline
+}
+
 // Has the lower cost wherever both curves have one, and goes as far as the longer of them.
 pub fn lower_of(a: Curve, b: Curve) -> Curve {
   require a.start == b.start

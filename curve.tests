@@ -61,3 +61,33 @@ test "straightening keeps the costs up to the edge, and raises none after it" (
 
   expect gaps.is_empty() or gaps.min() == 0
 }
+
+test "an outline joins segments that are nearly in line, and keeps a jump" {
+  curve = curve_of([
+    Stretch { length: 3, base: 10, slope: 2 },
+    Stretch { length: 3, base: 5, slope: 3 },
+    Stretch { length: 2, base: 11, slope: 2 },
+    Stretch { length: 2, base: 50, slope: 2 },
+  ])
+
+  expect curve.outlined(3).segments == [
+    Segment { first: 3, last: 10, line: Line { base: 10, slope: 2 } },
+    Segment { first: 11, last: 12, line: Line { base: 50, slope: 2 } },
+  ]
+}
+
+test "an outline understates each cost by no more than the tolerance, and never below 0" (
+  stretches: List<Stretch>,
+  tolerance: u8,
+) {
+  curve = curve_of(stretches.filter(stretch => stretch.base >= 0))
+  outline = curve.outlined(tolerance)
+  expect outline.start == curve.start and outline.end == curve.end
+  expect outline.segments.size <= curve.segments.size
+
+  for level in curve.start..curve.end {
+    cost = curve.cost_at(level) else panic("the level is in range")
+    lowered = outline.cost_at(level) else panic("the level is in range")
+    expect max(cost - tolerance, 0) <= lowered <= cost
+  }
+}
