@@ -186,6 +186,17 @@ pub fn Curve.outlined(self, tolerance: Int) -> Curve {
   outline
 }
 
+// At each level, has what's left of `total` after this curve's cost at `top - level`.
+pub fn Curve.mirrored(self, top: Int, total: Int) -> Curve {
+  var mirror = Curve.empty(top - @end + 1)
+  for segment in reverse @segments {
+    line = Line { base: total - segment.line.at(top), slope: segment.line.slope }
+    mirror.extend_to(top - segment.first, line)
+  }
+
+  mirror
+}
+
 // Has the lower cost wherever both curves have one, and goes as far as the longer of them.
 pub fn lower_of(a: Curve, b: Curve) -> Curve {
   require a.start == b.start

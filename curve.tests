@@ -91,3 +91,16 @@ test "an outline understates each cost by no more than the tolerance, and never 
     expect max(cost - tolerance, 0) <= lowered <= cost
   }
 }
+
+test "a mirrored curve has what's left of the total, at what's left of the top" (
+  stretches: List<Stretch>,
+  headroom: Small,
+  total: u8,
+) {
+  curve = curve_of(stretches)
+  top = curve.end - 1 + headroom
+  mirror = curve.mirrored(top, total)
+  for level in 0..=top {
+    expect mirror.cost_at(level) == curve.cost_at(top - level).map(cost => total - cost)
+  }
+}

@@ -1,9 +1,9 @@
 // The search over periods and levels. It goes forward to find the least cost of every level in
 // every period, and then back to find the orders that gave the least cost overall.
 
-part proofs/bounds, proofs/search
+part outlook, proofs/bounds, proofs/search
 
-import ./curve { Curve, Line, Segment }
+import ./curve { Curve, Line, Segment, lower_of }
 import ./needs { Needs, needs_of }
 import ./problem { Discount, Problem, Quantity, max_total }
 import ./stage { Goal, Offer, Stage, Step }
@@ -156,6 +156,9 @@ pub fn Search.first_shortfall(self) -> Shortfall? {
 
 const default_window = 8
 
+// Most problems are settled by a shorter window, for less work than an outlook takes.
+const first_outlook = 64
+
 // Returns what each period's order should bring. There has to be no shortfall.
 //
 // With a maximum batch, most of a curve's segments are for stock that would last far longer than
@@ -165,6 +168,7 @@ const default_window = 8
 //
 // The window counts segments because they're what takes time and memory. Understated costs lead to
 // segments that an exact curve wouldn't have, so a few periods' levels can hold any number of them.
+// If a long window isn't enough, an outlook (see outlook.stet) is tried before each longer one.
 pub fn Search.cheapest_arrivals(self, first_window: Int = default_window) -> List<Quantity> {
   require first_window >= 1
   proved require works_until(@problem, rules.fullest(@problem), @stages.size)
@@ -179,17 +183,25 @@ pub fn Search.cheapest_arrivals(self, first_window: Int = default_window) -> Lis
     decreases max_total - window
 
     curves = @cost_curves(window)
-    if @retrace(curves) is some(arrivals) {
-      proof @is_cheapest(curves, arrivals)
-      proof allocation.works_exactly_if_met(@problem, arrivals, arrivals.size)
-      return arrivals
-    }
+    if @cheapest_along(curves) is some(arrivals) { return arrivals }
 
     // So the panic can't happen.
     prove window < max_total by { @curves_bound(curves, rules.fullest(@problem), @stages.size) }
     if window >= max_total { panic("exact curves should always lead back to a schedule") }
+
+    if window >= first_outlook and @cheapest_along(@limited_curves(window)) is some(arrivals) {
+      return arrivals
+    }
+
     window *= 2
   }
+}
+
+fn Search.cheapest_along(self, curves: [Curve]) -> List<Quantity>? {
+  arrivals = try @retrace(curves)
+  proof @is_cheapest(curves, arrivals)
+  proof allocation.works_exactly_if_met(@problem, arrivals, arrivals.size)
+  arrivals
 }
 
 // The curve at the start of each period, and one more for the end of the last.

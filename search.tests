@@ -1,7 +1,7 @@
 import random
 
 import ./tests/model { best_by_count, best_by_trial }
-import ./tests/samples { even_problem, long_problem, small_problem, with_closures }
+import ./tests/samples { even_problem, long_problem, small_problem, stocked, with_closures }
 
 // These are too large for the models, and long enough for a window to matter.
 test "the window doesn't change the answer" (seed: u64) {
@@ -109,4 +109,50 @@ test "levels with over two full batches to spare aren't searched, unless storage
   problem = Problem { demand: List.filled(8, 4), order_cost: 1, holding_cost: 1, max_batch: 5 }
   expect Search(problem).stages.map(stage => stage.ceiling) == [14, 18, 22, 26, 30, 32, 32, 32]
   expect Search(Problem { ..problem, holding_cost: 0 }).stages.all(stage => stage.ceiling == 32)
+}
+
+fn expect_outlooks_agree(problem: Problem) {
+  :best(schedule) = best_by_count(problem) else return
+  search = Search(problem)
+  for width in [1, 2, 4, 1000] {
+    if search.retrace(search.limited_curves(width)) is some(arrivals) {
+      expect arrivals.map(each => Int(each)) == schedule.arrivals
+    } else {
+      expect width < 1000
+    }
+  }
+}
+
+test "an outlook leads to the model's schedule, unless it's too narrow to lead to any" {
+  seed = u64(each(0..200))
+  problem = long_problem(seed)
+  expect_outlooks_agree(each(problem, with_closures(stocked(problem, seed), seed)))
+}
+
+test "so it does on generated problems" (seed: u64) { expect_outlooks_agree(long_problem(seed)) }
+
+// Otherwise those tests would say nothing about the limits.
+test "the long problems have curves that are limited, and outlooks that are too narrow" {
+  var enough = 0, too_narrow = 0
+  for seed in 0..200 {
+    search = Search(long_problem(u64(seed)))
+    if search.first_shortfall() is not none { continue }
+
+    curves = search.limited_curves(1)
+    if curves == search.limited_curves(1000) { continue }
+    if search.retrace(curves) is none { too_narrow += 1 } else { enough += 1 }
+  }
+
+  expect enough >= 60 and too_narrow >= 30
+}
+
+test "an outlook with exact curves has the least cost of the whole plan" (seed: u64) {
+  search = Search(long_problem(seed))
+  if search.first_shortfall() is not none { return }
+
+  size = search.stages.size
+  need = search.needs.before[size]
+  least = search.cost_curves(max_total)[size].cost_at(need) else panic("the demand can be met")
+  expect search.outlook(max_total)[size].cost_at(need) == least
+  expect search.outlook(2)[size].cost_at(need) is some(outlined) and outlined <= least
 }
