@@ -57,6 +57,18 @@ pub spec fn Curve.fits(self) -> Bool {
   @start >= 0 and every level in @start..@end { @line_at(level).fits(level) }
 }
 
+// Whether its costs are from 0 to the limit, and its lines can safely be followed to this level.
+pub spec fn Curve.is_safe_to(self, top: Int) -> Bool {
+  0 <= @start and @end - 1 <= top <= max_total and every level in @start..@end {
+    0 <= @value(level) <= max_total and @line_at(level).slope * top <= max_total
+  }
+}
+
+// Whether some part of it has this slope.
+pub spec fn Curve.has_slope(self, slope: Int) -> Bool {
+  any level in @start..@end { @line_at(level).slope == slope }
+}
+
 // Whether a higher level never costs less.
 pub spec fn Curve.rises(self) -> Bool {
   every level in @start..@end {
@@ -166,9 +178,20 @@ pub fn Curve.straightened_after(self, edge: Int, slope: Rate) -> Curve {
 // Has one line for each run of segments that it can understate by no more than the tolerance,
 // without going below 0.
 pub fn Curve.outlined(self, tolerance: Int) -> Curve {
+  proved require @is_safe_to(@end - 1) and 0 <= tolerance <= max_total
+  claim never panics
+  claim result.is_under(self) and result.end == @end and @is_outlined_by(result)
+
   // The run's line starts at the outline's end, and `error` is the most that it understates by.
   var outline = Curve.empty(@start), line = Line { base: 0, slope: 0 }, error = 0
-  for segment in @segments {
+  for at, segment in @segments {
+    invariant @is_outlined_by(outline) and 0 <= error <= tolerance
+    invariant @start <= outline.end <= end_of(@start, @segments, at)
+    invariant @is_over(line, outline.end, end_of(@start, @segments, at))
+    invariant line.slope == 0 or @has_slope(line.slope)
+    invariant 0 <= line.value(outline.end) <= max_total and line.slope * (@end - 1) <= max_total
+
+    proof @gaps_are_at_ends(at, line)
     first_gap = segment.line.at(segment.first) - line.at(segment.first)
     last_gap = segment.line.at(segment.last) - line.at(segment.last)
     drop = max(-min(first_gap, last_gap), 0)
@@ -188,8 +211,18 @@ pub fn Curve.outlined(self, tolerance: Int) -> Curve {
 
 // At each level, has what's left of `total` after this curve's cost at `top - level`.
 pub fn Curve.mirrored(self, top: Int, total: Int) -> Curve {
+  proved require @is_safe_to(top) and 0 <= total <= max_total
+  claim never panics
+  claim result.start == top - @end + 1 and result.end == top - @start + 1
+  claim every level in result.start..result.end { result.mirrors(self, top, total, level) }
+
   var mirror = Curve.empty(top - @end + 1)
-  for segment in reverse @segments {
+  for at, segment in reverse @segments {
+    invariant mirror.start == top - @end + 1
+      and mirror.end == top - end_of(@start, @segments, at) + 1
+    invariant every level in mirror.start..mirror.end { mirror.mirrors(self, top, total, level) }
+
+    prove @line_at(segment.first) == segment.line
     line = Line { base: total - segment.line.at(top), slope: segment.line.slope }
     mirror.extend_to(top - segment.first, line)
   }

@@ -16,20 +16,38 @@ const curve_to_outline = 8
 
 // Like cost_curves, but with outlines of about `width` segments in place of a window.
 fn Search.limited_curves(self, width: Int) -> List<Curve> {
+  proved require works_until(@problem, rules.fullest(@problem), @stages.size)
+  proved require 0 <= width <= max_total
+  claim never panics except ["deep recursion"]
+  claim result.size == @stages.size + 1 and @is_traced_by(result)
+
   outlook = @outlook(width)
   need = @needs.before[@stages.size]
-  least_total = outlook[@stages.size].segments[0].line.at(need)
+  whole = outlook[@stages.size]
+  proof in_range_fits(@problem, whole)
+  least_total = whole.cost_at(need) else panic("an outlook has a cost for every level")
 
   // The total to beat is this much above the least. It falls whenever a curve is too crowded.
   var margin = max_total - least_total
   var curves: List<Curve> = [first_curve()]
   for period, stage in @stages {
+    invariant curves.size == period + 1 and @is_traced_by(curves)
+    invariant 0 <= margin <= max_total - least_total
+
+    proof @stage_is_in_order(period)
+    proof @has_room(curves, period)
     rest = outlook[@stages.size - period - 1]
-    var curve = stage.advance(curves[period])
-    loop {
-      curve = lower_of(curve, rest.mirrored(need, least_total + margin))
-      if curve.segments.size <= curve_to_outline * width or margin == 0 { break }
+    advanced = stage.advance(curves[period])
+    proof advance_is_above(@problem, period, -max_total, stage, curves[period], advanced)
+    var curve = @limited(advanced, rest, least_total + margin)
+    while curve.segments.size > curve_to_outline * width and margin > 0 {
+      invariant 0 <= margin <= max_total - least_total
+      invariant curve.is_under(advanced) and curve.end == stage.ceiling + 1
+      invariant is_in_range(@problem, -max_total, curve)
+
       margin /= 2
+      proof in_range_fits(@problem, curve)
+      curve = @limited(curve, rest, least_total + margin)
     }
 
     curves.push(curve)
@@ -38,35 +56,76 @@ fn Search.limited_curves(self, width: Int) -> List<Curve> {
   curves
 }
 
+// Lowers each cost that, with the rest of the plan, would come to more than the total.
+fn Search.limited(self, curve: Curve, rest: Curve, total: Int) -> Curve {
+  spec need = all_need(@problem)
+
+  proved require curve.fits() and is_above(@problem, -max_total, curve) and 0 <= total <= max_total
+  proved require is_in_range(@problem, 0, rest) and rest.end <= need + 1
+  proved require curve.start == need - rest.end + 1 and curve.end <= need - rest.start + 1
+  claim never panics
+  claim result.is_under(curve) and result.end == need - rest.start + 1
+  claim is_in_range(@problem, -max_total, result)
+
+  proof in_range_fits(@problem, rest)
+  limit = rest.mirrored(@needs.before[@stages.size], total)
+  proof in_range_fits(@problem, limit)
+  lower_of(curve, limit)
+}
+
 // For each number of periods that are left, from none to all, no more than their orders must cost.
 // These curves' levels count back from the end: they're how much of the need is left.
 fn Search.outlook(self, width: Int) -> List<Curve> {
+  proved require works_until(@problem, rules.fullest(@problem), @stages.size)
+  claim never panics except ["deep recursion"]
+  claim result.size == @stages.size + 1 and every left, curve in result { @is_outlook(left, curve) }
+
+  proof if @stages.size > 0 { @stage_is_in_order(@stages.size - 1) }
   var outlook: List<Curve> = [first_curve()]
   for left in 0..@stages.size {
-    stage = @stage_in_reverse(@stages.size - left - 1)
+    invariant outlook.size == left + 1 and every at, curve in outlook { @is_outlook(at, curve) }
 
-    // No plan costs more than this, so it does for the levels that these periods can't make up.
-    var dearest = Curve.empty(stage.floor)
-    dearest.extend_to(stage.ceiling, Line { base: max_total, slope: 0 })
-
-    var curve = lower_of(stage.advance(outlook[left]), dearest), tolerance = 1
-    while curve.segments.size > width and tolerance < max_total {
-      curve = curve.outlined(tolerance)
-      tolerance *= 2
-    }
-
-    outlook.push(curve)
+    outlook.push(@outlook_before(@stages.size - left - 1, outlook[left], width))
   }
 
   outlook
 }
 
-// The stage that goes from the need that's left after a period to the need that's left before it.
-fn Search.stage_in_reverse(self, period: Int) -> Stage {
-  need = @needs.before[@stages.size]
-  offers = @stages[period].offers
-  if period == 0 { return Stage { floor: need, ceiling: need, offers } }
+// The outlook's curve for the start of a period, given the one for its end.
+fn Search.outlook_before(self, period: Int, later: Curve, width: Int) -> Curve {
+  proved require works_until(@problem, rules.fullest(@problem), @stages.size)
+  proved require 0 <= period < @stages.size and @is_outlook(@stages.size - period - 1, later)
+  claim never panics except ["deep recursion"]
+  claim @is_outlook(@stages.size - period, result)
 
-  earlier = @stages[period - 1]
-  Stage { floor: need - earlier.ceiling, ceiling: need - earlier.floor, offers }
+  proof @stage_is_in_order(period)
+  proof if period > 0 { @stage_is_in_order(period - 1) }
+
+  // In reverse, the earlier period's ceiling leaves the least to do, and its floor the most.
+  need = @needs.before[@stages.size]
+  earlier = @stages.get(period - 1)
+  stage = Stage {
+    floor: need - (earlier?.ceiling else 0),
+    ceiling: need - (earlier?.floor else 0),
+    offers: @stages[period].offers,
+  }
+
+  // No plan costs more than this, so it will do for the levels that the orders can't make up.
+  var dearest = Curve.empty(stage.floor)
+  dearest.extend_to(stage.ceiling, Line { base: max_total, slope: 0 })
+
+  proof stage_has_room(@problem, period, stage, later)
+  advanced = stage.advance(later)
+  proof advance_is_above(@problem, period, 0, stage, later, advanced)
+  var curve = lower_of(advanced, dearest), tolerance = 1
+  while curve.segments.size > width and tolerance < max_total {
+    invariant tolerance >= 1 and @is_outlook(@stages.size - period, curve)
+    decreases max_total - tolerance
+
+    proof in_range_fits(@problem, curve)
+    curve = curve.outlined(tolerance)
+    tolerance *= 2
+  }
+
+  curve
 }

@@ -1,7 +1,7 @@
 // The search over periods and levels. It goes forward to find the least cost of every level in
 // every period, and then back to find the orders that gave the least cost overall.
 
-part outlook, proofs/bounds, proofs/search
+part outlook, proofs/bounds, proofs/deferring, proofs/search
 
 import ./curve { Curve, Line, Segment, lower_of }
 import ./needs { Needs, needs_of }
@@ -30,6 +30,9 @@ pub fn Search.new(problem: Problem) -> Search {
 
   var stages = List<Stage>()
   for period in 0..problem.demand.size {
+    invariant stages.size == period and every at, stage in stages { is_stage(problem, at, stage) }
+
+    proof levels.floors_rise(problem, period)
     stages.push(Stage {
       floor: floors[period + 1],
       ceiling: highest_worthwhile(problem, floors[period + 1], needs.ceilings[period]),
@@ -78,6 +81,9 @@ fn floors_for(problem: Problem, needed_before: [Int], is_closed: [Bool]) -> List
 // one, or else be shared out among the later ones. Either way it saves on storage, and no unit
 // costs more. If storage is free then that's only a tie, and ties go to the earlier order.
 fn highest_worthwhile(problem: Problem, floor: Int, ceiling: Int) -> Int {
+  proved require floor >= 0
+  claim never panics
+
   if problem.holding_cost == 0 { return ceiling }
 
   most = problem.max_batch else return ceiling
@@ -173,10 +179,7 @@ pub fn Search.cheapest_arrivals(self, first_window: Int = default_window) -> Lis
   require first_window >= 1
   proved require works_until(@problem, rules.fullest(@problem), @stages.size)
   claim never panics except ["deep recursion"]
-  claim rules.can_meet_demand(@problem, result, result.size)
-    and works_until(@problem, result, result.size)
-  claim rules.known_units(@problem) + result.sum() <= rules.cautious_units(@problem)
-  claim rules.cannot_be_beaten(@problem, rules.cost_of(@problem, result))
+  claim @is_answer(result)
 
   var window = first_window
   loop {
@@ -186,7 +189,7 @@ pub fn Search.cheapest_arrivals(self, first_window: Int = default_window) -> Lis
     if @cheapest_along(curves) is some(arrivals) { return arrivals }
 
     // So the panic can't happen.
-    prove window < max_total by { @curves_bound(curves, rules.fullest(@problem), @stages.size) }
+    prove window < max_total by { @lowest_bounds(curves, rules.fullest(@problem)) }
     if window >= max_total { panic("exact curves should always lead back to a schedule") }
 
     if window >= first_outlook and @cheapest_along(@limited_curves(window)) is some(arrivals) {
@@ -198,6 +201,13 @@ pub fn Search.cheapest_arrivals(self, first_window: Int = default_window) -> Lis
 }
 
 fn Search.cheapest_along(self, curves: [Curve]) -> List<Quantity>? {
+  proved require curves.size == @stages.size + 1 and @is_traced_by(curves)
+  claim never panics
+  claim if result is some(found) { @is_answer(found) }
+  claim if @is_exact(curves) and curves[@stages.size].start < curves[@stages.size].end {
+    result is not none
+  }
+
   arrivals = try @retrace(curves)
   proof @is_cheapest(curves, arrivals)
   proof allocation.works_exactly_if_met(@problem, arrivals, arrivals.size)
@@ -216,14 +226,14 @@ fn Search.cost_curves(self, window: Int) -> List<Curve> {
   proof estimate_fits(@problem)
   free = first_curve()
   proof first_is_bounded(@problem, free)
+  proof bounded_is_in_range(@problem, 0, free)
   var curves: List<Curve> = [free]
   for period, stage in @stages {
     invariant curves.size == period + 1 and @is_traced_by(curves)
+    invariant is_bounded(@problem, period, curves[period])
     invariant if window >= max_total { @is_exact(curves) }
 
-    proof levels.ceilings_rise(@problem, period)
-    proof levels.floor_is_reached(@problem, rules.fullest(@problem), period + 1)
-    proof levels.level_is_under_ceiling(@problem, rules.fullest(@problem), period + 1)
+    proof @stage_is_in_order(period)
     proof @has_room(curves, period)
     var curve = stage.advance(curves[period])
     spec advanced = curve
@@ -235,6 +245,7 @@ fn Search.cost_curves(self, window: Int) -> List<Curve> {
     }
 
     proof next_is_bounded(@problem, period, advanced, curve)
+    proof bounded_is_in_range(@problem, period + 1, curve)
     curves.push(curve)
   }
 
@@ -288,6 +299,7 @@ fn Search.retrace(self, curves: [Curve]) -> List<Quantity>? {
     }
 
     proof @curve_fits(curves, period + 1)
+    proof tops_rise(@problem, period)
     step = try @stages[period].retrace(curves[period], goal)
     proof @step_is_real(period, curves[period], goal, step)
     proof offers_are_bounded(@problem, period, @stages[period].offers)

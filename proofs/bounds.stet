@@ -192,6 +192,58 @@ proof fn period_fits(problem: Problem, period: Int, level: Int) {
   least_rate_falls(problem, period)
 }
 
+// What every curve needs, however it was understated, for the next stage not to overflow.
+spec fn is_in_range(problem: Problem, least: Int, curve: Curve) -> Bool {
+  curve.start >= 0 and every level in curve.start..curve.end {
+    curve.line_at(level).slope <= rules.cautious_rate(problem)
+      and least <= curve.value(level) <= max_total
+  }
+}
+
+proof fn bounded_is_in_range(problem: Problem, period: Int, curve: Curve) {
+  require rules.is_valid(problem) and 0 <= period <= problem.demand.size
+  require is_bounded(problem, period, curve) and curve.end <= all_need(problem) + 1
+  claim is_in_range(problem, -max_total, curve)
+
+  prove every level in curve.start..curve.end { -max_total <= curve.value(level) <= max_total } by {
+    level_fits(problem, period, level)
+  }
+}
+
+proof fn in_range_fits(problem: Problem, curve: Curve) {
+  require rules.is_valid(problem)
+  require is_in_range(problem, -max_total, curve) and curve.end <= all_need(problem) + 1
+  claim curve.fits()
+  claim if is_in_range(problem, 0, curve) {
+    curve.is_safe_to(all_need(problem)) and curve.is_safe_to(curve.end - 1)
+  }
+
+  level_fits(problem, 0, all_need(problem))
+  prove every level in curve.start..curve.end {
+    curve.line_at(level).slope * level
+      <= curve.line_at(level).slope * all_need(problem)
+      <= max_total
+  }
+}
+
+proof fn stage_has_room(problem: Problem, period: Int, stage: Stage, before: Curve) {
+  require rules.is_valid(problem) and 0 <= period < problem.demand.size
+  require lists_offers(problem, period, stage.offers) and is_in_range(problem, -max_total, before)
+  require before.end - 1 <= stage.ceiling and 0 <= stage.ceiling <= all_need(problem)
+  claim stage.can_follow(before)
+
+  in_range_fits(problem, before)
+  offers_are_bounded(problem, period, stage.offers)
+  estimate_fits(problem)
+  level_fits(problem, period, stage.ceiling)
+  prove every offer in stage.offers {
+    every segment in before.segments { stage.has_room(offer, segment) }
+  } by {
+    prove before.line_at(segment.first) == segment.line == before.line_at(segment.last)
+    prove rules.cautious_rate(problem) * max(stage.ceiling, offer.least) <= max_total
+  }
+}
+
 proof fn Search.curve_fits(self, curves: [Curve], period: Int) {
   require @is_traced_by(curves) and 0 <= period < curves.size
 
@@ -199,12 +251,8 @@ proof fn Search.curve_fits(self, curves: [Curve], period: Int) {
   claim curve.fits()
     and every level in curve.start..curve.end { -max_total <= curve.value(level) <= max_total }
 
-  if period > 0 { period_fits(@problem, period - 1, 0) }
-  prove every level in curve.start..curve.end {
-    curve.line_at(level).fits(level) and -max_total <= curve.value(level) <= max_total
-  } by {
-    level_fits(@problem, period, level)
-  }
+  if period > 0 { tops_rise(@problem, period - 1) }
+  in_range_fits(@problem, curve)
 }
 
 proof fn Search.has_room(self, curves: [Curve], period: Int) {
@@ -213,17 +261,54 @@ proof fn Search.has_room(self, curves: [Curve], period: Int) {
   spec stage = @stages[period]
   claim stage.can_follow(curves[period]) and curves[period].start <= stage.floor
 
-  before = curves[period]
-  @curve_fits(curves, period)
-  levels.ceilings_rise(@problem, period)
+  tops_rise(@problem, period)
   levels.floors_rise(@problem, period)
-  offers_are_bounded(@problem, period, stage.offers)
-  estimate_fits(@problem)
-  level_fits(@problem, period, stage.ceiling)
-  prove every offer in stage.offers {
-    every segment in before.segments { stage.has_room(offer, segment) }
+  stage_has_room(@problem, period, stage, curves[period])
+}
+
+// The outlook's curves, and those that it limits, are kept in range by a curve that's laid over
+// them.
+
+proof fn advance_is_above(
+  problem: Problem,
+  period: Int,
+  least: Int,
+  stage: Stage,
+  before: Curve,
+  after: Curve,
+) {
+  require rules.is_valid(problem) and 0 <= period < problem.demand.size
+  require lists_offers(problem, period, stage.offers) and is_in_range(problem, least, before)
+  require stage.achieves(before, after) and after.start >= before.start
+  claim is_above(problem, least, after)
+
+  offers_are_bounded(problem, period, stage.offers)
+  prove every level in after.start..after.end {
+    every offer in stage.offers {
+      every segment in before.segments {
+        if offer.gives(segment, level, after.line_at(level)) {
+          after.line_at(level).slope <= rules.cautious_rate(problem) and least <= after.value(level)
+        }
+      }
+    }
   } by {
-    prove before.line_at(segment.first) == segment.line == before.line_at(segment.last)
-    prove rules.cautious_rate(@problem) * max(stage.ceiling, offer.least) <= max_total
+    prove before.line_at(offer.best_start(segment, level)) == segment.line
+    prove offer.charge(offer.best_quantity(segment, level)) >= 0
   }
+}
+
+spec fn is_above(problem: Problem, least: Int, curve: Curve) -> Bool {
+  every level in curve.start..curve.end {
+    curve.line_at(level).slope <= rules.cautious_rate(problem) and least <= curve.value(level)
+  }
+}
+
+// Whether this is a curve of the outlook, for when so many periods are left.
+spec fn Search.is_outlook(self, left: Int, curve: Curve) -> Bool {
+  last = @stages.size - left - 1
+  need = all_need(@problem)
+  0 <= left <= @stages.size
+    and is_in_range(@problem, 0, curve)
+    and curve.start == (if last < 0 { need } else { need - @stages[last].ceiling })
+    and curve.end - 1 == (if last < 0 { need } else { need - @stages[last].floor })
 }

@@ -50,3 +50,38 @@ proof fn Curve.gap_is_least(self, at: Int, first: Int, level: Int, slope: Int) {
     prove @line_at(other) == segment.line
   }
 }
+
+// Whether a line is at or under the curve at each of these levels.
+spec fn Curve.is_over(self, line: Line, from: Int, until: Int) -> Bool {
+  every level in from..until { line.value(level) <= @value(level) }
+}
+
+// Whether an outline, as far as it goes, is from 0 up to this curve, and is level or has its
+// slopes.
+pub spec fn Curve.is_outlined_by(self, outline: Curve) -> Bool {
+  outline.start == @start and every level in @start..outline.end {
+    0 <= outline.value(level) <= @value(level)
+      and (outline.line_at(level).slope == 0 or @has_slope(outline.line_at(level).slope))
+  }
+}
+
+// The gap between two lines is least at one end or the other.
+proof fn Curve.gaps_are_at_ends(self, at: Int, line: Line) {
+  require 0 <= at < @segments.size
+
+  spec segment = @segments[at]
+  claim @line_at(segment.first) == segment.line == @line_at(segment.last)
+  claim every level in segment.first..segment.last + 1 {
+    @value(level) - line.value(level) >= min(
+      segment.line.value(segment.first) - line.value(segment.first),
+      segment.line.value(segment.last) - line.value(segment.last),
+    )
+  } by {
+    prove @line_at(level) == segment.line
+  }
+}
+
+pub spec fn Curve.mirrors(self, other: Curve, top: Int, total: Int, level: Int) -> Bool {
+  @value(level) == total - other.value(top - level)
+    and @line_at(level).slope == other.line_at(top - level).slope
+}

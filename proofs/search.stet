@@ -22,7 +22,7 @@ spec fn marks_closed(problem: Problem, is_closed: [Bool]) -> Bool {
 
 spec fn is_stage(problem: Problem, period: Int, stage: Stage) -> Bool {
   stage.floor == floor_at(problem, period + 1)
-    and stage.ceiling == ceiling_for(problem, period)
+    and stage.ceiling == top_for(problem, period)
     and lists_offers(problem, period, stage.offers)
 }
 
@@ -60,6 +60,22 @@ spec fn all_prices(problem: Problem) -> [Discount] {
 spec fn lists_offers(problem: Problem, period: Int, offers: [Offer]) -> Bool {
   if period < problem.delay or rules.is_closed(problem, period) { return offers.is_empty() }
   has_offers_for(problem, period, all_prices(problem), offers)
+}
+
+proof fn Search.stage_is_in_order(self, period: Int) {
+  require works_until(@problem, rules.fullest(@problem), @stages.size)
+  require 0 <= period < @stages.size
+
+  spec stage = @stages[period]
+  claim 0 <= stage.floor <= stage.ceiling <= all_need(@problem) <= max_total
+  claim if period > 0 {
+    @stages[period - 1].floor <= stage.floor and @stages[period - 1].ceiling <= stage.ceiling
+  }
+
+  estimate_fits(@problem)
+  tops_rise(@problem, period)
+  levels.floors_rise(@problem, period)
+  levels.floor_is_reached(@problem, rules.fullest(@problem), period + 1)
 }
 
 // What the search charges, which includes storage to the end of the plan.
@@ -164,7 +180,7 @@ spec fn Search.is_traced_by(self, curves: [Curve]) -> Bool {
     and curves[0].start == 0
     and curves[0].end == 1
     and (every level in 0..curves[0].end { curves[0].value(level) == 0 })
-    and (every period, curve in curves { is_bounded(@problem, period, curve) })
+    and (every curve in curves { is_in_range(@problem, -max_total, curve) })
     and every period in 1..curves.size {
       @stages[period - 1].leads(curves[period - 1], curves[period])
         and curves[period].end <= @stages[period - 1].ceiling + 1
@@ -182,28 +198,62 @@ spec fn Search.is_exact(self, curves: [Curve]) -> Bool {
 
 spec fn lowest(curve: Curve) -> Int { curve.value(curve.start) }
 
-proof fn Search.curves_bound(self, curves: [Curve], rival: [Quantity], period: Int) {
-  require @is_traced_by(curves) and 0 <= period < curves.size
-  require works_until(@problem, rival, @stages.size)
-  claim curves[period].reaches(
-    level_at(@problem, rival, period),
-    outlay(@problem, rival, 0, period),
-  )
+// The last curve allows for every way to finish from a level on an earlier one.
+proof fn Search.curves_bound(
+  self,
+  curves: [Curve],
+  period: Int,
+  level: Int,
+  cost: Int,
+  budget: Int,
+) {
+  require curves.size == @stages.size + 1 and @is_traced_by(curves) and 0 <= period < curves.size
+  require curves[period].reaches(level, cost) and can_finish(@problem, period, level, budget)
+  claim curves[@stages.size].reaches(all_need(@problem), cost + budget)
+  decreases @stages.size - period
 
-  if period > 0 {
-    last = period - 1
-    @curves_bound(curves, rival, last)
-    levels.floor_is_reached(@problem, rival, period)
-    order_is_counted(
-      @problem,
-      last,
-      @stages[last],
-      curves[last],
-      curves[period],
-      level_at(@problem, rival, last),
-      rival[last],
-    )
+  if period == @stages.size {
+    if period > 0 { tops_rise(@problem, period - 1) }
+  } else {
+    tops_rise(@problem, period)
+    prove every quantity: Quantity {
+      if finishes_by(@problem, period, level, budget, quantity) {
+        any low: Quantity { finishes_low(@problem, period, level, budget, low) }
+      }
+    } by {
+      some_order_stays_low(@problem, period, level, budget, quantity)
+    }
+
+    prove every low: Quantity {
+      if finishes_low(@problem, period, level, budget, low) {
+        curves[@stages.size].reaches(all_need(@problem), cost + budget)
+      }
+    } by {
+      stage = @stages[period]
+      order_is_counted(@problem, period, stage, curves[period], curves[period + 1], level, low)
+      spent = order_outlay(@problem, period, low)
+      @curves_bound(
+        curves,
+        period + 1,
+        min(level + low, stage.ceiling),
+        cost + spent,
+        budget - spent,
+      )
+    }
   }
+}
+
+proof fn Search.lowest_bounds(self, curves: [Curve], rival: [Quantity]) {
+  require curves.size == @stages.size + 1 and @is_traced_by(curves)
+  require works_until(@problem, rival, @stages.size)
+  require every quantity in rival { quantity <= Int.max_value() }
+
+  spec final = curves[@stages.size]
+  claim final.start < final.end and lowest(final) <= outlay(@problem, rival, 0, rival.size)
+
+  schedule_finishes(@problem, rival, 0)
+  @curves_bound(curves, 0, 0, 0, outlay(@problem, rival, 0, rival.size))
+  prove final.start == all_need(@problem)
 }
 
 proof fn order_is_counted(
@@ -231,12 +281,10 @@ proof fn Search.beats(self, curves: [Curve], found: [Quantity], rival: [Quantity
   require curves.size == @stages.size + 1 and @is_traced_by(curves) and found.size == @stages.size
   require outlay(@problem, found, 0, found.size) <= lowest(curves[@stages.size])
   require works_until(@problem, rival, @stages.size)
+  require every quantity in rival { quantity <= Int.max_value() }
   claim rules.cost_of(@problem, found) <= rules.cost_of(@problem, rival)
 
-  @curves_bound(curves, rival, @stages.size)
-  levels.level_is_under_ceiling(@problem, rival, @stages.size)
-  prove floor_at(@problem, @stages.size) == all_need(@problem)
-  prove level_at(@problem, rival, @stages.size) == curves[@stages.size].start
+  @lowest_bounds(curves, rival)
   outlay_gives_cost(@problem, found, @stages.size)
   outlay_gives_cost(@problem, rival, @stages.size)
 }
@@ -254,6 +302,14 @@ proof fn Search.is_cheapest(self, curves: [Curve], found: [Quantity]) {
     allocation.works_exactly_if_met(@problem, rival, @stages.size)
     @beats(curves, found, rival)
   }
+}
+
+// Whether a schedule meets the demand, is within the estimate, and can't be beaten.
+spec fn Search.is_answer(self, found: [Quantity]) -> Bool {
+  rules.can_meet_demand(@problem, found, found.size)
+    and works_until(@problem, found, found.size)
+    and rules.known_units(@problem) + found.sum() <= rules.cautious_units(@problem)
+    and rules.cannot_be_beaten(@problem, rules.cost_of(@problem, found))
 }
 
 // Shortfalls.

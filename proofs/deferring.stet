@@ -1,0 +1,414 @@
+// Why the search needn't go over two full batches above a floor: an order that takes a schedule
+// there can be made smaller, and the schedule then finished for less.
+
+part of search
+
+spec fn top_for(problem: Problem, period: Int) -> Int {
+  if problem.holding_cost > 0 and problem.max_batch is some(most) {
+    return min(floor_at(problem, period + 1) + 2 * most, ceiling_for(problem, period))
+  }
+
+  ceiling_for(problem, period)
+}
+
+proof fn tops_rise(problem: Problem, period: Int) {
+  require 0 <= period < problem.demand.size
+  claim 0 <= top_for(problem, period) <= ceiling_for(problem, period) <= all_need(problem)
+  claim top_for(problem, period - 1) <= top_for(problem, period)
+
+  levels.ceilings_rise(problem, period)
+  levels.floors_rise(problem, period)
+}
+
+// Whether the orders from this period on could meet the need from this level, within a budget.
+spec fn can_finish(problem: Problem, period: Int, level: Int, budget: Int) -> Bool {
+  decreases problem.demand.size - period
+
+  if level < floor_at(problem, period) { return false }
+  if period >= problem.demand.size { return budget >= 0 }
+
+  any quantity: Quantity {
+    rules.can_arrive(problem, period, quantity)
+      and can_finish(
+        problem,
+        period + 1,
+        min(level + quantity, ceiling_for(problem, period)),
+        budget - order_outlay(problem, period, quantity),
+      )
+  }
+}
+
+// Whether they could, starting with an order of this size.
+spec fn finishes_by(problem: Problem, period: Int, level: Int, budget: Int, quantity: Int) -> Bool {
+  quantity >= 0
+    and rules.can_arrive(problem, period, quantity)
+    and can_finish(
+      problem,
+      period + 1,
+      min(level + quantity, ceiling_for(problem, period)),
+      budget - order_outlay(problem, period, quantity),
+    )
+}
+
+proof fn schedule_finishes(problem: Problem, rival: [Quantity], period: Int) {
+  require works_until(problem, rival, rival.size) and 0 <= period <= rival.size
+  require every quantity in rival { quantity <= Int.max_value() }
+  claim can_finish(
+    problem,
+    period,
+    level_at(problem, rival, period),
+    outlay(problem, rival, period, rival.size),
+  )
+
+  decreases rival.size - period
+
+  if period > 0 { levels.floor_is_reached(problem, rival, period) }
+  if period < rival.size {
+    schedule_finishes(problem, rival, period + 1)
+    order_finishes(
+      problem,
+      period,
+      level_at(problem, rival, period),
+      outlay(problem, rival, period, rival.size),
+      rival[period],
+    )
+  }
+}
+
+proof fn order_finishes(
+  problem: Problem,
+  period: Int,
+  level: Int,
+  budget: Int,
+  quantity: Quantity,
+) {
+  require 0 <= period < problem.demand.size
+    and finishes_by(problem, period, level, budget, quantity)
+  require level >= floor_at(problem, period)
+  claim can_finish(problem, period, level, budget)
+}
+
+proof fn more_is_enough(
+  problem: Problem,
+  period: Int,
+  level: Int,
+  budget: Int,
+  higher: Int,
+  larger: Int,
+) {
+  require period >= 0 and can_finish(problem, period, level, budget)
+  require higher >= level and larger >= budget
+  claim can_finish(problem, period, higher, larger)
+  decreases problem.demand.size - period
+
+  if period < problem.demand.size {
+    ceiling = ceiling_for(problem, period)
+    prove every quantity: Quantity {
+      if finishes_by(problem, period, level, budget, quantity) {
+        can_finish(problem, period, higher, larger)
+      }
+    } by {
+      spent = order_outlay(problem, period, quantity)
+      more_is_enough(
+        problem,
+        period + 1,
+        min(level + quantity, ceiling),
+        budget - spent,
+        min(higher + quantity, ceiling),
+        larger - spent,
+      )
+
+      order_finishes(problem, period, higher, larger, quantity)
+    }
+  }
+}
+
+// A schedule that's being changed, as it stands when a period opens. Some of its `stock` is past
+// the `limit`, and is of no use. It includes an earlier order, `moved`, of which `left` units have
+// yet to be shared out.
+spec data Change { period: Int, stock: Int, limit: Int, budget: Int, moved: Int, left: Int }
+
+spec fn Change.finishes(self, problem: Problem, fewer: Int, extra: Int) -> Bool {
+  can_finish(problem, @period, min(@stock - fewer, @limit), @budget + extra)
+}
+
+spec fn Change.can_start(self, problem: Problem) -> Bool {
+  problem.max_batch is some(most)
+    and problem.delay <= @period <= problem.demand.size
+    and 0 < @left <= @moved
+    and problem.min_batch <= @moved <= most
+    and @stock - @moved - @left >= floor_at(problem, @period)
+    and @finishes(problem, 0, 0)
+}
+
+spec fn unit_outlay(problem: Problem, period: Int, quantity: Int) -> Int {
+  rules.best_price(problem.unit_price, problem.discounts, quantity) + storage_from(problem, period)
+}
+
+// The later orders can take the units that are left, at no more than the moved order's price.
+spec fn Change.can_share(self, problem: Problem) -> Bool {
+  @finishes(problem, @left, @left * unit_outlay(problem, @period, @moved))
+}
+
+// The moved order can change places with a later one of this size, or with no order.
+spec fn Change.can_swap(self, problem: Problem, smaller: Int) -> Bool {
+  0 <= smaller < @moved
+    and (smaller == 0 or smaller >= problem.min_batch)
+    and @finishes(
+      problem,
+      @moved - smaller,
+      order_outlay(problem, @period, @moved) - order_outlay(problem, @period, smaller),
+    )
+}
+
+spec fn Change.can_end(self, problem: Problem) -> Bool {
+  @can_share(problem) or any smaller: Quantity { @can_swap(problem, smaller) }
+}
+
+// The change after a period whose order had this size, and has taken `added` more units.
+spec fn Change.after(self, problem: Problem, quantity: Int, added: Int) -> Change {
+  Change {
+    period: @period + 1,
+    stock: @stock + quantity,
+    limit: min(@limit + quantity, ceiling_for(problem, @period)),
+    budget: @budget - order_outlay(problem, @period, quantity),
+    moved: @moved,
+    left: @left - added,
+  }
+}
+
+spec fn Change.goes_on_by(self, problem: Problem, quantity: Int) -> Bool {
+  @can_start(problem)
+    and @period < problem.demand.size
+    and finishes_by(problem, @period, min(@stock, @limit), @budget, quantity)
+}
+
+// The later orders are topped up in turn. Either they take all of the moved order, or a smaller one
+// comes first, before they've had room for a batch. So two batches to spare are enough.
+proof fn Change.ends(self, problem: Problem) {
+  require @can_start(problem)
+  claim @can_end(problem)
+  decreases problem.demand.size - @period
+
+  if @period == problem.demand.size {
+    prove @left * unit_outlay(problem, @period, @moved) >= 0
+    prove @can_share(problem)
+  } else {
+    prove every quantity: Quantity {
+      if @goes_on_by(problem, quantity) { @can_end(problem) }
+    } by {
+      is_closed = rules.is_closed(problem, @period)
+      added = if is_closed { 0 } else { min(largest_batch(problem) - quantity, @left) }
+      next = @after(problem, quantity, added)
+      if not is_closed and quantity < @moved {
+        @swaps_here(problem, quantity)
+      } else if added == @left {
+        @shares_here(problem, quantity, added)
+      } else {
+        next.ends(problem)
+        if next.can_share(problem) {
+          @shares_here(problem, quantity, added)
+        } else {
+          prove every smaller: Quantity {
+            if next.can_swap(problem, smaller) { @can_swap(problem, smaller) }
+          } by {
+            @swaps_later(problem, quantity, added, smaller)
+          }
+        }
+      }
+    }
+  }
+}
+
+// Every way to end the change comes down to this period's new order, and a way to finish after it.
+proof fn Change.orders(
+  self,
+  problem: Problem,
+  fewer: Int,
+  extra: Int,
+  quantity: Quantity,
+  level: Int,
+  budget: Int,
+) {
+  require @can_start(problem) and @period < problem.demand.size and fewer <= @moved
+  require rules.can_arrive(problem, @period, quantity)
+    and can_finish(problem, @period + 1, level, budget)
+  require level <= min(min(@stock - fewer, @limit) + quantity, ceiling_for(problem, @period))
+  require budget <= @budget + extra - order_outlay(problem, @period, quantity)
+  claim @finishes(problem, fewer, extra)
+
+  start = min(@stock - fewer, @limit)
+  more_is_enough(
+    problem,
+    @period + 1,
+    level,
+    budget,
+    min(start + quantity, ceiling_for(problem, @period)),
+    @budget + extra - order_outlay(problem, @period, quantity),
+  )
+
+  order_finishes(problem, @period, start, @budget + extra, quantity)
+}
+
+proof fn Change.swaps_here(self, problem: Problem, quantity: Quantity) {
+  require @goes_on_by(problem, quantity)
+    and not rules.is_closed(problem, @period)
+    and quantity < @moved
+  claim @can_swap(problem, quantity)
+
+  next = @after(problem, quantity, 0)
+  extra = order_outlay(problem, @period, @moved) - order_outlay(problem, @period, quantity)
+  @orders(problem, @moved - quantity, extra, @moved, min(next.stock, next.limit), next.budget)
+}
+
+proof fn Change.swaps_later(self, problem: Problem, quantity: Quantity, added: Int, smaller: Int) {
+  spec next = @after(problem, quantity, added)
+
+  require @goes_on_by(problem, quantity) and next.can_swap(problem, smaller)
+
+  claim @can_swap(problem, smaller)
+
+  fewer = @moved - smaller
+  extra = order_outlay(problem, @period, @moved) - order_outlay(problem, @period, smaller)
+  later = order_outlay(problem, next.period, @moved) - order_outlay(problem, next.period, smaller)
+  waiting_saves(problem, @period, @moved, smaller)
+  @orders(problem, fewer, extra, quantity, min(next.stock - fewer, next.limit), next.budget + later)
+}
+
+proof fn Change.shares_here(self, problem: Problem, quantity: Quantity, added: Int) {
+  spec next = @after(problem, quantity, added)
+
+  require @goes_on_by(problem, quantity) and 0 <= added <= @left
+  require added == 0 or (quantity >= @moved and quantity + added <= largest_batch(problem))
+  require added == @left or next.can_share(problem)
+
+  claim @can_share(problem)
+
+  rate = unit_outlay(problem, @period, @moved)
+  later = next.left * unit_outlay(problem, next.period, @moved)
+  if added > 0 {
+    topping_up_is_no_dearer(problem, @period, @moved, quantity, added)
+  }
+
+  prove later <= next.left * rate
+  @orders(
+    problem,
+    @left,
+    @left * rate,
+    quantity + added,
+    min(next.stock - next.left, next.limit),
+    next.budget + later,
+  )
+}
+
+proof fn waiting_saves(problem: Problem, period: Int, larger: Int, smaller: Int) {
+  require smaller < larger
+  claim order_outlay(problem, period + 1, larger)
+      - order_outlay(problem, period + 1, smaller)
+      + problem.holding_cost
+    <= order_outlay(problem, period, larger) - order_outlay(problem, period, smaller)
+}
+
+proof fn topping_up_is_no_dearer(
+  problem: Problem,
+  period: Int,
+  moved: Int,
+  quantity: Int,
+  added: Int,
+) {
+  require 0 < moved <= quantity and added > 0
+  claim order_outlay(problem, period, quantity + added)
+    <= order_outlay(problem, period, quantity) + added * unit_outlay(problem, period, moved)
+
+  prove unit_outlay(problem, period, quantity + added)
+    <= unit_outlay(problem, period, quantity)
+    <= unit_outlay(problem, period, moved)
+}
+
+// It's strictly cheaper, so no cheapest schedule is left out, and ties are settled as they would be
+// without the limit.
+proof fn a_smaller_order_is_cheaper(
+  problem: Problem,
+  period: Int,
+  level: Int,
+  budget: Int,
+  quantity: Quantity,
+) {
+  require 0 <= period < problem.demand.size
+    and finishes_by(problem, period, level, budget, quantity)
+  require level <= top_for(problem, period) < min(level + quantity, ceiling_for(problem, period))
+  claim any smaller: Quantity {
+    smaller < quantity and finishes_by(problem, period, level, budget - 1, smaller)
+  }
+
+  ceiling = ceiling_for(problem, period)
+  change = Change {
+    period: period + 1,
+    stock: level + quantity,
+    limit: ceiling,
+    budget: budget - order_outlay(problem, period, quantity),
+    moved: quantity,
+    left: quantity,
+  }
+
+  change.ends(problem)
+  if change.can_share(problem) {
+    shared = quantity * unit_outlay(problem, period + 1, quantity)
+    prove shared < order_outlay(problem, period, quantity)
+    lower = min(level, ceiling)
+    more_is_enough(problem, period + 1, lower, change.budget + shared, lower, budget - 1)
+    prove finishes_by(problem, period, level, budget - 1, 0)
+  } else {
+    prove every smaller: Quantity {
+      if change.can_swap(problem, smaller) {
+        finishes_by(problem, period, level, budget - 1, smaller)
+      }
+    } by {
+      waiting_saves(problem, period, quantity, smaller)
+      lower = min(level + smaller, ceiling)
+      extra =
+        order_outlay(problem, period + 1, quantity) - order_outlay(problem, period + 1, smaller)
+      left = budget - 1 - order_outlay(problem, period, smaller)
+      more_is_enough(problem, period + 1, lower, change.budget + extra, lower, left)
+    }
+  }
+}
+
+spec fn finishes_low(
+  problem: Problem,
+  period: Int,
+  level: Int,
+  budget: Int,
+  quantity: Int,
+) -> Bool {
+  finishes_by(problem, period, level, budget, quantity)
+    and min(level + quantity, ceiling_for(problem, period)) <= top_for(problem, period)
+}
+
+proof fn some_order_stays_low(
+  problem: Problem,
+  period: Int,
+  level: Int,
+  budget: Int,
+  quantity: Quantity,
+) {
+  require 0 <= period < problem.demand.size
+    and finishes_by(problem, period, level, budget, quantity)
+  require level <= top_for(problem, period)
+  claim any low: Quantity { finishes_low(problem, period, level, budget, low) }
+  decreases quantity
+
+  if not finishes_low(problem, period, level, budget, quantity) {
+    a_smaller_order_is_cheaper(problem, period, level, budget, quantity)
+    prove every smaller: Quantity {
+      if smaller < quantity and finishes_by(problem, period, level, budget - 1, smaller) {
+        any low: Quantity { finishes_low(problem, period, level, budget, low) }
+      }
+    } by {
+      next = min(level + smaller, ceiling_for(problem, period))
+      left = budget - order_outlay(problem, period, smaller)
+      more_is_enough(problem, period + 1, next, left - 1, next, left)
+      some_order_stays_low(problem, period, level, budget, smaller)
+    }
+  }
+}
