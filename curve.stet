@@ -220,7 +220,6 @@ pub fn Curve.mirrored(self, top: Int, total: Int) -> Curve {
   for at, segment in reverse @segments {
     invariant mirror.start == top - @end + 1
       and mirror.end == top - end_of(@start, @segments, at) + 1
-    invariant every level in mirror.start..mirror.end { mirror.mirrors(self, top, total, level) }
 
     prove @line_at(segment.first) == segment.line
     line = Line { base: total - segment.line.at(top), slope: segment.line.slope }

@@ -41,7 +41,6 @@ fn Search.limited_curves(self, width: Int) -> List<Curve> {
     proof advance_is_above(@problem, period, -max_total, stage, curves[period], advanced)
     var curve = @limited(advanced, rest, least_total + margin)
     while curve.segments.size > curve_to_outline * width and margin > 0 {
-      invariant 0 <= margin <= max_total - least_total
       invariant curve.is_under(advanced) and curve.end == stage.ceiling + 1
       invariant is_in_range(@problem, -max_total, curve)
 
@@ -69,7 +68,6 @@ fn Search.limited(self, curve: Curve, rest: Curve, total: Int) -> Curve {
 
   proof in_range_fits(@problem, rest)
   limit = rest.mirrored(@needs.before[@stages.size], total)
-  proof in_range_fits(@problem, limit)
   lower_of(curve, limit)
 }
 

@@ -32,7 +32,6 @@ pub fn Search.new(problem: Problem) -> Search {
   for period in 0..problem.demand.size {
     invariant stages.size == period and every at, stage in stages { is_stage(problem, at, stage) }
 
-    proof levels.floors_rise(problem, period)
     stages.push(Stage {
       floor: floors[period + 1],
       ceiling: highest_worthwhile(problem, floors[period + 1], needs.ceilings[period]),
@@ -226,10 +225,11 @@ fn Search.cost_curves(self, window: Int) -> List<Curve> {
   proof estimate_fits(@problem)
   free = first_curve()
   proof first_is_bounded(@problem, free)
-  proof bounded_is_in_range(@problem, 0, free)
   var curves: List<Curve> = [free]
   for period, stage in @stages {
     invariant curves.size == period + 1 and @is_traced_by(curves)
+
+    // Straightening again and again only stays in range because of this.
     invariant is_bounded(@problem, period, curves[period])
     invariant if window >= max_total { @is_exact(curves) }
 

@@ -219,11 +219,6 @@ proof fn in_range_fits(problem: Problem, curve: Curve) {
   }
 
   level_fits(problem, 0, all_need(problem))
-  prove every level in curve.start..curve.end {
-    curve.line_at(level).slope * level
-      <= curve.line_at(level).slope * all_need(problem)
-      <= max_total
-  }
 }
 
 proof fn stage_has_room(problem: Problem, period: Int, stage: Stage, before: Curve) {
@@ -282,7 +277,6 @@ proof fn advance_is_above(
   require stage.achieves(before, after) and after.start >= before.start
   claim is_above(problem, least, after)
 
-  offers_are_bounded(problem, period, stage.offers)
   prove every level in after.start..after.end {
     every offer in stage.offers {
       every segment in before.segments {
@@ -291,9 +285,6 @@ proof fn advance_is_above(
         }
       }
     }
-  } by {
-    prove before.line_at(offer.best_start(segment, level)) == segment.line
-    prove offer.charge(offer.best_quantity(segment, level)) >= 0
   }
 }
 

@@ -15,9 +15,6 @@ proof fn tops_rise(problem: Problem, period: Int) {
   require 0 <= period < problem.demand.size
   claim 0 <= top_for(problem, period) <= ceiling_for(problem, period) <= all_need(problem)
   claim top_for(problem, period - 1) <= top_for(problem, period)
-
-  levels.ceilings_rise(problem, period)
-  levels.floors_rise(problem, period)
 }
 
 // Whether the orders from this period on could meet the need from this level, within a budget.
@@ -63,29 +60,7 @@ proof fn schedule_finishes(problem: Problem, rival: [Quantity], period: Int) {
   decreases rival.size - period
 
   if period > 0 { levels.floor_is_reached(problem, rival, period) }
-  if period < rival.size {
-    schedule_finishes(problem, rival, period + 1)
-    order_finishes(
-      problem,
-      period,
-      level_at(problem, rival, period),
-      outlay(problem, rival, period, rival.size),
-      rival[period],
-    )
-  }
-}
-
-proof fn order_finishes(
-  problem: Problem,
-  period: Int,
-  level: Int,
-  budget: Int,
-  quantity: Quantity,
-) {
-  require 0 <= period < problem.demand.size
-    and finishes_by(problem, period, level, budget, quantity)
-  require level >= floor_at(problem, period)
-  claim can_finish(problem, period, level, budget)
+  if period < rival.size { schedule_finishes(problem, rival, period + 1) }
 }
 
 proof fn more_is_enough(
@@ -117,8 +92,6 @@ proof fn more_is_enough(
         min(higher + quantity, ceiling),
         larger - spent,
       )
-
-      order_finishes(problem, period, higher, larger, quantity)
     }
   }
 }
@@ -190,10 +163,7 @@ proof fn Change.ends(self, problem: Problem) {
   claim @can_end(problem)
   decreases problem.demand.size - @period
 
-  if @period == problem.demand.size {
-    prove @left * unit_outlay(problem, @period, @moved) >= 0
-    prove @can_share(problem)
-  } else {
+  if @period < problem.demand.size {
     prove every quantity: Quantity {
       if @goes_on_by(problem, quantity) { @can_end(problem) }
     } by {
@@ -207,6 +177,7 @@ proof fn Change.ends(self, problem: Problem) {
       } else {
         next.ends(problem)
         if next.can_share(problem) {
+          // What the later orders can share, they can share with this one.
           @shares_here(problem, quantity, added)
         } else {
           prove every smaller: Quantity {
@@ -246,8 +217,6 @@ proof fn Change.orders(
     min(start + quantity, ceiling_for(problem, @period)),
     @budget + extra - order_outlay(problem, @period, quantity),
   )
-
-  order_finishes(problem, @period, start, @budget + extra, quantity)
 }
 
 proof fn Change.swaps_here(self, problem: Problem, quantity: Quantity) {
@@ -271,7 +240,6 @@ proof fn Change.swaps_later(self, problem: Problem, quantity: Quantity, added: I
   fewer = @moved - smaller
   extra = order_outlay(problem, @period, @moved) - order_outlay(problem, @period, smaller)
   later = order_outlay(problem, next.period, @moved) - order_outlay(problem, next.period, smaller)
-  waiting_saves(problem, @period, @moved, smaller)
   @orders(problem, fewer, extra, quantity, min(next.stock - fewer, next.limit), next.budget + later)
 }
 
@@ -290,7 +258,6 @@ proof fn Change.shares_here(self, problem: Problem, quantity: Quantity, added: I
     topping_up_is_no_dearer(problem, @period, @moved, quantity, added)
   }
 
-  prove later <= next.left * rate
   @orders(
     problem,
     @left,
@@ -299,14 +266,6 @@ proof fn Change.shares_here(self, problem: Problem, quantity: Quantity, added: I
     min(next.stock - next.left, next.limit),
     next.budget + later,
   )
-}
-
-proof fn waiting_saves(problem: Problem, period: Int, larger: Int, smaller: Int) {
-  require smaller < larger
-  claim order_outlay(problem, period + 1, larger)
-      - order_outlay(problem, period + 1, smaller)
-      + problem.holding_cost
-    <= order_outlay(problem, period, larger) - order_outlay(problem, period, smaller)
 }
 
 proof fn topping_up_is_no_dearer(
@@ -319,10 +278,6 @@ proof fn topping_up_is_no_dearer(
   require 0 < moved <= quantity and added > 0
   claim order_outlay(problem, period, quantity + added)
     <= order_outlay(problem, period, quantity) + added * unit_outlay(problem, period, moved)
-
-  prove unit_outlay(problem, period, quantity + added)
-    <= unit_outlay(problem, period, quantity)
-    <= unit_outlay(problem, period, moved)
 }
 
 // It's strictly cheaper, so no cheapest schedule is left out, and ties are settled as they would be
@@ -354,7 +309,6 @@ proof fn a_smaller_order_is_cheaper(
   change.ends(problem)
   if change.can_share(problem) {
     shared = quantity * unit_outlay(problem, period + 1, quantity)
-    prove shared < order_outlay(problem, period, quantity)
     lower = min(level, ceiling)
     more_is_enough(problem, period + 1, lower, change.budget + shared, lower, budget - 1)
     prove finishes_by(problem, period, level, budget - 1, 0)
@@ -364,7 +318,6 @@ proof fn a_smaller_order_is_cheaper(
         finishes_by(problem, period, level, budget - 1, smaller)
       }
     } by {
-      waiting_saves(problem, period, quantity, smaller)
       lower = min(level + smaller, ceiling)
       extra =
         order_outlay(problem, period + 1, quantity) - order_outlay(problem, period + 1, smaller)

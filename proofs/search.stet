@@ -74,7 +74,6 @@ proof fn Search.stage_is_in_order(self, period: Int) {
 
   estimate_fits(@problem)
   tops_rise(@problem, period)
-  levels.floors_rise(@problem, period)
   levels.floor_is_reached(@problem, rules.fullest(@problem), period + 1)
 }
 
