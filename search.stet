@@ -161,8 +161,12 @@ pub fn Search.first_shortfall(self) -> Shortfall? {
 
 const default_window = 8
 
-// Most problems are settled by a shorter window, for less work than an outlook takes.
-const first_outlook = 64
+// The shortest window that's worth an outlook. Most problems are settled by a shorter one, for less
+// work than an outlook takes, though each price on a long list needs a few segments of its own.
+fn Search.first_outlook(self) -> Int {
+  prices = @stages.map(stage => stage.offers.size).max() else 0
+  max(64, 8 * prices)
+}
 
 // Returns what each period's order should bring. There has to be no shortfall.
 //
@@ -191,7 +195,7 @@ pub fn Search.cheapest_arrivals(self, first_window: Int = default_window) -> Lis
     prove window < max_total by { @lowest_bounds(curves, rules.fullest(@problem)) }
     if window >= max_total { panic("exact curves should always lead back to a schedule") }
 
-    if window >= first_outlook and @cheapest_along(@limited_curves(window)) is some(arrivals) {
+    if window >= @first_outlook() and @cheapest_along(@limited_curves(window)) is some(arrivals) {
       return arrivals
     }
 

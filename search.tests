@@ -156,3 +156,10 @@ test "an outlook with exact curves has the least cost of the whole plan" (seed: 
   expect search.outlook(max_total)[size].cost_at(need) == least
   expect search.outlook(2)[size].cost_at(need) is some(outlined) and outlined <= least
 }
+
+test "an outlook waits for a longer window when there are many prices" {
+  problem = Problem { demand: [5, 5], order_cost: 1, holding_cost: 1, unit_price: 100, delay: 1 }
+  discounts = List.filled_by(99, at => Discount { from: at + 2, unit_price: 99 - at })
+  expect Search(problem).first_outlook() == 64
+  expect Search(Problem { ..problem, discounts }).first_outlook() == 800
+}
