@@ -68,6 +68,17 @@ fn main() {
 
   time("a shelf life too", Problem { ..limited, shelf_life: 14 })
   time("a tight maximum", Problem { ..limited, max_batch: mean_demand * 13 / 10 })
+  time("a discount for a nearly full batch", Problem {
+    ..plain,
+    discounts: [Discount { from: 4 * mean_demand - 10, unit_price: 975 }],
+    max_batch: 4 * mean_demand,
+  })
+
+  time("the same demand every day", Problem {
+    ..limited,
+    demand: List.filled(periods, mean_demand + 100),
+  })
+
   time("free storage", Problem { ..limited, holding_cost: 0 })
   time("cheap storage", Problem { ..limited, holding_cost: 1, order_cost: 500 * mean_demand })
   time("almost free storage", Problem {
