@@ -110,11 +110,19 @@ The search handles whole ranges of stock levels at once, so a demand in the bill
 | A maximum batch | 10 ms | 30 ms | under 1 s |
 | A maximum batch, and as many lots and deliveries as periods | 10 ms | 30 ms | under 1 s |
 | A maximum batch, and closed at weekends or for two weeks each summer | 10 ms | 30 ms | under 1 s |
-| A maximum batch, and free storage | 12 ms | 75 ms | 12 s |
-| A maximum batch, and an order costs as much as storing it for 125 periods | 1 s | 15 s | over 40 s |
-| The same, for 1,250 periods | 9 s | over 40 s | not tried |
+| A maximum batch that's just under four days of an even demand | 2 ms | 4 ms | 60 ms |
+| A maximum batch, and just one discount, for being within 10 units of it | 40 ms | 0.1 s | 1 s |
+| A maximum batch, and an order costs as much as storing it for 125 periods | 40 ms | 0.1 s | 2 s |
+| The same, for 1,250 periods | 40 ms | 0.1 s | 4 s |
+| A maximum batch, and free storage | 30 ms | 0.1 s | 6 to 12 s |
 
-The last rows are slow because a great many ways to fill the batches cost almost the same. Expect that with a maximum batch when storage is free, or when an order costs as much as storing a period's demand for about 100 periods or more. A year or two of days can then take over 10 s and a gigabyte.
+The hardest problems have a maximum batch, and a great many ways to fill the batches that cost almost the same. That's so if the minimum or a discount is very near the maximum, or if a full batch is very near a whole number of days' demand. Two years of such days usually take well under a second. Of about 3,900 that were drawn to be hard, 98% did, and all but the one below took at most about 5 s and 200 MB.
+
+These can still be slow:
+- **Long price lists.** With a maximum batch, a year took 0.3 s with 30 discounts, 5 s with 100 and 35 s with 300. With no maximum, 300 took 1 s.
+- **Several discounts that all start within about 1% of the maximum.** This is rare. The worst that was found had five such discounts, the last for one unit under the maximum, and two years took 90 s and 1.3 GB.
+- **Free storage, or orders that cost about 100 periods' storage or more,** with a maximum batch. Most take under a second, but with discounts near the maximum, two years can take over 10 s and hundreds of megabytes.
+- **Much longer plans of the hard kinds.** Time grows faster than the number of periods, so ten years of days can take several seconds or much more.
 
 ## What's proved and what's tested
 The claims are on `cheapest_plan` and `carry_forward`, and are proved for every problem. rules.stet has their exact terms, and shares no code with the planner.
@@ -157,7 +165,7 @@ Where the proofs stop:
 - They don't limit time or memory (see Speed), or rule out running out of stack. The one recursion halves a list, so it's fewer than 60 calls deep.
 - They don't cover building the input. A negative number in a `Problem` or a `PassedPeriod` panics, as does a shelf life of 0.
 
-No rule depends on a check at run time. The code still has one call of `panic` and its overflow guards, which `stet add` counts, but none can be reached. Your own `stet prove` proves part of the package again, which takes about 30 seconds the first time.
+No rule depends on a check at run time. The code still has two calls of `panic` and its overflow guards, which `stet add` counts, but none can be reached. Your own `stet prove` proves part of the package again, which takes about 30 seconds the first time.
 
 Only tested:
 - That planning again gives the rest of the same plan, if everything went as planned.
@@ -167,4 +175,5 @@ Only tested:
 - That `carry_forward` keeps the closed periods in their order, with any repeats.
 - That a delivery or a closed period after the last period leaves the choice among equally cheap schedules alone, as do the closed periods' order and repeats.
 - The wording of the failures' messages.
-- That a year of ordinary demand is planned quickly, with or without peaks, batch limits, closed weekends or summer weeks, and hundreds of lots and deliveries. Those tests miss a known bug: if the minimum batch is just under the maximum, or a discount needs a full or nearly full batch, a year can take over 10 s, and two years over a minute and several gigabytes. REVIEWS.md has examples.
+- That a year of ordinary demand is planned quickly, with or without peaks, batch limits, closed weekends or summer weeks, and hundreds of lots and deliveries.
+- That a year or two is planned quickly when the minimum or a discount is just under the maximum, or a full batch is almost a whole number of days' demand. Memory is only measured by hand.

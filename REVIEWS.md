@@ -1,4 +1,5 @@
 # Reviews
+These are as they were written. The ticket "Full batches keep me waiting for minutes" has since fixed the second and third reviews' bugs, and settled the second's two questions as NOTES.md says. tests/batches.tests has their inputs.
 
 ## 2027-01-07, third review, of long plans and large quantities
 
