@@ -87,7 +87,7 @@ That estimate is `units × rate + periods × order_cost`:
 ## Carrying forward
 `carry_forward(problem, passed)` takes a `PassedPeriod { used, ordered }` for each period since period 0, with what you really used and ordered in it. That can be none of the periods, or all of them. It returns the problem as it stands now, to edit or to plan:
 - The passed periods are dropped, and the rest are numbered from 0. Costs and terms stay the same.
-- Closed periods that have passed are dropped. The rest get their new numbers, even if they're after the last period, and stay in the order that you listed them.
+- Closed periods that have passed are dropped. The rest get their new numbers, even if they're after the last period, and stay in the order that you listed them, with any repeats.
 - What you ordered arrives after the delay, even if it's outside the batch limits or you're closed then. What you used came from the oldest usable stock.
 - Everything on hand, expired or not, becomes a lot with its true age. The starting stock and its age become 0.
 - Everything yet to arrive becomes a delivery, even if it's due after the last period.
