@@ -86,6 +86,12 @@ test "tanks that are cheaper when they're full or nearly full" {
   expect_plan(cheaper_from(each(29_970, 30_000), tanks(730)), 259, 68_753_402_880)
 }
 
+test "tanks with two discounts within 1% of the maximum" {
+  var problem = cheaper_from(29_970, tanks(730))
+  problem.discounts.insert(0, Discount { from: 29_700, unit_price: 9500 })
+  expect_plan(problem, 259, 68_753_402_880)
+}
+
 test "tanks with a minimum that's well under the maximum, or equal to it" {
   expect_plan(Problem { ..tanks(730), min_batch: 27_000 }, 269, 76_371_054_800)
   expect_plan(Problem { ..tanks(730), min_batch: 30_000 }, 255, 76_516_138_900)

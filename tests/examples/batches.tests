@@ -4,7 +4,7 @@ import lotsize {
   Costs, Discount, InvalidProblem, Order, Problem, Quantity, Shortfall, cheapest_plan,
 }
 
-import ./common { batches }
+import ./common { batches, closing }
 
 test "a maximum batch makes stock build up ahead of a peak" {
   problem = Problem { demand: [0, 1, 1, 23], order_cost: 5, holding_cost: 1, max_batch: 10 }
@@ -20,6 +20,26 @@ test "a minimum batch may leave stock over" {
 test "the shortfall is where full batches first fall behind" {
   problem = Problem { demand: [2, 15, 14, 99], order_cost: 5, holding_cost: 1, max_batch: 10 }
   expect cheapest_plan(problem) fails Shortfall { period: 2, missing: 1 }
+}
+
+test "with free storage, full batches come as early as they can" {
+  problem = Problem { demand: List.filled(12, 1), order_cost: 3, holding_cost: 0, max_batch: 2 }
+  free = cheapest_plan(problem)
+  expect batches(free) == List.filled_by(6, at => (at, 2)) and free.costs.total == 18
+  expect closing(free) == [1, 2, 3, 4, 5, 6, 5, 4, 3, 2, 1, 0]
+
+  charged = cheapest_plan(Problem { ..problem, holding_cost: 1 })
+  expect batches(charged) == List.filled_by(6, at => (2 * at, 2)) and charged.costs.total == 24
+}
+
+test "with a maximum batch of 0, the stock on hand has to be enough" {
+  problem = Problem { demand: [2, 3], order_cost: 5, holding_cost: 1, max_batch: 0 }
+  plan = cheapest_plan(Problem { ..problem, starting_stock: 5 })
+  expect plan.orders.is_empty() and plan.costs.total == 3
+  expect cheapest_plan(Problem { ..problem, starting_stock: 4 }) fails Shortfall {
+    period: 1,
+    missing: 1,
+  }
 }
 
 test "batch limits that cross are refused" {
@@ -40,6 +60,26 @@ test "a discount can make it cheaper to buy more than is needed" {
 test "a discount that saves less than the storage is passed over" {
   plan = cheapest_plan(with_discounts([50, 0, 0, 50], [Discount { from: 100, unit_price: 9 }]))
   expect batches(plan) == [(0, 50), (3, 50)]
+}
+
+test "a discount above the maximum batch never applies, and one from 0 always does" {
+  var problem = Problem {
+    demand: [8, 8],
+    order_cost: 3,
+    holding_cost: 1,
+    unit_price: 5,
+    discounts: [Discount { from: 11, unit_price: 1 }],
+    max_batch: 10,
+  }
+
+  full = cheapest_plan(problem)
+  expect full.orders.map(order => (order.quantity, order.unit_price)) == [(8, 5), (8, 5)]
+  expect full.costs.total == 86
+
+  problem.discounts.push(Discount { from: 0, unit_price: 4 })
+  cut = cheapest_plan(problem)
+  expect cut.orders.map(order => (order.quantity, order.unit_price)) == [(8, 4), (8, 4)]
+  expect cut.costs.total == 70
 }
 
 test "a discount that raises the price is refused" {

@@ -1,10 +1,11 @@
 // Worked examples of carrying a problem forward.
 
 import lotsize {
-  CannotCarry, Delivery, Lot, Order, PassedPeriod, Problem, Shortfall, carry_forward, cheapest_plan,
+  CannotCarry, Delivery, Discount, Lot, Order, PassedPeriod, Problem, Shortfall, carry_forward,
+  cheapest_plan,
 }
 
-import ./common { closing, four_tens, narrow_batches, several_ages, with_truck }
+import ./common { closing, expired, four_tens, narrow_batches, several_ages, with_truck }
 
 // Each pair is what a period used and what it ordered.
 fn history(pairs: [(Int, Int)]) -> List<PassedPeriod> {
@@ -82,6 +83,39 @@ test "what was really ordered arrives even in a closed period" {
 test "an invalid problem isn't carried forward" {
   problem = Problem { ..narrow_batches(), min_batch: 13 }
   expect carry_forward(problem, history([(99, 0)])) fails :min_batch_above_max
+}
+
+test "carrying forward in two steps gives the same problem as in one" {
+  problem = Problem {
+    demand: List.filled(5, 4),
+    order_cost: 10,
+    holding_cost: 1,
+    unit_price: 2,
+    delay: 2,
+    starting_stock: 9,
+    shelf_life: 3,
+    closed_periods: [4],
+  }
+
+  passed = history([(3, 6), (2, 0), (1, 5)])
+  now = carry_forward(problem, passed)
+  expect now.demand == [4, 4] and lots(now) == [(3, 3), (6, 1)] and now.closed_periods == [1]
+  expect now.deliveries == [Delivery { quantity: 5, arrives: 1 }]
+  expect carry_forward(carry_forward(problem, passed[..1]), passed[1..]) == now
+
+  plan = cheapest_plan(now)
+  expect plan.orders.is_empty() and closing(plan) == [5, 6] and expired(plan) == [3, 3]
+  expect plan.costs.total == 11
+}
+
+test "too many periods is reported ahead of an invalid problem, and that ahead of a shortfall" {
+  short = Problem { demand: [5], order_cost: 5, holding_cost: 1, unit_price: 10, delay: 1 }
+  expect cheapest_plan(short) fails Shortfall { period: 0, missing: 5 }
+
+  invalid = Problem { ..short, discounts: [Discount { from: 3, unit_price: 11 }] }
+  expect cheapest_plan(invalid) fails :discount_raises_price(0)
+  expect carry_forward(invalid, history([(5, 0)])) fails :discount_raises_price(0)
+  expect carry_forward(invalid, history([(5, 0), (5, 0)])) fails :too_many_periods
 }
 
 test "an age is only too large if some of that stock is left" {

@@ -49,3 +49,19 @@ test "a peak can't be stocked for further ahead than the shelf life" {
 
   expect cheapest_plan(problem) fails Shortfall { period: 3, missing: 5 }
 }
+
+test "with free storage, an order comes as early as its shelf life allows" {
+  problem = Problem {
+    demand: [0, 0, 0, 10],
+    order_cost: 5,
+    holding_cost: 0,
+    unit_price: 2,
+    shelf_life: 3,
+  }
+
+  free = cheapest_plan(problem)
+  expect batches(free) == [(1, 10)] and free.costs.total == 25
+
+  charged = cheapest_plan(Problem { ..problem, holding_cost: 1 })
+  expect batches(charged) == [(3, 10)] and charged.costs.total == 25
+}
