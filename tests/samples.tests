@@ -90,8 +90,15 @@ pub fn with_closures(problem: Problem, seed: u64) -> Problem {
   Problem { ..problem, closed_periods }
 }
 
+// The Saturdays and Sundays among this many days, of which the first is a Monday.
+pub fn weekends(days: Int) -> List<Periods> {
+  all: List<Periods> = List.filled_by(days, day => day)
+  all.filter(day => day % 7 >= 5)
+}
+
 // A year of days, with any pattern of demand and any batch limits. An order costs no more than
-// storing a day's average demand for two weeks, since README.md says that dearer ones can be slow.
+// storing a day's average demand for two weeks, well short of the 100 periods at which README.md
+// says that planning may be slow.
 pub fn ordinary_problem(seed: u64) -> Problem {
   var rng = random.new(seed)
   mean = 10.pow(2 + rng.below(5))
@@ -158,7 +165,6 @@ pub fn nearly_full_problem(seed: u64, days: Int) -> Problem {
   most = mean * (35 + rng.below(30)) / 10
   nearly = most - (1 + rng.below(9)) * max(mean / 10.pow(2 + rng.below(6)), 1)
   is_minimum = rng.below(3) == 0
-  all_days: List<Periods> = List.filled_by(days, day => day)
   Problem {
     demand: List.filled_by(days, day => {
       mean * percent_of_mean(pattern, day % 365) * (900 + rng.below(201)) / 100_000
@@ -170,7 +176,7 @@ pub fn nearly_full_problem(seed: u64, days: Int) -> Problem {
     min_batch: if is_minimum { nearly } else { 0 },
     max_batch: most,
     shelf_life: if rng.below(3) == 0 { 5 + rng.below(50) } else { none },
-    closed_periods: if rng.below(3) == 0 { all_days.filter(day => day % 7 >= 5) } else { [] },
+    closed_periods: if rng.below(3) == 0 { weekends(days) } else { [] },
   }
 }
 
