@@ -73,7 +73,7 @@ test "a short window gives the same answers on the long problems" {
   expect search.cheapest_arrivals(short_window) == search.cheapest_arrivals()
 }
 
-test "so it does when they have closed periods" {
+test "a short window gives the same answers on the long problems with closed periods" {
   seed = u64(each(0..300))
   search = Search(with_closures(long_problem(seed), seed))
   if search.first_shortfall() is not none { return }
@@ -123,13 +123,15 @@ fn expect_outlooks_agree(problem: Problem) {
   }
 }
 
-test "an outlook leads to the model's schedule, unless it's too narrow to lead to any" {
+test "an outlook leads to the model's schedule or to none, on a fixed set of problems" {
   seed = u64(each(0..200))
   problem = long_problem(seed)
   expect_outlooks_agree(each(problem, with_closures(stocked(problem, seed), seed)))
 }
 
-test "so it does on generated problems" (seed: u64) { expect_outlooks_agree(long_problem(seed)) }
+test "an outlook leads to the model's schedule or to none, on generated problems" (seed: u64) {
+  expect_outlooks_agree(long_problem(seed))
+}
 
 // Otherwise those tests would say nothing about the limits.
 test "the long problems have curves that are limited, and outlooks that are too narrow" {

@@ -35,41 +35,48 @@ fn audit_stock(problem: Problem, plan: Plan) {
   }
 }
 
-data Lot { source: Source, arrived: Int, left: Int }
+// What's left of the units from one source.
+data Stock { source: Source, arrived: Int, left: Int }
 
 fn audit_draws(problem: Problem, plan: Plan) {
-  var lots = List<Lot>()
+  var stocks = List<Stock>()
   arrived = -problem.starting_stock_age
-  lots.push(Lot { source: :starting_stock, arrived, left: problem.starting_stock })
+  stocks.push(Stock { source: :starting_stock, arrived, left: problem.starting_stock })
   for index, lot in problem.lots {
-    lots.push(Lot { source: :lot(index), arrived: -lot.age, left: lot.quantity })
+    stocks.push(Stock { source: :lot(index), arrived: -lot.age, left: lot.quantity })
   }
 
   for index, delivery in problem.deliveries {
-    lots.push(Lot { source: :delivery(index), arrived: delivery.arrives, left: delivery.quantity })
+    stocks.push(Stock {
+      source: :delivery(index),
+      arrived: delivery.arrives,
+      left: delivery.quantity,
+    })
   }
 
   for index, order in plan.orders {
-    lots.push(Lot { source: :order(index), arrived: order.arrives, left: order.quantity })
+    stocks.push(Stock { source: :order(index), arrived: order.arrives, left: order.quantity })
   }
 
-  lots.sort_by(lot => lot.arrived)
+  stocks.sort_by(stock => stock.arrived)
   for at, period in plan.periods {
     expect period.served_by.sum(draw => draw.quantity) == period.demand
     for draw in period.served_by {
-      edit oldest = lots.first_where(lot => lot.left > 0 and not has_expired(problem, lot, at))
-        else panic("no fresh stock is left")
+      edit oldest = stocks.first_where(
+        stock => stock.left > 0 and not has_expired(problem, stock, at)
+      ) else panic("no fresh stock is left")
       expect oldest.source == draw.source and oldest.arrived <= at
       expect 0 < draw.quantity <= oldest.left
       oldest.left -= draw.quantity
     }
 
-    expect period.expired == lots.filter(lot => has_expired(problem, lot, at)).sum(lot => lot.left)
+    expect period.expired
+      == stocks.filter(stock => has_expired(problem, stock, at)).sum(stock => stock.left)
   }
 }
 
-fn has_expired(problem: Problem, lot: Lot, period: Int) -> Bool {
-  problem.shelf_life is some(life) and i128(period) - lot.arrived >= life
+fn has_expired(problem: Problem, stock: Stock, period: Int) -> Bool {
+  problem.shelf_life is some(life) and i128(period) - stock.arrived >= life
 }
 
 fn audit_costs(problem: Problem, plan: Plan) {

@@ -85,26 +85,29 @@ fn drawn_history(problem: Problem, seed: u64) -> List<PassedPeriod> {
   })
 }
 
-test "it agrees with the model on a fixed set of histories" {
+test "carrying forward agrees with the model on a fixed set of histories" {
   seed = u64(each(0..1000))
   problem = stocked(each(small_problem(seed), uneven_problem(seed)), seed, count: 5)
   passed = drawn_history(problem, seed)
   expect outcome_of(problem, passed) == carried_by_hand(problem, passed)
 }
 
-test "it agrees with the model on a fixed set of histories with closed periods" {
+test "carrying forward agrees with the model on a fixed set of histories with closed periods" {
   seed = u64(each(0..1000))
   problem = with_closures(stocked(small_problem(seed), seed, count: 5), seed)
   passed = drawn_history(problem, seed)
   expect outcome_of(problem, passed) == carried_by_hand(problem, passed)
 }
 
-test "it agrees with the model on any problem" (problem: Problem, passed: List<PassedPeriod>) {
+test "carrying forward agrees with the model on any problem" (
+  problem: Problem,
+  passed: List<PassedPeriod>,
+) {
   expect outcome_of(problem, passed) == carried_by_hand(problem, passed)
 }
 
 // Most generated problems are invalid, so this one only has numbers that can't make it so.
-test "it agrees with the model on any ages, times and history" (
+test "carrying forward agrees with the model on any ages, times and history" (
   other: Problem,
   passed: List<PassedPeriod>,
 ) {
@@ -157,27 +160,27 @@ fn expect_plan_to_hold(problem: Problem) {
   }
 }
 
-test "planning again gives the rest of the same plan" {
+test "planning again gives the rest of the same plan, for a fixed set of small problems" {
   seed = u64(each(0..1000))
   expect_plan_to_hold(stocked(small_problem(seed), seed))
 }
 
-test "so it does for a fixed set of long problems" {
+test "planning again gives the rest of the same plan, for a fixed set of long problems" {
   seed = u64(each(0..300))
   expect_plan_to_hold(stocked(long_problem(seed), seed, count: 6))
 }
 
-test "so it does for generated ones" (seed: u64) {
+test "planning again gives the rest of the same plan, for generated long problems" (seed: u64) {
   expect_plan_to_hold(stocked(long_problem(seed), seed))
 }
 
-test "so it does with closed periods" {
+test "planning again gives the rest of the same plan, with closed periods" {
   seed = u64(each(0..300))
   problem = each(small_problem(seed), long_problem(seed))
   expect_plan_to_hold(with_closures(stocked(problem, seed), seed))
 }
 
-test "so it does partway through a year" {
+test "planning again gives the rest of the same plan, partway through a year" {
   seed = u64(each(0..20))
   problem = stocked(ordinary_problem(seed), seed, count: 20)
   _ = expect_same_rest(problem, cheapest_plan(problem), 1 + 17 * Int(seed))

@@ -102,21 +102,22 @@ test "any problem at all is planned, or refused for the right reason" (problem: 
   expect_right_outcome(problem)
 }
 
-// Most generated problems are invalid, so these reach the search more often.
-test "so is a problem whose numbers are of very different sizes" (seed: u64) {
+// Most generated problems are invalid. Those whose numbers are uneven, or of very different sizes,
+// reach the search more often.
+test "a generated problem with uneven numbers is planned, or rightly refused" (seed: u64) {
   expect_right_outcome(uneven_problem(seed))
 }
 
-test "so is each of a fixed set of those" {
+test "each of a fixed set of problems with uneven numbers is planned, or rightly refused" {
   expect_right_outcome(uneven_problem(u64(each(0..1000))))
 }
 
-test "so is each of those when it's stocked" {
+test "a problem with uneven numbers, lots and deliveries is planned, or rightly refused" {
   seed = u64(each(0..1000))
   expect_right_outcome(stocked(uneven_problem(seed), seed))
 }
 
-test "so is each of those when it has closed periods" {
+test "a problem with uneven numbers and closed periods is planned, or rightly refused" {
   seed = u64(each(0..1000))
   expect_right_outcome(with_closures(stocked(uneven_problem(seed), seed), seed))
 }

@@ -39,29 +39,34 @@ fn is_too_large(problem: Problem) -> Bool {
   room < 0 or units > room / max(rate, 1)
 }
 
-data Lot { arrived: Int, left: Int }
+// What's left of some units that arrived together.
+data Stock { arrived: Int, left: Int }
 
 // Orders all that it can, uses the oldest stock first, and returns the first period that falls
 // short along with what it lacks.
 pub fn first_shortfall(problem: Problem) -> (Int, Int)? {
-  var lots: List<Lot> = [Lot { arrived: -problem.starting_stock_age, left: problem.starting_stock }]
-  for lot in problem.lots { lots.push(Lot { arrived: -lot.age, left: lot.quantity }) }
-  lots.sort_by(lot => lot.arrived)
+  var stocks: List<Stock> = [
+    Stock { arrived: -problem.starting_stock_age, left: problem.starting_stock },
+  ]
+  for lot in problem.lots { stocks.push(Stock { arrived: -lot.age, left: lot.quantity }) }
+  stocks.sort_by(stock => stock.arrived)
 
   for period, demand in problem.demand {
     for delivery in problem.deliveries {
-      if delivery.arrives == period { lots.push(Lot { arrived: period, left: delivery.quantity }) }
+      if delivery.arrives == period {
+        stocks.push(Stock { arrived: period, left: delivery.quantity })
+      }
     }
 
     if period >= problem.delay and not problem.closed_periods.has(period) {
-      lots.push(Lot { arrived: period, left: problem.max_batch else Int.max_value() })
+      stocks.push(Stock { arrived: period, left: problem.max_batch else Int.max_value() })
     }
 
     var needed = Int(demand)
-    for edit lot in lots {
-      if problem.shelf_life is some(life) and i128(period) - lot.arrived >= life { continue }
-      taken = min(needed, lot.left)
-      lot.left -= taken
+    for edit stock in stocks {
+      if problem.shelf_life is some(life) and i128(period) - stock.arrived >= life { continue }
+      taken = min(needed, stock.left)
+      stock.left -= taken
       needed -= taken
     }
 
