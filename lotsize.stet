@@ -1,5 +1,8 @@
 // Decides in which periods to order, and how much, by weighing a fixed cost for each batch against
 // the cost of holding things early.
+//
+// This file is the whole interface. Users can rely on its two functions, and on the types that it
+// names, with their fields, cases and messages. Everything else in the package may change.
 
 pub module
 
@@ -11,6 +14,7 @@ import ./rules
 import ./search as searches { Search }
 import ./shelf
 
+// What the user asks for.
 pub type Problem = problems.Problem
 pub type Discount = problems.Discount
 pub type Lot = problems.Lot
@@ -20,6 +24,7 @@ pub type Money = problems.Money
 pub type Periods = problems.Periods
 pub type ShelfLife = problems.ShelfLife
 
+// What cheapest_plan returns.
 pub type Plan = plans.Plan
 pub type Order = plans.Order
 pub type Period = plans.Period
@@ -27,8 +32,10 @@ pub type Draw = shelf.Draw
 pub type Source = shelf.Source
 pub type Costs = plans.Costs
 
+// What carry_forward is told.
 pub type PassedPeriod = carry.PassedPeriod
 
+// The failures.
 pub type Shortfall = searches.Shortfall
 pub type InvalidProblem = problems.InvalidProblem
 pub type CannotCarry = carry.CannotCarry

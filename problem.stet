@@ -1,4 +1,6 @@
 // What the user asks for: the demand, the costs and the supplier's terms.
+//
+// lotsize.stet exports Problem, and a `pub` method would go with it. So its helpers are `internal`.
 
 part proofs/problem
 
@@ -69,13 +71,13 @@ pub data Problem {
 
 // The first period in which stock that arrives in this one is past its shelf life, or the number of
 // periods if it lasts through them all. What's on hand may have arrived before period 0.
-pub fn Problem.expiry(self, arrives: Int) -> Int {
+internal fn Problem.expiry(self, arrives: Int) -> Int {
   life = @shelf_life else return @demand.size
   Int((i128(arrives) + life).clamp(0, @demand.size))
 }
 
 // What each unit costs in an order of this size.
-pub fn Problem.price_for(self, quantity: Int) -> Money {
+internal fn Problem.price_for(self, quantity: Int) -> Money {
   claim result == rules.best_price(@unit_price, @discounts, quantity)
 
   var price = @unit_price
@@ -107,7 +109,8 @@ InvalidProblem is Shown {
   }
 }
 
-pub fn Problem.fault(self) -> InvalidProblem? {
+// The first reason why the problem is invalid, if there's any.
+internal fn Problem.fault(self) -> InvalidProblem? {
   claim (result is none) == rules.is_valid(self)
   claim if result is some(fault) { rules.is_first_fault(self, fault) }
   claim if rules.is_everyday_size(self) { result is not some(:too_large) }

@@ -1,5 +1,6 @@
 #!/bin/sh
-# Adds the package to a new project, and proves and runs README.md's example there.
+# Adds the package to a new project, and proves and runs README.md's example there. Then
+# checks that the project can't call the planner's helpers.
 #
 # A program that imports the package proves its `proved require` lines again, without proofs/found.
 # That can fail even though the package's own proofs pass.
@@ -23,3 +24,16 @@ stet prove
 
 stet run src/main.stet > "$scratch/printed"
 block text | diff - "$scratch/printed"
+
+for call in 'expiry(0)' 'price_for(1)' 'fault()'; do
+  cat > src/main.stet <<END
+import local/lotsize { Problem }
+
+fn main() { _ = Problem { demand: [1], order_cost: 1, holding_cost: 1 }.$call }
+END
+  if stet check > "$scratch/checked" 2>&1; then
+    echo "a user can call Problem.$call" >&2
+    exit 1
+  fi
+  grep -q "not-public: .*${call%(*}" "$scratch/checked"
+done
