@@ -39,7 +39,7 @@ pub fn left_after(problem: Problem, passed: [PassedPeriod]) -> List<Supply> fail
 
   claim if succeeds { is_left_at(problem, passed, passed.size, result) }
 
-  var shelf = Shelf(problem.shelf_life, supplies_with(problem, passed))
+  var shelf = Shelf(problem.shelf_life, supplies_with_real_orders(problem, passed))
   proof starts_full(problem, passed, shelf.supplies)
   for period, actual in passed {
     invariant is_left_at(problem, passed, period, shelf.supplies)
@@ -52,15 +52,17 @@ pub fn left_after(problem: Problem, passed: [PassedPeriod]) -> List<Supply> fail
   shelf.supplies
 }
 
-fn supplies_with(problem: Problem, passed: [PassedPeriod]) -> List<Supply> {
+// `passed` is the list of real orders. It has one for each period, even if that's empty, so an
+// order's position is also the period in which it was placed.
+fn supplies_with_real_orders(problem: Problem, passed: [PassedPeriod]) -> List<Supply> {
   claim never panics
   claim result == rules.real_supplies(problem, passed)
   claim shelves.are_ranked(result) and can_be_renumbered(result, passed.size)
 
   var supplies = supplies_of(problem)
-  for placed, period in passed {
-    arrives = i128(placed) + problem.delay
-    supplies.push(Supply { source: :order(placed), arrives, quantity: period.ordered })
+  for index, actual in passed {
+    arrives = i128(index) + problem.delay
+    supplies.push(Supply { source: :order(index), arrives, quantity: actual.ordered })
   }
 
   supplies

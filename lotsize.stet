@@ -83,7 +83,7 @@ pub fn cheapest_plan(problem: Problem) -> Plan fails Shortfall | InvalidProblem 
     fail shortfall
   }
 
-  plans.plan_for(problem, search.cheapest_arrivals())
+  plans.plan_for(problem, search.cheapest_schedule())
 }
 
 // Returns the problem as it stands after these periods, with the rest numbered from 0. All that's

@@ -38,7 +38,7 @@ pub fn needs_of(problem: Problem) -> Needs {
   supplies = supplies_of(problem)
   var covered = covered_by_older(problem, supplies, demand_before)
   var before: List<Int> = [0], ceilings = List<Int>()
-  for period, quantity in arrivals_of(problem, supplies) {
+  for period, quantity in supplied_by_period(problem, supplies) {
     invariant covered == shares_at(problem, period).covered
     invariant before.size == period + 1
       and every at, need in before { need == need_until(problem, at) }
@@ -102,22 +102,22 @@ fn covered_by_older(problem: Problem, supplies: [Supply], demand_before: [Int]) 
 }
 
 // What the supplies bring in each period. Stock of age 0 counts as arriving in period 0.
-fn arrivals_of(problem: Problem, supplies: [Supply]) -> List<Int> {
+fn supplied_by_period(problem: Problem, supplies: [Supply]) -> List<Int> {
   proved require rules.units_before(supplies, problem.demand.size) <= max_total
   claim never panics
   claim result.size == problem.demand.size
   claim every period, quantity in result { quantity == rules.units_in(supplies, period) }
   claim every quantity in result { 0 <= quantity <= max_total }
 
-  var arrivals: List<Int> = List.filled(problem.demand.size, 0)
+  var supplied: List<Int> = List.filled(problem.demand.size, 0)
   for at, supply in supplies {
-    invariant arrivals.size == problem.demand.size and every period, quantity in arrivals {
+    invariant supplied.size == problem.demand.size and every period, quantity in supplied {
       quantity == rules.units_in(supplies[..at], period) and 0 <= quantity <= max_total
     }
 
     proof groups_fit(problem, supplies, at + 1, supply.arrives)
-    if 0 <= supply.arrives < arrivals.size { arrivals[Int(supply.arrives)] += supply.quantity }
+    if 0 <= supply.arrives < supplied.size { supplied[Int(supply.arrives)] += supply.quantity }
   }
 
-  arrivals
+  supplied
 }

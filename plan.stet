@@ -1,4 +1,7 @@
-// Turns what each period's order brings into a full account of orders, stock and costs.
+// Turns a schedule into a full account of orders, stock and costs.
+//
+// A *schedule* is how much each period's order brings, or 0 if it has none. A period's *arrivals*
+// are that and its deliveries.
 
 part proofs/plan
 
@@ -37,35 +40,35 @@ pub data Period {
 
 pub data Costs { ordering: Money, purchase: Money, holding: Money, total: Money }
 
-pub fn plan_for(problem: Problem, arrivals: [Quantity]) -> Plan {
-  require arrivals.size == problem.demand.size
-  proved require works_until(problem, arrivals, arrivals.size)
+pub fn plan_for(problem: Problem, schedule: [Quantity]) -> Plan {
+  require schedule.size == problem.demand.size
+  proved require works_until(problem, schedule, schedule.size)
   proved require rules.is_valid(problem)
-    and rules.known_units(problem) + arrivals.sum() <= rules.cautious_units(problem)
+    and rules.known_units(problem) + schedule.sum() <= rules.cautious_units(problem)
   claim never panics
   claim rules.stock_balances(problem, result) and rules.costs_add_up(problem, result)
   claim rules.serves_fresh(problem, result.orders, result.periods)
   claim rules.uses_nothing_twice(problem, result.orders, result.periods)
   claim rules.uses_oldest_first(problem, result.orders, result.periods)
   claim rules.reports_expired(problem, result.orders, result.periods)
-  claim every at, quantity in arrivals { quantity == rules.arriving(result.orders, at) }
-  claim result.costs.total == rules.cost_of(problem, arrivals)
+  claim every at, quantity in schedule { quantity == rules.arriving(result.orders, at) }
+  claim result.costs.total == rules.cost_of(problem, schedule)
   claim rules.orders_are_allowed(problem, result.orders)
 
-  proof cost_fits(problem, arrivals)
-  orders = orders_for(problem, arrivals)
-  periods = periods_for(problem, arrivals, orders)
+  proof cost_fits(problem, schedule)
+  orders = orders_for(problem, schedule)
+  periods = periods_for(problem, schedule, orders)
   Plan { orders, periods, costs: costs_of(problem, orders, periods) }
 }
 
-fn orders_for(problem: Problem, arrivals: [Quantity]) -> List<Order> {
-  proved require arrivals.size == problem.demand.size
+fn orders_for(problem: Problem, schedule: [Quantity]) -> List<Order> {
+  proved require schedule.size == problem.demand.size
   claim never panics
-  claim are_orders_for(problem, arrivals, result)
-  claim charges(problem, result) == arrivals.sum(quantity => rules.order_charge(problem, quantity))
+  claim are_orders_for(problem, schedule, result)
+  claim charges(problem, result) == schedule.sum(quantity => rules.order_charge(problem, quantity))
 
   var orders = List<Order>()
-  for arrives, quantity in arrivals {
+  for arrives, quantity in schedule {
     if quantity == 0 { continue }
     placed = arrives - problem.delay
     orders.push(Order { placed, arrives, quantity, unit_price: problem.price_for(quantity) })
@@ -74,47 +77,47 @@ fn orders_for(problem: Problem, arrivals: [Quantity]) -> List<Order> {
   orders
 }
 
-fn periods_for(problem: Problem, arrivals: [Quantity], orders: [Order]) -> List<Period> {
-  proved require works_until(problem, arrivals, arrivals.size)
-  proved require are_orders_for(problem, arrivals, orders)
-  proved require rules.known_units(problem) + arrivals.sum() <= max_total
+fn periods_for(problem: Problem, schedule: [Quantity], orders: [Order]) -> List<Period> {
+  proved require works_until(problem, schedule, schedule.size)
+  proved require are_orders_for(problem, schedule, orders)
+  proved require rules.known_units(problem) + schedule.sum() <= max_total
   claim never panics
-  claim result.size == problem.demand.size and follows(problem, arrivals, result)
+  claim result.size == problem.demand.size and follows(problem, schedule, result)
   claim rules.serves_fresh(problem, orders, result)
   claim rules.uses_nothing_twice(problem, orders, result)
   claim rules.uses_oldest_first(problem, orders, result)
   claim rules.reports_expired(problem, orders, result)
-  claim every at, period in result { period.closing == rules.closing_stock(problem, arrivals, at) }
+  claim every at, period in result { period.closing == rules.closing_stock(problem, schedule, at) }
 
-  incoming = with_deliveries(problem, arrivals)
-  var shelf = Shelf(problem.shelf_life, supplies_with(problem, orders))
+  arrivals = arrivals_for(problem, schedule)
+  var shelf = Shelf(problem.shelf_life, supplies_with_planned_orders(problem, orders))
   spec full = shelf.supplies
-  proof holds_all(problem, arrivals, orders, full)
+  proof holds_all(problem, schedule, orders, full)
   proof lots_fit(problem)
 
   var periods = List<Period>()
   var opening = problem.starting_stock + problem.lots.sum(lot => lot.quantity)
   for period, demand in problem.demand {
-    invariant periods.size == period and follows(problem, arrivals, periods)
+    invariant periods.size == period and follows(problem, schedule, periods)
     invariant opening
       == if period == 0 { rules.on_hand(problem) } else { periods[period - 1].closing }
-    invariant opening == rules.closing_stock(problem, arrivals, period - 1)
+    invariant opening == rules.closing_stock(problem, schedule, period - 1)
     invariant shelf.life == problem.shelf_life and shelf.is_at(period)
     invariant is_left_of(full, shelf.supplies, periods)
-    invariant has_enough(problem, arrivals, shelf.supplies, period)
+    invariant has_enough(problem, schedule, shelf.supplies, period)
     invariant rules.serves_fresh(problem, orders, periods)
     invariant rules.uses_oldest_first(problem, orders, periods)
     invariant rules.reports_expired(problem, orders, periods)
 
     spec before = shelf.supplies
-    proof stock_adds_up(problem, arrivals, before, period)
+    proof stock_adds_up(problem, schedule, before, period)
     proof expired_adds_up(problem, orders, full, before, periods)
     served_by = shelf.serve(period, demand)
-    proof keeps_enough(problem, arrivals, before, shelf.supplies, period)
-    closing = opening + incoming[period] - demand
+    proof keeps_enough(problem, schedule, before, shelf.supplies, period)
+    closing = opening + arrivals[period] - demand
     periods.push(Period {
       opening,
-      arrivals: incoming[period],
+      arrivals: arrivals[period],
       demand,
       closing,
       expired: Int(shelf.expired),
@@ -129,7 +132,7 @@ fn periods_for(problem: Problem, arrivals: [Quantity], orders: [Order]) -> List<
   periods
 }
 
-fn supplies_with(problem: Problem, orders: [Order]) -> List<Supply> {
+fn supplies_with_planned_orders(problem: Problem, orders: [Order]) -> List<Supply> {
   proved require every order in orders { order.arrives >= 0 }
   claim never panics
   claim result == rules.all_supplies(problem, orders)
@@ -147,26 +150,26 @@ fn supplies_with(problem: Problem, orders: [Order]) -> List<Supply> {
   supplies
 }
 
-// All that arrives in each period, given what its order brings.
-fn with_deliveries(problem: Problem, ordered: [Quantity]) -> List<Quantity> {
-  proved require ordered.size == problem.demand.size
-    and rules.known_units(problem) + ordered.sum() <= max_total
+// Each period's arrivals.
+fn arrivals_for(problem: Problem, schedule: [Quantity]) -> List<Quantity> {
+  proved require schedule.size == problem.demand.size
+    and rules.known_units(problem) + schedule.sum() <= max_total
   claim never panics
-  claim result.size == ordered.size and every period, quantity in result {
-    quantity == ordered[period] + rules.delivered_in(problem.deliveries, period)
+  claim result.size == schedule.size and every period, quantity in result {
+    quantity == schedule[period] + rules.delivered_in(problem.deliveries, period)
   }
 
-  var incoming = copy ordered
+  var arrivals = copy schedule
   for at, delivery in problem.deliveries {
-    invariant incoming.size == ordered.size and every period, quantity in incoming {
-      quantity == ordered[period] + rules.delivered_in(problem.deliveries[..at], period)
+    invariant arrivals.size == schedule.size and every period, quantity in arrivals {
+      quantity == schedule[period] + rules.delivered_in(problem.deliveries[..at], period)
     }
 
-    proof deliveries_fit(problem, ordered, at + 1, delivery.arrives)
-    if delivery.arrives < incoming.size { incoming[delivery.arrives] += delivery.quantity }
+    proof deliveries_fit(problem, schedule, at + 1, delivery.arrives)
+    if delivery.arrives < arrivals.size { arrivals[delivery.arrives] += delivery.quantity }
   }
 
-  incoming
+  arrivals
 }
 
 fn costs_of(problem: Problem, orders: [Order], periods: [Period]) -> Costs {

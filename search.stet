@@ -168,7 +168,8 @@ fn Search.first_outlook(self) -> Int {
   max(64, 8 * prices)
 }
 
-// Returns what each period's order should bring. There has to be no shortfall.
+// Returns the cheapest schedule, which is what each period's order should bring.
+// There has to be no shortfall.
 //
 // With a maximum batch, most of a curve's segments are for stock that would last far longer than
 // any good plan holds it. So a curve is only kept exact for a window of its first few segments, and
@@ -178,7 +179,7 @@ fn Search.first_outlook(self) -> Int {
 // The window counts segments because they're what takes time and memory. Understated costs lead to
 // segments that an exact curve wouldn't have, so a few periods' levels can hold any number of them.
 // If a long window isn't enough, an outlook (see outlook.stet) is tried before each longer one.
-pub fn Search.cheapest_arrivals(self, first_window: Int = default_window) -> List<Quantity> {
+pub fn Search.cheapest_schedule(self, first_window: Int = default_window) -> List<Quantity> {
   require first_window >= 1
   proved require works_until(@problem, rules.fullest(@problem), @stages.size)
   claim never panics except ["deep recursion"]
@@ -189,14 +190,14 @@ pub fn Search.cheapest_arrivals(self, first_window: Int = default_window) -> Lis
     decreases max_total - window
 
     curves = @cost_curves(window)
-    if @cheapest_along(curves) is some(arrivals) { return arrivals }
+    if @cheapest_along(curves) is some(schedule) { return schedule }
 
     // So the panic can't happen.
     prove window < max_total by { @lowest_bounds(curves, rules.fullest(@problem)) }
     if window >= max_total { panic("exact curves should always lead back to a schedule") }
 
-    if window >= @first_outlook() and @cheapest_along(@limited_curves(window)) is some(arrivals) {
-      return arrivals
+    if window >= @first_outlook() and @cheapest_along(@limited_curves(window)) is some(schedule) {
+      return schedule
     }
 
     window *= 2
@@ -211,10 +212,10 @@ fn Search.cheapest_along(self, curves: [Curve]) -> List<Quantity>? {
     result is not none
   }
 
-  arrivals = try @retrace(curves)
-  proof @is_cheapest(curves, arrivals)
-  proof allocation.works_exactly_if_met(@problem, arrivals, arrivals.size)
-  arrivals
+  schedule = try @retrace(curves)
+  proof @is_cheapest(curves, schedule)
+  proof allocation.works_exactly_if_met(@problem, schedule, schedule.size)
+  schedule
 }
 
 // The curve at the start of each period, and one more for the end of the last.
@@ -283,17 +284,17 @@ fn Search.retrace(self, curves: [Curve]) -> List<Quantity>? {
   final = curves[@stages.size]
   proof @curve_fits(curves, @stages.size)
   var goal = Goal { level: final.start, budget: try final.cost_at(final.start) }
-  var arrivals: List<Quantity> = List.filled(@stages.size, 0)
+  var schedule: List<Quantity> = List.filled(@stages.size, 0)
   spec var goals: [Int] = List.filled(@stages.size + 1, goal.level)
   for period in reverse 0..@stages.size {
-    invariant levels.climbs(@problem, arrivals, goals, period) and goals[period] == goal.level
+    invariant levels.climbs(@problem, schedule, goals, period) and goals[period] == goal.level
     invariant curves[period].reaches(goal.level, goal.budget) and goal.budget <= max_total
 
-    invariant goal.level + arrivals.sum()
+    invariant goal.level + schedule.sum()
       <= all_need(@problem) + (@stages.size - period) * rules.overshoot(@problem)
 
     // The budget is what the later orders have left of the least cost.
-    invariant goal.budget + outlay(@problem, arrivals, period, arrivals.size) <= lowest(final)
+    invariant goal.budget + outlay(@problem, schedule, period, schedule.size) <= lowest(final)
 
     proof @has_room(curves, period)
 
@@ -307,13 +308,13 @@ fn Search.retrace(self, curves: [Curve]) -> List<Quantity>? {
     step = try @stages[period].retrace(curves[period], goal)
     proof @step_is_real(period, curves[period], goal, step)
     proof offers_are_bounded(@problem, period, @stages[period].offers)
-    arrivals[period] = step.quantity
+    schedule[period] = step.quantity
     goal = step.remaining
     spec goals = goals.with_item_at(period, goal.level)
   }
 
-  proof levels.climbing_works(@problem, arrivals, goals, arrivals.size)
+  proof levels.climbing_works(@problem, schedule, goals, schedule.size)
   proof estimate_fits(@problem)
   prove goal.level == 0 and all_need(@problem) <= @problem.demand.sum()
-  arrivals
+  schedule
 }

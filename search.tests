@@ -21,15 +21,15 @@ test "the window doesn't change the answer" (seed: u64) {
 
   search = Search(problem)
   expect search.first_shortfall() is none
-  expect search.cheapest_arrivals(first_window: 1)
-    == search.cheapest_arrivals(first_window: max_total)
+  expect search.cheapest_schedule(first_window: 1)
+    == search.cheapest_schedule(first_window: max_total)
 }
 
 test "a window that's too short for a distant peak is widened" {
   demand: List<Quantity> = List.filled_by(40, period => if period == 39 { 351 } else { 0 })
   search = Search(Problem { demand, order_cost: 1000, holding_cost: 1, max_batch: 10 })
   expect search.retrace(search.cost_curves(1)) is none
-  expect search.cheapest_arrivals(each(1, 8)) == List.filled(4, 0) + [1] + List.filled(35, 10)
+  expect search.cheapest_schedule(each(1, 8)) == List.filled(4, 0) + [1] + List.filled(35, 10)
 }
 
 test "a window that's too short for dear orders is widened" {
@@ -39,7 +39,7 @@ test "a window that's too short for dear orders is widened" {
   expect search.retrace(search.cost_curves(8)) is none
 
   :best(schedule) = best_by_count(problem) else panic("the demand can be met")
-  expect search.cheapest_arrivals().map(each => Int(each)) == schedule.arrivals
+  expect search.cheapest_schedule().map(each => Int(each)) == schedule.quantities
 }
 
 test "levels that are too low to get through closed periods aren't searched" {
@@ -59,8 +59,8 @@ test "a short window agrees with the model on small problems" {
   problem = small_problem(u64(each(0..500)))
   :best(schedule) = best_by_trial(problem) else return
   for first_window in 1..=3 {
-    expect Search(problem).cheapest_arrivals(first_window).map(each => Int(each))
-      == schedule.arrivals
+    expect Search(problem).cheapest_schedule(first_window).map(each => Int(each))
+      == schedule.quantities
   }
 }
 
@@ -70,14 +70,14 @@ const short_window = 2
 test "a short window gives the same answers on the long problems" {
   search = Search(long_problem(u64(each(0..300))))
   if search.first_shortfall() is not none { return }
-  expect search.cheapest_arrivals(short_window) == search.cheapest_arrivals()
+  expect search.cheapest_schedule(short_window) == search.cheapest_schedule()
 }
 
 test "a short window gives the same answers on the long problems with closed periods" {
   seed = u64(each(0..300))
   search = Search(with_closures(long_problem(seed), seed))
   if search.first_shortfall() is not none { return }
-  expect search.cheapest_arrivals(short_window) == search.cheapest_arrivals(max_total)
+  expect search.cheapest_schedule(short_window) == search.cheapest_schedule(max_total)
 }
 
 // Otherwise those tests would say nothing about the window.
@@ -115,8 +115,8 @@ fn expect_outlooks_agree(problem: Problem) {
   :best(schedule) = best_by_count(problem) else return
   search = Search(problem)
   for width in [1, 2, 4, 1000] {
-    if search.retrace(search.limited_curves(width)) is some(arrivals) {
-      expect arrivals.map(each => Int(each)) == schedule.arrivals
+    if search.retrace(search.limited_curves(width)) is some(found) {
+      expect found.map(each => Int(each)) == schedule.quantities
     } else {
       expect width < 1000
     }

@@ -5,7 +5,8 @@ part proofs/shelf
 import ./problem { Problem, Quantity, ShelfLife }
 import ./rules { units_before }
 
-// Each number is a position in Problem.lots, Problem.deliveries or Plan.orders.
+// Each number is a position in Problem.lots, Problem.deliveries or Plan.orders. Carrying
+// forward has no plan, so there an order's is its position in the list of passed periods.
 pub type Source = starting_stock | lot(Int) | delivery(Int) | order(Int)
 
 // Some units that a period takes from one source.

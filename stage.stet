@@ -161,14 +161,14 @@ pub fn Stage.advance(self, before: Curve) -> Curve {
       }
     }
 
-    ordered = @order_from_any(before.segments, offer)
+    with_order = @order_from_any(before.segments, offer)
     prove every level in max(before.start, 0)..before.end {
-      @counts_orders(ordered, offer, level, before.value(level))
+      @counts_orders(with_order, offer, level, before.value(level))
     } by {
       before.has_segment_for(level)
     }
 
-    after = lower_of(after, ordered)
+    after = lower_of(after, with_order)
   }
 
   after

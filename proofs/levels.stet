@@ -164,7 +164,7 @@ pub proof fn floor_is_reached(problem: Problem, schedule: [Quantity], period: In
   if period < schedule.size { floor_is_reached(problem, schedule, period + 1) }
 }
 
-// Whether, from this period on, each arrival gets from one of these levels to the next, and that
+// Whether, from this period on, each order gets from one of these levels to the next, and that
 // level is within the period's floor and ceiling.
 pub spec fn climbs(problem: Problem, schedule: [Quantity], goals: [Int], from: Int) -> Bool {
   goals.size == schedule.size + 1 and every period, quantity in schedule {

@@ -2,10 +2,10 @@
 
 part of plan
 
-spec fn is_order_for(problem: Problem, arrivals: [Quantity], order: Order) -> Bool {
-  0 <= order.arrives < arrivals.size
+spec fn is_order_for(problem: Problem, schedule: [Quantity], order: Order) -> Bool {
+  0 <= order.arrives < schedule.size
     and order.placed == order.arrives - problem.delay
-    and order.quantity == arrivals[order.arrives]
+    and order.quantity == schedule[order.arrives]
     and order.quantity > 0
     and order.unit_price == rules.best_price(problem.unit_price, problem.discounts, order.quantity)
 }
@@ -17,22 +17,22 @@ spec fn are_in_order(problem: Problem, orders: [Order]) -> Bool {
   }
 }
 
-spec fn are_orders_for(problem: Problem, arrivals: [Quantity], orders: [Order]) -> Bool {
+spec fn are_orders_for(problem: Problem, schedule: [Quantity], orders: [Order]) -> Bool {
   are_in_order(problem, orders)
-    and (every order in orders { is_order_for(problem, arrivals, order) })
-    and every at, quantity in arrivals { rules.arriving(orders, at) == quantity }
+    and (every order in orders { is_order_for(problem, schedule, order) })
+    and every at, quantity in schedule { rules.arriving(orders, at) == quantity }
 }
 
 spec fn charges(problem: Problem, orders: [Order]) -> Int {
   problem.order_cost * orders.size + orders.sum(order => order.quantity * order.unit_price)
 }
 
-spec fn follows(problem: Problem, arrivals: [Quantity], periods: [Period]) -> Bool {
+spec fn follows(problem: Problem, schedule: [Quantity], periods: [Period]) -> Bool {
   periods.size <= problem.demand.size
-    and periods.size <= arrivals.size
+    and periods.size <= schedule.size
     and every at, period in periods {
       period.opening == (if at == 0 { rules.on_hand(problem) } else { periods[at - 1].closing })
-        and period.arrivals == arrivals[at] + rules.delivered_in(problem.deliveries, at)
+        and period.arrivals == schedule[at] + rules.delivered_in(problem.deliveries, at)
         and period.demand == problem.demand[at]
         and period.closing == period.opening + period.arrivals - period.demand
     }
@@ -44,14 +44,14 @@ spec fn follows(problem: Problem, arrivals: [Quantity], periods: [Period]) -> Bo
 // then on still has enough that's usable.
 spec fn has_enough(
   problem: Problem,
-  arrivals: [Quantity],
+  schedule: [Quantity],
   supplies: [Supply],
   period: Int,
 ) -> Bool {
   opaque
   every last in period..problem.demand.size {
     units_before(supplies, last + 1)
-        == stock_before(problem, arrivals, last + 1) - demand_until(problem, period)
+        == stock_before(problem, schedule, last + 1) - demand_until(problem, period)
       and every first in period..last + 1 { covers(problem, supplies, first, last) }
   }
 }
@@ -65,37 +65,37 @@ spec fn ordered_before(orders: [Order], until: Int) -> Int {
   orders.sum(order => if order.arrives < until { order.quantity } else { 0 })
 }
 
-proof fn orders_add_up(problem: Problem, arrivals: [Quantity], orders: [Order], until: Int) {
-  require are_orders_for(problem, arrivals, orders) and until <= arrivals.size
-  claim ordered_before(orders, until) == rules.total_before(arrivals, until)
+proof fn orders_add_up(problem: Problem, schedule: [Quantity], orders: [Order], until: Int) {
+  require are_orders_for(problem, schedule, orders) and until <= schedule.size
+  claim ordered_before(orders, until) == rules.total_before(schedule, until)
 
-  if until > 0 { orders_add_up(problem, arrivals, orders, until - 1) }
+  if until > 0 { orders_add_up(problem, schedule, orders, until - 1) }
 }
 
 proof fn holds_all_before(
   problem: Problem,
-  arrivals: [Quantity],
+  schedule: [Quantity],
   orders: [Order],
   full: [Supply],
   until: Int,
 ) {
-  require are_orders_for(problem, arrivals, orders) and until <= arrivals.size
+  require are_orders_for(problem, schedule, orders) and until <= schedule.size
   require is_permutation(full, rules.all_supplies(problem, orders))
-  claim units_before(full, until) == stock_before(problem, arrivals, until)
+  claim units_before(full, until) == stock_before(problem, schedule, until)
 
-  orders_add_up(problem, arrivals, orders, until)
+  orders_add_up(problem, schedule, orders, until)
 }
 
-proof fn holds_all(problem: Problem, arrivals: [Quantity], orders: [Order], full: [Supply]) {
-  require works_until(problem, arrivals, arrivals.size)
-    and are_orders_for(problem, arrivals, orders)
+proof fn holds_all(problem: Problem, schedule: [Quantity], orders: [Order], full: [Supply]) {
+  require works_until(problem, schedule, schedule.size)
+    and are_orders_for(problem, schedule, orders)
   require is_permutation(full, rules.all_supplies(problem, orders))
-  claim has_enough(problem, arrivals, full, 0)
+  claim has_enough(problem, schedule, full, 0)
 
-  prove every last in 0..arrivals.size {
-    units_before(full, last + 1) == stock_before(problem, arrivals, last + 1)
+  prove every last in 0..schedule.size {
+    units_before(full, last + 1) == stock_before(problem, schedule, last + 1)
   } by {
-    holds_all_before(problem, arrivals, orders, full, last + 1)
+    holds_all_before(problem, schedule, orders, full, last + 1)
   }
 }
 
@@ -103,34 +103,34 @@ proof fn holds_all(problem: Problem, arrivals: [Quantity], orders: [Order], full
 // left of the run that began in this period.
 proof fn keeps_enough(
   problem: Problem,
-  arrivals: [Quantity],
+  schedule: [Quantity],
   before: [Supply],
   after: [Supply],
   period: Int,
 ) {
   require 0 <= period < problem.demand.size <= Int.max_value()
-    and has_enough(problem, arrivals, before, period)
+    and has_enough(problem, schedule, before, period)
   require shelves.took_oldest(before, after, first_fresh(problem, period), problem.demand[period])
-  claim has_enough(problem, arrivals, after, period + 1)
+  claim has_enough(problem, schedule, after, period + 1)
 
   counting.total_grows(problem.demand, period)
 }
 
-proof fn stock_adds_up(problem: Problem, arrivals: [Quantity], supplies: [Supply], period: Int) {
-  require 0 <= period < arrivals.size == problem.demand.size
-    and has_enough(problem, arrivals, supplies, period)
+proof fn stock_adds_up(problem: Problem, schedule: [Quantity], supplies: [Supply], period: Int) {
+  require 0 <= period < schedule.size == problem.demand.size
+    and has_enough(problem, schedule, supplies, period)
 
   spec stock = units_before(supplies, period + 1)
   claim stock
-    == rules.closing_stock(problem, arrivals, period - 1)
-      + arrivals[period]
+    == rules.closing_stock(problem, schedule, period - 1)
+      + schedule[period]
       + rules.delivered_in(problem.deliveries, period)
-  claim stock == rules.closing_stock(problem, arrivals, period) + problem.demand[period]
-  claim stock <= rules.known_units(problem) + arrivals.sum()
+  claim stock == rules.closing_stock(problem, schedule, period) + problem.demand[period]
+  claim stock <= rules.known_units(problem) + schedule.sum()
   claim 0 <= units_before(supplies, first_fresh(problem, period)) <= stock - problem.demand[period]
 
   supply_lists.known_add_up(problem, period + 1)
-  closing_fits(problem, arrivals, period)
+  closing_fits(problem, schedule, period)
   prove rules.delivered_before(problem.deliveries, period + 1)
     == rules.delivered_before(problem.deliveries, period)
       + rules.delivered_in(problem.deliveries, period)
@@ -225,53 +225,53 @@ proof fn lots_fit(problem: Problem) {
   }
 }
 
-proof fn deliveries_fit(problem: Problem, ordered: [Quantity], count: Int, period: Int) {
+proof fn deliveries_fit(problem: Problem, schedule: [Quantity], count: Int, period: Int) {
   require 0 <= count <= problem.deliveries.size
     and period >= 0
-    and ordered.size == problem.demand.size
-  claim if period < ordered.size {
-    ordered[period] + rules.delivered_in(problem.deliveries[..count], period)
-      <= rules.known_units(problem) + ordered.sum()
+    and schedule.size == problem.demand.size
+  claim if period < schedule.size {
+    schedule[period] + rules.delivered_in(problem.deliveries[..count], period)
+      <= rules.known_units(problem) + schedule.sum()
   }
 }
 
-proof fn closing_fits(problem: Problem, arrivals: [Quantity], period: Int) {
-  require 0 <= period < arrivals.size == problem.demand.size
-  claim rules.closing_stock(problem, arrivals, period) + problem.demand[period]
-    <= rules.known_units(problem) + arrivals.sum()
+proof fn closing_fits(problem: Problem, schedule: [Quantity], period: Int) {
+  require 0 <= period < schedule.size == problem.demand.size
+  claim rules.closing_stock(problem, schedule, period) + problem.demand[period]
+    <= rules.known_units(problem) + schedule.sum()
 }
 
-proof fn cost_fits(problem: Problem, arrivals: [Quantity]) {
-  require rules.is_valid(problem) and arrivals.size == problem.demand.size
+proof fn cost_fits(problem: Problem, schedule: [Quantity]) {
+  require rules.is_valid(problem) and schedule.size == problem.demand.size
 
   spec units = rules.cautious_units(problem)
 
-  require rules.known_units(problem) + arrivals.sum() <= units
+  require rules.known_units(problem) + schedule.sum() <= units
 
-  claim units <= max_total and rules.cost_of(problem, arrivals) <= max_total
+  claim units <= max_total and rules.cost_of(problem, schedule) <= max_total
 
-  size = arrivals.size
-  charges_fit(problem, arrivals)
+  size = schedule.size
+  charges_fit(problem, schedule)
   prove every period in 0..size {
-    rules.closing_stock(problem, arrivals, period) * problem.holding_cost
+    rules.closing_stock(problem, schedule, period) * problem.holding_cost
       <= units * problem.holding_cost
   } by {
-    closing_fits(problem, arrivals, period)
+    closing_fits(problem, schedule, period)
   }
 
   prove range_list(0, size)
-      .sum(period => rules.closing_stock(problem, arrivals, period) * problem.holding_cost)
+      .sum(period => rules.closing_stock(problem, schedule, period) * problem.holding_cost)
     <= size * (units * problem.holding_cost)
-  prove problem.unit_price * arrivals.sum() <= problem.unit_price * units
+  prove problem.unit_price * schedule.sum() <= problem.unit_price * units
   prove units * (problem.unit_price + size * problem.holding_cost)
     <= units * rules.cautious_rate(problem)
 }
 
-proof fn charges_fit(problem: Problem, arrivals: [Quantity]) {
-  claim arrivals.sum(quantity => rules.order_charge(problem, quantity))
-    <= arrivals.size * problem.order_cost + problem.unit_price * arrivals.sum()
+proof fn charges_fit(problem: Problem, schedule: [Quantity]) {
+  claim schedule.sum(quantity => rules.order_charge(problem, quantity))
+    <= schedule.size * problem.order_cost + problem.unit_price * schedule.sum()
 
-  if arrivals.size > 0 { charges_fit(problem, arrivals[..arrivals.size - 1]) }
+  if schedule.size > 0 { charges_fit(problem, schedule[..schedule.size - 1]) }
 }
 
 // No term is negative, so no part of a sum is more than the whole.

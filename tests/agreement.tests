@@ -36,7 +36,7 @@ fn expect_outcome(problem: Problem, outcome: Outcome) {
       audit(problem, plan)
       expect plan.costs.total == schedule.cost
       for at, period in plan.periods {
-        expect period.arrivals == schedule.arrivals[at] + delivered(problem, at)
+        expect period.arrivals == schedule.quantities[at] + delivered(problem, at)
       }
     }
     :short(period, missing) => expect cheapest_plan(problem) fails Shortfall { period, missing }

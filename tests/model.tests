@@ -5,8 +5,8 @@ import lotsize { Lot, Problem }
 
 pub type Outcome = best(Schedule) | short(Int, Int)
 
-// `arrivals` is what each period's order brings.
-pub data Schedule { cost: Int, arrivals: List<Int> }
+// `quantities` is what each period's order brings.
+pub data Schedule { cost: Int, quantities: List<Int> }
 
 // How many more periods each usable unit can be used in, counting the current one. Oldest first.
 type Shelf = List<Int>
@@ -15,7 +15,7 @@ pub fn best_by_trial(problem: Problem) -> Outcome {
   // Of the schedules that leave the same shelf, only the best is worth continuing.
   var schedules = Map<Shelf, Schedule>()
   on_hand = lots_of(problem).flat_map(lot => units(problem, lot.quantity, -lot.age, 0))
-  schedules[on_hand] = Schedule { cost: 0, arrivals: [] }
+  schedules[on_hand] = Schedule { cost: 0, quantities: [] }
 
   for period, demand in problem.demand {
     var continued = Map<Shelf, Schedule>(), most_available = 0
@@ -30,7 +30,7 @@ pub fn best_by_trial(problem: Problem) -> Outcome {
         left: Shelf = usable[demand..].map(life => life - 1)
         stored = left.size + (stock.size - usable.size) * (problem.demand.size - period)
         cost = schedule.cost + order_charge(problem, quantity) + problem.holding_cost * stored
-        longer = Schedule { cost, arrivals: schedule.arrivals + [quantity] }
+        longer = Schedule { cost, quantities: schedule.quantities + [quantity] }
         if continued.get(left) is some(known) and rank(known) <= rank(longer) { continue }
         continued[left] = longer
       }
@@ -71,7 +71,7 @@ pub fn best_by_count(problem: Problem) -> Outcome {
 
   schedules[useful] = Schedule {
     cost: problem.holding_cost * unwanted * problem.demand.size,
-    arrivals: [],
+    quantities: [],
   }
 
   for period, demand in problem.demand {
@@ -92,7 +92,7 @@ pub fn best_by_count(problem: Problem) -> Outcome {
         stored = left + wasted * (problem.demand.size - period)
         cost = schedule.cost + charge + problem.holding_cost * stored
         if continued.get(left) is some(known) and known.cost < cost { continue }
-        longer = Schedule { cost, arrivals: schedule.arrivals + [quantity] }
+        longer = Schedule { cost, quantities: schedule.quantities + [quantity] }
         if continued.get(left) is some(known) and rank(known) <= rank(longer) { continue }
         continued[left] = longer
       }
@@ -117,7 +117,7 @@ fn demand_in_life(problem: Problem, arrived: Int) -> Int {
 }
 
 // Ties go to the schedule with less arriving in the last period where they differ.
-fn rank(schedule: Schedule) -> (Int, List<Int>) { (schedule.cost, schedule.arrivals.reversed()) }
+fn rank(schedule: Schedule) -> (Int, List<Int>) { (schedule.cost, schedule.quantities.reversed()) }
 
 // These go a little past the largest order that could be of use.
 fn quantities_to_try(problem: Problem, period: Int) -> List<Int> {
