@@ -57,7 +57,7 @@ pub spec fn Curve.fits(self) -> Bool {
   @start >= 0 and every level in @start..@end { @line_at(level).fits(level) }
 }
 
-// Whether its costs are from 0 to the limit, and its lines can safely be followed to this level.
+// Whether its costs are from 0 to max_total, and its lines can safely be followed to this level.
 pub spec fn Curve.is_safe_to(self, top: Int) -> Bool {
   0 <= @start and @end - 1 <= top <= max_total and every level in @start..@end {
     0 <= @value(level) <= max_total and @line_at(level).slope * top <= max_total

@@ -4,8 +4,8 @@
 part proofs/needs
 
 import ./problem { Problem, max_total }
-import ./proofs/counting { demand_until, limit_for, provided_at, stock_before }
-import ./proofs/levels { ceiling_for, need_until, room_in, shares_at }
+import ./proofs/counting { demand_until, demand_until_expiry, provided_at, stock_before }
+import ./proofs/levels { most_usable_in, need_until, room_in, shares_at }
 import ./proofs/supplies as supply_lists
 import ./rules
 import ./shelf { Supply, supplies_of }
@@ -16,18 +16,18 @@ pub data Needs {
 
   // The most of that need that the orders up to each period can provide for. More would expire, or
   // make a delivery expire.
-  ceilings: List<Int>,
+  most_usable: List<Int>,
 }
 
 // The oldest stock is used first, so a supply that expires before it's used up has provided for all
-// the demand until then. A limit on how much is provided for is therefore all that ages come to.
+// the demand until then. So all that ages come to is that nothing is provided for past an expiry.
 pub fn needs_of(problem: Problem) -> Needs {
   proved require rules.is_valid(problem)
   claim never panics
   claim result.before.size == problem.demand.size + 1
-    and result.ceilings.size == problem.demand.size
+    and result.most_usable.size == problem.demand.size
   claim every period, need in result.before { need == need_until(problem, period) }
-  claim every period, ceiling in result.ceilings { ceiling == ceiling_for(problem, period) }
+  claim every period, most in result.most_usable { most == most_usable_in(problem, period) }
 
   proof units_fit(problem)
   size = problem.demand.size
@@ -37,34 +37,35 @@ pub fn needs_of(problem: Problem) -> Needs {
   // How much of the demand the supplies provide for, if each order is as late and small as can be.
   supplies = supplies_of(problem)
   var covered = covered_by_older(problem, supplies, demand_before)
-  var before: List<Int> = [0], ceilings = List<Int>()
+  var before: List<Int> = [0], most_usable = List<Int>()
   for period, quantity in supplied_by_period(problem, supplies) {
     invariant covered == shares_at(problem, period).covered
     invariant before.size == period + 1
       and every at, need in before { need == need_until(problem, at) }
-    invariant ceilings.size == period
-      and every at, room in ceilings { room == room_in(problem, at) }
+    invariant most_usable.size == period
+      and every at, room in most_usable { room == room_in(problem, at) }
 
     proof levels.shares_fit(problem, period)
-    proof counting.limits_rise(problem, period)
-    limit = demand_before[problem.expiry(period)]
-    covered = min(covered + quantity, limit - before[period])
+    proof counting.demand_until_expiry_rises(problem, period)
+    until_expiry = demand_before[problem.expiry(period)]
+    covered = min(covered + quantity, until_expiry - before[period])
     before.push(max(before[period], demand_before[period + 1] - covered))
-    ceilings.push(limit - covered)
+    most_usable.push(until_expiry - covered)
   }
 
-  // A delivery can lower the ceiling, and then it's no use to go above that beforehand.
+  // A delivery can leave less room in a later period, and then it's no use to go above that
+  // beforehand.
   for period in reverse 0..size {
-    invariant ceilings.size == size and every at, ceiling in ceilings {
-      ceiling == if at < period { room_in(problem, at) } else { ceiling_for(problem, at) }
+    invariant most_usable.size == size and every at, most in most_usable {
+      most == if at < period { room_in(problem, at) } else { most_usable_in(problem, at) }
     }
 
     if period + 1 < size {
-      ceilings[period] = min(ceilings[period], ceilings[period + 1])
+      most_usable[period] = min(most_usable[period], most_usable[period + 1])
     }
   }
 
-  Needs { before, ceilings }
+  Needs { before, most_usable }
 }
 
 // How much of the demand is provided for by what arrived before period 0.

@@ -14,10 +14,10 @@ fn with_delivery(quantity: Int) -> Problem {
 // over, and leave the delivery for period 3, which the order itself wouldn't last until.
 test "an order can save a delivery for later" {
   expect needs_of(with_delivery(3))
-    == Needs { before: [0, 2, 2, 3, 5, 7], ceilings: [5, 5, 7, 7, 7] }
+    == Needs { before: [0, 2, 2, 3, 5, 7], most_usable: [5, 5, 7, 7, 7] }
 }
 
 test "an order is of no use if it only makes a delivery expire" {
   expect needs_of(with_delivery(each(6, 99)))
-    == Needs { before: [0, 2, 2, 2, 2, 4], ceilings: [2, 2, 4, 4, 4] }
+    == Needs { before: [0, 2, 2, 2, 2, 4], most_usable: [2, 2, 4, 4, 4] }
 }

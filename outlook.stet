@@ -3,8 +3,8 @@
 // A window is no help if the curves are crowded even at low levels, as they are when a discount
 // needs a nearly full batch. Each way to top up the batches has its own segment, and only the later
 // demand says which of them matter. So this goes back through the periods to outline what the rest
-// of the plan must cost from each level. Given a total to beat, that leaves a limit on what's worth
-// paying to get there, and the limit can stand in for every cost above it.
+// of the plan must cost from each level. Given a total to beat, that leaves a *cutoff*, which is
+// the most that's worth paying to get there. The cutoff can stand in for every cost above it.
 //
 // Like straightening, that only understates costs. So a poor outlook can't give a wrong answer.
 
@@ -14,8 +14,8 @@ part of search
 // period to period, and leave many levels looking better than they are.
 const curve_to_outline = 8
 
-// Like cost_curves, but with outlines of about `width` segments in place of a window.
-fn Search.limited_curves(self, width: Int) -> List<Curve> {
+// Like curves_by_window, but with outlines of about `width` segments in place of a window.
+fn Search.curves_by_outlook(self, width: Int) -> List<Curve> {
   proved require works_until(@problem, rules.fullest(@problem), @stages.size)
   proved require 0 <= width <= max_total
   claim never panics except ["deep recursion"]
@@ -39,14 +39,14 @@ fn Search.limited_curves(self, width: Int) -> List<Curve> {
     rest = outlook[@stages.size - period - 1]
     advanced = stage.advance(curves[period])
     proof advance_is_above(@problem, period, -max_total, stage, curves[period], advanced)
-    var curve = @limited(advanced, rest, least_total + margin)
+    var curve = @cut_off(advanced, rest, least_total + margin)
     while curve.segments.size > curve_to_outline * width and margin > 0 {
       invariant curve.is_under(advanced) and curve.end == stage.ceiling + 1
       invariant is_in_range(@problem, -max_total, curve)
 
       margin /= 2
       proof in_range_fits(@problem, curve)
-      curve = @limited(curve, rest, least_total + margin)
+      curve = @cut_off(curve, rest, least_total + margin)
     }
 
     curves.push(curve)
@@ -56,7 +56,7 @@ fn Search.limited_curves(self, width: Int) -> List<Curve> {
 }
 
 // Lowers each cost that, with the rest of the plan, would come to more than the total.
-fn Search.limited(self, curve: Curve, rest: Curve, total: Int) -> Curve {
+fn Search.cut_off(self, curve: Curve, rest: Curve, total: Int) -> Curve {
   spec need = all_need(@problem)
 
   proved require curve.fits() and is_above(@problem, -max_total, curve) and 0 <= total <= max_total
@@ -67,8 +67,8 @@ fn Search.limited(self, curve: Curve, rest: Curve, total: Int) -> Curve {
   claim is_in_range(@problem, -max_total, result)
 
   proof in_range_fits(@problem, rest)
-  limit = rest.mirrored(@needs.before[@stages.size], total)
-  lower_of(curve, limit)
+  cutoff = rest.mirrored(@needs.before[@stages.size], total)
+  lower_of(curve, cutoff)
 }
 
 // For each number of periods that are left, from none to all, no more than their orders must cost.

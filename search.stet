@@ -9,15 +9,15 @@ import ./problem { Discount, Problem, Quantity, max_total }
 import ./stage { Goal, Offer, Stage, Step }
 import ./rules
 import ./proofs/counting { demand_until, provided_at, works_until }
-import ./proofs/levels { all_need, ceiling_for, floor_at, level_at, need_until }
+import ./proofs/levels { all_need, most_usable_in, floor_at, level_at, need_until }
 import ./proofs/allocation
 
 // A problem, restated in levels.
 pub type Search { needs: Needs, stages: List<Stage>, pub readonly problem: ProofOnly<Problem> }
   claim rules.is_valid(@problem) and restates(@problem, @stages)
   claim are_totals(@problem, @needs.before) and @needs.before.size == @stages.size + 1
-  claim @needs.ceilings.size == @stages.size
-    and every period, ceiling in @needs.ceilings { ceiling == ceiling_for(@problem, period) }
+  claim @needs.most_usable.size == @stages.size
+    and every period, most in @needs.most_usable { most == most_usable_in(@problem, period) }
 
 pub fn Search.new(problem: Problem) -> Search {
   proved require rules.is_valid(problem)
@@ -34,7 +34,7 @@ pub fn Search.new(problem: Problem) -> Search {
 
     stages.push(Stage {
       floor: floors[period + 1],
-      ceiling: highest_worthwhile(problem, floors[period + 1], needs.ceilings[period]),
+      ceiling: ceiling_above(problem, floors[period + 1], needs.most_usable[period]),
       offers: if is_closed[period] { [] } else { offers_in(problem, period) },
     })
   }
@@ -74,19 +74,19 @@ fn floors_for(problem: Problem, needed_before: [Int], is_closed: [Bool]) -> List
   floors
 }
 
-// The highest level that a cheapest schedule can have at the end of a period.
+// A stage's ceiling: the highest level that a cheapest schedule can have at the end of its period.
 //
 // An order that leaves over two full batches to spare could change places with a later and smaller
 // one, or else be shared out among the later ones. Either way it saves on storage, and no unit
 // costs more. If storage is free then that's only a tie, and ties go to the earlier order.
-fn highest_worthwhile(problem: Problem, floor: Int, ceiling: Int) -> Int {
+fn ceiling_above(problem: Problem, floor: Int, most_usable: Int) -> Int {
   proved require floor >= 0
   claim never panics
 
-  if problem.holding_cost == 0 { return ceiling }
+  if problem.holding_cost == 0 { return most_usable }
 
-  most = problem.max_batch else return ceiling
-  Int(min(floor + 2 * i128(most), ceiling))
+  most = problem.max_batch else return most_usable
+  Int(min(floor + 2 * i128(most), most_usable))
 }
 
 // The orders that could arrive in a period that isn't closed.
@@ -128,6 +128,7 @@ Shortfall is Shown {
 }
 
 // Orders as much as possible in every period, and finds the first in which that isn't enough.
+// That isn't a cheapest schedule, so it goes up to all that's usable, and not just to the ceilings.
 pub fn Search.first_shortfall(self) -> Shortfall? {
   claim never panics
   claim if result is some(shortfall) {
@@ -141,10 +142,10 @@ pub fn Search.first_shortfall(self) -> Shortfall? {
   for period, stage in @stages {
     invariant level == level_at(@problem, rules.fullest(@problem), period)
 
-    proof levels.level_is_under_ceiling(@problem, rules.fullest(@problem), period)
+    proof levels.level_is_usable(@problem, rules.fullest(@problem), period)
     largest = stage.largest_order()
     prove largest == rules.fullest(@problem)[period]
-    level += min(largest, @needs.ceilings[period] - level)
+    level += min(largest, @needs.most_usable[period] - level)
     needed = @needs.before[period + 1]
     if level < needed {
       proof levels.level_follows(@problem, rules.fullest(@problem), period)
@@ -189,14 +190,15 @@ pub fn Search.cheapest_schedule(self, first_window: Int = default_window) -> Lis
   loop {
     decreases max_total - window
 
-    curves = @cost_curves(window)
+    curves = @curves_by_window(window)
     if @cheapest_along(curves) is some(schedule) { return schedule }
 
     // So the panic can't happen.
     prove window < max_total by { @lowest_bounds(curves, rules.fullest(@problem)) }
     if window >= max_total { panic("exact curves should always lead back to a schedule") }
 
-    if window >= @first_outlook() and @cheapest_along(@limited_curves(window)) is some(schedule) {
+    if window >= @first_outlook()
+        and @cheapest_along(@curves_by_outlook(window)) is some(schedule) {
       return schedule
     }
 
@@ -219,7 +221,7 @@ fn Search.cheapest_along(self, curves: [Curve]) -> List<Quantity>? {
 }
 
 // The curve at the start of each period, and one more for the end of the last.
-fn Search.cost_curves(self, window: Int) -> List<Curve> {
+fn Search.curves_by_window(self, window: Int) -> List<Curve> {
   proved require works_until(@problem, rules.fullest(@problem), @stages.size)
   claim never panics except ["deep recursion"]
   claim result.size == @stages.size + 1 and @is_traced_by(result)
@@ -304,7 +306,7 @@ fn Search.retrace(self, curves: [Curve]) -> List<Quantity>? {
     }
 
     proof @curve_fits(curves, period + 1)
-    proof tops_rise(@problem, period)
+    proof ceilings_rise(@problem, period)
     step = try @stages[period].retrace(curves[period], goal)
     proof @step_is_real(period, curves[period], goal, step)
     proof offers_are_bounded(@problem, period, @stages[period].offers)

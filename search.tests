@@ -28,7 +28,7 @@ test "the window doesn't change the answer" (seed: u64) {
 test "a window that's too short for a distant peak is widened" {
   demand: List<Quantity> = List.filled_by(40, period => if period == 39 { 351 } else { 0 })
   search = Search(Problem { demand, order_cost: 1000, holding_cost: 1, max_batch: 10 })
-  expect search.retrace(search.cost_curves(1)) is none
+  expect search.retrace(search.curves_by_window(1)) is none
   expect search.cheapest_schedule(each(1, 8)) == List.filled(4, 0) + [1] + List.filled(35, 10)
 }
 
@@ -36,7 +36,7 @@ test "a window that's too short for dear orders is widened" {
   demand: List<Quantity> = List.filled_by(40, period => 1 + period % 3)
   problem = Problem { demand, order_cost: 1000, holding_cost: 1, max_batch: 10 }
   search = Search(problem)
-  expect search.retrace(search.cost_curves(8)) is none
+  expect search.retrace(search.curves_by_window(8)) is none
 
   :best(schedule) = best_by_count(problem) else panic("the demand can be met")
   expect search.cheapest_schedule().map(each => Int(each)) == schedule.quantities
@@ -87,8 +87,8 @@ test "the long problems have curves that are straightened, and windows that are 
     search = Search(long_problem(u64(seed)))
     if search.first_shortfall() is not none { continue }
 
-    curves = search.cost_curves(short_window)
-    if curves != search.cost_curves(max_total) { straightened += 1 }
+    curves = search.curves_by_window(short_window)
+    if curves != search.curves_by_window(max_total) { straightened += 1 }
     if search.retrace(curves) is none { widened += 1 }
   }
 
@@ -99,7 +99,7 @@ test "the long problems have curves that are straightened, and windows that are 
 // levels in a row. A splinter of one level can be left where two lines tie, but they mustn't breed.
 test "a curve's segments don't break up into single levels" {
   problem = even_problem(u64(each(0..40)), days: 60)
-  for curve in Search(problem).cost_curves(max_total) {
+  for curve in Search(problem).curves_by_window(max_total) {
     splinters = curve.segments.count(segment => segment.first == segment.last)
     expect splinters <= 2 + curve.segments.size / 3
   }
@@ -115,7 +115,7 @@ fn expect_outlooks_agree(problem: Problem) {
   :best(schedule) = best_by_count(problem) else return
   search = Search(problem)
   for width in [1, 2, 4, 1000] {
-    if search.retrace(search.limited_curves(width)) is some(found) {
+    if search.retrace(search.curves_by_outlook(width)) is some(found) {
       expect found.map(each => Int(each)) == schedule.quantities
     } else {
       expect width < 1000
@@ -133,15 +133,15 @@ test "an outlook leads to the model's schedule or to none, on generated problems
   expect_outlooks_agree(long_problem(seed))
 }
 
-// Otherwise those tests would say nothing about the limits.
-test "the long problems have curves that are limited, and outlooks that are too narrow" {
+// Otherwise those tests would say nothing about the cutoffs.
+test "the long problems have curves that are cut off, and outlooks that are too narrow" {
   var enough = 0, too_narrow = 0
   for seed in 0..200 {
     search = Search(long_problem(u64(seed)))
     if search.first_shortfall() is not none { continue }
 
-    curves = search.limited_curves(1)
-    if curves == search.limited_curves(1000) { continue }
+    curves = search.curves_by_outlook(1)
+    if curves == search.curves_by_outlook(1000) { continue }
     if search.retrace(curves) is none { too_narrow += 1 } else { enough += 1 }
   }
 
@@ -154,7 +154,7 @@ test "an outlook with exact curves has the least cost of the whole plan" (seed: 
 
   size = search.stages.size
   need = search.needs.before[size]
-  least = search.cost_curves(max_total)[size].cost_at(need) else panic("the demand can be met")
+  least = search.curves_by_window(max_total)[size].cost_at(need) else panic("the demand can be met")
   expect search.outlook(max_total)[size].cost_at(need) == least
   expect search.outlook(2)[size].cost_at(need) is some(outlined) and outlined <= least
 }

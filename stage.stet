@@ -19,7 +19,7 @@ pub data Stage {
   // The level that this period has to reach, or its own demand or a later one isn't met.
   floor: Int,
 
-  // What arrives in this period is of no use past this level, or isn't worth storing.
+  // No cheapest schedule goes past this level, since more couldn't be used or isn't worth storing.
   ceiling: Int,
   offers: List<Offer>,
 }
@@ -137,7 +137,7 @@ pub spec fn Stage.can_follow(self, before: Curve) -> Bool {
 }
 
 // No order takes a curve past this.
-pub spec fn Stage.end_limit(self) -> Int { max(@floor, @ceiling + 1) }
+pub spec fn Stage.furthest_end(self) -> Int { max(@floor, @ceiling + 1) }
 
 // Returns the curve for the end of this period, given the one for its start.
 pub fn Stage.advance(self, before: Curve) -> Curve {
@@ -145,7 +145,7 @@ pub fn Stage.advance(self, before: Curve) -> Curve {
   proved require @can_follow(before)
   claim never panics except ["deep recursion"]
   claim @leads(before, result)
-  claim result.end <= max(before.end, @end_limit())
+  claim result.end <= max(before.end, @furthest_end())
   claim result.fits() and @achieves(before, result) and if before.rises() { result.rises() }
 
   var after = Curve.empty(@floor)
@@ -180,7 +180,7 @@ fn Stage.order_from_any(self, segments: [Segment], offer: Offer) -> Curve {
   proved require @floor >= 0 and every segment in segments { @has_room(offer, segment) }
   claim never panics except ["deep recursion"]
   claim terminates
-  claim result.start == @floor and result.end <= @end_limit() and result.fits()
+  claim result.start == @floor and result.end <= @furthest_end() and result.fits()
   claim every segment in segments { @counts_segment(result, offer, segment) }
   claim result.rises() and every level in @floor..result.end {
     any segment in segments { offer.gives(segment, level, result.line_at(level)) }
@@ -197,7 +197,7 @@ fn Stage.order_from_any(self, segments: [Segment], offer: Offer) -> Curve {
 fn Stage.order_from(self, segment: Segment, offer: Offer) -> Curve {
   proved require @floor >= 0 and @has_room(offer, segment)
   claim never panics
-  claim result.start == @floor and result.end <= @end_limit() and result.fits()
+  claim result.start == @floor and result.end <= @furthest_end() and result.fits()
   claim @counts_segment(result, offer, segment)
   claim result.rises()
     and every level in @floor..result.end { offer.gives(segment, level, result.line_at(level)) }

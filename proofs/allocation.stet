@@ -134,7 +134,7 @@ spec fn oldest_first(problem: Problem, schedule: [Quantity], until: Int) -> [Use
 
 proof fn arrival_is_shared(problem: Problem, arrived: Int, low: Int, high: Int, until: Int) {
   require 0 <= until <= problem.demand.size and earliest_arrival <= arrived < problem.demand.size
-  require high <= counting.limit_for(problem, arrived)
+  require high <= counting.demand_until_expiry(problem, arrived)
 
   spec uses = uses_of(problem, arrived, low, high, until)
   claim every use in uses { use.arrived == arrived and rules.is_fresh(problem, use) }
@@ -178,7 +178,7 @@ proof fn arrivals_are_shared(problem: Problem, schedule: [Quantity], until: Int)
     earlier = oldest_first(problem, schedule, arrived)
     own = uses_of(problem, arrived, low, high, problem.demand.size)
     arrivals_are_shared(problem, schedule, arrived)
-    counting.provided_is_in_limit(problem, schedule, arrived)
+    counting.provided_stops_at_expiry(problem, schedule, arrived)
     counting.stock_grows(problem, schedule, arrived)
     arrival_is_shared(problem, arrived, low, high, problem.demand.size)
     prove uses == earlier + own
@@ -200,7 +200,7 @@ proof fn oldest_first_meets(problem: Problem, schedule: [Quantity], until: Int) 
 
 // A period that falls short can be given all that's provided for it, and no more.
 
-pub proof fn provided_limits_given(
+pub proof fn given_is_within_provided(
   problem: Problem,
   schedule: [Quantity],
   uses: [Use],
@@ -232,6 +232,6 @@ pub proof fn provided_can_be_given(problem: Problem, schedule: [Quantity], perio
 
   oldest_first_meets(problem, schedule, period)
   arrivals_are_shared(problem, schedule, schedule.size)
-  counting.provided_is_in_limit(problem, schedule, period)
+  counting.provided_stops_at_expiry(problem, schedule, period)
   if period > 0 { counting.enough_is_provided(problem, schedule, period - 1) }
 }

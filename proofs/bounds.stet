@@ -166,7 +166,7 @@ proof fn estimate_fits(problem: Problem) {
   }
 
   levels.shares_fit(problem, problem.demand.size)
-  counting.limits_rise(problem, problem.demand.size)
+  counting.demand_until_expiry_rises(problem, problem.demand.size)
   prove rules.known_units(problem) >= 0
 }
 
@@ -183,8 +183,8 @@ proof fn level_fits(problem: Problem, period: Int, level: Int) {
 
 proof fn period_fits(problem: Problem, period: Int, level: Int) {
   require rules.is_valid(problem) and 0 <= period < problem.demand.size
-  claim 0 <= ceiling_for(problem, period) <= all_need(problem) <= max_total
-  claim if level <= ceiling_for(problem, period) {
+  claim 0 <= most_usable_in(problem, period) <= all_need(problem) <= max_total
+  claim if level <= most_usable_in(problem, period) {
     least_rate(problem, period) * level <= max_total
   }
 
@@ -246,7 +246,7 @@ proof fn Search.curve_fits(self, curves: [Curve], period: Int) {
   claim curve.fits()
     and every level in curve.start..curve.end { -max_total <= curve.value(level) <= max_total }
 
-  if period > 0 { tops_rise(@problem, period - 1) }
+  if period > 0 { ceilings_rise(@problem, period - 1) }
   in_range_fits(@problem, curve)
 }
 
@@ -256,12 +256,12 @@ proof fn Search.has_room(self, curves: [Curve], period: Int) {
   spec stage = @stages[period]
   claim stage.can_follow(curves[period]) and curves[period].start <= stage.floor
 
-  tops_rise(@problem, period)
+  ceilings_rise(@problem, period)
   levels.floors_rise(@problem, period)
   stage_has_room(@problem, period, stage, curves[period])
 }
 
-// The outlook's curves, and those that it limits, are kept in range by a curve that's laid over
+// The outlook's curves, and those that it cuts off, are kept in range by a curve that's laid over
 // them.
 
 proof fn advance_is_above(

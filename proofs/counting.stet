@@ -49,7 +49,7 @@ pub spec fn demand_until(problem: Problem, period: Int) -> Int {
 }
 
 // The most demand that can have been provided for once stock has arrived in this period.
-pub spec fn limit_for(problem: Problem, arrived: Int) -> Int {
+pub spec fn demand_until_expiry(problem: Problem, arrived: Int) -> Int {
   demand_until(
     problem,
     if problem.shelf_life is some(life) { arrived + life } else { problem.demand.size },
@@ -75,7 +75,7 @@ pub spec fn provided_at(problem: Problem, schedule: [Quantity], period: Int) -> 
   last = period - 1
   min(
     provided_at(problem, schedule, last) + stock_from(problem, schedule, last),
-    limit_for(problem, last),
+    demand_until_expiry(problem, last),
   )
 }
 
@@ -115,7 +115,7 @@ pub proof fn provided_gets_to(
     stock_grows(problem, schedule, period - 1)
     stock_never_falls(problem, schedule, period, last + 1)
 
-    // If it was cut to its limit, the run that starts when that stock expires has the rest.
+    // If some of that stock expired unused, the run that starts then has the rest.
     if expiry <= last {
       prove target - demand_until(problem, expiry) <= supply_for(problem, schedule, expiry, last)
       stock_never_falls(problem, schedule, period, first_fresh(problem, expiry))
@@ -132,22 +132,22 @@ pub proof fn enough_is_provided(problem: Problem, schedule: [Quantity], period: 
   provided_gets_to(problem, schedule, period + 1, period, demand_until(problem, period + 1))
 }
 
-pub proof fn limits_rise(problem: Problem, period: Int) {
+pub proof fn demand_until_expiry_rises(problem: Problem, period: Int) {
   claim 0
-    <= limit_for(problem, period - 1)
-    <= limit_for(problem, period)
+    <= demand_until_expiry(problem, period - 1)
+    <= demand_until_expiry(problem, period)
     <= demand_until(problem, problem.demand.size)
-  claim demand_until(problem, period + 1) <= limit_for(problem, period)
+  claim demand_until(problem, period + 1) <= demand_until_expiry(problem, period)
 }
 
-pub proof fn provided_is_in_limit(problem: Problem, schedule: [Quantity], period: Int) {
+pub proof fn provided_stops_at_expiry(problem: Problem, schedule: [Quantity], period: Int) {
   claim 0
     <= provided_at(problem, schedule, period)
-    <= limit_for(problem, period - 1)
-    <= limit_for(problem, period)
+    <= demand_until_expiry(problem, period - 1)
+    <= demand_until_expiry(problem, period)
   decreases period - earliest_arrival
 
-  if period > earliest_arrival { provided_is_in_limit(problem, schedule, period - 1) }
+  if period > earliest_arrival { provided_stops_at_expiry(problem, schedule, period - 1) }
 }
 
 // It's never more than the demand before some period, plus the stock that's usable from then.

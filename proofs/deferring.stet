@@ -3,18 +3,19 @@
 
 part of search
 
-spec fn top_for(problem: Problem, period: Int) -> Int {
+// The ceiling of this period's stage.
+spec fn ceiling_in(problem: Problem, period: Int) -> Int {
   if problem.holding_cost > 0 and problem.max_batch is some(most) {
-    return min(floor_at(problem, period + 1) + 2 * most, ceiling_for(problem, period))
+    return min(floor_at(problem, period + 1) + 2 * most, most_usable_in(problem, period))
   }
 
-  ceiling_for(problem, period)
+  most_usable_in(problem, period)
 }
 
-proof fn tops_rise(problem: Problem, period: Int) {
+proof fn ceilings_rise(problem: Problem, period: Int) {
   require 0 <= period < problem.demand.size
-  claim 0 <= top_for(problem, period) <= ceiling_for(problem, period) <= all_need(problem)
-  claim top_for(problem, period - 1) <= top_for(problem, period)
+  claim 0 <= ceiling_in(problem, period) <= most_usable_in(problem, period) <= all_need(problem)
+  claim ceiling_in(problem, period - 1) <= ceiling_in(problem, period)
 }
 
 // Whether the orders from this period on could meet the need from this level, within a budget.
@@ -29,7 +30,7 @@ spec fn can_finish(problem: Problem, period: Int, level: Int, budget: Int) -> Bo
       and can_finish(
         problem,
         period + 1,
-        min(level + quantity, ceiling_for(problem, period)),
+        min(level + quantity, most_usable_in(problem, period)),
         budget - order_outlay(problem, period, quantity),
       )
   }
@@ -42,7 +43,7 @@ spec fn finishes_by(problem: Problem, period: Int, level: Int, budget: Int, quan
     and can_finish(
       problem,
       period + 1,
-      min(level + quantity, ceiling_for(problem, period)),
+      min(level + quantity, most_usable_in(problem, period)),
       budget - order_outlay(problem, period, quantity),
     )
 }
@@ -77,7 +78,7 @@ proof fn more_is_enough(
   decreases problem.demand.size - period
 
   if period < problem.demand.size {
-    ceiling = ceiling_for(problem, period)
+    most_usable = most_usable_in(problem, period)
     prove every quantity: Quantity {
       if finishes_by(problem, period, level, budget, quantity) {
         can_finish(problem, period, higher, larger)
@@ -87,9 +88,9 @@ proof fn more_is_enough(
       more_is_enough(
         problem,
         period + 1,
-        min(level + quantity, ceiling),
+        min(level + quantity, most_usable),
         budget - spent,
-        min(higher + quantity, ceiling),
+        min(higher + quantity, most_usable),
         larger - spent,
       )
     }
@@ -97,12 +98,12 @@ proof fn more_is_enough(
 }
 
 // A schedule that's being changed, as it stands when a period opens. Some of its `stock` is past
-// the `limit`, and is of no use. It includes an earlier order, `moved`, of which `left` units have
-// yet to be shared out.
-spec data Change { period: Int, stock: Int, limit: Int, budget: Int, moved: Int, left: Int }
+// what's `usable`. It includes an earlier order, `moved`, of which `left` units have yet to be
+// shared out.
+spec data Change { period: Int, stock: Int, usable: Int, budget: Int, moved: Int, left: Int }
 
 spec fn Change.finishes(self, problem: Problem, fewer: Int, extra: Int) -> Bool {
-  can_finish(problem, @period, min(@stock - fewer, @limit), @budget + extra)
+  can_finish(problem, @period, min(@stock - fewer, @usable), @budget + extra)
 }
 
 spec fn Change.can_start(self, problem: Problem) -> Bool {
@@ -143,7 +144,7 @@ spec fn Change.after(self, problem: Problem, quantity: Int, added: Int) -> Chang
   Change {
     period: @period + 1,
     stock: @stock + quantity,
-    limit: min(@limit + quantity, ceiling_for(problem, @period)),
+    usable: min(@usable + quantity, most_usable_in(problem, @period)),
     budget: @budget - order_outlay(problem, @period, quantity),
     moved: @moved,
     left: @left - added,
@@ -153,7 +154,7 @@ spec fn Change.after(self, problem: Problem, quantity: Int, added: Int) -> Chang
 spec fn Change.goes_on_by(self, problem: Problem, quantity: Int) -> Bool {
   @can_start(problem)
     and @period < problem.demand.size
-    and finishes_by(problem, @period, min(@stock, @limit), @budget, quantity)
+    and finishes_by(problem, @period, min(@stock, @usable), @budget, quantity)
 }
 
 // The later orders are topped up in turn. Either they take all of the moved order, or a smaller one
@@ -204,17 +205,17 @@ proof fn Change.orders(
   require @can_start(problem) and @period < problem.demand.size and fewer <= @moved
   require rules.can_arrive(problem, @period, quantity)
     and can_finish(problem, @period + 1, level, budget)
-  require level <= min(min(@stock - fewer, @limit) + quantity, ceiling_for(problem, @period))
+  require level <= min(min(@stock - fewer, @usable) + quantity, most_usable_in(problem, @period))
   require budget <= @budget + extra - order_outlay(problem, @period, quantity)
   claim @finishes(problem, fewer, extra)
 
-  start = min(@stock - fewer, @limit)
+  start = min(@stock - fewer, @usable)
   more_is_enough(
     problem,
     @period + 1,
     level,
     budget,
-    min(start + quantity, ceiling_for(problem, @period)),
+    min(start + quantity, most_usable_in(problem, @period)),
     @budget + extra - order_outlay(problem, @period, quantity),
   )
 }
@@ -227,7 +228,7 @@ proof fn Change.swaps_here(self, problem: Problem, quantity: Quantity) {
 
   next = @after(problem, quantity, 0)
   extra = order_outlay(problem, @period, @moved) - order_outlay(problem, @period, quantity)
-  @orders(problem, @moved - quantity, extra, @moved, min(next.stock, next.limit), next.budget)
+  @orders(problem, @moved - quantity, extra, @moved, min(next.stock, next.usable), next.budget)
 }
 
 proof fn Change.swaps_later(self, problem: Problem, quantity: Quantity, added: Int, smaller: Int) {
@@ -240,7 +241,14 @@ proof fn Change.swaps_later(self, problem: Problem, quantity: Quantity, added: I
   fewer = @moved - smaller
   extra = order_outlay(problem, @period, @moved) - order_outlay(problem, @period, smaller)
   later = order_outlay(problem, next.period, @moved) - order_outlay(problem, next.period, smaller)
-  @orders(problem, fewer, extra, quantity, min(next.stock - fewer, next.limit), next.budget + later)
+  @orders(
+    problem,
+    fewer,
+    extra,
+    quantity,
+    min(next.stock - fewer, next.usable),
+    next.budget + later,
+  )
 }
 
 proof fn Change.shares_here(self, problem: Problem, quantity: Quantity, added: Int) {
@@ -263,7 +271,7 @@ proof fn Change.shares_here(self, problem: Problem, quantity: Quantity, added: I
     @left,
     @left * rate,
     quantity + added,
-    min(next.stock - next.left, next.limit),
+    min(next.stock - next.left, next.usable),
     next.budget + later,
   )
 }
@@ -281,7 +289,7 @@ proof fn topping_up_is_no_dearer(
 }
 
 // It's strictly cheaper, so no cheapest schedule is left out, and ties are settled as they would be
-// without the limit.
+// without the ceiling.
 proof fn a_smaller_order_is_cheaper(
   problem: Problem,
   period: Int,
@@ -291,16 +299,18 @@ proof fn a_smaller_order_is_cheaper(
 ) {
   require 0 <= period < problem.demand.size
     and finishes_by(problem, period, level, budget, quantity)
-  require level <= top_for(problem, period) < min(level + quantity, ceiling_for(problem, period))
+  require level
+    <= ceiling_in(problem, period)
+    < min(level + quantity, most_usable_in(problem, period))
   claim any smaller: Quantity {
     smaller < quantity and finishes_by(problem, period, level, budget - 1, smaller)
   }
 
-  ceiling = ceiling_for(problem, period)
+  most_usable = most_usable_in(problem, period)
   change = Change {
     period: period + 1,
     stock: level + quantity,
-    limit: ceiling,
+    usable: most_usable,
     budget: budget - order_outlay(problem, period, quantity),
     moved: quantity,
     left: quantity,
@@ -309,7 +319,7 @@ proof fn a_smaller_order_is_cheaper(
   change.ends(problem)
   if change.can_share(problem) {
     shared = quantity * unit_outlay(problem, period + 1, quantity)
-    lower = min(level, ceiling)
+    lower = min(level, most_usable)
     more_is_enough(problem, period + 1, lower, change.budget + shared, lower, budget - 1)
     prove finishes_by(problem, period, level, budget - 1, 0)
   } else {
@@ -318,7 +328,7 @@ proof fn a_smaller_order_is_cheaper(
         finishes_by(problem, period, level, budget - 1, smaller)
       }
     } by {
-      lower = min(level + smaller, ceiling)
+      lower = min(level + smaller, most_usable)
       extra =
         order_outlay(problem, period + 1, quantity) - order_outlay(problem, period + 1, smaller)
       left = budget - 1 - order_outlay(problem, period, smaller)
@@ -335,7 +345,7 @@ spec fn finishes_low(
   quantity: Int,
 ) -> Bool {
   finishes_by(problem, period, level, budget, quantity)
-    and min(level + quantity, ceiling_for(problem, period)) <= top_for(problem, period)
+    and min(level + quantity, most_usable_in(problem, period)) <= ceiling_in(problem, period)
 }
 
 proof fn some_order_stays_low(
@@ -347,7 +357,7 @@ proof fn some_order_stays_low(
 ) {
   require 0 <= period < problem.demand.size
     and finishes_by(problem, period, level, budget, quantity)
-  require level <= top_for(problem, period)
+  require level <= ceiling_in(problem, period)
   claim any low: Quantity { finishes_low(problem, period, level, budget, low) }
   decreases quantity
 
@@ -358,7 +368,7 @@ proof fn some_order_stays_low(
         any low: Quantity { finishes_low(problem, period, level, budget, low) }
       }
     } by {
-      next = min(level + smaller, ceiling_for(problem, period))
+      next = min(level + smaller, most_usable_in(problem, period))
       left = budget - order_outlay(problem, period, smaller)
       more_is_enough(problem, period + 1, next, left - 1, next, left)
       some_order_stays_low(problem, period, level, budget, smaller)

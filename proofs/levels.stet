@@ -3,7 +3,7 @@
 
 import ../problem { Problem, Quantity }
 import ../rules
-import ./counting { demand_until, limit_for, provided_at, works_until }
+import ./counting { demand_until, demand_until_expiry, provided_at, works_until }
 
 // How much of the demand is provided for by the known supplies, and how much by orders, if each
 // order is as late and small as can be.
@@ -18,7 +18,7 @@ pub spec fn shares_at(problem: Problem, period: Int) -> Shares {
 
   last = shares_at(problem, period - 1)
   arriving = rules.units_in(rules.known_supplies(problem), period - 1)
-  covered = min(last.covered + arriving, limit_for(problem, period - 1) - last.needed)
+  covered = min(last.covered + arriving, demand_until_expiry(problem, period - 1) - last.needed)
   Shares { covered, needed: max(last.needed, demand_until(problem, period) - covered) }
 }
 
@@ -33,58 +33,60 @@ pub proof fn shares_fit(problem: Problem, period: Int) {
   claim shares.covered >= 0 and shares.needed >= 0
   claim demand_until(problem, period)
     <= shares.covered + shares.needed
-    <= limit_for(problem, period - 1)
+    <= demand_until_expiry(problem, period - 1)
 
   if period == 0 {
-    counting.provided_is_in_limit(problem, [], 0)
+    counting.provided_stops_at_expiry(problem, [], 0)
   } else {
     shares_fit(problem, period - 1)
-    counting.limits_rise(problem, period - 1)
+    counting.demand_until_expiry_rises(problem, period - 1)
   }
 }
 
-// What the known supplies leave of a period's limit.
+// What the known supplies leave of the demand until this period's arrivals expire.
 pub spec fn room_in(problem: Problem, period: Int) -> Int {
-  limit_for(problem, period) - shares_at(problem, period + 1).covered
+  demand_until_expiry(problem, period) - shares_at(problem, period + 1).covered
 }
 
 // The highest level that's of use in this period and all the later ones.
-pub spec fn ceiling_for(problem: Problem, period: Int) -> Int {
+pub spec fn most_usable_in(problem: Problem, period: Int) -> Int {
   decreases problem.demand.size - period
 
   if period >= problem.demand.size - 1 { return room_in(problem, period) }
-  min(room_in(problem, period), ceiling_for(problem, period + 1))
+  min(room_in(problem, period), most_usable_in(problem, period + 1))
 }
 
-pub proof fn ceilings_rise(problem: Problem, period: Int) {
+pub proof fn most_usable_rises(problem: Problem, period: Int) {
   require 0 <= period < problem.demand.size
   claim 0
     <= need_until(problem, period)
     <= need_until(problem, period + 1)
-    <= ceiling_for(problem, period)
+    <= most_usable_in(problem, period)
     <= all_need(problem)
-  claim ceiling_for(problem, period - 1) <= ceiling_for(problem, period) <= room_in(problem, period)
+  claim most_usable_in(problem, period - 1)
+    <= most_usable_in(problem, period)
+    <= room_in(problem, period)
   decreases problem.demand.size - period
 
-  if period + 1 < problem.demand.size { ceilings_rise(problem, period + 1) }
+  if period + 1 < problem.demand.size { most_usable_rises(problem, period + 1) }
 }
 
 // The level that a schedule has reached at the start of a period.
 pub spec fn level_at(problem: Problem, schedule: [Quantity], period: Int) -> Int {
   if period <= 0 { return 0 }
   arriving = schedule.get(period - 1) else 0
-  min(level_at(problem, schedule, period - 1) + arriving, ceiling_for(problem, period - 1))
+  min(level_at(problem, schedule, period - 1) + arriving, most_usable_in(problem, period - 1))
 }
 
-pub proof fn level_is_under_ceiling(problem: Problem, schedule: [Quantity], period: Int) {
+pub proof fn level_is_usable(problem: Problem, schedule: [Quantity], period: Int) {
   require 0 <= period <= problem.demand.size
   claim 0 <= level_at(problem, schedule, period) <= all_need(problem)
   claim if period < problem.demand.size {
-    level_at(problem, schedule, period) <= ceiling_for(problem, period)
+    level_at(problem, schedule, period) <= most_usable_in(problem, period)
   }
 
-  if period < problem.demand.size { ceilings_rise(problem, period) }
-  if period > 0 { level_is_under_ceiling(problem, schedule, period - 1) }
+  if period < problem.demand.size { most_usable_rises(problem, period) }
+  if period > 0 { level_is_usable(problem, schedule, period - 1) }
 }
 
 proof fn orders_come_later(problem: Problem, schedule: [Quantity], period: Int) {
@@ -103,11 +105,11 @@ pub proof fn level_follows(problem: Problem, schedule: [Quantity], period: Int) 
   spec level = level_at(problem, schedule, period + 1)
   spec provided = provided_at(problem, schedule, period + 1)
   claim level
-    == min(provided - shares_at(problem, period + 1).covered, ceiling_for(problem, period))
+    == min(provided - shares_at(problem, period + 1).covered, most_usable_in(problem, period))
   claim max(need_until(problem, period + 1) - level, 0)
     == max(demand_until(problem, period + 1) - provided, 0)
 
-  ceilings_rise(problem, period)
+  most_usable_rises(problem, period)
   if period == 0 {
     orders_come_later(problem, schedule, 0)
   } else {
@@ -165,13 +167,13 @@ pub proof fn floor_is_reached(problem: Problem, schedule: [Quantity], period: In
 }
 
 // Whether, from this period on, each order gets from one of these levels to the next, and that
-// level is within the period's floor and ceiling.
+// level meets the period's need and is all usable.
 pub spec fn climbs(problem: Problem, schedule: [Quantity], goals: [Int], from: Int) -> Bool {
   goals.size == schedule.size + 1 and every period, quantity in schedule {
     if period >= from {
       need_until(problem, period + 1)
         <= goals[period + 1]
-        <= min(goals[period] + quantity, ceiling_for(problem, period))
+        <= min(goals[period] + quantity, most_usable_in(problem, period))
     }
   }
 }

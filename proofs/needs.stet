@@ -25,19 +25,20 @@ spec fn group_start(problem: Problem, period: Int) -> Int {
   min(rules.first_fresh(problem, period - 1), 0)
 }
 
-proof fn same_limit_adds_up(problem: Problem, first: Int, until: Int, limit: Int) {
-  require rules.earliest_arrival <= first <= until and provided_at(problem, [], first) <= limit
-  require every arrived in first..until { limit_for(problem, arrived) == limit }
+proof fn same_expiry_adds_up(problem: Problem, first: Int, until: Int, until_expiry: Int) {
+  require rules.earliest_arrival <= first <= until
+    and provided_at(problem, [], first) <= until_expiry
+  require every arrived in first..until { demand_until_expiry(problem, arrived) == until_expiry }
   claim provided_at(problem, [], until) == min(
     provided_at(problem, [], first)
       + stock_before(problem, [], until)
       - stock_before(problem, [], first),
-    limit,
+    until_expiry,
   )
   decreases until - first
 
   if first < until {
-    same_limit_adds_up(problem, first, until - 1, limit)
+    same_expiry_adds_up(problem, first, until - 1, until_expiry)
     counting.stock_grows(problem, [], until - 1)
   }
 }
@@ -60,7 +61,7 @@ proof fn group_adds_up(problem: Problem, period: Int) {
   prove expiring_in(problem, known, period)
     == rules.units_before(known, until) - rules.units_before(known, first)
 
-  same_limit_adds_up(problem, first, until, demand_until(problem, period))
+  same_expiry_adds_up(problem, first, until, demand_until(problem, period))
 }
 
 // Why nothing overflows.

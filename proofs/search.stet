@@ -22,7 +22,7 @@ spec fn marks_closed(problem: Problem, is_closed: [Bool]) -> Bool {
 
 spec fn is_stage(problem: Problem, period: Int, stage: Stage) -> Bool {
   stage.floor == floor_at(problem, period + 1)
-    and stage.ceiling == top_for(problem, period)
+    and stage.ceiling == ceiling_in(problem, period)
     and lists_offers(problem, period, stage.offers)
 }
 
@@ -73,7 +73,7 @@ proof fn Search.stage_is_in_order(self, period: Int) {
   }
 
   estimate_fits(@problem)
-  tops_rise(@problem, period)
+  ceilings_rise(@problem, period)
   levels.floor_is_reached(@problem, rules.fullest(@problem), period + 1)
 }
 
@@ -212,9 +212,9 @@ proof fn Search.curves_bound(
   decreases @stages.size - period
 
   if period == @stages.size {
-    if period > 0 { tops_rise(@problem, period - 1) }
+    if period > 0 { ceilings_rise(@problem, period - 1) }
   } else {
-    tops_rise(@problem, period)
+    ceilings_rise(@problem, period)
     prove every quantity: Quantity {
       if finishes_by(@problem, period, level, budget, quantity) {
         any low: Quantity { finishes_low(@problem, period, level, budget, low) }
@@ -354,7 +354,7 @@ proof fn none_comes_closer(problem: Problem, period: Int) {
       }
     }
   } by {
-    allocation.provided_limits_given(problem, rival, sharing.uses, period)
+    allocation.given_is_within_provided(problem, rival, sharing.uses, period)
     fullest_is_highest(problem, rival, period + 1)
   }
 }
