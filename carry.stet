@@ -2,10 +2,9 @@
 
 part proofs/carry
 
-import ./problem { Delivery, Lot, Periods, Problem, Quantity }
+import ./problem { Delivery, Lot, Periods, Problem, Quantity, Shortfall }
 import ./proofs/supplies as supply_lists
 import ./rules { left_at, units_before }
-import ./search { Shortfall }
 import ./shelf as shelves { Shelf, Supply, supplies_of }
 
 // The units that were really used in a period, and really ordered in it.

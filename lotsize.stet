@@ -7,12 +7,14 @@
 pub module
 
 import ./carry
+import ./needs { needs_of }
 import ./plan as plans
 import ./problem as problems
 import ./proofs/allocation
 import ./rules
-import ./search as searches { Search }
+import ./search { Search }
 import ./shelf
+import ./shortfall { first_shortfall }
 
 // What the user asks for.
 pub type Problem = problems.Problem
@@ -36,7 +38,7 @@ pub type Costs = plans.Costs
 pub type PassedPeriod = carry.PassedPeriod
 
 // The failures.
-pub type Shortfall = searches.Shortfall
+pub type Shortfall = problems.Shortfall
 pub type InvalidProblem = problems.InvalidProblem
 pub type CannotCarry = carry.CannotCarry
 
@@ -77,13 +79,13 @@ pub fn cheapest_plan(problem: Problem) -> Plan fails Shortfall | InvalidProblem 
 
   if problem.fault() is some(fault) { fail fault }
 
-  search = Search(problem)
-  if search.first_shortfall() is some(shortfall) {
+  needs = needs_of(problem)
+  if first_shortfall(problem, needs) is some(shortfall) {
     proof allocation.shortfall_leaves_no_schedule(problem, shortfall.period)
     fail shortfall
   }
 
-  plans.plan_for(problem, search.cheapest_schedule())
+  plans.plan_for(problem, Search(problem, needs).cheapest_schedule())
 }
 
 // Returns the problem as it stands after these periods, with the rest numbered from 0. All that's

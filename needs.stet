@@ -19,15 +19,19 @@ pub data Needs {
   most_usable: List<Int>,
 }
 
+pub spec fn Needs.are_for(self, problem: Problem) -> Bool {
+  @before.size == problem.demand.size + 1
+    and @most_usable.size == problem.demand.size
+    and (every period, need in @before { need == need_until(problem, period) })
+    and every period, most in @most_usable { most == most_usable_in(problem, period) }
+}
+
 // The oldest stock is used first, so a supply that expires before it's used up has provided for all
 // the demand until then. So all that ages come to is that nothing is provided for past an expiry.
 pub fn needs_of(problem: Problem) -> Needs {
   proved require rules.is_valid(problem)
   claim never panics
-  claim result.before.size == problem.demand.size + 1
-    and result.most_usable.size == problem.demand.size
-  claim every period, need in result.before { need == need_until(problem, period) }
-  claim every period, most in result.most_usable { most == most_usable_in(problem, period) }
+  claim result.are_for(problem)
 
   proof units_fit(problem)
   size = problem.demand.size

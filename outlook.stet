@@ -22,10 +22,9 @@ fn Search.curves_by_outlook(self, width: Int) -> List<Curve> {
   claim result.size == @stages.size + 1 and @is_traced_by(result)
 
   outlook = @outlook(width)
-  need = @needs.before[@stages.size]
   whole = outlook[@stages.size]
   proof in_range_fits(@problem, whole)
-  least_total = whole.cost_at(need) else panic("an outlook has a cost for every level")
+  least_total = whole.cost_at(@total_need) else panic("an outlook has a cost for every level")
 
   // The total to beat is this much above the least. It falls whenever a curve is too crowded.
   var margin = max_total - least_total
@@ -67,7 +66,7 @@ fn Search.cut_off(self, curve: Curve, rest: Curve, total: Int) -> Curve {
   claim is_in_range(@problem, -max_total, result)
 
   proof in_range_fits(@problem, rest)
-  cutoff = rest.mirrored(@needs.before[@stages.size], total)
+  cutoff = rest.mirrored(@total_need, total)
   lower_of(curve, cutoff)
 }
 
@@ -100,11 +99,10 @@ fn Search.outlook_before(self, period: Int, later: Curve, width: Int) -> Curve {
   proof if period > 0 { @stage_is_in_order(period - 1) }
 
   // In reverse, the earlier period's ceiling leaves the least to do, and its floor the most.
-  need = @needs.before[@stages.size]
   earlier = @stages.get(period - 1)
   stage = Stage {
-    floor: need - (earlier?.ceiling else 0),
-    ceiling: need - (earlier?.floor else 0),
+    floor: @total_need - (earlier?.ceiling else 0),
+    ceiling: @total_need - (earlier?.floor else 0),
     offers: @stages[period].offers,
   }
 

@@ -1,4 +1,5 @@
-// What the user asks for: the demand, the costs and the supplier's terms.
+// What the user asks for: the demand, the costs and the supplier's terms, and why there may be no
+// plan for them.
 //
 // lotsize.stet exports Problem, and a `pub` method would go with it. So its helpers are `internal`.
 
@@ -88,6 +89,19 @@ internal fn Problem.price_for(self, quantity: Int) -> Money {
   price
 }
 
+// Whether each period is closed.
+internal fn Problem.closed_by_period(self) -> List<Bool> {
+  claim never panics
+  claim marks_closed(self, result)
+
+  var is_closed = List.filled(@demand.size, false)
+  for period in @closed_periods {
+    if period < is_closed.size { is_closed[period] = true }
+  }
+
+  is_closed
+}
+
 // Why a problem was refused without a search.
 pub type InvalidProblem =
   | min_batch_above_max
@@ -146,4 +160,14 @@ fn Problem.cost_bound(self) -> i128? {
   fixed_share = @order_cost / max(@max_batch else Int.max_value(), 1)
   rate = max(@unit_price + periods * @holding_cost + fixed_share, 1)
   (try units.checked_mul(rate)).checked_add(periods * @order_cost)
+}
+
+// The demand can't be met. Some schedule serves every period before this one, and any that does
+// leaves this one at least `missing` units short.
+pub data Shortfall { period: Int, missing: Quantity }
+
+Shortfall is Shown {
+  fn text(self) -> Text {
+    "period {@period} must fall short by {@missing.with_noun("unit", "units")}"
+  }
 }

@@ -4,8 +4,8 @@
 part outlook, proofs/bounds, proofs/deferring, proofs/search
 
 import ./curve { Curve, Line, Segment, lower_of }
-import ./needs { Needs, needs_of }
-import ./problem { Discount, Problem, Quantity, max_total }
+import ./needs { Needs }
+import ./problem { Discount, Problem, Quantity, marks_closed, max_total }
 import ./stage { Goal, Offer, Stage, Step }
 import ./rules
 import ./proofs/counting { demand_until, provided_at, works_until }
@@ -13,20 +13,17 @@ import ./proofs/levels { all_need, most_usable_in, floor_at, level_at, need_unti
 import ./proofs/allocation
 
 // A problem, restated in levels.
-pub type Search { needs: Needs, stages: List<Stage>, pub readonly problem: ProofOnly<Problem> }
+pub type Search { stages: List<Stage>, total_need: Int, pub readonly problem: ProofOnly<Problem> }
   claim rules.is_valid(@problem) and restates(@problem, @stages)
-  claim are_totals(@problem, @needs.before) and @needs.before.size == @stages.size + 1
-  claim @needs.most_usable.size == @stages.size
-    and every period, most in @needs.most_usable { most == most_usable_in(@problem, period) }
+  claim @total_need == all_need(@problem)
 
-pub fn Search.new(problem: Problem) -> Search {
-  proved require rules.is_valid(problem)
+pub fn Search.new(problem: Problem, needs: Needs) -> Search {
+  proved require rules.is_valid(problem) and needs.are_for(problem)
   claim never panics
   claim result.problem == problem
 
-  needs = needs_of(problem)
-  is_closed = closed_by_period(problem)
-  floors = floors_for(problem, needs.before, is_closed)
+  is_closed = problem.closed_by_period()
+  floors = floors_for(problem, needs, is_closed)
 
   var stages = List<Stage>()
   for period in 0..problem.demand.size {
@@ -39,36 +36,21 @@ pub fn Search.new(problem: Problem) -> Search {
     })
   }
 
-  Search { needs, stages, problem: proof_only(problem) }
-}
-
-// Whether each period is closed.
-fn closed_by_period(problem: Problem) -> List<Bool> {
-  claim never panics
-  claim marks_closed(problem, result)
-
-  var is_closed = List.filled(problem.demand.size, false)
-  for period in problem.closed_periods {
-    if period < is_closed.size { is_closed[period] = true }
-  }
-
-  is_closed
+  Search { stages, total_need: needs.before[stages.size], problem: proof_only(problem) }
 }
 
 // The level that's needed at the start of each period, and at the end of the last. Ahead of closed
 // periods, or a peak that full batches can't keep up with, that's more than the need so far.
-fn floors_for(problem: Problem, needed_before: [Int], is_closed: [Bool]) -> List<Int> {
-  proved require are_totals(problem, needed_before)
-    and needed_before.size == problem.demand.size + 1
-  proved require marks_closed(problem, is_closed)
+fn floors_for(problem: Problem, needs: Needs, is_closed: [Bool]) -> List<Int> {
+  proved require needs.are_for(problem) and marks_closed(problem, is_closed)
   claim never panics
-  claim result.size == needed_before.size
+  claim result.size == needs.before.size
   claim every period, floor in result { floor == floor_at(problem, period) }
 
-  var floors = copy needed_before
+  var floors = copy needs.before
   for period in reverse 0..problem.demand.size {
     most = if is_closed[period] { 0 } else { problem.max_batch else Int.max_value() }
-    floors[period] = max(needed_before[period], floors[period + 1] - most)
+    floors[period] = max(needs.before[period], floors[period + 1] - most)
   }
 
   floors
@@ -115,49 +97,6 @@ fn offers_in(problem: Problem, period: Int) -> List<Offer> {
   }
 
   offers
-}
-
-// The demand can't be met. Some schedule serves every period before this one, and any that does
-// leaves this one at least `missing` units short.
-pub data Shortfall { period: Int, missing: Quantity }
-
-Shortfall is Shown {
-  fn text(self) -> Text {
-    "period {@period} must fall short by {@missing.with_noun("unit", "units")}"
-  }
-}
-
-// Orders as much as possible in every period, and finds the first in which that isn't enough.
-// That isn't a cheapest schedule, so it goes up to all that's usable, and not just to the ceilings.
-pub fn Search.first_shortfall(self) -> Shortfall? {
-  claim never panics
-  claim if result is some(shortfall) {
-    rules.is_first_shortfall(@problem, shortfall.period)
-      and rules.is_short_by(@problem, shortfall.period, shortfall.missing)
-  } else {
-    works_until(@problem, rules.fullest(@problem), @stages.size)
-  }
-
-  var level = 0
-  for period, stage in @stages {
-    invariant level == level_at(@problem, rules.fullest(@problem), period)
-
-    proof levels.level_is_usable(@problem, rules.fullest(@problem), period)
-    largest = stage.largest_order()
-    prove largest == rules.fullest(@problem)[period]
-    level += min(largest, @needs.most_usable[period] - level)
-    needed = @needs.before[period + 1]
-    if level < needed {
-      proof levels.level_follows(@problem, rules.fullest(@problem), period)
-      proof none_does_better(@problem, period)
-      proof none_comes_closer(@problem, period)
-      return Shortfall { period, missing: needed - level }
-    }
-
-    proof levels.floor_is_enough(@problem, rules.fullest(@problem), period)
-  }
-
-  none
 }
 
 const default_window = 8

@@ -1,7 +1,19 @@
 import random
 
+import ./needs { needs_of }
+import ./shortfall { first_shortfall }
 import ./tests/model { best_by_count, best_by_trial }
 import ./tests/samples { even_problem, long_problem, small_problem, stocked, with_closures }
+
+// Returns none if there's a shortfall, since there's then nothing to search for.
+fn search_if_met(problem: Problem) -> Search? {
+  needs = needs_of(problem)
+  if first_shortfall(problem, needs) is none { Search(problem, needs) } else { none }
+}
+
+fn search_of(problem: Problem) -> Search {
+  search_if_met(problem) else panic("the demand should be one that can be met")
+}
 
 // These are too large for the models, and long enough for a window to matter.
 test "the window doesn't change the answer" (seed: u64) {
@@ -19,15 +31,14 @@ test "the window doesn't change the answer" (seed: u64) {
     shelf_life: 1 + rng.below(40),
   }
 
-  search = Search(problem)
-  expect search.first_shortfall() is none
+  search = search_of(problem)
   expect search.cheapest_schedule(first_window: 1)
     == search.cheapest_schedule(first_window: max_total)
 }
 
 test "a window that's too short for a distant peak is widened" {
   demand: List<Quantity> = List.filled_by(40, period => if period == 39 { 351 } else { 0 })
-  search = Search(Problem { demand, order_cost: 1000, holding_cost: 1, max_batch: 10 })
+  search = search_of(Problem { demand, order_cost: 1000, holding_cost: 1, max_batch: 10 })
   expect search.retrace(search.curves_by_window(1)) is none
   expect search.cheapest_schedule(each(1, 8)) == List.filled(4, 0) + [1] + List.filled(35, 10)
 }
@@ -35,7 +46,7 @@ test "a window that's too short for a distant peak is widened" {
 test "a window that's too short for dear orders is widened" {
   demand: List<Quantity> = List.filled_by(40, period => 1 + period % 3)
   problem = Problem { demand, order_cost: 1000, holding_cost: 1, max_batch: 10 }
-  search = Search(problem)
+  search = search_of(problem)
   expect search.retrace(search.curves_by_window(8)) is none
 
   :best(schedule) = best_by_count(problem) else panic("the demand can be met")
@@ -50,8 +61,8 @@ test "levels that are too low to get through closed periods aren't searched" {
     closed_periods: [4, 3],
   }
 
-  expect Search(problem).stages.map(stage => stage.floor) == [6, 12, 30, 30, 30, 36]
-  expect Search(Problem { ..problem, max_batch: 11 }).stages.map(stage => stage.floor)
+  expect search_of(problem).stages.map(stage => stage.floor) == [6, 12, 30, 30, 30, 36]
+  expect search_of(Problem { ..problem, max_batch: 11 }).stages.map(stage => stage.floor)
     == [8, 19, 30, 30, 30, 36]
 }
 
@@ -59,7 +70,7 @@ test "a short window agrees with the model on small problems" {
   problem = small_problem(u64(each(0..500)))
   :best(schedule) = best_by_trial(problem) else return
   for first_window in 1..=3 {
-    expect Search(problem).cheapest_schedule(first_window).map(each => Int(each))
+    expect search_of(problem).cheapest_schedule(first_window).map(each => Int(each))
       == schedule.quantities
   }
 }
@@ -68,15 +79,13 @@ const short_window = 2
 
 // tests/agreement.tests compares the default window's answers with the model's.
 test "a short window gives the same answers on the long problems" {
-  search = Search(long_problem(u64(each(0..300))))
-  if search.first_shortfall() is not none { return }
+  search = search_if_met(long_problem(u64(each(0..300)))) else return
   expect search.cheapest_schedule(short_window) == search.cheapest_schedule()
 }
 
 test "a short window gives the same answers on the long problems with closed periods" {
   seed = u64(each(0..300))
-  search = Search(with_closures(long_problem(seed), seed))
-  if search.first_shortfall() is not none { return }
+  search = search_if_met(with_closures(long_problem(seed), seed)) else return
   expect search.cheapest_schedule(short_window) == search.cheapest_schedule(max_total)
 }
 
@@ -84,9 +93,7 @@ test "a short window gives the same answers on the long problems with closed per
 test "the long problems have curves that are straightened, and windows that are widened" {
   var straightened = 0, widened = 0
   for seed in 0..300 {
-    search = Search(long_problem(u64(seed)))
-    if search.first_shortfall() is not none { continue }
-
+    search = search_if_met(long_problem(u64(seed))) else continue
     curves = search.curves_by_window(short_window)
     if curves != search.curves_by_window(max_total) { straightened += 1 }
     if search.retrace(curves) is none { widened += 1 }
@@ -99,7 +106,7 @@ test "the long problems have curves that are straightened, and windows that are 
 // levels in a row. A splinter of one level can be left where two lines tie, but they mustn't breed.
 test "a curve's segments don't break up into single levels" {
   problem = even_problem(u64(each(0..40)), days: 60)
-  for curve in Search(problem).curves_by_window(max_total) {
+  for curve in search_of(problem).curves_by_window(max_total) {
     splinters = curve.segments.count(segment => segment.first == segment.last)
     expect splinters <= 2 + curve.segments.size / 3
   }
@@ -107,13 +114,13 @@ test "a curve's segments don't break up into single levels" {
 
 test "levels with over two full batches to spare aren't searched, unless storage is free" {
   problem = Problem { demand: List.filled(8, 4), order_cost: 1, holding_cost: 1, max_batch: 5 }
-  expect Search(problem).stages.map(stage => stage.ceiling) == [14, 18, 22, 26, 30, 32, 32, 32]
-  expect Search(Problem { ..problem, holding_cost: 0 }).stages.all(stage => stage.ceiling == 32)
+  expect search_of(problem).stages.map(stage => stage.ceiling) == [14, 18, 22, 26, 30, 32, 32, 32]
+  expect search_of(Problem { ..problem, holding_cost: 0 }).stages.all(stage => stage.ceiling == 32)
 }
 
 fn expect_outlooks_agree(problem: Problem) {
   :best(schedule) = best_by_count(problem) else return
-  search = Search(problem)
+  search = search_of(problem)
   for width in [1, 2, 4, 1000] {
     if search.retrace(search.curves_by_outlook(width)) is some(found) {
       expect found.map(each => Int(each)) == schedule.quantities
@@ -137,9 +144,7 @@ test "an outlook leads to the model's schedule or to none, on generated problems
 test "the long problems have curves that are cut off, and outlooks that are too narrow" {
   var enough = 0, too_narrow = 0
   for seed in 0..200 {
-    search = Search(long_problem(u64(seed)))
-    if search.first_shortfall() is not none { continue }
-
+    search = search_if_met(long_problem(u64(seed))) else continue
     curves = search.curves_by_outlook(1)
     if curves == search.curves_by_outlook(1000) { continue }
     if search.retrace(curves) is none { too_narrow += 1 } else { enough += 1 }
@@ -149,19 +154,18 @@ test "the long problems have curves that are cut off, and outlooks that are too 
 }
 
 test "an outlook with exact curves has the least cost of the whole plan" (seed: u64) {
-  search = Search(long_problem(seed))
-  if search.first_shortfall() is not none { return }
+  search = search_if_met(long_problem(seed)) else return
 
   size = search.stages.size
-  need = search.needs.before[size]
+  need = search.total_need
   least = search.curves_by_window(max_total)[size].cost_at(need) else panic("the demand can be met")
   expect search.outlook(max_total)[size].cost_at(need) == least
   expect search.outlook(2)[size].cost_at(need) is some(outlined) and outlined <= least
 }
 
 test "an outlook waits for a longer window when there are many prices" {
-  problem = Problem { demand: [5, 5], order_cost: 1, holding_cost: 1, unit_price: 100, delay: 1 }
+  problem = Problem { demand: [0, 5], order_cost: 1, holding_cost: 1, unit_price: 100, delay: 1 }
   discounts = List.filled_by(99, at => Discount { from: at + 2, unit_price: 99 - at })
-  expect Search(problem).first_outlook() == 64
-  expect Search(Problem { ..problem, discounts }).first_outlook() == 800
+  expect search_of(problem).first_outlook() == 64
+  expect search_of(Problem { ..problem, discounts }).first_outlook() == 800
 }

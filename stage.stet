@@ -30,13 +30,6 @@ pub data Goal { level: Int, budget: Int }
 // An order's quantity, or 0 for no order, and the goal that it leaves for the earlier periods.
 pub data Step { quantity: Int, remaining: Goal }
 
-pub fn Stage.largest_order(self) -> Int {
-  claim every offer in @offers { offer.most <= result }
-  claim result == 0 or any offer in @offers { offer.most == result }
-
-  @offers.map(offer => offer.most).max() else 0
-}
-
 // The least that a unit can cost, with its share of the fixed charge, rounded down.
 pub fn Stage.best_rate(self) -> Rate? {
   proved require every offer in @offers {
