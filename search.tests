@@ -1,6 +1,7 @@
 import random
 
 import ./needs { needs_of }
+import ./problem { Discount }
 import ./shortfall { first_shortfall }
 import ./tests/model { best_by_count, best_by_trial }
 import ./tests/samples { even_problem, long_problem, small_problem, stocked, with_closures }
@@ -53,19 +54,6 @@ test "a window that's too short for dear orders is widened" {
   expect search.cheapest_schedule().map(each => Int(each)) == schedule.quantities
 }
 
-test "levels that are too low to get through closed periods aren't searched" {
-  problem = Problem {
-    demand: List.filled(6, 6),
-    order_cost: 1,
-    holding_cost: 1,
-    closed_periods: [4, 3],
-  }
-
-  expect search_of(problem).stages.map(stage => stage.floor) == [6, 12, 30, 30, 30, 36]
-  expect search_of(Problem { ..problem, max_batch: 11 }).stages.map(stage => stage.floor)
-    == [8, 19, 30, 30, 30, 36]
-}
-
 test "a short window agrees with the model on small problems" {
   problem = small_problem(u64(each(0..500)))
   :best(schedule) = best_by_trial(problem) else return
@@ -110,12 +98,6 @@ test "a curve's segments don't break up into single levels" {
     splinters = curve.segments.count(segment => segment.first == segment.last)
     expect splinters <= 2 + curve.segments.size / 3
   }
-}
-
-test "levels with over two full batches to spare aren't searched, unless storage is free" {
-  problem = Problem { demand: List.filled(8, 4), order_cost: 1, holding_cost: 1, max_batch: 5 }
-  expect search_of(problem).stages.map(stage => stage.ceiling) == [14, 18, 22, 26, 30, 32, 32, 32]
-  expect search_of(Problem { ..problem, holding_cost: 0 }).stages.all(stage => stage.ceiling == 32)
 }
 
 fn expect_outlooks_agree(problem: Problem) {

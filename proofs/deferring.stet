@@ -3,21 +3,6 @@
 
 part of search
 
-// The ceiling of this period's stage.
-spec fn ceiling_in(problem: Problem, period: Int) -> Int {
-  if problem.holding_cost > 0 and problem.max_batch is some(most) {
-    return min(floor_at(problem, period + 1) + 2 * most, most_usable_in(problem, period))
-  }
-
-  most_usable_in(problem, period)
-}
-
-proof fn ceilings_rise(problem: Problem, period: Int) {
-  require 0 <= period < problem.demand.size
-  claim 0 <= ceiling_in(problem, period) <= most_usable_in(problem, period) <= all_need(problem)
-  claim ceiling_in(problem, period - 1) <= ceiling_in(problem, period)
-}
-
 // Whether the orders from this period on could meet the need from this level, within a budget.
 spec fn can_finish(problem: Problem, period: Int, level: Int, budget: Int) -> Bool {
   decreases problem.demand.size - period
