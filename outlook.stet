@@ -1,4 +1,5 @@
-// Looks ahead, to spare the search the levels that can only lead to a dear plan.
+// The search's second way to work out its curves, after window.stet's. It looks ahead, to spare the
+// search the levels that can only lead to a dear plan.
 //
 // A window is no help if the curves are crowded even at low levels, as they are when a discount
 // needs a nearly full batch. Each way to top up the batches has its own segment, and only the later
@@ -9,6 +10,13 @@
 // Like straightening, that only understates costs. So a poor outlook can't give a wrong answer.
 
 part of search
+
+// The shortest window that's worth an outlook. Most problems are settled by a shorter one, for less
+// work than an outlook takes, though each price on a long list needs a few segments of its own.
+fn Search.first_outlook(self) -> Int {
+  prices = @stages.map(stage => stage.offers.size).max() else 0
+  max(64, 8 * prices)
+}
 
 // How many times as many segments a curve may have as an outline. An outline's errors add up from
 // period to period, and leave many levels looking better than they are.

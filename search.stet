@@ -1,7 +1,12 @@
 // The search over periods and levels. It goes forward to find the least cost of every level in
 // every period, and then back to find the orders that gave the least cost overall.
+//
+// Exact curves can have far too many segments, so the search uses ones that understate some costs.
+// window.stet and outlook.stet are two ways to work those out. A real schedule that costs no more
+// than the understated minimum must be the cheapest. If there's none, the search tries again with
+// curves that are nearer to exact.
 
-part outlook, proofs/bounds, proofs/deferring, proofs/search
+part outlook, window, proofs/bounds, proofs/deferring, proofs/search
 
 import ./curve { Curve, Line, Segment, lower_of }
 import ./needs { Needs }
@@ -30,26 +35,10 @@ pub fn Search.new(problem: Problem, needs: Needs) -> Search {
   Search { stages, total_need: needs.before[stages.size], problem: proof_only(problem) }
 }
 
-const default_window = 8
-
-// The shortest window that's worth an outlook. Most problems are settled by a shorter one, for less
-// work than an outlook takes, though each price on a long list needs a few segments of its own.
-fn Search.first_outlook(self) -> Int {
-  prices = @stages.map(stage => stage.offers.size).max() else 0
-  max(64, 8 * prices)
-}
-
-// Returns the cheapest schedule, which is what each period's order should bring.
-// There has to be no shortfall.
+// Returns what each period's order should bring. There has to be no shortfall.
 //
-// With a maximum batch, most of a curve's segments are for stock that would last far longer than
-// any good plan holds it. So a curve is only kept exact for a window of its first few segments, and
-// past that its costs are understated. A real schedule that costs no more than the understated
-// minimum must be the cheapest. If there's none, the window was too short.
-//
-// The window counts segments because they're what takes time and memory. Understated costs lead to
-// segments that an exact curve wouldn't have, so a few periods' levels can hold any number of them.
-// If a long window isn't enough, an outlook (see outlook.stet) is tried before each longer one.
+// The window doubles until it's long enough. Once it's long, an outlook is tried before each longer
+// one.
 pub fn Search.cheapest_schedule(self, first_window: Int = default_window) -> List<Quantity> {
   require first_window >= 1
   proved require works_until(@problem, rules.fullest(@problem), @stages.size)
@@ -76,6 +65,7 @@ pub fn Search.cheapest_schedule(self, first_window: Int = default_window) -> Lis
   }
 }
 
+// The cheapest schedule, or none if these curves understate too much to lead back to it.
 fn Search.cheapest_along(self, curves: [Curve]) -> List<Quantity>? {
   proved require curves.size == @stages.size + 1 and @is_traced_by(curves)
   claim never panics
@@ -88,45 +78,6 @@ fn Search.cheapest_along(self, curves: [Curve]) -> List<Quantity>? {
   proof @is_cheapest(curves, schedule)
   proof allocation.works_exactly_if_met(@problem, schedule, schedule.size)
   schedule
-}
-
-// The curve at the start of each period, and one more for the end of the last.
-fn Search.curves_by_window(self, window: Int) -> List<Curve> {
-  proved require works_until(@problem, rules.fullest(@problem), @stages.size)
-  claim never panics except ["deep recursion"]
-  claim result.size == @stages.size + 1 and @is_traced_by(result)
-
-  // No curve has this many segments.
-  claim if window >= max_total { @is_exact(result) }
-
-  proof estimate_fits(@problem)
-  free = first_curve()
-  proof first_is_bounded(@problem, free)
-  var curves: List<Curve> = [free]
-  for period, stage in @stages {
-    invariant curves.size == period + 1 and @is_traced_by(curves)
-
-    // Straightening again and again only stays in range because of this.
-    invariant is_bounded(@problem, period, curves[period])
-    invariant if window >= max_total { @is_exact(curves) }
-
-    proof @stage_is_in_order(period)
-    proof @has_room(curves, period)
-    var curve = stage.advance(curves[period])
-    spec advanced = curve
-    proof advance_is_bounded(@problem, period, stage, curves[period], advanced)
-    proof offers_are_bounded(@problem, period, stage.offers)
-    proof period_fits(@problem, period, advanced.end - 1)
-    if curve.segments.get(window) is some(beyond) and stage.best_rate() is some(rate) {
-      curve = curve.straightened_after(beyond.first - 1, rate)
-    }
-
-    proof next_is_bounded(@problem, period, advanced, curve)
-    proof bounded_is_in_range(@problem, period + 1, curve)
-    curves.push(curve)
-  }
-
-  curves
 }
 
 // Before any order there's only level 0, which costs nothing.
