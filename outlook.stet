@@ -31,7 +31,7 @@ fn Search.curves_by_outlook(self, width: Int) -> List<Curve> {
 
   outlook = @outlook(width)
   whole = outlook[@stages.size]
-  proof in_range_fits(@problem, whole)
+  proof curve_fits(@problem, whole)
   least_total = whole.cost_at(@total_need) else panic("an outlook has a cost for every level")
 
   // The total to beat is this much above the least. It falls whenever a curve is too crowded.
@@ -42,17 +42,17 @@ fn Search.curves_by_outlook(self, width: Int) -> List<Curve> {
     invariant 0 <= margin <= max_total - least_total
 
     proof @stage_is_in_order(period)
-    proof @has_room(curves, period)
+    proof @traced_curve_can_be_followed(curves, period)
     rest = outlook[@stages.size - period - 1]
     advanced = stage.advance(curves[period])
-    proof advance_is_above(@problem, period, -max_total, stage, curves[period], advanced)
+    proof advance_lowers_no_cost(@problem, period, -max_total, stage, curves[period], advanced)
     var curve = @cut_off(advanced, rest, least_total + margin)
     while curve.segments.size > curve_to_outline * width and margin > 0 {
       invariant curve.is_under(advanced) and curve.end == stage.ceiling + 1
-      invariant is_in_range(@problem, -max_total, curve)
+      invariant is_within_max_total(@problem, -max_total, curve)
 
       margin /= 2
-      proof in_range_fits(@problem, curve)
+      proof curve_fits(@problem, curve)
       curve = @cut_off(curve, rest, least_total + margin)
     }
 
@@ -66,14 +66,16 @@ fn Search.curves_by_outlook(self, width: Int) -> List<Curve> {
 fn Search.cut_off(self, curve: Curve, rest: Curve, total: Int) -> Curve {
   spec need = all_need(@problem)
 
-  proved require curve.fits() and is_above(@problem, -max_total, curve) and 0 <= total <= max_total
-  proved require is_in_range(@problem, 0, rest) and rest.end <= need + 1
+  proved require curve.fits()
+    and costs_at_least(@problem, -max_total, curve)
+    and 0 <= total <= max_total
+  proved require is_within_max_total(@problem, 0, rest) and rest.end <= need + 1
   proved require curve.start == need - rest.end + 1 and curve.end <= need - rest.start + 1
   claim never panics
   claim result.is_under(curve) and result.end == need - rest.start + 1
-  claim is_in_range(@problem, -max_total, result)
+  claim is_within_max_total(@problem, -max_total, result)
 
-  proof in_range_fits(@problem, rest)
+  proof curve_fits(@problem, rest)
   cutoff = rest.mirrored(@total_need, total)
   lower_of(curve, cutoff)
 }
@@ -118,15 +120,15 @@ fn Search.outlook_before(self, period: Int, later: Curve, width: Int) -> Curve {
   var dearest = Curve.empty(stage.floor)
   dearest.extend_to(stage.ceiling, Line { base: max_total, slope: 0 })
 
-  proof stage_has_room(@problem, period, stage, later)
+  proof curve_can_be_followed(@problem, period, stage, later)
   advanced = stage.advance(later)
-  proof advance_is_above(@problem, period, 0, stage, later, advanced)
+  proof advance_lowers_no_cost(@problem, period, 0, stage, later, advanced)
   var curve = lower_of(advanced, dearest), tolerance = 1
   while curve.segments.size > width and tolerance < max_total {
     invariant tolerance >= 1 and @is_outlook(@stages.size - period, curve)
     decreases max_total - tolerance
 
-    proof in_range_fits(@problem, curve)
+    proof curve_fits(@problem, curve)
     curve = curve.outlined(tolerance)
     tolerance *= 2
   }

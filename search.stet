@@ -6,7 +6,8 @@
 // than the understated minimum must be the cheapest. If there's none, the search tries again with
 // curves that are nearer to exact.
 
-part outlook, window, proofs/bounds, proofs/deferring, proofs/search
+part outlook, window
+part proofs/bounds, proofs/deferring, proofs/outlook, proofs/search, proofs/window
 
 import ./curve { Curve, Line, Segment, lower_of }
 import ./needs { Needs }
@@ -105,7 +106,7 @@ fn Search.retrace(self, curves: [Curve]) -> List<Quantity>? {
   }
 
   final = curves[@stages.size]
-  proof @curve_fits(curves, @stages.size)
+  proof @traced_curve_fits(curves, @stages.size)
   var goal = Goal { level: final.start, budget: try final.cost_at(final.start) }
   var schedule: List<Quantity> = List.filled(@stages.size, 0)
   spec var goals: [Int] = List.filled(@stages.size + 1, goal.level)
@@ -119,18 +120,18 @@ fn Search.retrace(self, curves: [Curve]) -> List<Quantity>? {
     // The budget is what the later orders have left of the least cost.
     invariant goal.budget + outlay(@problem, schedule, period, schedule.size) <= lowest(final)
 
-    proof @has_room(curves, period)
+    proof @traced_curve_can_be_followed(curves, period)
 
     // On an exact curve, some step always fits the budget.
     proof if @is_exact(curves) {
       @stages[period].budget_is_enough(curves[period], curves[period + 1], goal)
     }
 
-    proof @curve_fits(curves, period + 1)
+    proof @traced_curve_fits(curves, period + 1)
     proof ceilings_rise(@problem, period)
     step = try @stages[period].retrace(curves[period], goal)
     proof @step_is_real(period, curves[period], goal, step)
-    proof offers_are_bounded(@problem, period, @stages[period].offers)
+    proof offers_are_estimated(@problem, period, @stages[period].offers)
     schedule[period] = step.quantity
     goal = step.remaining
     spec goals = goals.with_item_at(period, goal.level)

@@ -22,28 +22,29 @@ fn Search.curves_by_window(self, window: Int) -> List<Curve> {
 
   proof estimate_fits(@problem)
   free = first_curve()
-  proof first_is_bounded(@problem, free)
+  proof first_curve_has_bounds(@problem, free)
   var curves: List<Curve> = [free]
   for period, stage in @stages {
     invariant curves.size == period + 1 and @is_traced_by(curves)
 
-    // Straightening again and again only stays in range because of this.
-    invariant is_bounded(@problem, period, curves[period])
+    // Straightening again and again only stays in range because of these two bounds.
+    invariant pays_least_rate(@problem, period, curves[period])
+    invariant is_within_estimate(@problem, period, curves[period])
     invariant if window >= max_total { @is_exact(curves) }
 
     proof @stage_is_in_order(period)
-    proof @has_room(curves, period)
+    proof @traced_curve_can_be_followed(curves, period)
     var curve = stage.advance(curves[period])
     spec advanced = curve
-    proof advance_is_bounded(@problem, period, stage, curves[period], advanced)
-    proof offers_are_bounded(@problem, period, stage.offers)
-    proof period_fits(@problem, period, advanced.end - 1)
+    proof advance_keeps_bounds(@problem, period, stage, curves[period], advanced)
+    proof offers_are_estimated(@problem, period, stage.offers)
+    proof straight_line_fits(@problem, period, advanced.end - 1)
     if curve.segments.get(window) is some(beyond) and stage.best_rate() is some(rate) {
       curve = curve.straightened_after(beyond.first - 1, rate)
     }
 
-    proof next_is_bounded(@problem, period, advanced, curve)
-    proof bounded_is_in_range(@problem, period + 1, curve)
+    proof straightening_keeps_bounds(@problem, period, advanced, curve)
+    proof bounds_are_within_max_total(@problem, period + 1, curve)
     curves.push(curve)
   }
 

@@ -1,8 +1,12 @@
-// Why the search's numbers stay within the cautious estimate. Getting to a level costs at most the
-// estimate's rate for each unit, plus a fixed charge and an overshoot for each period.
-// Straightening lowers costs, but never below what the units would cost at the best rate.
+// Why the search's numbers fit in an Int.
+//
+// A stage can safely follow any curve whose costs are within max_total of 0, and whose slopes are
+// no steeper than the cautious estimate's rate. That's is_within_max_total, and this file shows
+// that it's enough. proofs/window.stet and proofs/outlook.stet show that their curves have it.
 
 part of search
+
+// What the estimate says of each period, offer and level.
 
 // What a period can cost, beyond the units that raise the level.
 spec fn allowance(problem: Problem) -> Int {
@@ -25,28 +29,6 @@ spec fn most_cost(problem: Problem, period: Int, level: Int) -> Int {
   rules.cautious_rate(problem) * level + period * allowance(problem)
 }
 
-// Whether a curve is between one period's least costs and another's most.
-spec fn is_between(problem: Problem, earlier: Int, later: Int, curve: Curve) -> Bool {
-  curve.start >= 0 and every level in curve.start..curve.end {
-    curve.line_at(level).slope <= rules.cautious_rate(problem)
-      and least_cost(problem, earlier, level)
-        <= curve.value(level)
-        <= most_cost(problem, later, level)
-  }
-}
-
-spec fn is_bounded(problem: Problem, period: Int, curve: Curve) -> Bool {
-  is_between(problem, period, period, curve)
-}
-
-spec fn is_bounded_offer(problem: Problem, period: Int, offer: Offer) -> Bool {
-  offer.least <= rules.overshoot(problem)
-    and offer.fixed == problem.order_cost
-    and least_rate(problem, period)
-      <= offer.rate + offer.fixed / offer.most
-      <= rules.cautious_rate(problem)
-}
-
 proof fn least_rate_falls(problem: Problem, period: Int) {
   require 0 <= period < problem.demand.size
   claim 0
@@ -55,10 +37,19 @@ proof fn least_rate_falls(problem: Problem, period: Int) {
     <= rules.cautious_rate(problem)
 }
 
-proof fn offers_are_bounded(problem: Problem, period: Int, offers: [Offer]) {
+// Whether the estimate allows for this offer's smallest order and its rate.
+spec fn is_estimated_offer(problem: Problem, period: Int, offer: Offer) -> Bool {
+  offer.least <= rules.overshoot(problem)
+    and offer.fixed == problem.order_cost
+    and least_rate(problem, period)
+      <= offer.rate + offer.fixed / offer.most
+      <= rules.cautious_rate(problem)
+}
+
+proof fn offers_are_estimated(problem: Problem, period: Int, offers: [Offer]) {
   require rules.is_valid(problem) and 0 <= period < problem.demand.size
   require lists_offers(problem, period, offers)
-  claim every offer in offers { is_bounded_offer(problem, period, offer) }
+  claim every offer in offers { is_estimated_offer(problem, period, offer) }
   claim offers.is_empty() or any offer in offers {
     offer.rate + offer.fixed / offer.most == least_rate(problem, period)
   }
@@ -69,90 +60,7 @@ proof fn offers_are_bounded(problem: Problem, period: Int, offers: [Offer]) {
   }
 }
 
-proof fn order_is_bounded(
-  problem: Problem,
-  period: Int,
-  before: Curve,
-  offer: Offer,
-  segment: Segment,
-  level: Int,
-) {
-  require 0 <= period < problem.demand.size and is_bounded(problem, period, before)
-  require is_bounded_offer(problem, period, offer) and before.segments.has(segment)
-  require level >= 0 and offer.best_start(segment, level) <= segment.last
-  claim segment.line.slope <= rules.cautious_rate(problem)
-  claim least_cost(problem, period, level) <= offer.best_cost(segment, level)
-  claim if level >= segment.first {
-    offer.best_cost(segment, level) <= most_cost(problem, period + 1, level)
-  }
-
-  from = offer.best_start(segment, level)
-  quantity = offer.best_quantity(segment, level)
-  rate = rules.cautious_rate(problem)
-  prove before.line_at(from) == segment.line
-  prove offer.fixed / offer.most * quantity <= offer.fixed
-  prove least_rate(problem, period) * quantity
-    <= offer.charge(quantity)
-    <= offer.fixed + rate * quantity
-  prove least_rate(problem, period) * level <= least_rate(problem, period) * (from + quantity)
-  prove if level >= segment.first {
-    rate * (from + quantity) <= rate * (level + rules.overshoot(problem))
-  }
-}
-
-proof fn advance_is_bounded(
-  problem: Problem,
-  period: Int,
-  stage: Stage,
-  before: Curve,
-  after: Curve,
-) {
-  require rules.is_valid(problem)
-    and 0 <= period < problem.demand.size
-    and is_stage(problem, period, stage)
-  require is_bounded(problem, period, before) and before.start <= stage.floor
-  require stage.leads(before, after) and stage.achieves(before, after)
-  claim is_between(problem, period, period + 1, after)
-
-  prove every level in after.start..after.end {
-    every offer in stage.offers {
-      every segment in before.segments {
-        if offer.gives(segment, level, after.line_at(level)) {
-          after.line_at(level).slope <= rules.cautious_rate(problem)
-            and least_cost(problem, period, level) <= after.value(level)
-            and if level >= before.end {
-              after.value(level) <= most_cost(problem, period + 1, level)
-            }
-        }
-      }
-    }
-  } by {
-    order_is_bounded(problem, period, before, offer, segment, level)
-  }
-}
-
-proof fn next_is_bounded(problem: Problem, period: Int, after: Curve, kept: Curve) {
-  require 0 <= period < problem.demand.size and is_between(problem, period, period + 1, after)
-  require kept.is_under(after) and kept.end == after.end
-  require every level in after.start..after.end {
-    kept.meets(after, level) or after.touches(kept.line_at(level), least_rate(problem, period))
-  }
-
-  claim is_bounded(problem, period + 1, kept)
-
-  prove every level in kept.start..kept.end {
-    least_cost(problem, period, level) <= kept.value(level)
-  }
-}
-
-proof fn first_is_bounded(problem: Problem, curve: Curve) {
-  require curve.start == 0 and curve.end == 1
-  require every level in 0..curve.end { curve.line_at(level) == Line { base: 0, slope: 0 } }
-  claim is_bounded(problem, 0, curve)
-}
-
-// The estimate is at most max_total, and so are all of those.
-
+// The estimate is at most max_total, and so is each of its parts.
 proof fn estimate_fits(problem: Problem) {
   require rules.is_valid(problem)
 
@@ -181,54 +89,37 @@ proof fn level_fits(problem: Problem, period: Int, level: Int) {
   estimate_fits(problem)
 }
 
-proof fn period_fits(problem: Problem, period: Int, level: Int) {
-  require rules.is_valid(problem) and 0 <= period < problem.demand.size
-  claim 0 <= most_usable_in(problem, period) <= all_need(problem) <= max_total
-  claim if level <= most_usable_in(problem, period) {
-    least_rate(problem, period) * level <= max_total
-  }
+// What a stage needs of a curve.
 
-  estimate_fits(problem)
-  least_rate_falls(problem, period)
-}
-
-// What every curve needs, however it was understated, for the next stage not to overflow.
-spec fn is_in_range(problem: Problem, least: Int, curve: Curve) -> Bool {
+// Whether its costs are from `least` to max_total, and it's nowhere steeper than the estimate's
+// rate.
+spec fn is_within_max_total(problem: Problem, least: Int, curve: Curve) -> Bool {
   curve.start >= 0 and every level in curve.start..curve.end {
     curve.line_at(level).slope <= rules.cautious_rate(problem)
       and least <= curve.value(level) <= max_total
   }
 }
 
-proof fn bounded_is_in_range(problem: Problem, period: Int, curve: Curve) {
-  require rules.is_valid(problem) and 0 <= period <= problem.demand.size
-  require is_bounded(problem, period, curve) and curve.end <= all_need(problem) + 1
-  claim is_in_range(problem, -max_total, curve)
-
-  prove every level in curve.start..curve.end { -max_total <= curve.value(level) <= max_total } by {
-    level_fits(problem, period, level)
-  }
-}
-
-proof fn in_range_fits(problem: Problem, curve: Curve) {
+proof fn curve_fits(problem: Problem, curve: Curve) {
   require rules.is_valid(problem)
-  require is_in_range(problem, -max_total, curve) and curve.end <= all_need(problem) + 1
+  require is_within_max_total(problem, -max_total, curve) and curve.end <= all_need(problem) + 1
   claim curve.fits()
-  claim if is_in_range(problem, 0, curve) {
+  claim if is_within_max_total(problem, 0, curve) {
     curve.is_safe_to(all_need(problem)) and curve.is_safe_to(curve.end - 1)
   }
 
   level_fits(problem, 0, all_need(problem))
 }
 
-proof fn stage_has_room(problem: Problem, period: Int, stage: Stage, before: Curve) {
+proof fn curve_can_be_followed(problem: Problem, period: Int, stage: Stage, before: Curve) {
   require rules.is_valid(problem) and 0 <= period < problem.demand.size
-  require lists_offers(problem, period, stage.offers) and is_in_range(problem, -max_total, before)
+  require lists_offers(problem, period, stage.offers)
+    and is_within_max_total(problem, -max_total, before)
   require before.end - 1 <= stage.ceiling and 0 <= stage.ceiling <= all_need(problem)
   claim stage.can_follow(before)
 
-  in_range_fits(problem, before)
-  offers_are_bounded(problem, period, stage.offers)
+  curve_fits(problem, before)
+  offers_are_estimated(problem, period, stage.offers)
   estimate_fits(problem)
   level_fits(problem, period, stage.ceiling)
   prove every offer in stage.offers {
@@ -239,7 +130,8 @@ proof fn stage_has_room(problem: Problem, period: Int, stage: Stage, before: Cur
   }
 }
 
-proof fn Search.curve_fits(self, curves: [Curve], period: Int) {
+// The same two facts, for one of the curves that the search has traced.
+proof fn Search.traced_curve_fits(self, curves: [Curve], period: Int) {
   require @is_traced_by(curves) and 0 <= period < curves.size
 
   spec curve = curves[period]
@@ -247,10 +139,10 @@ proof fn Search.curve_fits(self, curves: [Curve], period: Int) {
     and every level in curve.start..curve.end { -max_total <= curve.value(level) <= max_total }
 
   if period > 0 { ceilings_rise(@problem, period - 1) }
-  in_range_fits(@problem, curve)
+  curve_fits(@problem, curve)
 }
 
-proof fn Search.has_room(self, curves: [Curve], period: Int) {
+proof fn Search.traced_curve_can_be_followed(self, curves: [Curve], period: Int) {
   require @is_traced_by(curves) and 0 <= period < curves.size and period < @stages.size
 
   spec stage = @stages[period]
@@ -258,48 +150,5 @@ proof fn Search.has_room(self, curves: [Curve], period: Int) {
 
   ceilings_rise(@problem, period)
   levels.floors_rise(@problem, period)
-  stage_has_room(@problem, period, stage, curves[period])
-}
-
-// The outlook's curves, and those that it cuts off, are kept in range by a curve that's laid over
-// them.
-
-proof fn advance_is_above(
-  problem: Problem,
-  period: Int,
-  least: Int,
-  stage: Stage,
-  before: Curve,
-  after: Curve,
-) {
-  require rules.is_valid(problem) and 0 <= period < problem.demand.size
-  require lists_offers(problem, period, stage.offers) and is_in_range(problem, least, before)
-  require stage.achieves(before, after) and after.start >= before.start
-  claim is_above(problem, least, after)
-
-  prove every level in after.start..after.end {
-    every offer in stage.offers {
-      every segment in before.segments {
-        if offer.gives(segment, level, after.line_at(level)) {
-          after.line_at(level).slope <= rules.cautious_rate(problem) and least <= after.value(level)
-        }
-      }
-    }
-  }
-}
-
-spec fn is_above(problem: Problem, least: Int, curve: Curve) -> Bool {
-  every level in curve.start..curve.end {
-    curve.line_at(level).slope <= rules.cautious_rate(problem) and least <= curve.value(level)
-  }
-}
-
-// Whether this is a curve of the outlook, for when so many periods are left.
-spec fn Search.is_outlook(self, left: Int, curve: Curve) -> Bool {
-  last = @stages.size - left - 1
-  need = all_need(@problem)
-  0 <= left <= @stages.size
-    and is_in_range(@problem, 0, curve)
-    and curve.start == (if last < 0 { need } else { need - @stages[last].ceiling })
-    and curve.end - 1 == (if last < 0 { need } else { need - @stages[last].floor })
+  curve_can_be_followed(@problem, period, stage, curves[period])
 }

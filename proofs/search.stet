@@ -121,7 +121,7 @@ spec fn Search.is_traced_by(self, curves: [Curve]) -> Bool {
     and curves[0].start == 0
     and curves[0].end == 1
     and (every level in 0..curves[0].end { curves[0].value(level) == 0 })
-    and (every curve in curves { is_in_range(@problem, -max_total, curve) })
+    and (every curve in curves { is_within_max_total(@problem, -max_total, curve) })
     and every period in 1..curves.size {
       @stages[period - 1].leads(curves[period - 1], curves[period])
         and curves[period].end <= @stages[period - 1].ceiling + 1
