@@ -7,20 +7,20 @@
 // curves that are nearer to exact.
 
 part outlook, window
-part proofs/bounds, proofs/deferring, proofs/outlook, proofs/search, proofs/window
+part proofs/bounds, proofs/deferring, proofs/outlay, proofs/outlook, proofs/search, proofs/window
 
 import ./curve { Curve, Line, Segment, lower_of }
 import ./needs { Needs }
 import ./problem { Problem, Quantity, max_total }
+import ./proofs/allocation
+import ./proofs/counting { works_until }
+import ./proofs/levels { all_need, floor_at, level_at, most_usable_in }
+import ./rules
 import ./stage { Goal, Offer, Stage, Step }
 import ./staging {
   all_prices, ceiling_in, ceilings_rise, is_stage, largest_batch, lists_offers, restates,
   stages_for, storage_from,
 }
-import ./rules
-import ./proofs/counting { demand_until, provided_at, works_until }
-import ./proofs/levels { all_need, most_usable_in, floor_at, level_at, need_until }
-import ./proofs/allocation
 
 // A problem, restated in levels.
 pub type Search { stages: List<Stage>, total_need: Int, pub readonly problem: ProofOnly<Problem> }

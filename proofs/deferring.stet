@@ -1,86 +1,10 @@
 // Why the search needn't go over two full batches above a floor: an order that takes a schedule
 // there can be made smaller, and the schedule then finished for less.
+//
+// This is step 2 of the argument in proofs/search.stet, which defines `can_finish`. It only uses
+// the last lemma here, some_order_stays_low.
 
 part of search
-
-// Whether the orders from this period on could meet the need from this level, within a budget.
-spec fn can_finish(problem: Problem, period: Int, level: Int, budget: Int) -> Bool {
-  decreases problem.demand.size - period
-
-  if level < floor_at(problem, period) { return false }
-  if period >= problem.demand.size { return budget >= 0 }
-
-  any quantity: Quantity {
-    rules.can_arrive(problem, period, quantity)
-      and can_finish(
-        problem,
-        period + 1,
-        min(level + quantity, most_usable_in(problem, period)),
-        budget - order_outlay(problem, period, quantity),
-      )
-  }
-}
-
-// Whether they could, starting with an order of this size.
-spec fn finishes_by(problem: Problem, period: Int, level: Int, budget: Int, quantity: Int) -> Bool {
-  quantity >= 0
-    and rules.can_arrive(problem, period, quantity)
-    and can_finish(
-      problem,
-      period + 1,
-      min(level + quantity, most_usable_in(problem, period)),
-      budget - order_outlay(problem, period, quantity),
-    )
-}
-
-proof fn schedule_finishes(problem: Problem, rival: [Quantity], period: Int) {
-  require works_until(problem, rival, rival.size) and 0 <= period <= rival.size
-  require every quantity in rival { quantity <= Int.max_value() }
-  claim can_finish(
-    problem,
-    period,
-    level_at(problem, rival, period),
-    outlay(problem, rival, period, rival.size),
-  )
-
-  decreases rival.size - period
-
-  if period > 0 { levels.floor_is_reached(problem, rival, period) }
-  if period < rival.size { schedule_finishes(problem, rival, period + 1) }
-}
-
-proof fn more_is_enough(
-  problem: Problem,
-  period: Int,
-  level: Int,
-  budget: Int,
-  higher: Int,
-  larger: Int,
-) {
-  require period >= 0 and can_finish(problem, period, level, budget)
-  require higher >= level and larger >= budget
-  claim can_finish(problem, period, higher, larger)
-  decreases problem.demand.size - period
-
-  if period < problem.demand.size {
-    most_usable = most_usable_in(problem, period)
-    prove every quantity: Quantity {
-      if finishes_by(problem, period, level, budget, quantity) {
-        can_finish(problem, period, higher, larger)
-      }
-    } by {
-      spent = order_outlay(problem, period, quantity)
-      more_is_enough(
-        problem,
-        period + 1,
-        min(level + quantity, most_usable),
-        budget - spent,
-        min(higher + quantity, most_usable),
-        larger - spent,
-      )
-    }
-  }
-}
 
 // A schedule that's being changed, as it stands when a period opens. Some of its `stock` is past
 // what's `usable`. It includes an earlier order, `moved`, of which `left` units have yet to be
@@ -322,6 +246,7 @@ proof fn a_smaller_order_is_cheaper(
   }
 }
 
+// Like finishes_by, for an order that stays under the stage's ceiling.
 spec fn finishes_low(
   problem: Problem,
   period: Int,

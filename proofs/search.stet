@@ -1,9 +1,103 @@
-// Why the search is right. A schedule that works stays at or above each stage's floor, and the
-// curves never cost more than it does, so a schedule that costs what the last curve says is the
-// cheapest.
+// Why the search finds a cheapest schedule. Costs here are outlays (see outlay.stet).
+//
+// 1. Any rival schedule that meets the demand shows that `can_finish` holds from level 0, with the
+//    rival's outlay as its budget.
+// 2. Wherever it holds, it does by an order that stays under the stage's ceiling, though that may
+//    not be the rival's order. deferring.stet proves this.
+// 3. The curves allow for every such order, and never overstate a cost. So the last curve's lowest
+//    cost is no more than the rival's outlay.
+// 4. The schedule that the search retraces costs no more than that, so no rival beats it.
+//
+// The search ends because a long enough window leaves the curves exact, and exact curves can always
+// be retraced.
 
 part of search
 
+// The ways to finish a schedule.
+
+// Whether the orders from this period on could meet the need from this level, within a budget.
+spec fn can_finish(problem: Problem, period: Int, level: Int, budget: Int) -> Bool {
+  decreases problem.demand.size - period
+
+  if level < floor_at(problem, period) { return false }
+  if period >= problem.demand.size { return budget >= 0 }
+
+  any quantity: Quantity {
+    rules.can_arrive(problem, period, quantity)
+      and can_finish(
+        problem,
+        period + 1,
+        min(level + quantity, most_usable_in(problem, period)),
+        budget - order_outlay(problem, period, quantity),
+      )
+  }
+}
+
+// Whether they could, starting with an order of this size.
+spec fn finishes_by(problem: Problem, period: Int, level: Int, budget: Int, quantity: Int) -> Bool {
+  quantity >= 0
+    and rules.can_arrive(problem, period, quantity)
+    and can_finish(
+      problem,
+      period + 1,
+      min(level + quantity, most_usable_in(problem, period)),
+      budget - order_outlay(problem, period, quantity),
+    )
+}
+
+proof fn schedule_finishes(problem: Problem, rival: [Quantity], period: Int) {
+  require works_until(problem, rival, rival.size) and 0 <= period <= rival.size
+  require every quantity in rival { quantity <= Int.max_value() }
+  claim can_finish(
+    problem,
+    period,
+    level_at(problem, rival, period),
+    outlay(problem, rival, period, rival.size),
+  )
+
+  decreases rival.size - period
+
+  if period > 0 { levels.floor_is_reached(problem, rival, period) }
+  if period < rival.size { schedule_finishes(problem, rival, period + 1) }
+}
+
+// A higher level and a larger budget never make it harder to finish.
+proof fn more_is_enough(
+  problem: Problem,
+  period: Int,
+  level: Int,
+  budget: Int,
+  higher: Int,
+  larger: Int,
+) {
+  require period >= 0 and can_finish(problem, period, level, budget)
+  require higher >= level and larger >= budget
+  claim can_finish(problem, period, higher, larger)
+  decreases problem.demand.size - period
+
+  if period < problem.demand.size {
+    most_usable = most_usable_in(problem, period)
+    prove every quantity: Quantity {
+      if finishes_by(problem, period, level, budget, quantity) {
+        can_finish(problem, period, higher, larger)
+      }
+    } by {
+      spent = order_outlay(problem, period, quantity)
+      more_is_enough(
+        problem,
+        period + 1,
+        min(level + quantity, most_usable),
+        budget - spent,
+        min(higher + quantity, most_usable),
+        larger - spent,
+      )
+    }
+  }
+}
+
+// The curves.
+
+// A stage's floor is under its ceiling, and neither is lower than the last stage's.
 proof fn Search.stage_is_in_order(self, period: Int) {
   require works_until(@problem, rules.fullest(@problem), @stages.size)
   require 0 <= period < @stages.size
@@ -19,103 +113,7 @@ proof fn Search.stage_is_in_order(self, period: Int) {
   levels.floor_is_reached(@problem, rules.fullest(@problem), period + 1)
 }
 
-// What the search charges, which includes storage to the end of the plan.
-
-spec fn order_outlay(problem: Problem, period: Int, quantity: Int) -> Int {
-  rules.order_charge(problem, quantity) + storage_from(problem, period) * quantity
-}
-
-spec fn outlay(problem: Problem, schedule: [Quantity], from: Int, until: Int) -> Int {
-  decreases until - from
-
-  if from >= until { return 0 }
-  order_outlay(problem, from, schedule.get(from) else 0)
-    + outlay(problem, schedule, from + 1, until)
-}
-
-proof fn outlay_grows(problem: Problem, schedule: [Quantity], from: Int, period: Int) {
-  require 0 <= from <= period < schedule.size
-  claim outlay(problem, schedule, from, period + 1)
-    == outlay(problem, schedule, from, period) + order_outlay(problem, period, schedule[period])
-  decreases period - from
-
-  if from < period { outlay_grows(problem, schedule, from + 1, period) }
-}
-
-// The part of the storage bill that doesn't depend on the schedule.
-spec fn common_storage(problem: Problem, until: Int) -> Int {
-  if until <= 0 { return 0 }
-  common_storage(problem, until - 1)
-    + rules.closing_stock(problem, [], until - 1) * problem.holding_cost
-}
-
-proof fn outlay_gives_cost(problem: Problem, schedule: [Quantity], until: Int) {
-  require 0 <= until <= schedule.size
-  claim outlay(problem, schedule, 0, until) + common_storage(problem, until)
-    == schedule[..until].sum(quantity => rules.order_charge(problem, quantity))
-      + range_list(0, until)
-        .sum(period => rules.closing_stock(problem, schedule, period) * problem.holding_cost)
-      + storage_from(problem, until) * rules.total_before(schedule, until)
-
-  if until > 0 {
-    outlay_gives_cost(problem, schedule, until - 1)
-    outlay_grows(problem, schedule, 0, until - 1)
-    counting.total_grows(schedule, until - 1)
-  }
-}
-
-proof fn Search.step_is_real(self, period: Int, before: Curve, goal: Goal, step: Step) {
-  require 0 <= period < @stages.size and @stages[period].is_step(before, goal, step)
-  claim rules.can_arrive(@problem, period, step.quantity)
-  claim order_outlay(@problem, period, step.quantity) <= goal.budget - step.remaining.budget
-
-  prove every offer in @stages[period].offers {
-    if offer.least <= step.quantity <= offer.most {
-      is_real(@problem, period, offer, step.quantity)
-    }
-  } by {
-    offer_is_real(@problem, period, @stages[period].offers, offer, step.quantity)
-  }
-}
-
-spec fn is_real(problem: Problem, period: Int, offer: Offer, quantity: Int) -> Bool {
-  rules.can_arrive(problem, period, quantity)
-    and order_outlay(problem, period, quantity) <= offer.charge(quantity)
-}
-
-proof fn offer_is_real(
-  problem: Problem,
-  period: Int,
-  offers: [Offer],
-  offer: Offer,
-  quantity: Int,
-) {
-  require lists_offers(problem, period, offers)
-    and offers.has(offer)
-    and offer.least <= quantity <= offer.most
-  claim is_real(problem, period, offer, quantity)
-
-  best = rules.best_price(problem.unit_price, problem.discounts, quantity)
-  prove every price in all_prices(problem) {
-    if price.from <= quantity { best <= price.unit_price }
-  }
-}
-
-proof fn order_is_offered(problem: Problem, period: Int, offers: [Offer], quantity: Quantity) {
-  require lists_offers(problem, period, offers)
-  require quantity > 0 and rules.can_arrive(problem, period, quantity)
-  claim any offer in offers {
-    offer.least <= quantity <= offer.most
-      and offer.charge(quantity) == order_outlay(problem, period, quantity)
-  }
-
-  best = rules.best_price(problem.unit_price, problem.discounts, quantity)
-  prove any price in all_prices(problem) { price.from <= quantity and price.unit_price == best }
-}
-
-// The curves.
-
-// Whether these are the curves for the start of the first few periods.
+// Whether these are curves for the start of the first few periods. They may understate costs.
 spec fn Search.is_traced_by(self, curves: [Curve]) -> Bool {
   1 <= curves.size <= @stages.size + 1
     and curves[0].start == 0
@@ -128,7 +126,8 @@ spec fn Search.is_traced_by(self, curves: [Curve]) -> Bool {
     }
 }
 
-// Whether none of them has been straightened.
+// Whether none of them understates a cost, as one does that a window has straightened or an outlook
+// has cut off.
 spec fn Search.is_exact(self, curves: [Curve]) -> Bool {
   curves.size <= @stages.size + 1
     and (every curve in curves { curve.rises() })
@@ -138,6 +137,27 @@ spec fn Search.is_exact(self, curves: [Curve]) -> Bool {
 }
 
 spec fn lowest(curve: Curve) -> Int { curve.value(curve.start) }
+
+proof fn order_is_counted(
+  problem: Problem,
+  period: Int,
+  stage: Stage,
+  before: Curve,
+  after: Curve,
+  level: Int,
+  quantity: Quantity,
+) {
+  require is_stage(problem, period, stage) and stage.leads(before, after)
+  require 0 <= level <= stage.ceiling and before.start <= level < before.end
+  require rules.can_arrive(problem, period, quantity)
+  claim stage.counts(
+    after,
+    level + quantity,
+    before.value(level) + order_outlay(problem, period, quantity),
+  )
+
+  if quantity > 0 { order_is_offered(problem, period, stage.offers, quantity) }
+}
 
 // The last curve allows for every way to finish from a level on an earlier one.
 proof fn Search.curves_bound(
@@ -197,26 +217,7 @@ proof fn Search.lowest_bounds(self, curves: [Curve], rival: [Quantity]) {
   prove final.start == all_need(@problem)
 }
 
-proof fn order_is_counted(
-  problem: Problem,
-  period: Int,
-  stage: Stage,
-  before: Curve,
-  after: Curve,
-  level: Int,
-  quantity: Quantity,
-) {
-  require is_stage(problem, period, stage) and stage.leads(before, after)
-  require 0 <= level <= stage.ceiling and before.start <= level < before.end
-  require rules.can_arrive(problem, period, quantity)
-  claim stage.counts(
-    after,
-    level + quantity,
-    before.value(level) + order_outlay(problem, period, quantity),
-  )
-
-  if quantity > 0 { order_is_offered(problem, period, stage.offers, quantity) }
-}
+// The schedule that they lead back to.
 
 proof fn Search.beats(self, curves: [Curve], found: [Quantity], rival: [Quantity]) {
   require curves.size == @stages.size + 1 and @is_traced_by(curves) and found.size == @stages.size
