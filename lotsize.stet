@@ -81,6 +81,7 @@ pub fn cheapest_plan(problem: Problem) -> Plan fails Shortfall | InvalidProblem 
 
   needs = needs_of(problem)
   if first_shortfall(problem, needs) is some(shortfall) {
+    // No schedule gets through that period, so none meets all the demand.
     proof allocation.shortfall_leaves_no_schedule(problem, shortfall.period)
     fail shortfall
   }

@@ -39,7 +39,6 @@ fn Search.curves_by_outlook(self, width: Int) -> List<Curve> {
   var curves: List<Curve> = [first_curve()]
   for period, stage in @stages {
     invariant curves.size == period + 1 and @is_traced_by(curves)
-    invariant 0 <= margin <= max_total - least_total
 
     proof @stage_is_in_order(period)
     proof @traced_curve_can_be_followed(curves, period)

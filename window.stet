@@ -29,7 +29,9 @@ fn Search.curves_by_window(self, window: Int) -> List<Curve> {
 
     // Straightening again and again only stays in range because of these two bounds.
     invariant pays_least_rate(@problem, period, curves[period])
-    invariant is_within_estimate(@problem, period, curves[period])
+      and is_within_estimate(@problem, period, curves[period])
+
+    // A window this long never straightens anything.
     invariant if window >= max_total { @is_exact(curves) }
 
     proof @stage_is_in_order(period)

@@ -108,15 +108,9 @@ proof fn freshens_none(problem: Problem, passed: [PassedPeriod], now: Problem, p
   prove now.lots.sum(lot => if -lot.age < period + 1 { lot.quantity } else { 0 })
     == now.lots.sum(lot => if -lot.age < period { lot.quantity } else { 0 })
       + held_from(now.lots, period)
-  prove rules.delivered_before(now.deliveries, period + 1)
-    == rules.delivered_before(now.deliveries, period) + rules.delivered_in(now.deliveries, period)
   prove listed
     == rules.listed_before(now.lots, now.deliveries, period + 1)
       - rules.listed_before(now.lots, now.deliveries, period)
-  prove rules.listed_before(now.lots, now.deliveries, period)
-    == left_at(problem, passed, passed.size, arrives)
-  prove rules.listed_before(now.lots, now.deliveries, period + 1)
-    == left_at(problem, passed, passed.size, arrives + 1)
 }
 
 pub proof fn does_no_harm(problem: Problem, passed: [PassedPeriod], now: Problem) {

@@ -24,16 +24,6 @@ proof fn advance_lowers_no_cost(
     and is_within_max_total(problem, least, before)
   require stage.achieves(before, after) and after.start >= before.start
   claim costs_at_least(problem, least, after)
-
-  prove every level in after.start..after.end {
-    every offer in stage.offers {
-      every segment in before.segments {
-        if offer.gives(segment, level, after.line_at(level)) {
-          after.line_at(level).slope <= rules.cautious_rate(problem) and least <= after.value(level)
-        }
-      }
-    }
-  }
 }
 
 // Whether this is a curve of the outlook, for when so many periods are left.

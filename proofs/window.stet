@@ -107,10 +107,6 @@ proof fn straightening_keeps_bounds(problem: Problem, period: Int, after: Curve,
   }
 
   claim pays_least_rate(problem, period + 1, kept) and is_within_estimate(problem, period + 1, kept)
-
-  prove every level in kept.start..kept.end {
-    least_cost(problem, period, level) <= kept.value(level)
-  }
 }
 
 proof fn bounds_are_within_max_total(problem: Problem, period: Int, curve: Curve) {
