@@ -1,5 +1,5 @@
 #!/bin/sh
-# Adds the package to a new project, and proves and runs README.md's example there. Then
+# Adds the package to a new project, and proves and runs README.md's examples there. Then
 # checks that the project can't call the planner's helpers.
 #
 # A program that imports the package proves its `proved require` lines again, without proofs/found.
@@ -10,20 +10,22 @@ package=$PWD
 scratch=$(mktemp -d)
 trap 'rm -rf "$scratch"' EXIT
 
-# Prints the README's code block in this language.
+# Prints the README's nth code block in this language.
 block() {
-  awk -v start="\`\`\`$1" '/^```$/ { on = 0 } on { print } $0 == start { on = 1 }' \
-    "$package/README.md"
+  awk -v start="\`\`\`$1" -v nth="$2" \
+    '/^```$/ { on = 0 } on { print } $0 == start { on = (++seen == nth) }' "$package/README.md"
 }
 
 stet new "$scratch/user" tool empty
 cd "$scratch/user"
 stet add "$package" local/lotsize
-block stet > src/main.stet
-stet prove
 
-stet run src/main.stet > "$scratch/printed"
-block text | diff - "$scratch/printed"
+for nth in $(seq "$(grep -c '^```stet$' "$package/README.md")"); do
+  block stet "$nth" > src/main.stet
+  stet prove
+  stet run src/main.stet > "$scratch/printed"
+  block text "$nth" | diff - "$scratch/printed"
+done
 
 for call in 'expiry(0)' 'price_for(1)' 'fault()'; do
   cat > src/main.stet <<END
