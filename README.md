@@ -52,11 +52,11 @@ Units have the type `Quantity`, and costs and prices have the type `Money`. A de
 Lots and deliveries can be in any order, and can be empty. A delivery can't be changed or refused. It counts in its period's `arrivals`, and its shelf life starts then. It pays for storage, but has no order charge or price, and isn't among the plan's `orders`. Batch limits don't apply to it, and an order that arrives with it has limits and a discount that go by its own size. One that's due after the last period has no effect.
 
 ### Closed periods
-List the periods in which you're closed, such as `closed_periods: [5, 6, 12, 13]` for the first two weekends of a plan whose period 0 is a Monday. To compute the list, make it a `List<Periods>`, as the example under "Carrying forward" does. The plan is the cheapest in which no order arrives in one of them. If that leaves no way to meet the demand, you get a `Shortfall`.
+List the periods in which you're closed, such as `closed_periods: [5, 6, 12, 13]` for the first two weekends of a plan whose period 0 is a Monday. The plan is the cheapest in which no order arrives in one of them. If that leaves no way to meet the demand, you get a `Shortfall`.
 
 Closing only affects the arrival of the plan's orders. An order can be placed in a closed period, and closed periods count toward the delay. A closed period's demand is still served, its deliveries still arrive, and stock still ages and pays for storage in it.
 
-The list can be in any order, and can name a period more than once. One that's after the last period has no effect on the plan. The list never makes a problem invalid, and isn't part of the estimate below.
+To compute the list, make it a `List<Periods>`, as the example under "Carrying forward" does. It can be in any order, and can name a period more than once. One that's after the last period has no effect on the plan. The list never makes a problem invalid, and isn't part of the estimate below.
 
 ## The plan
 A `Plan` has three fields.
